@@ -1,0 +1,51 @@
+// The cutters on hand, and which of them may be used at a given depth.
+import ../geometry/units { mm_text, to_mm }
+
+// These are all in microns.
+pub type Diameter = Int where 500 <= it <= 50_000
+pub type Reach = Int where 1000 <= it <= 200_000
+pub type Depth = Int where 100 <= it <= 200_000
+
+// A flat end mill. Its reach is the deepest that it can cut.
+pub data Cutter { diameter: Diameter, reach: Reach }
+
+pub fn Cutter.radius(self) -> F64 { to_mm(@diameter) / 2.0 }
+
+pub fn Cutter.name(self) -> Text { "Ø{mm_text(to_mm(@diameter))}" }
+
+// Each cutter is smaller than all those before it, so none appears twice.
+pub spec fn is_decreasing(cutters: [Cutter]) -> Bool {
+  every later in 0..cutters.size {
+    every earlier in 0..later { cutters[earlier].diameter > cutters[later].diameter }
+  }
+}
+
+// The cutters that reach the floor, largest first. Of several with one diameter, it keeps the
+// shortest, which is the stiffest.
+pub fn usable(on_hand: [Cutter], depth: Depth) -> List<Cutter> {
+  claim is_decreasing(result)
+  claim every kept in result { kept.reach >= depth and on_hand.has(kept) }
+  claim every cutter in on_hand {
+    cutter.reach < depth or any kept in result { stands_in_for(kept, cutter) }
+  }
+
+  var lineup = List<Cutter>()
+  for cutter in on_hand {
+    if cutter.reach >= depth { line_up(edit lineup, cutter) }
+  }
+
+  lineup
+}
+
+pub spec fn stands_in_for(kept: Cutter, other: Cutter) -> Bool {
+  kept.diameter == other.diameter and kept.reach <= other.reach
+}
+
+fn line_up(edit lineup: List<Cutter>, cutter: Cutter) {
+  at = lineup.find_where(other => other.diameter <= cutter.diameter) else lineup.size
+  if at == lineup.size or lineup[at].diameter < cutter.diameter {
+    lineup.insert(at, cutter)
+  } else if cutter.reach < lineup[at].reach {
+    lineup[at] = cutter
+  }
+}
