@@ -1,0 +1,85 @@
+// What makes a drawing something other than a pocket.
+import ../geometry/crossings { crossings, speck }
+import ../geometry/curve { Curve }
+import ../geometry/region { Region }
+import ./outline { Outline }
+import ./pocket { Pocket, block }
+
+// There's a letter for each corner.
+pub const most_corners = 26
+pub const most_islands = 6
+pub const largest_radius = 100.0
+const shortest_side = 0.5
+const sharpest_turn_degrees = 170.0
+
+pub table Flaw | message: Str {
+  few_corners  | "An outline needs at least three corners."
+  many_corners | "An outline can have up to 26 corners."
+  many_islands | "A pocket can have up to six islands."
+  off_block    | "A corner can't leave the block."
+  bad_radius   | "A radius has to be from 0 to 100 mm."
+  short_side   | "Corners have to be at least 0.5 mm apart."
+  spike        | "A corner can't be sharper than 10°."
+  walls_meet   | "Walls can't touch or cross."
+  stray_island | "An island has to stand on the pocket's floor."
+}
+
+// Nothing else may be asked of a pocket until this has found nothing wrong with it.
+pub fn find_flaw(drawn: Pocket) -> Flaw? {
+  if drawn.outlines.is_empty() { return :few_corners }
+  if drawn.outlines.size > most_islands + 1 { return :many_islands }
+  for shape in drawn.outlines {
+    if flaw_of_corners(shape) is some(flaw) { return flaw }
+  }
+
+  floor = drawn.floor()
+  if floor.loops.any(walls => meets_itself(walls)) or do_loops_meet(floor) { return :walls_meet }
+  for island in 1..floor.loops.size {
+    var around = copy floor
+    walls = around.loops.remove(island)
+    if not around.contains(walls[0].start) { return :stray_island }
+  }
+
+  none
+}
+
+fn flaw_of_corners(shape: Outline) -> Flaw? {
+  if shape.corners.size < 3 { return :few_corners }
+  if shape.corners.size > most_corners { return :many_corners }
+  for i, corner in shape.corners {
+    if not (0.0 <= corner.at.x <= block.x and 0.0 <= corner.at.y <= block.y) { return :off_block }
+    if not (0.0 <= corner.radius <= largest_radius) { return :bad_radius }
+    if shape.side(i).length() < shortest_side { return :short_side }
+    if shape.turn(i).abs().to_degrees() > sharpest_turn_degrees { return :spike }
+  }
+
+  none
+}
+
+fn do_walls_meet(a: Curve, b: Curve) -> Bool {
+  if a.start.distance(b.start) > a.length() + b.length() + speck { return false }
+  a.is_within(speck, b.start) or b.is_within(speck, a.start) or not crossings(a, b).is_empty()
+}
+
+fn meets_itself(walls: [Curve]) -> Bool {
+  for i, wall in walls {
+    // Neighbors share an end, and may only meet there.
+    next = walls[(i + 1) % walls.size]
+    if crossings(wall, next).any(point => point.distance(wall.end) > 0.001) { return true }
+    for j in i + 2..walls.size {
+      if (j + 1) % walls.size != i and do_walls_meet(wall, walls[j]) { return true }
+    }
+  }
+
+  false
+}
+
+fn do_loops_meet(floor: Region) -> Bool {
+  for i, walls in floor.loops {
+    for others in floor.loops[..i] {
+      if walls.any(wall => others.any(other => do_walls_meet(wall, other))) { return true }
+    }
+  }
+
+  false
+}

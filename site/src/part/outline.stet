@@ -1,0 +1,90 @@
+// A closed shape, drawn as a polygon whose corners are rounded off by arcs.
+import ../geometry/crossings { speck }
+import ../geometry/curve { Arc, Curve, line }
+import ../geometry/vec { Vec }
+
+// `at` is where two sides would meet if they weren't rounded. `radius` is what was asked for, and
+// the arc is smaller for as long as its sides are too short for that.
+pub data Corner { at: Vec, radius: F64 }
+
+// Side i runs from corner i to the next.
+pub data Outline { corners: List<Corner> }
+
+// Each corner is given as its x, its y and its radius.
+pub fn Outline.new(corners: [(F64, F64, F64)]) -> Outline {
+  Outline { corners: corners.map(((x, y, radius)) => Corner { at: Vec(x, y), radius }) }
+}
+
+pub fn Outline.box(low: Vec, high: Vec, radius: F64) -> Outline {
+  points = [low, Vec(high.x, low.y), high, Vec(low.x, high.y)]
+  Outline { corners: points.map(at => Corner { at, radius }) }
+}
+
+// The index goes round, so -1 is the last corner.
+pub fn Outline.point(self, i: Int) -> Vec { @corners[i.floor_mod(@corners.size)].at }
+
+pub fn Outline.side(self, i: Int) -> Vec { @point(i + 1) - @point(i) }
+
+// How far the outline turns to the left at a corner.
+pub fn Outline.turn(self, i: Int) -> F64 { @side(i - 1).turn_to(@side(i)) }
+
+pub fn Outline.is_counterclockwise(self) -> Bool {
+  List.filled_by(@corners.size, i => @turn(i)).sum() > 0.0
+}
+
+// How much of each side a corner's arc uses up, for each millimeter of its radius.
+fn Outline.setback_rate(self, i: Int) -> F64 { (@turn(i).abs() / 2.0).tan() }
+
+fn Outline.asked_radius(self, i: Int) -> F64 { @corners[i.floor_mod(@corners.size)].radius }
+
+// What the radii at both ends of a side are multiplied by, so that their arcs don't overlap.
+fn Outline.squeeze(self, i: Int) -> F64 {
+  wanted = @asked_radius(i) * @setback_rate(i) + @asked_radius(i + 1) * @setback_rate(i + 1)
+  length = @side(i).length()
+  if wanted > length { length / wanted } else { 1.0 }
+}
+
+// The radius that a corner really has.
+pub fn Outline.radius(self, i: Int) -> F64 { @asked_radius(i) * min(@squeeze(i - 1), @squeeze(i)) }
+
+fn Outline.setback(self, i: Int) -> F64 { @radius(i) * @setback_rate(i) }
+
+// The largest radius that a corner can have without squeezing its neighbors.
+pub fn Outline.room(self, i: Int) -> F64 {
+  spare = min(@side(i - 1).length() - @setback(i - 1), @side(i).length() - @setback(i + 1))
+  max(spare, 0.0) / max(@setback_rate(i), speck)
+}
+
+// A sharp corner has no arc.
+pub fn Outline.arc(self, i: Int) -> Curve? {
+  (radius, sweep) = (@radius(i), @turn(i))
+  if radius * sweep.abs() < speck { return none }
+  heading = @side(i - 1).unit()
+  inward = heading.left() * sweep.sign()
+  center = @point(i) - heading * @setback(i) + inward * radius
+  Arc { center, radius, from: (-inward).angle(), sweep }.curve()
+}
+
+// What the arcs leave of a side, if anything.
+pub fn Outline.straight(self, i: Int) -> Curve? {
+  (first, last) = (@setback(i), @setback(i + 1))
+  if @side(i).length() - first - last < speck { return none }
+  heading = @side(i).unit()
+  line(@point(i) + heading * first, @point(i + 1) - heading * last)
+}
+
+// The middle of a corner's arc, or its point if it's sharp.
+pub fn Outline.apex(self, i: Int) -> Vec { @arc(i)?.middle() else @point(i) }
+
+// The direction that's square to the outline at a corner's apex, on its left.
+pub fn Outline.normal(self, i: Int) -> Vec { (@side(i - 1).unit() + @side(i).unit()).unit().left() }
+
+pub fn Outline.curves(self) -> List<Curve> {
+  var found = List<Curve>()
+  for i in 0..@corners.size {
+    if @arc(i) is some(rounded) { found.push(rounded) }
+    if @straight(i) is some(side) { found.push(side) }
+  }
+
+  found
+}

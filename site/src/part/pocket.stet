@@ -1,0 +1,68 @@
+// A pocket is a recess in a block of metal. An island is metal that's left standing in it.
+import ../geometry/region { Region }
+import ../geometry/vec { Vec }
+import ./outline { Outline }
+
+// The block's far corner, in millimeters. Its near corner is the origin.
+pub const block = Vec { x: 160.0, y: 100.0 }
+
+// The first outline is the pocket's own, and the rest are its islands.
+pub data Pocket { outlines: List<Outline> }
+
+// A corner, or the side that starts there.
+pub data Place { outline: Int, index: Int }
+
+// The pocket's corners are A, B, C and so on, and the first island's are A1, B1, C1.
+pub fn Place.name(self) -> Text {
+  letter = Char(u8(Int('A') + @index))
+  if @outline == 0 { "{letter}" } else { "{letter}{@outline}" }
+}
+
+pub fn Pocket.places(self) -> List<Place> {
+  var found = List<Place>()
+  for number, shape in @outlines {
+    for index in 0..shape.corners.size { found.push(Place { outline: number, index }) }
+  }
+
+  found
+}
+
+pub fn Pocket.after(self, place: Place) -> Place {
+  Place { ..place, index: (place.index + 1) % @outlines[place.outline].corners.size }
+}
+
+pub fn Pocket.point(self, place: Place) -> Vec { @outlines[place.outline].point(place.index) }
+
+pub fn Pocket.apex(self, place: Place) -> Vec { @outlines[place.outline].apex(place.index) }
+
+pub fn Pocket.radius(self, place: Place) -> F64 { @outlines[place.outline].radius(place.index) }
+
+fn Pocket.has_floor_on_left(self, number: Int) -> Bool {
+  @outlines[number].is_counterclockwise() == (number == 0)
+}
+
+// A cutter has to get into an inside corner. It rolls round an outside one, however sharp that is.
+pub fn Pocket.is_inside_corner(self, place: Place) -> Bool {
+  turn = @outlines[place.outline].turn(place.index)
+  turn.abs() > 1e-6 and (turn > 0.0) == @has_floor_on_left(place.outline)
+}
+
+// The direction from a corner's apex into the metal behind it.
+pub fn Pocket.into_wall(self, place: Place) -> Vec {
+  left = @outlines[place.outline].normal(place.index)
+  if @has_floor_on_left(place.outline) { -left } else { left }
+}
+
+// All that's to be milled away, seen from above. Its edges are the finished walls.
+pub fn Pocket.floor(self) -> Region {
+  var floor = Region {}
+  for number, shape in @outlines {
+    walls = shape.curves()
+    is_backward = not @has_floor_on_left(number)
+    floor.loops.push(
+      if is_backward { walls.reversed().map(wall => wall.reversed()) } else { walls }
+    )
+  }
+
+  floor
+}
