@@ -1,0 +1,20 @@
+// Where one cutter can go in a pocket, and the metal that it can't get at.
+import ../geometry/region { Region }
+import ../shop/cutter { Cutter }
+
+// A cutter stays this many millimeters off a wall, which leaves room to round its path and to draw
+// its arcs as chords. It's an odd number so that no drawn slot is ever an exact fit.
+pub const standoff = 0.005731
+
+// Metal that's thinner than this, about a thousandth of an inch, counts as cut.
+pub const skin = 0.025137
+
+// `travel` is where the cutter's center can be, and `leftover` is the floor that it never covers.
+pub data Access { cutter: Cutter, travel: Region, leftover: Region }
+
+pub fn Access.new(floor: Region, cutter: Cutter) -> Access {
+  travel = floor.shrunk(cutter.radius() + standoff)
+  Access { cutter, travel, leftover: floor.without(travel.grown(cutter.radius() + skin)) }
+}
+
+pub fn Access.fits(self) -> Bool { not @travel.is_empty() }
