@@ -11,6 +11,9 @@ pub data Cutter { diameter: Diameter, reach: Reach }
 
 pub fn Cutter.radius(self) -> F64 { to_mm(@diameter) / 2.0 }
 
+// How far apart its passes are. Up to the radius, that leaves nothing standing between them.
+pub fn Cutter.stepover(self) -> F64 { 0.8 * @radius() }
+
 pub fn Cutter.name(self) -> Text { "Ø{mm_text(to_mm(@diameter))}" }
 
 // Each cutter is smaller than all those before it, so none appears twice.
