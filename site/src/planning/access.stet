@@ -13,6 +13,8 @@ pub const skin = 0.025137
 pub data Access { cutter: Cutter, travel: Region, leftover: Region }
 
 pub fn Access.new(floor: Region, cutter: Cutter) -> Access {
+  claim result.cutter == cutter
+
   travel = floor.shrunk(cutter.radius() + standoff)
   Access { cutter, travel, leftover: floor.without(travel.grown(cutter.radius() + skin)) }
 }

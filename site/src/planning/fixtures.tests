@@ -5,6 +5,7 @@ import ../part/flaws { find_flaw }
 import ../part/outline { Corner, Outline }
 import ../part/pocket { Pocket }
 import ../shop/cutter { Cutter }
+import ./job { Job }
 
 pub fn mill(diameter: Int, reach: Int = 30) -> Cutter {
   Cutter { diameter: diameter * 1000, reach: reach * 1000 }
@@ -42,4 +43,9 @@ pub fn random_pocket(seed: u32) -> Pocket {
   }
 
   drawn
+}
+
+pub fn job_for(drawn: Pocket) -> Job {
+  cutters = [mill(3, reach: 20), mill(12, reach: 36), mill(6, reach: 24)]
+  Job { pocket: drawn, depth: 18_000, metal: :steel, cutters, rate: 120 }
 }
