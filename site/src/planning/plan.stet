@@ -1,0 +1,50 @@
+// An estimate with its toolpaths. The page draws only what's in a Plan, and a Plan can't be made
+// without keeping the claims below.
+import ../shop/cutter { Cutter }
+import ./estimate { Estimate, is_sequence_for }
+import ./fence { Fence, Pass, is_safe }
+import ./job { Job }
+import ./toolpath { propose_passes }
+
+// A pass that the fence refuses is withheld, and the metal that it would have cut stays marked.
+pub data Toolpath { passes: List<Pass>, withheld: Int }
+
+// There's a toolpath for each step of the estimate.
+pub type Plan {
+  pub readonly job: Job,
+  pub readonly estimate: Estimate,
+  pub readonly fence: Fence,
+  pub readonly toolpaths: List<Toolpath>,
+}
+  claim is_sequence_for(@estimate.steps, @job)
+  claim @toolpaths.size == @estimate.steps.size
+  claim every i, path in @toolpaths {
+    every pass in path.passes { is_safe(pass, @estimate.steps[i].access.cutter, @fence) }
+  }
+
+pub fn Plan.new(order: Job) -> Plan {
+  claim identical(result.job, order)
+
+  found = Estimate(order)
+  walls = Fence.around(found.floor)
+  var toolpaths = List<Toolpath>()
+  for i, step in found.steps {
+    earlier = if i == 0 { none } else { some(found.steps[i - 1].access) }
+    toolpaths.push(
+      screened(propose_passes(found.floor, step.access, earlier), step.access.cutter, walls)
+    )
+  }
+
+  Plan { job: order, estimate: found, fence: walls, toolpaths }
+}
+
+fn screened(proposed: [Pass], tool: Cutter, walls: Fence) -> Toolpath {
+  claim every pass in result.passes { is_safe(pass, tool, walls) }
+
+  var passes = List<Pass>()
+  for pass in proposed {
+    if walls.allows(pass, tool) { passes.push(pass) }
+  }
+
+  Toolpath { withheld: proposed.size - passes.size, passes }
+}
