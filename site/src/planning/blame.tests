@@ -1,0 +1,33 @@
+import ../part/outline { Outline }
+import ./fixtures { mill, tray, tray_with_gap }
+
+fn spots_in(drawn: Pocket) -> List<Spot> { tight_spots(drawn, Access(drawn.floor(), mill(12))) }
+
+fn named(drawn: Pocket) -> List<Text> {
+  spots_in(drawn).map(spot => "{spot.cause.name} {spot.place.name()}")
+}
+
+test "only corners that are tighter than the cutter are blamed" {
+  expect named(tray(6, 5.9, 20, 0)) == ["corner B", "corner D"]
+  expect named(tray_with_gap(13)).is_empty()
+}
+
+test "a gap is marked in its middle" {
+  spots = spots_in(tray_with_gap(7))
+  expect spots.size == 1 and spots[0].cause == :gap and spots[0].at.distance(Vec(60, 13.5)) < 1e-6
+}
+
+test "a narrow slot isn't blamed on the corners at its end" {
+  keyed = Outline([
+    (10, 10, 8), (90, 10, 8), (90, 36, 0), (110, 36, 1), (110, 44, 1), (90, 44, 0), (90, 70, 8),
+    (10, 70, 8),
+  ])
+  expect named(Pocket { outlines: [keyed] }) == ["gap C"]
+}
+
+test "a very acute corner needs a little more than the cutter's radius" {
+  wedge = Pocket { outlines: [Outline([(0, 30, 8), (150, 50, 1), (0, 70, 8)])] }
+  changes = roundings_for(wedge, Access(wedge.floor(), mill(12)))
+  expect changes.map(change => change.to) == [6.1]
+  expect named(rounded(wedge, changes)).is_empty()
+}
