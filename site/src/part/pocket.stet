@@ -66,3 +66,14 @@ pub fn Pocket.floor(self) -> Region {
 
   floor
 }
+
+// The same shape, with each corner asking for just the radius that it has. A squeezed corner would
+// otherwise grow or shrink when its neighbor's radius changed.
+pub fn Pocket.settled(self) -> Pocket {
+  var same = self
+  for place in @places() {
+    same.outlines[place.outline].corners[place.index].radius = @radius(place)
+  }
+
+  same
+}

@@ -68,7 +68,7 @@ pub fn radius_for(drawn: Pocket, place: Place, tool: Cutter) -> F64 {
 }
 
 pub fn rounded(drawn: Pocket, changes: [Rounding]) -> Pocket {
-  var changed = drawn
+  var changed = drawn.settled()
   for change in changes {
     changed.outlines[change.place.outline].corners[change.place.index].radius = change.to
   }

@@ -31,3 +31,9 @@ test "a very acute corner needs a little more than the cutter's radius" {
   expect changes.map(change => change.to) == [6.1]
   expect named(rounded(wedge, changes)).is_empty()
 }
+
+test "rounding one corner leaves a squeezed neighbor as it was" {
+  (a, d) = (Place { outline: 0, index: 0 }, Place { outline: 0, index: 3 })
+  changed = rounded(tray(40, 6, 6, 40), [Rounding { place: a, from: 30, to: 6 }])
+  expect changed.radius(d).is_near(30, 1e-9)
+}

@@ -1,0 +1,89 @@
+// What to tell the designer. Each figure here comes from estimating the changed job afresh.
+import ../part/flaws { find_flaw }
+import ../part/pocket { Place }
+import ../shop/cutter { Cutter, usable }
+import ./blame { Rounding, Spot, radius_for, rounded, roundings_for, tight_spots }
+import ./estimate { Estimate, same_area }
+import ./job { Job }
+
+// The spots that force the last cutter, since the next size up can't clean them out.
+pub fn forcing_spots(order: Job, now: Estimate) -> List<Spot> {
+  last = now.cutters().last() else return []
+  larger = now.survey.last_where(found => found.cutter.diameter > last.diameter) else return []
+  if now.steps.size == 1 { [] } else { tight_spots(order.pocket, larger) }
+}
+
+// The spots that even the last cutter can't clean out.
+pub fn missed_spots(order: Job, now: Estimate) -> List<Spot> {
+  last = now.steps.last() else return []
+  tight_spots(order.pocket, last.access)
+}
+
+// `cutters`, `seconds` and `missed_area` are what the job would have after the changes.
+pub data Suggestion {
+  changes: List<Rounding>,
+  dropped: List<Cutter>,
+  cutters: List<Cutter>,
+  seconds: F64,
+  missed_area: F64,
+}
+
+// Radius changes that eliminate a cutter or bring missed metal within reach, the mildest first.
+pub fn suggestions(order: Job) -> List<Suggestion> {
+  now = Estimate(order)
+  last = now.cutters().last() else return []
+  var found = List<Suggestion>(), best = outcome(now, now, [])
+  for target in reverse now.survey {
+    if target.cutter.diameter < last.diameter or not target.fits() { continue }
+    changes = roundings_for(order.pocket, target)
+    if changes.is_empty() { continue }
+    next = outcome(now, Estimate(order.with_pocket(rounded(order.pocket, changes))), changes)
+    if improves_on(best, next) {
+      found.push(next)
+      best = next
+    }
+  }
+
+  found
+}
+
+fn outcome(now: Estimate, then: Estimate, changes: [Rounding]) -> Suggestion {
+  cutters = then.cutters()
+  dropped = now.cutters().filter(tool => not cutters.has(tool))
+  Suggestion {
+    changes,
+    dropped,
+    cutters,
+    seconds: then.seconds(),
+    missed_area: then.missed().area(),
+  }
+}
+
+// A bolder change has to offer more than a milder one did, and may never leave more metal behind.
+fn improves_on(milder: Suggestion, bolder: Suggestion) -> Bool {
+  if bolder.missed_area > milder.missed_area + same_area { return false }
+  if bolder.missed_area < milder.missed_area - same_area { return true }
+  sheds_a_tool =
+    bolder.cutters.size < milder.cutters.size or bolder.dropped.size > milder.dropped.size
+  milder.cutters.size > 1 and sheds_a_tool and bolder.seconds < milder.seconds
+}
+
+// How the job would go with one corner at this radius.
+pub data Price { radius: F64, cutters: List<Cutter>, seconds: F64 }
+
+// A price for each radius at which another cutter gets into a corner, the smallest first.
+pub fn price_list(order: Job, place: Place) -> List<Price> {
+  var prices = List<Price>()
+  if not order.pocket.is_inside_corner(place) { return prices }
+  for tool in reverse usable(order.cutters, order.depth) {
+    radius = radius_for(order.pocket, place, tool)
+    changed =
+      rounded(order.pocket, [Rounding { place, from: order.pocket.radius(place), to: radius }])
+    if changed.radius(place) < radius - 1e-6 or find_flaw(changed) is not none { break }
+    if prices.last()?.radius == radius { continue }
+    then = Estimate(order.with_pocket(changed))
+    prices.push(Price { radius, cutters: then.cutters(), seconds: then.seconds() })
+  }
+
+  prices
+}

@@ -1,0 +1,47 @@
+import ./fixtures { job_for, random_pocket, tray, tray_with_gap }
+
+fn summary(idea: Suggestion) -> Text {
+  changes = idea.changes.map(change => "{change.place.name()}={change.to.to_fixed(1)}").join(" ")
+  "{changes} drops {idea.dropped.map(tool => tool.name()).join(" ")}"
+}
+
+test "the tightest corner forces the last cutter, and a middling one doesn't" {
+  order = job_for(tray(6, 1.5, 4, 6))
+  expect forcing_spots(order, Estimate(order)).map(spot => spot.place.name()) == ["B"]
+  expect missed_spots(order, Estimate(order)).is_empty()
+  expect suggestions(order).map(summary) == ["B=3.0 drops Ø3", "B=6.0 C=6.0 drops Ø6 Ø3"]
+}
+
+test "a sharp corner is first brought within reach" {
+  first = suggestions(job_for(tray(0, 6, 6, 6)))[0]
+  expect summary(first) == "A=1.5 drops " and first.missed_area == 0.0
+}
+
+test "no radius is suggested when it wouldn't help" {
+  expect suggestions(job_for(tray(6, 6, 6, 6))).is_empty()
+  expect suggestions(job_for(tray_with_gap(4))).is_empty()
+  expect suggestions(Job { ..job_for(tray(0, 0, 0, 0)), cutters: [] }).is_empty()
+}
+
+test "a corner has a price for each cutter" {
+  prices = price_list(job_for(tray(2, 6, 6, 6)), Place { outline: 0, index: 0 })
+  expect prices.map(price => (price.radius, price.cutters.size)) == [(1.5, 3), (3.0, 2), (6.0, 1)]
+}
+
+test "taking a suggestion does what it said, and no harm" (seed: u32) {
+  set_time_limit(120s)
+  order = job_for(random_pocket(seed))
+  now = Estimate(order)
+  for idea in suggestions(order) {
+    changed = rounded(order.pocket, idea.changes)
+    expect find_flaw(changed) is none
+    expect idea.changes.all(
+      change => change.to > change.from and changed.radius(change.place).is_near(change.to, 1e-5)
+    )
+    then = Estimate(order.with_pocket(changed))
+    expect not then.cutters().any(tool => idea.dropped.has(tool))
+    gained = now.missed().area() - then.missed().area()
+    expect gained > -1e-5
+    expect gained > 0.0 or (not idea.dropped.is_empty() and then.seconds() < now.seconds())
+  }
+}
