@@ -1,0 +1,4 @@
+// The job that's being edited.
+import ../samples { Sample }
+
+pub var current = Sample.tight_corner.job()
