@@ -34,3 +34,19 @@
 .track { fill: none; stroke: #fff; stroke-opacity: 0.35; stroke-width: calc(0.14 * var(--fine)); }
 .walls { fill: none; stroke: var(--ink); stroke-width: calc(0.4 * var(--fine)); }
 .missed { fill: url(#hatch); stroke: var(--red); stroke-width: calc(0.45 * var(--fine)); }
+.forced { --tone: var(--amber); }
+.out-of-reach { --tone: var(--red); }
+.ring { fill: none; stroke: var(--tone); stroke-width: calc(0.7 * var(--fine)); }
+
+/* The report */
+
+.app h2 { margin: 1.1rem 0 0.5rem; font-size: 1rem; }
+.verdict { display: grid; gap: 0.5rem; }
+.verdict p { margin: 0; }
+.price strong { font-size: 2.4rem; line-height: 1; font-variant-numeric: tabular-nums; }
+.finding { padding: 0.6rem 0.8rem; border-radius: var(--radius); background: color-mix(in srgb, var(--tone, #4fd1b5) 20%, transparent); }
+.sequence, .suggestions { display: grid; gap: 0.6rem; margin: 0; padding: 0; list-style: none; }
+.sequence li { display: grid; grid-template-columns: 3.5rem 1fr auto; gap: 0.15rem; align-items: baseline; margin: 0; }
+.time-bar { grid-column: 1 / -1; height: 0.5rem; min-width: 0.5rem; border-radius: 0.25rem; }
+.suggestions li { display: grid; grid-template-columns: 1fr auto auto; gap: 0.75rem; align-items: center; margin: 0; }
+.suggestions small { display: block; }

@@ -1,4 +1,8 @@
+import widgets/menus
+import ./samples { Sample }
+import ./state/editor
 import ./views/drawing { Drawing }
+import ./views/report { Sequence, Suggestions, Verdict }
 
 view Page() {
   <div class="app">
@@ -7,9 +11,28 @@ view Page() {
         <h1>"What the Cutter Misses"</h1>
         <p>"A round cutter can't make a corner tighter than itself. See what that costs."</p>
       </hgroup>
+      <Toolbar/>
     </header>
     <main>
       <section class="bench" aria-label="Drawing"><Drawing/></section>
+      <section class="report" aria-label="Plan"><Verdict/><Sequence/><Suggestions/></section>
     </main>
+  </div>
+}
+
+view Toolbar() {
+  <div class="row">
+    <button class="ghost" disabled={not editor.history.can_undo()} on.click={editor.step_back()}>
+      "Undo"
+    </button>
+    <button class="ghost" disabled={not editor.history.can_redo()} on.click={editor.step_forward()}>
+      "Redo"
+    </button>
+    <menus.Menu>
+      view label() { "Examples" }
+      for sample in Sample.all {
+        <menus.MenuItem on.click={editor.commit(sample.job())}>{sample.title}</menus.MenuItem>
+      }
+    </menus.Menu>
   </div>
 }

@@ -1,7 +1,7 @@
 // The block, seen from above.
 import ../part/pocket { block }
 import ../state/results
-import ./floor { FinishedFloor, Missed }
+import ./floor { FinishedFloor, Missed, Rings }
 import ./paths { region_path }
 
 pub view Drawing() {
@@ -17,6 +17,7 @@ pub view Drawing() {
     <FinishedFloor/>
     <path class="walls" d={region_path(results.planned.estimate.floor)}/>
     <Missed/>
+    <Rings/>
   </svg>
 }
 

@@ -27,3 +27,13 @@ pub view FinishedFloor() {
 pub view Missed() {
   if not results.missed.is_empty() { <path class="missed" d={region_path(results.missed)}/> }
 }
+
+// A sliver of metal is easy to overlook, so each spot that matters has a ring round it.
+pub view Rings() {
+  for i, spot in results.forcing_spots key i {
+    <circle class="ring forced" cx={spot.at.x} cy={-spot.at.y} r="7.5"/>
+  }
+  for i, spot in results.missed_spots key i {
+    <circle class="ring out-of-reach" cx={spot.at.x} cy={-spot.at.y} r="6"/>
+  }
+}

@@ -1,0 +1,120 @@
+// The cost, the tool sequence, and the radius changes that would shorten it.
+import ../geometry/units { mm_text }
+import ../planning/advice { Suggestion }
+import ../planning/blame { Spot, rounded }
+import ../shop/cutter { Cutter }
+import ../state/editor
+import ../state/results
+import ./colors { step_color }
+
+fn cost_text(seconds: F64) -> Text { "${editor.current.cost(seconds).to_fixed(2)}" }
+
+fn time_text(seconds: F64) -> Text { "{(seconds / 60.0).to_fixed(1)} min" }
+
+fn area_text(area: F64) -> Text {
+  if area < 0.1 { "under 0.1 mm²" } else { "{area.to_fixed(1)} mm²" }
+}
+
+fn spots_text(spots: [Spot]) -> Text {
+  spots
+    .map(spot => if spot.cause == :corner {
+      "corner {spot.place.name()}"
+    } else {
+      "the gap near {spot.place.name()}"
+    })
+    .join(", ")
+}
+
+fn cutters_text(cutters: [Cutter], joint: Str) -> Text {
+  cutters.map(tool => tool.name()).join(joint)
+}
+
+pub view Verdict() {
+  live found = results.planned.estimate
+
+  <div class="verdict">
+    if @found.steps.last() is some(last) {
+      <p class="price">
+        <strong>{cost_text(@found.seconds())}</strong>" for {time_text(@found.seconds())}"
+      </p>
+      if not results.forcing_spots.is_empty() {
+        share = (100.0 * last.seconds / @found.seconds()).to_fixed(0)
+        <p class="finding forced">
+          <strong>
+            "The {last.access.cutter.name()} cutter is forced by {spots_text(results.forcing_spots)}."
+          </strong>
+          " It takes {share}% of the time to clear {area_text(last.area)}."
+        </p>
+      }
+      if not results.missed.is_empty() {
+        <p class="finding out-of-reach">
+          <strong>"No cutter reaches {area_text(results.missed.area())}."</strong>
+          " See {spots_text(results.missed_spots)}."
+        </p>
+      } else if @found.steps.size == 1 {
+        <p class="finding">"One cutter clears the whole pocket."</p>
+      }
+    } else {
+      <p class="finding out-of-reach">
+        "No cutter on hand both reaches the floor and fits the pocket."
+      </p>
+    }
+    if results.planned.toolpaths.any(path => path.withheld > 0) {
+      <p class="finding out-of-reach">
+        "A pass came too near a wall and was withheld. Its metal stays red."
+      </p>
+    }
+  </div>
+}
+
+pub view Sequence() {
+  live found = results.planned.estimate
+
+  if not @found.steps.is_empty() { <h2>"Tool sequence"</h2> }
+  <ol class="sequence">
+    for i, step in @found.steps key i {
+      <li>
+        <strong>{step.access.cutter.name()}</strong>
+        <small>"{area_text(step.area)}, {step.layers.with_noun("layer", "layers")}"</small>
+        <span>{time_text(step.seconds)}</span>
+        <div
+          class="time-bar"
+          style.width="{100.0 * step.seconds / @found.seconds()}%"
+          style.background-color={step_color(i, @found.steps.size)}
+        ></div>
+      </li>
+    }
+  </ol>
+}
+
+pub view Suggestions() {
+  <h2>"Ask the designer"</h2>
+  if results.suggestions.is_empty() { <p class="muted">"There's no radius change to suggest."</p> }
+  <ul class="suggestions" tabindex="-1">
+    for i, idea in results.suggestions key i { <Idea idea={idea} number={i + 1}/> }
+  </ul>
+}
+
+view Idea(idea: Suggestion, number: Int) {
+  changes = idea.changes.map(change => "{change.place.name()} to R{mm_text(change.to)}").join(", ")
+  gain: Text = if idea.dropped.is_empty() {
+    "Reaches more metal"
+  } else {
+    "Drops {cutters_text(idea.dropped, ", ")}"
+  }
+
+  <li>
+    <div>
+      <strong>"Round {changes}"</strong>
+      <small>"{gain}. Uses {cutters_text(idea.cutters, " → ")}."</small>
+    </div>
+    <span>{cost_text(idea.seconds)}</span>
+    <button class="small" aria-label="Apply suggestion {number}" on.click={apply(idea)}>
+      "Apply"
+    </button>
+  </li>
+}
+
+fn apply(idea: Suggestion) {
+  editor.commit(editor.current.with_pocket(rounded(editor.current.pocket, idea.changes)))
+}
