@@ -23,20 +23,28 @@
   .app main { grid-template-columns: minmax(0, 1fr); }
 }
 
-/* The drawing. Its lengths are in millimeters, and --fine is one that shrinks as it's zoomed. */
+/* The drawing. Its lengths are in millimeters. */
 
-#drawing { --fine: calc(1px * var(--scale, 1)); display: block; width: 100%; user-select: none; touch-action: none; }
+#drawing { display: block; width: 100%; user-select: none; touch-action: none; }
 #drawing path { stroke-linecap: round; stroke-linejoin: round; }
 #drawing .block { fill: url(#steel); }
 #drawing .grid { fill: url(#grid); }
 .uncut { fill: url(#hatch); }
 .sweep { fill: none; }
-.track { fill: none; stroke: #fff; stroke-opacity: 0.35; stroke-width: calc(0.14 * var(--fine)); }
-.walls { fill: none; stroke: var(--ink); stroke-width: calc(0.4 * var(--fine)); }
-.missed { fill: url(#hatch); stroke: var(--red); stroke-width: calc(0.45 * var(--fine)); }
+.track { fill: none; stroke: #fff; stroke-opacity: 0.35; stroke-width: 0.14px; }
+.walls { fill: none; stroke: var(--ink); stroke-width: 0.4px; }
+.missed { fill: url(#hatch); stroke: var(--red); stroke-width: 0.45px; }
 .forced { --tone: var(--amber); }
 .out-of-reach { --tone: var(--red); }
-.ring { fill: none; stroke: var(--tone); stroke-width: calc(0.7 * var(--fine)); }
+.ring { fill: none; stroke: var(--tone); stroke-width: 0.7px; }
+#drawing text { fill: var(--ink); font-size: 2.4px; font-weight: 600; text-anchor: middle; dominant-baseline: middle; pointer-events: none; }
+.grab { fill: none; stroke: transparent; stroke-width: 2.6px; cursor: grab; outline: none; }
+.grab:hover, .grab.picked { stroke: color-mix(in srgb, var(--picked) 25%, transparent); }
+.grab-island { fill: transparent; cursor: move; }
+.grab-corner { fill: #fff; stroke: var(--ink); stroke-width: 0.25px; }
+.grab-corner:hover, .grab-corner.picked { fill: var(--picked); }
+.inspector label { display: flex; gap: 0.5rem; align-items: center; white-space: nowrap; }
+.inspector input { width: 5rem; }
 
 /* The report */
 

@@ -1,11 +1,21 @@
+import extra/zoomable { Zoomable }
 import widgets/menus
 import ./samples { Sample }
 import ./state/editor
 import ./views/drawing { Drawing }
+import ./views/handles { pointer_at }
+import ./views/inspector { Inspector }
 import ./views/report { Sequence, Suggestions, Verdict }
 
 view Page() {
-  <div class="app">
+  // The whole page follows a drag, since an arc's own handle goes when its radius reaches 0.
+  <div
+    class="app"
+    on.pointermove={editor.drag_to(event.id, pointer_at(event))}
+    on.pointerup={editor.end_drag(event.id)}
+    on.pointercancel={editor.cancel_drag()}
+    on.keydown.escape={editor.cancel_drag()}
+  >
     <header class="masthead">
       <hgroup>
         <h1>"What the Cutter Misses"</h1>
@@ -14,7 +24,9 @@ view Page() {
       <Toolbar/>
     </header>
     <main>
-      <section class="bench" aria-label="Drawing"><Drawing/></section>
+      <section class="bench" aria-label="Drawing">
+        <Zoomable label="The block"><Drawing/></Zoomable><Inspector/>
+      </section>
       <section class="report" aria-label="Plan"><Verdict/><Sequence/><Suggestions/></section>
     </main>
   </div>

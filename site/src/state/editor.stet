@@ -1,17 +1,84 @@
-// The job that's being edited, and its history.
+// The job that's being edited, its history, and the drag that's under way.
 import extra/undo
+import ../geometry/vec { Vec }
+import ../part/edits { Grip, dragged }
+import ../part/flaws { find_flaw }
+import ../part/pocket { Pocket }
 import ../planning/job { Job }
 import ../samples { Sample }
 
+// `preview` is the latest shape of the drag that had no flaw.
+data Drag { grip: Grip, pointer: Int, from: Vec, preview: Pocket }
+
 pub var current = Sample.tight_corner.job()
 pub var history = undo.History<Job>.new()
+pub var refusal = ""
+var picked: Grip? = none
+var drag: Drag? = none
+
+pub live shown = @current.with_pocket(@drag?.preview else @current.pocket)
+
+// What was picked may have gone since, as after an Undo.
+pub live selected: Grip? = if @picked is some(grip) and @current.pocket.places().has(grip.place) {
+  some(grip)
+} else {
+  none
+}
 
 pub fn commit(next: Job) {
+  cancel_drag()
   if next == @current { return }
   @history.record(@current)
   @current = next
 }
 
-pub fn step_back() { @history.undo(edit @current) }
+pub fn reshape(next: Pocket) {
+  if find_flaw(next) is some(flaw) {
+    @refusal = flaw.message
+  } else {
+    commit(@current.with_pocket(next))
+  }
+}
 
-pub fn step_forward() { @history.redo(edit @current) }
+pub fn step_back() {
+  cancel_drag()
+  @history.undo(edit @current)
+}
+
+pub fn step_forward() {
+  cancel_drag()
+  @history.redo(edit @current)
+}
+
+pub fn select(grip: Grip?) { @picked = grip }
+
+pub fn add_island() {
+  if edits.with_island(@current.pocket) is some(next) {
+    reshape(next)
+  } else {
+    @refusal = "There's no room for another island."
+  }
+}
+
+pub fn begin_drag(grip: Grip, pointer: Int, from: Vec) {
+  select(grip)
+  @drag = Drag { grip, pointer, from, preview: @current.pocket }
+}
+
+pub fn drag_to(pointer: Int, to: Vec) {
+  held = copy @drag else return
+  if held.pointer != pointer { return }
+  preview = dragged(@current.pocket, held.grip, to - held.from)
+  flaw = find_flaw(preview)
+  @refusal = flaw?.message else ""
+  if flaw is none { @drag = Drag { ..held, preview } }
+}
+
+pub fn end_drag(pointer: Int) {
+  if @drag?.pointer == pointer { commit(copy @shown) }
+}
+
+pub fn cancel_drag() {
+  @drag = none
+  @refusal = ""
+}

@@ -3,8 +3,10 @@ import ../planning/advice
 import ../planning/plan { Plan }
 import ./editor
 
-pub live planned = Plan(editor.current)
+pub live planned = Plan(editor.shown)
 pub live missed = @planned.estimate.missed()
 pub live forcing_spots = advice.forcing_spots(@planned.job, @planned.estimate)
 pub live missed_spots = advice.missed_spots(@planned.job, @planned.estimate)
+
+// These take several estimates, so they wait for a drag to end.
 pub live suggestions = advice.suggestions(editor.current)

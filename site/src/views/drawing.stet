@@ -2,6 +2,7 @@
 import ../part/pocket { block }
 import ../state/results
 import ./floor { FinishedFloor, Missed, Rings }
+import ./handles { Handles }
 import ./paths { region_path }
 
 pub view Drawing() {
@@ -18,6 +19,7 @@ pub view Drawing() {
     <path class="walls" d={region_path(results.planned.estimate.floor)}/>
     <Missed/>
     <Rings/>
+    <Handles/>
   </svg>
 }
 

@@ -1,0 +1,77 @@
+// The parts of the drawing that can be dragged, or moved with the arrow keys.
+import page
+import ../geometry/units { mm_text }
+import ../geometry/vec { Vec }
+import ../part/edits { Grip, Handle, dragged }
+import ../part/pocket { Place, block }
+import ../state/editor
+import ./paths { curves_path }
+
+pub fn pointer_at(event: PointerEvent) -> Vec {
+  frame = page.rect("#drawing") else panic("the drawing is always there")
+  Vec(event.client_x - frame.x, frame.y + frame.height - event.client_y)
+    * (block.x / max(frame.width, 1.0))
+}
+
+fn nudge(grip: Grip, event: KeyEvent) {
+  pull = match event.key {
+    "ArrowLeft" => Vec(-0.5, 0)
+    "ArrowRight" => Vec(0.5, 0)
+    "ArrowUp" => Vec(0, 0.5)
+    "ArrowDown" => Vec(0, -0.5)
+    else => return
+  }
+
+  event.prevent_default()
+  editor.reshape(dragged(editor.current.pocket, grip, pull))
+}
+
+pub view Handles() {
+  live drawn = editor.shown.pocket
+
+  for place in @drawn.places() key place.name() {
+    shape = @drawn.outlines.get(place.outline) else continue
+    if place.outline > 0 and place.index == 0 {
+      <Grab handle={:island} place={place} path={curves_path(shape.curves())}/>
+    }
+    if shape.straight(place.index) is some(side) {
+      <Grab handle={:side} place={place} path={curves_path([side])}/>
+    }
+    if shape.arc(place.index) is some(arc) {
+      <Grab handle={:arc} place={place} path={curves_path([arc])}/>
+    }
+  }
+
+  // A corner's knob stands back in the wall, so that it never hides the metal in the corner.
+  for place in @drawn.places() key place.name() {
+    if place.outline >= @drawn.outlines.size { continue }
+    knob = @drawn.apex(place) + @drawn.into_wall(place) * 3.2
+    <Grab handle={:corner} place={place} path="M{knob.x - 1.3} {-knob.y}l1.3 1.3 1.3-1.3-1.3-1.3Z"/>
+    label = knob + @drawn.into_wall(place) * 4.5
+    if place.outline == 0 or @drawn.is_inside_corner(place) {
+      <text x={label.x} y={-label.y}>
+        "{place.name()} R{mm_text(@drawn.radius(place).round_to(2))}"
+      </text>
+    }
+  }
+}
+
+view Grab(handle: Handle, place: Place, path: Str) {
+  live grip = Grip { handle, place }
+
+  <path
+    class="grab grab-{handle.name}"
+    class.picked={editor.selected == @grip}
+    d={path}
+    role="button"
+    tabindex="0"
+    aria-label="{handle.name} {place.name()}"
+    on.focus={editor.select(@grip)}
+    on.keydown={nudge(@grip, event)}
+    on.pointerdown={
+      event.stop_propagation()
+      if event.button == 0 { editor.begin_drag(@grip, event.id, pointer_at(event)) }
+    }
+    on.pointermove={}
+  />
+}

@@ -1,0 +1,45 @@
+// The controls under the drawing, for whatever is picked in it.
+import ../part/edits { with_corner_after, without }
+import ../part/pocket { Place }
+import ../planning/blame { Rounding, rounded }
+import ../state/editor
+
+fn set_radius(place: Place, to: F64) {
+  drawn = editor.current.pocket
+  editor.reshape(rounded(drawn, [Rounding { place, from: drawn.radius(place), to }]))
+}
+
+pub view Inspector() {
+  <div class="row inspector">
+    if editor.selected is some(grip) {
+      if grip.handle == :side {
+        <button on.click={editor.reshape(with_corner_after(editor.current.pocket, grip.place))}>
+          "Add a corner"
+        </button>
+      } else {
+        if grip.handle != :island {
+          <label key={grip.place.name()}>
+            "Radius of {grip.place.name()}"
+            <input
+              inputmode="decimal"
+              value={editor.shown.pocket.radius(grip.place).round_to(3)}
+              on.change={set_radius(grip.place, value)}
+            />
+          </label>
+        }
+        <button
+          on.click={
+            editor.reshape(without(editor.current.pocket, grip))
+            editor.select(none)
+          }
+        >
+          if grip.handle == :island { "Remove island" } else { "Remove corner" }
+        </button>
+      }
+    } else {
+      <span class="muted">"Drag a line, an arc, a corner's diamond or an island."</span>
+    }
+    <span class="danger" role="status">{editor.refusal}</span>
+    <button class="end" on.click={editor.add_island()}>"Add an island"</button>
+  </div>
+}
