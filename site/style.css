@@ -58,3 +58,14 @@
 .time-bar { grid-column: 1 / -1; height: 0.5rem; min-width: 0.5rem; border-radius: 0.25rem; }
 .suggestions li { display: grid; grid-template-columns: 1fr auto auto; gap: 0.75rem; align-items: center; margin: 0; }
 .suggestions small { display: block; }
+
+/* The settings and the cutters */
+
+.settings { display: grid; grid-template-columns: repeat(3, minmax(0, 9rem)); gap: 0.75rem; }
+.settings input { width: 100%; }
+.crib { margin-bottom: 0.6rem; }
+.crib input { width: 4.5rem; text-align: end; }
+
+@media (min-width: 60.01rem) {
+  .bench { position: sticky; top: 0.75rem; }
+}

@@ -1,7 +1,9 @@
 import extra/zoomable { Zoomable }
 import widgets/menus
+import widgets/toasts
 import ./samples { Sample }
 import ./state/editor
+import ./views/crib { Crib, Settings }
 import ./views/drawing { Drawing }
 import ./views/handles { pointer_at }
 import ./views/inspector { Inspector }
@@ -25,10 +27,11 @@ view Page() {
     </header>
     <main>
       <section class="bench" aria-label="Drawing">
-        <Zoomable label="The block"><Drawing/></Zoomable><Inspector/>
+        <Zoomable label="The block"><Drawing/></Zoomable><Inspector/><div><Settings/></div>
       </section>
-      <section class="report" aria-label="Plan"><Verdict/><Sequence/><Suggestions/></section>
+      <section class="report" aria-label="Plan"><Verdict/><Sequence/><Suggestions/><Crib/></section>
     </main>
+    <toasts.ToastList/>
   </div>
 }
 
