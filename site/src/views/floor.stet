@@ -31,9 +31,9 @@ pub view Missed() {
 // A sliver of metal is easy to overlook, so each spot that matters has a ring round it.
 pub view Rings() {
   for i, spot in results.forcing_spots key i {
-    <circle class="ring forced" cx={spot.at.x} cy={-spot.at.y} r="7.5"/>
+    <circle class="ring forced" cx={spot.at.x} cy={-spot.at.y} r="5.2"/>
   }
   for i, spot in results.missed_spots key i {
-    <circle class="ring out-of-reach" cx={spot.at.x} cy={-spot.at.y} r="6"/>
+    <circle class="ring out-of-reach" cx={spot.at.x} cy={-spot.at.y} r="4.2"/>
   }
 }
