@@ -18,6 +18,18 @@ pub fn crossings(a: Curve, b: Curve) -> List<Vec> {
   points
 }
 
+// Whether an arc comes within `limit` of another curve, at a point where the two run side by side.
+// Rounding decides whether `crossings` sees curves that only touch there.
+pub fn grazes(rounded: Curve, other: Curve, limit: F64) -> Bool {
+  arc = rounded.arc else return false
+  across = if other.arc is some(far) { far.center - arc.center } else { other.heading(0.0).left() }
+  if across.length() < speck { return false }
+  reach = across.unit() * arc.radius
+  [arc.center + reach, arc.center - reach].any(
+    point => is_abreast(rounded, point) and other.is_within(limit, point)
+  )
+}
+
 fn is_abreast(curve: Curve, point: Vec) -> Bool {
   slack = speck / curve.length()
   -slack <= curve.share_at(point) <= 1.0 + slack

@@ -1,5 +1,5 @@
 // What makes a drawing something other than a pocket.
-import ../geometry/crossings { crossings, speck }
+import ../geometry/crossings { crossings, grazes, speck }
 import ../geometry/curve { Curve }
 import ../geometry/region { Region }
 import ./outline { Outline }
@@ -11,6 +11,9 @@ pub const most_islands = 6
 pub const largest_radius = 100.0
 const shortest_side = 0.5
 const sharpest_turn_degrees = 170.0
+
+// Walls that come this near are touching. `Region.shrunk` would step over a gap of three specks.
+const touching = 10.0 * speck
 
 pub table Flaw | message: Str {
   few_corners  | "An outline needs at least three corners."
@@ -57,8 +60,12 @@ fn flaw_of_corners(shape: Outline) -> Flaw? {
 }
 
 fn do_walls_meet(a: Curve, b: Curve) -> Bool {
-  if a.start.distance(b.start) > a.length() + b.length() + speck { return false }
-  a.is_within(speck, b.start) or b.is_within(speck, a.start) or not crossings(a, b).is_empty()
+  if a.start.distance(b.start) > a.length() + b.length() + touching { return false }
+  a.is_within(touching, b.start)
+    or b.is_within(touching, a.start)
+    or grazes(a, b, touching)
+    or grazes(b, a, touching)
+    or not crossings(a, b).is_empty()
 }
 
 fn meets_itself(walls: [Curve]) -> Bool {

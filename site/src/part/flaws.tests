@@ -32,3 +32,25 @@ test "an island has to stand alone on the floor" {
   expect flaw_with([square(10, 10, 89)]) == :stray_island
   expect flaw_with([square(30, 30, 40), square(40, 40, 10)]) == :stray_island
 }
+
+// Each of these touches in the middle of an arc, where rounding may leave no crossing to find.
+test "a round island can't touch a slanted wall" {
+  slanted = Outline([(10, 10, 0), (100, 22, 0), (136, 70, 0), (10, 90, 0)])
+  for along in 0..10 {
+    low = Vec(118, 58) - Vec(1.5, 2) * F64(along)
+    for (left, expected) in [(0.0, some(Flaw.walls_meet)), (0.001, none)] {
+      boss = Outline.box(low - Vec(left, 0), low + Vec(12.0 - left, 12), 6)
+      expect find_flaw(Pocket { outlines: [slanted, boss] }) == expected
+    }
+  }
+}
+
+test "two round islands can't touch" {
+  for step in 0..20 {
+    low = Vec(30, 30) + Vec(0.1, 0.7) * F64(step)
+    for (right, expected) in [(0.0, some(Flaw.walls_meet)), (0.001, none)] {
+      other = low + Vec(6.0 + right, 8)
+      expect flaw_with([low, other].map(at => Outline.box(at, at + 10.0, 5))) == expected
+    }
+  }
+}
