@@ -1,4 +1,5 @@
-import ./fixtures { job_for, mill, tray, tray_with_gap }
+import ../geometry/vec { Vec }
+import ./fixtures { job_for, mill, points_near_walls, random_job, tray, tray_with_gap }
 
 fn tools(order: Job) -> Text { Estimate(order).cutters().map(tool => tool.name()).join(" ") }
 
@@ -28,4 +29,25 @@ test "with no cutter that reaches and fits, the whole floor is missed" {
   }
 
   expect tools(Job { ..order, cutters: [mill(50), mill(6)] }) == "Ø6"
+}
+
+// This tries the cutter at places all round the point, and shrinks no region.
+fn can_stand_over(floor: Region, tool: Cutter, point: Vec) -> Bool {
+  List
+    .filled_by(24, i => point + Vec.toward(F64(i)) * tool.radius())
+    .any(
+      center => not floor.has_edge_within(tool.radius() + 0.01, center) and floor.contains(center)
+    )
+}
+
+test "metal isn't called missed if a cutter on hand could get at it" (seed: u32) {
+  set_time_limit(120s)
+  order = random_job(seed)
+  (floor, missed) = (order.pocket.floor(), Estimate(order).missed())
+  for point in points_near_walls(floor, seed) {
+    if not missed.contains(point) { continue }
+    for tool in order.cutters {
+      expect tool.reach < order.depth or not can_stand_over(floor, tool, point)
+    }
+  }
 }

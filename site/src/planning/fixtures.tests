@@ -1,10 +1,14 @@
 // Pockets and cutters for the tests to share.
 import random
+import ../geometry/region { Region }
 import ../geometry/vec { Vec }
+import ../part/edits { Grip, Handle, dragged, with_corner_after, with_island, without }
 import ../part/flaws { find_flaw }
 import ../part/outline { Corner, Outline }
 import ../part/pocket { Pocket }
+import ../samples { Sample }
 import ../shop/cutter { Cutter }
+import ./blame { Rounding, rounded }
 import ./job { Job }
 
 pub fn mill(diameter: Int, reach: Int = 30) -> Cutter {
@@ -48,4 +52,51 @@ pub fn random_pocket(seed: u32) -> Pocket {
 pub fn job_for(drawn: Pocket) -> Job {
   cutters = [mill(3, reach: 20), mill(12, reach: 36), mill(6, reach: 24)]
   Job { pocket: drawn, depth: 18_000, metal: :steel, cutters, rate: 120 }
+}
+
+// An example, after some of the edits that the page offers.
+pub fn edited_pocket(seed: u32) -> Pocket {
+  var dice = random.new(seed), drawn = Sample.all[dice.below(Sample.all.size)].job().pocket
+  for _ in 0..dice.below(30) {
+    place = drawn.places()[dice.below(drawn.places().size)]
+    grip = Grip { handle: Handle.all[dice.below(Handle.all.size)], place }
+    pull = Vec(dice.float() - 0.5, dice.float() - 0.5) * [2.0, 20.0, 80.0][dice.below(3)]
+    radius = [0.0, 0.001, 0.3, 1.5, 3.175, 8.0, 100.0][dice.below(7)]
+    changed = match dice.below(10) {
+      0 => without(drawn, grip)
+      1 => with_island(drawn) else drawn
+      2 | 3 => with_corner_after(drawn, place)
+      4 | 5 => rounded(drawn, [Rounding { place, from: drawn.radius(place), to: radius }])
+      else => dragged(drawn, grip, pull)
+    }
+
+    if find_flaw(changed) is none { drawn = changed }
+  }
+
+  drawn
+}
+
+// The cutters are in no order. Some are too short or too wide, and some share a diameter.
+pub fn random_job(seed: u32) -> Job {
+  var dice = random.new(Int(seed) + 1), cutters = List<Cutter>()
+  sizes = [500, 1001, 2000, 3000, 3175, 6000, 6350, 10_000, 12_000, 16_000, 25_400, 50_000]
+  for _ in 0..dice.below(7) {
+    reach = [17_999, 18_000, 30_000, 60_000][dice.below(4)]
+    cutters.push(Cutter { diameter: sizes[dice.below(sizes.size)], reach })
+  }
+
+  drawn = if dice.below(2) == 0 { random_pocket(seed) } else { edited_pocket(seed) }
+  Job { ..job_for(drawn), cutters }
+}
+
+// Mistakes gather where walls meet, so most of these are close to there, on either side.
+pub fn points_near_walls(floor: Region, seed: u32) -> List<Vec> {
+  var dice = random.new(seed), points = List<Vec>()
+  for wall in floor.edges() {
+    for spread in [0.5, 3.0, 30.0] {
+      points.push(wall.start + Vec.toward(dice.float() * 7.0) * (dice.float() * spread))
+    }
+  }
+
+  points
 }

@@ -1,9 +1,8 @@
-import random
 import ../geometry/curve { Curve, line }
 import ../geometry/vec { Vec }
 import ./access { skin }
 import ./fence { to_vec }
-import ./fixtures { job_for, mill, random_pocket, tray }
+import ./fixtures { job_for, mill, points_near_walls, random_job, random_pocket, tray }
 
 fn moves_of(path: Toolpath) -> List<Curve> {
   path.passes.flat_map(pass => pass.moves.map(move => line(to_vec(move.from), to_vec(move.to))))
@@ -16,34 +15,38 @@ test "a pass through a wall is withheld" {
   expect screened([bad, good], mill(6), walls) == Toolpath { passes: [good], withheld: 1 }
 }
 
+fn random_plans(seed: u32) -> List<Plan> {
+  [Plan(job_for(random_pocket(seed))), Plan(random_job(seed))]
+}
+
 // The claims are about chords, and would hold of a plan that had no passes at all.
 test "no pass is withheld, and none gouges the true arcs" (seed: u32) {
   set_time_limit(120s)
-  made = Plan(job_for(random_pocket(seed)))
-  for i, path in made.toolpaths {
-    radius = made.estimate.steps[i].access.cutter.radius()
-    expect path.withheld == 0 and not path.passes.is_empty()
-    for move in moves_of(path) {
-      expect not made.estimate.floor.has_edge_within(radius, move.start)
-      expect not made.estimate.floor.has_edge_within(radius, move.middle())
+  for made in random_plans(seed) {
+    floor = made.job.pocket.floor()
+    for i, path in made.toolpaths {
+      radius = made.estimate.steps[i].access.cutter.radius()
+      expect path.withheld == 0 and not path.passes.is_empty()
+      expect path.passes.all(pass => floor.contains(to_vec(pass.moves[0].from)))
+      for move in moves_of(path) {
+        expect not floor.has_edge_within(radius, move.start)
+        expect not floor.has_edge_within(radius, move.middle())
+      }
     }
   }
 }
 
 test "every point of the floor is either cut by a pass or reported as missed" (seed: u32) {
   set_time_limit(120s)
-  made = Plan(job_for(random_pocket(seed)))
-  (floor, missed) = (made.estimate.floor, made.estimate.missed())
-  sweeps = List.filled_by(
-    made.toolpaths.size,
-    i => (made.estimate.cutters()[i].radius(), moves_of(made.toolpaths[i])),
-  )
-  var dice = random.new(seed)
-  for wall in floor.edges() {
-    for spread in [0.5, 3.0, 30.0] {
-      point = wall.start + Vec.toward(dice.float() * 7.0) * (dice.float() * spread)
+  for made in random_plans(seed) {
+    (floor, missed) = (made.job.pocket.floor(), made.estimate.missed())
+    sweeps = List.filled_by(
+      made.toolpaths.size,
+      i => (made.estimate.cutters()[i].radius(), moves_of(made.toolpaths[i])),
+    )
+    for point in points_near_walls(floor, seed) {
       if missed.contains(point) {
-        expect not is_swept(sweeps, point, 0)
+        expect floor.contains(point) and not is_swept(sweeps, point, 0)
       } else if floor.contains(point) {
         expect is_swept(sweeps, point, skin + 0.003)
       }
