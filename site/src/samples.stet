@@ -15,12 +15,8 @@ pub table Sample | title: Str {
 
 pub fn Sample.job(self) -> Job {
   depth = if self == :too_deep { 30_000 } else { 18_000 }
-  Job {
-    pocket: Pocket { outlines: @outlines() },
-    depth,
-    metal: :steel,
-    cutters: usual_cutters(),
-    rate: 120,
+  Job(Pocket { outlines: @outlines() }, depth, :steel, usual_cutters(), rate: 120) catch _ {
+    panic("an example has a flaw")
   }
 }
 

@@ -29,6 +29,10 @@ pub table Flaw | message: Str {
 
 // Nothing else may be asked of a pocket until this has found nothing wrong with it.
 pub fn find_flaw(drawn: Pocket) -> Flaw? {
+  claim if result is none {
+    1 <= drawn.outlines.size <= 7 and every shape in drawn.outlines { is_on_block(shape) }
+  }
+
   if drawn.outlines.is_empty() { return :few_corners }
   if drawn.outlines.size > most_islands + 1 { return :many_islands }
   for shape in drawn.outlines {
@@ -46,7 +50,16 @@ pub fn find_flaw(drawn: Pocket) -> Flaw? {
   none
 }
 
+// It has from 3 to 26 corners, and each is on the block and has a radius of up to 100 mm.
+pub spec fn is_on_block(shape: Outline) -> Bool {
+  3 <= shape.corners.size <= 26 and every corner in shape.corners {
+    0.0 <= corner.at.x <= 160.0 and 0.0 <= corner.at.y <= 100.0 and 0.0 <= corner.radius <= 100.0
+  }
+}
+
 fn flaw_of_corners(shape: Outline) -> Flaw? {
+  claim if result is none { is_on_block(shape) }
+
   if shape.corners.size < 3 { return :few_corners }
   if shape.corners.size > most_corners { return :many_corners }
   for i, corner in shape.corners {

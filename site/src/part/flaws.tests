@@ -1,4 +1,5 @@
 import ../geometry/vec { Vec }
+import ../planning/fixtures { random_job }
 
 fn flaw_of(corners: [(F64, F64, F64)]) -> Flaw? {
   find_flaw(Pocket { outlines: [Outline(corners)] })
@@ -51,6 +52,18 @@ test "two round islands can't touch" {
     for (right, expected) in [(0.0, some(Flaw.walls_meet)), (0.001, none)] {
       other = low + Vec(6.0 + right, 8)
       expect flaw_with([low, other].map(at => Outline.box(at, at + 10.0, 5))) == expected
+    }
+  }
+}
+
+// Where walls cross, or an island strays, some stretch of wall has the same thing on both sides.
+test "each wall of a pocket that passes has floor on one side and metal on the other" (seed: u32) {
+  set_time_limit(120s)
+  floor = random_job(seed).pocket.floor()
+  for wall in floor.edges() {
+    for share in [0.1, 0.5, 0.9] {
+      (point, left) = (wall.at(share), wall.heading(share).left() * speck)
+      expect floor.contains(point + left) and not floor.contains(point - left)
     }
   }
 }

@@ -1,5 +1,4 @@
 // What to tell the designer. Each figure here comes from estimating the changed job afresh.
-import ../part/flaws { find_flaw }
 import ../part/pocket { Place }
 import ../shop/cutter { Cutter, usable }
 import ./blame { Rounding, Spot, radius_for, rounded, roundings_for, tight_spots }
@@ -37,7 +36,8 @@ pub fn suggestions(order: Job) -> List<Suggestion> {
     if target.cutter.diameter < last.diameter or not target.fits() { continue }
     changes = roundings_for(order.pocket, target)
     if changes.is_empty() { continue }
-    next = outcome(now, Estimate(order.with_pocket(rounded(order.pocket, changes))), changes)
+    changed = order.with_pocket(rounded(order.pocket, changes)) catch _ { continue }
+    next = outcome(now, Estimate(changed), changes)
     if improves_on(best, next) {
       found.push(next)
       best = next
@@ -77,11 +77,11 @@ pub fn price_list(order: Job, place: Place) -> List<Price> {
   if not order.pocket.is_inside_corner(place) { return prices }
   for tool in reverse usable(order.cutters, order.depth) {
     radius = radius_for(order.pocket, place, tool)
-    changed =
-      rounded(order.pocket, [Rounding { place, from: order.pocket.radius(place), to: radius }])
-    if changed.radius(place) < radius - 1e-6 or find_flaw(changed) is not none { break }
+    change = Rounding { place, from: order.pocket.radius(place), to: radius }
+    changed = order.with_pocket(rounded(order.pocket, [change])) catch _ { break }
+    if changed.pocket.radius(place) < radius - 1e-6 { break }
     if prices.last()?.radius == radius { continue }
-    then = Estimate(order.with_pocket(changed))
+    then = Estimate(changed)
     prices.push(Price { radius, cutters: then.cutters(), seconds: then.seconds() })
   }
 

@@ -1,3 +1,4 @@
+import ../part/flaws { find_flaw }
 import ./fixtures { job_for, random_pocket, tray, tray_with_gap }
 
 fn summary(idea: Suggestion) -> Text {
@@ -20,7 +21,7 @@ test "a sharp corner is first brought within reach" {
 test "no radius is suggested when it wouldn't help" {
   expect suggestions(job_for(tray(6, 6, 6, 6))).is_empty()
   expect suggestions(job_for(tray_with_gap(4))).is_empty()
-  expect suggestions(Job { ..job_for(tray(0, 0, 0, 0)), cutters: [] }).is_empty()
+  expect suggestions(job_for(tray(0, 0, 0, 0), cutters: [])).is_empty()
 }
 
 test "a corner has a price for each cutter" {

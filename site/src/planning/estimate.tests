@@ -10,25 +10,25 @@ test "the tightest corner or gap decides the last cutter" {
 }
 
 test "a middle size is used only when it pays for its tool change" {
-  deep = job_for(tray(1.5, 6, 6, 6))
-  expect tools(deep) == "Ø12 Ø6 Ø3"
-  expect tools(Job { ..deep, depth: 500 }) == "Ø12 Ø3"
+  drawn = tray(1.5, 6, 6, 6)
+  expect tools(job_for(drawn)) == "Ø12 Ø6 Ø3"
+  expect tools(job_for(drawn, depth: 500)) == "Ø12 Ø3"
 }
 
 test "a cutter that's too short is passed over, and its corner is missed" {
-  order = Job { ..job_for(tray(1.5, 6, 6, 6)), depth: 20_001 }
+  order = job_for(tray(1.5, 6, 6, 6), depth: 20_001)
   expect tools(order) == "Ø12 Ø6"
   expect Estimate(order).missed().patch_count() == 1
 }
 
 test "with no cutter that reaches and fits, the whole floor is missed" {
-  order = job_for(tray_with_gap(7))
+  drawn = tray_with_gap(7)
   for cutters in [List<Cutter>(), [mill(6, reach: 10)], [mill(50)]] {
-    found = Estimate(Job { ..order, cutters })
+    found = Estimate(job_for(drawn, cutters: cutters))
     expect found.steps.is_empty() and found.missed() == found.floor
   }
 
-  expect tools(Job { ..order, cutters: [mill(50), mill(6)] }) == "Ø6"
+  expect tools(job_for(drawn, cutters: [mill(50), mill(6)])) == "Ø6"
 }
 
 // This tries the cutter at places all round the point, and shrinks no region.

@@ -7,7 +7,7 @@ import ../part/flaws { find_flaw }
 import ../part/outline { Corner, Outline }
 import ../part/pocket { Pocket }
 import ../samples { Sample }
-import ../shop/cutter { Cutter }
+import ../shop/cutter { Cutter, Depth }
 import ./blame { Rounding, rounded }
 import ./job { Job }
 
@@ -49,9 +49,10 @@ pub fn random_pocket(seed: u32) -> Pocket {
   drawn
 }
 
-pub fn job_for(drawn: Pocket) -> Job {
-  cutters = [mill(3, reach: 20), mill(12, reach: 36), mill(6, reach: 24)]
-  Job { pocket: drawn, depth: 18_000, metal: :steel, cutters, rate: 120 }
+const three_mills: List<Cutter> = [mill(3, reach: 20), mill(12, reach: 36), mill(6, reach: 24)]
+
+pub fn job_for(drawn: Pocket, depth: Depth = 18_000, cutters: [Cutter] = three_mills) -> Job {
+  Job(drawn, depth, :steel, cutters, rate: 120)
 }
 
 // An example, after some of the edits that the page offers.
@@ -86,7 +87,7 @@ pub fn random_job(seed: u32) -> Job {
   }
 
   drawn = if dice.below(2) == 0 { random_pocket(seed) } else { edited_pocket(seed) }
-  Job { ..job_for(drawn), cutters }
+  job_for(drawn, cutters: cutters)
 }
 
 // Mistakes gather where walls meet, so most of these are close to there, on either side.

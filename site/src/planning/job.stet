@@ -1,4 +1,5 @@
 // All that a person tells the page.
+import ../part/flaws { Flaw, find_flaw }
 import ../part/pocket { Pocket }
 import ../shop/cutter { Cutter, Depth }
 import ../shop/timing { Metal }
@@ -8,8 +9,35 @@ pub const most_cutters = 12
 // In dollars an hour.
 pub type Rate = Int where 1 <= it <= 10_000, "Enter a whole number from 1 to 10,000."
 
-pub data Job { pocket: Pocket, depth: Depth, metal: Metal, cutters: List<Cutter>, rate: Rate }
+pub type Job {
+  pub readonly pocket: Pocket,
+  pub depth: Depth,
+  pub metal: Metal,
+  pub cutters: List<Cutter>,
+  pub rate: Rate,
+}
+  // So no flawed pocket is ever planned, previewed, priced or kept for Undo.
+  claim find_flaw(@pocket) is none
+
+// This fails with the pocket's Flaw, if it has one.
+pub fn Job.new(
+  take pocket: Pocket,
+  depth: Depth,
+  metal: Metal,
+  take cutters: List<Cutter>,
+  rate: Rate,
+) -> Job {
+  claim succeeds == (find_flaw(pocket) is none)
+  claim if succeeds {
+    identical(result, Job { pocket, depth, metal, cutters, rate })
+  }
+
+  if find_flaw(pocket) is some(flaw) { fail flaw }
+  Job { pocket, depth, metal, cutters, rate }
+}
 
 pub fn Job.cost(self, seconds: F64) -> F64 { F64(@rate) * seconds / 3600.0 }
 
-pub fn Job.with_pocket(self, take drawn: Pocket) -> Job { Job { ..self, pocket: drawn } }
+pub fn Job.with_pocket(self, take drawn: Pocket) -> Job {
+  Job(drawn, @depth, @metal, @cutters, @rate)
+}

@@ -2,13 +2,12 @@
 import extra/undo
 import ../geometry/vec { Vec }
 import ../part/edits { Grip, dragged }
-import ../part/flaws { find_flaw }
 import ../part/pocket { Pocket }
 import ../planning/job { Job }
 import ../samples { Sample }
 
-// `preview` is the latest shape of the drag that had no flaw.
-data Drag { grip: Grip, pointer: Int, from: Vec, preview: Pocket }
+// `preview` is the job with the latest shape of the drag that had no flaw.
+data Drag { grip: Grip, pointer: Int, from: Vec, preview: Job }
 
 pub var current = Sample.tight_corner.job()
 pub var history = undo.History<Job>.new()
@@ -16,7 +15,7 @@ pub var refusal = ""
 var picked: Grip? = none
 var drag: Drag? = none
 
-pub live shown = @current.with_pocket(@drag?.preview else @current.pocket)
+pub live shown = @drag?.preview else @current
 
 // What was picked may have gone since, as after an Undo.
 pub live selected: Grip? = if @picked is some(grip) and @current.pocket.places().has(grip.place) {
@@ -32,12 +31,13 @@ pub fn commit(next: Job) {
   @current = next
 }
 
-pub fn reshape(next: Pocket) {
-  if find_flaw(next) is some(flaw) {
+pub fn reshape(drawn: Pocket) {
+  next = @current.with_pocket(drawn) catch flaw {
     @refusal = flaw.message
-  } else {
-    commit(@current.with_pocket(next))
+    return
   }
+
+  commit(next)
 }
 
 pub fn step_back() {
@@ -62,16 +62,19 @@ pub fn add_island() {
 
 pub fn begin_drag(grip: Grip, pointer: Int, from: Vec) {
   select(grip)
-  @drag = Drag { grip, pointer, from, preview: @current.pocket }
+  @drag = Drag { grip, pointer, from, preview: @current }
 }
 
 pub fn drag_to(pointer: Int, to: Vec) {
   held = copy @drag else return
   if held.pointer != pointer { return }
-  preview = dragged(@current.pocket, held.grip, to - held.from)
-  flaw = find_flaw(preview)
-  @refusal = flaw?.message else ""
-  if flaw is none { @drag = Drag { ..held, preview } }
+  preview = @current.with_pocket(dragged(@current.pocket, held.grip, to - held.from)) catch flaw {
+    @refusal = flaw.message
+    return
+  }
+
+  @refusal = ""
+  @drag = Drag { ..held, preview }
 }
 
 pub fn end_drag(pointer: Int) {

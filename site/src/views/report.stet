@@ -115,6 +115,4 @@ view Idea(idea: Suggestion, number: Int) {
   </li>
 }
 
-fn apply(idea: Suggestion) {
-  editor.commit(editor.current.with_pocket(rounded(editor.current.pocket, idea.changes)))
-}
+fn apply(idea: Suggestion) { editor.reshape(rounded(editor.current.pocket, idea.changes)) }
