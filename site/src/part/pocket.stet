@@ -1,4 +1,5 @@
 // A pocket is a recess in a block of metal. An island is metal that's left standing in it.
+import ../geometry/curve { Curve }
 import ../geometry/region { Region }
 import ../geometry/vec { Vec }
 import ./outline { Outline }
@@ -53,17 +54,19 @@ pub fn Pocket.into_wall(self, place: Place) -> Vec {
   if @has_floor_on_left(place.outline) { -left } else { left }
 }
 
+// One outline's lines and arcs, running so that the floor is on their left.
+pub fn Pocket.walls(self, number: Int) -> List<Curve> {
+  curves = @outlines[number].curves()
+  if @has_floor_on_left(number) { curves } else { curves.reversed().map(wall => wall.reversed()) }
+}
+
 // All that's to be milled away, seen from above. Its edges are the finished walls.
 pub fn Pocket.floor(self) -> Region {
-  var floor = Region {}
-  for number, shape in @outlines {
-    walls = shape.curves()
-    is_backward = not @has_floor_on_left(number)
-    floor.loops.push(
-      if is_backward { walls.reversed().map(wall => wall.reversed()) } else { walls }
-    )
-  }
+  claim result.loops.size == @outlines.size
+  claim every number, edges in result.loops { identical(edges, @walls(number)) }
 
+  var floor = Region {}
+  for number in 0..@outlines.size { floor.loops.push(@walls(number)) }
   floor
 }
 

@@ -25,6 +25,7 @@ pub spec fn is_sequence_for(steps: [Step], order: Job) -> Bool {
 
 pub fn Estimate.new(order: Job) -> Estimate {
   claim is_sequence_for(result.steps, order)
+  claim identical(result.floor, order.pocket.floor())
 
   floor = order.pocket.floor()
   survey = survey_of(floor, usable(order.cutters, order.depth))

@@ -16,9 +16,23 @@ pub data Fence { walls: List<Segment> }
 pub data Pass { moves: List<Segment> }
 
 pub fn Fence.around(floor: Region) -> Fence {
+  claim every edges in floor.loops {
+    every wall in ring_of(edges) { result.walls.has(wall) }
+  }
+
   var walls = List<Segment>()
-  for edges in floor.loops { walls.append(chords(edges, edges[0].start)) }
+  for edges in floor.loops { walls.append(ring_of(edges)) }
   Fence { walls }
+}
+
+// The segments that stand for one loop of walls. They leave no opening, and skip no line or arc.
+pub fn ring_of(edges: [Curve]) -> List<Segment> {
+  claim result.size > 0 and is_unbroken(result) and result[result.size - 1].to == result[0].from
+  claim every edge in edges {
+    any wall in result { wall.from == to_point(edge.start) }
+  }
+
+  chords(edges, edges[0].start)
 }
 
 pub fn Pass.along(curves: [Curve]) -> Pass {
@@ -27,10 +41,22 @@ pub fn Pass.along(curves: [Curve]) -> Pass {
 
 // An unbroken chain of segments that follows the curves, and finishes at `end`.
 fn chords(curves: [Curve], end: Vec) -> List<Segment> {
+  require curves.size > 0
+  claim result.size > 0 and is_unbroken(result)
+  claim result[0].from == to_point(curves[0].start) and result[result.size - 1].to == to_point(end)
+  claim every piece in curves {
+    any chord in result { chord.from == to_point(piece.start) }
+  }
+
   var points = List<Point>()
-  for piece in curves {
+  for done, piece in curves {
+    invariant done == 0 or (points.size > 0 and points[0] == to_point(curves[0].start))
+    invariant done > 0 or points.is_empty()
+    invariant every earlier in curves[..done] { points.has(to_point(earlier.start)) }
+
     flat = piece.flattened(sag)
-    for at in flat[..flat.size - 1] { points.push(to_point(at)) }
+    points.push(to_point(piece.start))
+    for at in flat[1..flat.size - 1] { points.push(to_point(at)) }
   }
 
   points.push(to_point(end))
@@ -45,14 +71,14 @@ pub fn to_vec(point: Point) -> Vec { Vec(to_mm(point.x), to_mm(point.y)) }
 pub spec fn is_safe(pass: Pass, cutter: Cutter, within: Fence) -> Bool {
   pass.moves.size > 0
     and within.encloses(pass.moves[0].from)
-    and is_unbroken(pass)
+    and is_unbroken(pass.moves)
     and every move in pass.moves {
       every wall in within.walls { keeps_away(move, wall, (cutter.diameter + 1) / 2) }
     }
 }
 
-pub spec fn is_unbroken(pass: Pass) -> Bool {
-  every i in 1..pass.moves.size { pass.moves[i - 1].to == pass.moves[i].from }
+pub spec fn is_unbroken(chain: [Segment]) -> Bool {
+  every i in 1..chain.size { chain[i - 1].to == chain[i].from }
 }
 
 pub fn Fence.allows(self, pass: Pass, cutter: Cutter) -> Bool {

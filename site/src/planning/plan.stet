@@ -1,8 +1,10 @@
 // An estimate with its toolpaths. The page draws only what's in a Plan, and a Plan can't be made
 // without keeping the claims below.
+import ../part/pocket { Pocket }
 import ../shop/cutter { Cutter }
+import ./clearance { keeps_away }
 import ./estimate { Estimate, is_sequence_for }
-import ./fence { Fence, Pass, is_safe }
+import ./fence { Fence, Pass, is_safe, ring_of }
 import ./job { Job }
 import ./toolpath { propose_passes }
 
@@ -17,10 +19,25 @@ pub type Plan {
   pub readonly toolpaths: List<Toolpath>,
 }
   claim is_sequence_for(@estimate.steps, @job)
+  claim identical(@estimate, Estimate(@job))
+  claim @fence == Fence.around(@job.pocket.floor())
   claim @toolpaths.size == @estimate.steps.size
   claim every i, path in @toolpaths {
     every pass in path.passes { is_safe(pass, @estimate.steps[i].access.cutter, @fence) }
   }
+  // This is the harm, stated without the fence or the floor.
+  claim every i, path in @toolpaths {
+    every pass in path.passes { spares(@job.pocket, pass, @estimate.steps[i].access.cutter) }
+  }
+
+// The cutter never bites into the pocket's own outline, or into any of its islands.
+pub spec fn spares(drawn: Pocket, pass: Pass, tool: Cutter) -> Bool {
+  every number in 0..drawn.outlines.size {
+    every wall in ring_of(drawn.walls(number)) {
+      every move in pass.moves { keeps_away(move, wall, (tool.diameter + 1) / 2) }
+    }
+  }
+}
 
 pub fn Plan.new(order: Job) -> Plan {
   claim identical(result.job, order)
