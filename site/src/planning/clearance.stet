@@ -17,6 +17,8 @@ pub data Segment { from: Point, to: Point }
 // Divide both segments into any number of equal parts. Every mark on the move is then at least
 // `gap` from every mark on the wall.
 pub spec fn keeps_away(move: Segment, wall: Segment, gap: Gap) -> Bool {
+  opaque
+
   every parts: Size {
     every on_move in 0..=parts {
       every on_wall in 0..=parts { are_marks_apart(move, on_move, wall, on_wall, parts, gap) }

@@ -26,6 +26,15 @@ pub spec fn is_sequence_for(steps: [Step], order: Job) -> Bool {
 pub fn Estimate.new(order: Job) -> Estimate {
   claim is_sequence_for(result.steps, order)
   claim identical(result.floor, order.pocket.floor())
+  claim every step in result.steps {
+    identical(step.access, Access(result.floor, step.access.cutter))
+  }
+
+  // No more metal is missed than the smallest cutter that's long enough would miss.
+  claim if result.steps.last() is some(last) {
+    usable(order.cutters, order.depth).last() is some(smallest)
+      and last.access.leftover.area() < Access(result.floor, smallest).leftover.area() + same_area
+  }
 
   floor = order.pocket.floor()
   survey = survey_of(floor, usable(order.cutters, order.depth))
@@ -38,10 +47,18 @@ pub fn Estimate.seconds(self) -> F64 { @steps.sum(step => step.seconds) }
 pub fn Estimate.cutters(self) -> List<Cutter> { @steps.map(step => step.access.cutter) }
 
 // The metal that's still there at the end.
-pub fn Estimate.missed(self) -> Region { @steps.last()?.access.leftover else @floor }
+pub fn Estimate.missed(self) -> Region {
+  claim identical(
+    result,
+    if @steps.is_empty() { @floor } else { @steps[@steps.size - 1].access.leftover },
+  )
+
+  @steps.last()?.access.leftover else @floor
+}
 
 fn survey_of(floor: Region, cutters: [Cutter]) -> List<Access> {
   claim result.size == cutters.size and every i, found in result { found.cutter == cutters[i] }
+  claim every i, found in result { identical(found, Access(floor, cutters[i])) }
 
   var survey = List<Access>()
   for tool in cutters { survey.push(Access(floor, tool)) }
@@ -64,8 +81,7 @@ fn sequence(order: Job, floor: Region, useful: [Access]) -> List<Step> {
   chosen = quickest_route(choices_among(order, floor, useful))
   var steps = List<Step>()
   for i, position in chosen {
-    invariant steps.size == i
-      and every k in 0..i { steps[k].access.cutter == useful[chosen[k]].cutter }
+    invariant steps.size == i and every k in 0..i { identical(steps[k].access, useful[chosen[k]]) }
 
     before = if i == 0 { floor } else { useful[chosen[i - 1]].leftover }
     steps.push(step_for(order, useful[position], before))

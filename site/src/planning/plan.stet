@@ -20,7 +20,8 @@ pub type Plan {
 }
   claim is_sequence_for(@estimate.steps, @job)
   claim identical(@estimate, Estimate(@job))
-  claim @fence == Fence.around(@job.pocket.floor())
+  claim identical(@estimate.floor, @job.pocket.floor())
+  claim identical(@fence, Fence.around(@job.pocket.floor()))
   claim @toolpaths.size == @estimate.steps.size
   claim every i, path in @toolpaths {
     every pass in path.passes { is_safe(pass, @estimate.steps[i].access.cutter, @fence) }
@@ -50,6 +51,12 @@ pub fn Plan.new(order: Job) -> Plan {
     toolpaths.push(
       screened(propose_passes(found.floor, step.access, earlier), step.access.cutter, walls)
     )
+  }
+
+  prove every number in 0..order.pocket.outlines.size {
+    every wall in ring_of(order.pocket.walls(number)) { walls.walls.has(wall) }
+  } by {
+    prove identical(found.floor.loops[number], order.pocket.walls(number))
   }
 
   Plan { job: order, estimate: found, fence: walls, toolpaths }

@@ -1,9 +1,11 @@
 // What follows from the job. None of it is stored, so it can't fall behind the drawing.
 import ../planning/advice
 import ../planning/plan { Plan }
+import ../planning/shading { Shading }
 import ./editor
 
 pub live planned = Plan(editor.shown)
+pub live shaded = Shading(@planned)
 pub live missed = @planned.estimate.missed()
 pub live forcing_spots = advice.forcing_spots(@planned.job, @planned.estimate)
 pub live missed_spots = advice.missed_spots(@planned.job, @planned.estimate)

@@ -1,24 +1,20 @@
 // The pocket's floor, shaded by the cutter that clears each part of it.
+import ../geometry/units { to_mm }
 import ../state/results
 import ./colors { step_color }
 import ./paths { passes_path, region_path }
 
-// The whole floor is first marked as missed, and each checked pass is painted over that at its
-// cutter's full width. So the mark goes only where a cutter really has been.
 pub view FinishedFloor() {
-  live cutters = results.planned.estimate.cutters()
-  live tracks = results.planned.toolpaths.map(path => passes_path(path.passes))
+  live sweeps = results.shaded.sweeps
+  live tracks = @sweeps.map(sweep => passes_path(sweep.passes))
 
-  <path class="uncut" d={region_path(results.planned.estimate.floor)}/>
-
-  // The smallest cutter goes underneath, so that it shows only where the larger ones didn't reach.
-  for below in 0..@tracks.size {
-    i = @tracks.size - 1 - below
+  <path class="uncut" d={region_path(results.shaded.uncut)}/>
+  for i, sweep in @sweeps key i {
     <path
       class="sweep"
       d={@tracks[i]}
-      stroke={step_color(i, @tracks.size)}
-      stroke-width={2.0 * @cutters[i].radius()}
+      stroke={step_color(sweep.step, @sweeps.size)}
+      stroke-width={to_mm(sweep.width)}
     />
   }
   for i, track in @tracks key i { <path class="track" d={track}/> }
