@@ -29,11 +29,10 @@
 #drawing path { stroke-linecap: round; stroke-linejoin: round; }
 #drawing .block { fill: url(#steel); }
 #drawing .grid { fill: url(#grid); }
-.uncut { fill: url(#hatch); }
 .sweep { fill: none; }
 .track { fill: none; stroke: #fff; stroke-opacity: 0.35; stroke-width: 0.14px; }
 .walls { fill: none; stroke: var(--ink); stroke-width: 0.4px; }
-.missed { fill: url(#hatch); stroke: var(--red); stroke-width: 0.45px; }
+.missed { stroke: var(--red); stroke-width: 0.45px; }
 .forced { --tone: var(--amber); }
 .out-of-reach { --tone: var(--red); }
 .ring { fill: none; stroke: var(--tone); stroke-width: 0.7px; }

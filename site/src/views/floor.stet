@@ -8,7 +8,7 @@ pub view FinishedFloor() {
   live sweeps = results.shaded.sweeps
   live tracks = @sweeps.map(sweep => passes_path(sweep.passes))
 
-  <path class="uncut" d={region_path(results.shaded.uncut)}/>
+  <path class="uncut" fill="url(#hatch)" d={region_path(results.shaded.uncut)}/>
   for i, sweep in @sweeps key i {
     <path
       class="sweep"
@@ -21,7 +21,9 @@ pub view FinishedFloor() {
 }
 
 pub view Missed() {
-  if not results.missed.is_empty() { <path class="missed" d={region_path(results.missed)}/> }
+  if not results.missed.is_empty() {
+    <path class="missed" fill="url(#hatch)" d={region_path(results.missed)}/>
+  }
 }
 
 // A sliver of metal is easy to overlook, so each spot that matters has a ring round it.

@@ -1,0 +1,103 @@
+import math { pi }
+import test_tabs { BrowserTab, css, open_tab }
+import ../geometry/vec { Vec }
+import ../samples { Sample }
+import ./screen { each_of, enter, figure_of, open_example, picture_in, rings, set_radius }
+
+with test_tabs
+
+const blue = "#2f6f9f"
+const green = "#4fd1b5"
+const amber = "#ffb02e"
+
+// A cutter of radius r gets to within 0.29 r of both walls of a square corner. For the Ø16, the Ø6
+// and the Ø3, that's 2.34, 0.88 and 0.44 mm.
+fn paints_toward_c(tab: BrowserTab) -> List<Text> {
+  drawn = picture_in(tab)
+  [2.4, 2.3, 0.9, 0.85, 0.46, 0.42].map(short => drawn.paint_at(Vec(148, 88) - short))
+}
+
+test "each part of a corner has the color of the first cutter that gets there" {
+  tab = open_tab("/")
+  expect paints_toward_c(tab) == [blue, green, green, amber, amber, "block"]
+  expect rings(tab, "forced") == [Vec(147.6, 87.6)] and rings(tab, "out-of-reach").is_empty()
+  set_radius(tab, "C", "0")
+  expect paints_toward_c(tab) == [blue, green, green, amber, amber, "missed"]
+  expect rings(tab, "out-of-reach") == [Vec(148, 88)]
+}
+
+test "the mark covers just the corner that's missed, and its area is reported" {
+  tab = open_example(:plain)
+  enter(tab, "Depth, mm", "40")
+  set_radius(tab, "B", "0")
+
+  // Only the Ø16 is long enough. The skin takes 0.017 mm off the 12.6 mm curve that it leaves.
+  missed = picture_in(tab).missed
+  expect missed.area().is_near((1.0 - pi / 4.0) * 64.0 - 0.017 * 12.6, 0.05)
+  expect missed.points().all(point => 132.0 <= point.x <= 140.0 and 20.0 <= point.y <= 28.0)
+  expect rings(tab, "out-of-reach") == [Vec(140, 20)]
+  expect tab.texts(css(".finding")) == ["No cutter reaches 13.5 mm². See corner B."]
+}
+
+test "a gap that's too narrow for every cutter is marked, and ringed in its middle" {
+  tab = open_example(:crowded_island)
+  enter(tab, "Depth, mm", "30")
+  expect picture_in(tab).paint_at(Vec(57, 16)) == "missed"
+  expect rings(tab, "out-of-reach") == [Vec(57, 16)]
+  expect tab.has_text(css(".finding.out-of-reach"), "See the gap near A1.")
+}
+
+test "every corner that's missed has its own ring" {
+  expect rings(open_example(:sharp_corners), "out-of-reach")
+    == [Vec(12, 12), Vec(120, 12), Vec(150, 88), Vec(12, 88), Vec(56, 46)]
+}
+
+test "when no cutter is long enough, the whole floor is marked but not its islands" {
+  tab = open_tab("/")
+  enter(tab, "Depth, mm", "48.001")
+  drawn = picture_in(tab)
+  expect drawn.sweeps.is_empty() and drawn.missed == drawn.walls
+  expect [Vec(80, 20), Vec(111, 49), Vec(50, 39), Vec(20, 80)].map(point => drawn.paint_at(point))
+    == ["missed", "block", "block", "block"]
+}
+
+// Picture.paint_at takes this order for granted.
+test "the marks are hatched in red, under the sweeps at first and then over them" {
+  tab = open_example(:too_deep)
+  for mark in [".uncut", ".missed"] { expect tab.attribute(css(mark), "fill") == "url(#hatch)" }
+
+  expect tab.attribute(css("#hatch > :first-child"), "fill") == "#f0303c"
+  expect tab.count(css(".uncut ~ .sweep")) == 2 and tab.count(css(".walls ~ .missed")) == 1
+  expect tab.count(css(".missed ~ .sweep")) == 0
+}
+
+// This goes by where the browser itself puts things.
+test "the mark and its ring are on the block, at the corner that's missed" {
+  tab = open_tab("/")
+  set_radius(tab, "C", "0")
+  block = tab.bounding_box(css("#drawing .block"))
+  scale = block.width / 160.0
+  for mark in [".missed", ".ring.out-of-reach"] {
+    found = tab.bounding_box(css(mark))
+    middle = Vec(found.x + found.width / 2.0 - block.x, found.y + found.height / 2.0 - block.y)
+    expect (middle / scale).distance(Vec(148, 100.0 - 88.0)) < 1.0
+  }
+}
+
+test "the walls that are drawn are the example's, and so is the floor that's marked" {
+  sample = Sample.all[each(0..Sample.all.size)]
+  (drawn, floor) = (picture_in(open_example(sample)), sample.job().pocket.floor())
+  expect drawn.uncut == drawn.walls
+  expect drawn.walls.points().all(point => floor.has_edge_within(0.003, point))
+  expect drawn.walls.area().is_near(floor.area(), 0.5)
+}
+
+test "each sweep has its cutter's width, color and center line" {
+  tab = open_example(:sharp_corners)
+  sweeps = picture_in(tab).sweeps
+  expect tab.texts(css(".sequence strong")) == ["Ø16", "Ø6", "Ø3"]
+  expect sweeps.map(sweep => (sweep.width, sweep.color[..]))
+    == [(3.0, amber), (6.0, green), (16.0, blue)]
+  expect each_of(tab, ".track").map(track => figure_of(tab, track))
+    == sweeps.map(sweep => sweep.line)
+}

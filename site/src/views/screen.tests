@@ -1,0 +1,74 @@
+// What the page tests share: ways to set a job up, and to see what's drawn.
+import test_tabs { BrowserTab, css, open_tab }
+import ../geometry/vec { Vec }
+import ../samples { Sample }
+import ./svg { Figure, read_path }
+
+pub fn open_example(sample: Sample) -> BrowserTab {
+  tab = open_tab("/")
+  tab.click("Examples")
+  tab.click(sample.title)
+  tab
+}
+
+pub fn enter(tab: BrowserTab, field: Str, text: Str) {
+  tab.type(field, text)
+  tab.press("enter")
+}
+
+pub fn set_radius(tab: BrowserTab, corner: Str, radius: Str) {
+  tab.focus("corner {corner}")
+  enter(tab, "Radius of {corner}", radius)
+}
+
+pub fn figure_of(tab: BrowserTab, selector: Str) -> Figure {
+  if not tab.is_visible(css(selector)) { return Figure { chains: [] } }
+  read_path(tab.attribute(css(selector), "d") else "")
+}
+
+// A selector for each of a run of siblings, in the order that they're painted.
+pub fn each_of(tab: BrowserTab, selector: Str) -> List<Text> {
+  List.filled_by(
+    tab.count(css(selector)),
+    i => ":not({selector}) + {selector}" + " + {selector}".repeat(i),
+  )
+}
+
+fn number_in(tab: BrowserTab, selector: Str, name: Str) -> F64 {
+  tab.attribute(css(selector), name)?.to_float() else panic("{selector} has no {name}")
+}
+
+// The centers of the rings of one kind, to a tenth of a millimeter.
+pub fn rings(tab: BrowserTab, kind: Str) -> List<Vec> {
+  each_of(tab, ".ring.{kind}").map(ring => Vec(
+    number_in(tab, ring, "cx").round_to(1),
+    -number_in(tab, ring, "cy").round_to(1),
+  ))
+}
+
+pub data Stroke { line: Figure, width: F64, color: Text }
+pub data Picture { walls: Figure, uncut: Figure, sweeps: List<Stroke>, missed: Figure }
+
+pub fn picture_in(tab: BrowserTab) -> Picture {
+  Picture {
+    walls: figure_of(tab, ".walls"),
+    uncut: figure_of(tab, ".uncut"),
+    sweeps: each_of(tab, ".sweep").map(sweep => Stroke {
+      line: figure_of(tab, sweep),
+      width: number_in(tab, sweep, "stroke-width"),
+      color: tab.attribute(css(sweep), "stroke") else "",
+    }),
+    missed: figure_of(tab, ".missed"),
+  }
+}
+
+pub fn Stroke.covers(self, point: Vec, slack: F64 = 0.0) -> Bool {
+  @line.distance(point) < @width / 2.0 + slack
+}
+
+// The topmost paint at a point: "missed", a sweep's color, "uncut" or "block".
+pub fn Picture.paint_at(self, point: Vec) -> Text {
+  if @missed.fills(point) { return "missed" }
+  if @sweeps.last_where(sweep => sweep.covers(point)) is some(top) { return top.color }
+  if @uncut.fills(point) { "uncut" } else { "block" }
+}
