@@ -2,6 +2,7 @@
 import extra/undo
 import ../geometry/vec { Vec }
 import ../part/edits { Grip, dragged }
+import ../part/flaws { Flaw, most_islands }
 import ../part/pocket { Pocket }
 import ../planning/job { Job }
 import ../samples { Sample }
@@ -53,7 +54,9 @@ pub fn step_forward() {
 pub fn select(grip: Grip?) { @picked = grip }
 
 pub fn add_island() {
-  if edits.with_island(@current.pocket) is some(next) {
+  if @current.pocket.outlines.size > most_islands {
+    @refusal = Flaw.many_islands.message
+  } else if edits.with_island(@current.pocket) is some(next) {
     reshape(next)
   } else {
     @refusal = "There's no room for another island."

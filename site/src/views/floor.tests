@@ -2,7 +2,7 @@ import math { pi }
 import test_tabs { BrowserTab, css, open_tab }
 import ../geometry/vec { Vec }
 import ../samples { Sample }
-import ./screen { each_of, enter, figure_of, open_example, picture_in, rings, set_radius }
+import ./screen { each_of, enter, figure_of, open_example, picture_in, rings, type_radius }
 
 with test_tabs
 
@@ -21,7 +21,7 @@ test "each part of a corner has the color of the first cutter that gets there" {
   tab = open_tab("/")
   expect paints_toward_c(tab) == [blue, green, green, amber, amber, "block"]
   expect rings(tab, "forced") == [Vec(147.6, 87.6)] and rings(tab, "out-of-reach").is_empty()
-  set_radius(tab, "C", "0")
+  type_radius(tab, "C", "0")
   expect paints_toward_c(tab) == [blue, green, green, amber, amber, "missed"]
   expect rings(tab, "out-of-reach") == [Vec(148, 88)]
 }
@@ -29,7 +29,7 @@ test "each part of a corner has the color of the first cutter that gets there" {
 test "the mark covers just the corner that's missed, and its area is reported" {
   tab = open_example(:plain)
   enter(tab, "Depth, mm", "40")
-  set_radius(tab, "B", "0")
+  type_radius(tab, "B", "0")
 
   // Only the Ø16 is long enough. The skin takes 0.017 mm off the 12.6 mm curve that it leaves.
   missed = picture_in(tab).missed
@@ -74,7 +74,7 @@ test "the marks are hatched in red, under the sweeps at first and then over them
 // This goes by where the browser itself puts things.
 test "the mark and its ring are on the block, at the corner that's missed" {
   tab = open_tab("/")
-  set_radius(tab, "C", "0")
+  type_radius(tab, "C", "0")
   block = tab.bounding_box(css("#drawing .block"))
   scale = block.width / 160.0
   for mark in [".missed", ".ring.out-of-reach"] {

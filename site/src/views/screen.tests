@@ -16,7 +16,7 @@ pub fn enter(tab: BrowserTab, field: Str, text: Str) {
   tab.press("enter")
 }
 
-pub fn set_radius(tab: BrowserTab, corner: Str, radius: Str) {
+pub fn type_radius(tab: BrowserTab, corner: Str, radius: Str) {
   tab.focus("corner {corner}")
   enter(tab, "Radius of {corner}", radius)
 }
@@ -40,10 +40,9 @@ fn number_in(tab: BrowserTab, selector: Str, name: Str) -> F64 {
 
 // The centers of the rings of one kind, to a tenth of a millimeter.
 pub fn rings(tab: BrowserTab, kind: Str) -> List<Vec> {
-  each_of(tab, ".ring.{kind}").map(ring => Vec(
-    number_in(tab, ring, "cx").round_to(1),
-    -number_in(tab, ring, "cy").round_to(1),
-  ))
+  each_of(tab, ".ring.{kind}").map(
+    ring => Vec(number_in(tab, ring, "cx").round_to(1), -number_in(tab, ring, "cy").round_to(1))
+  )
 }
 
 pub data Stroke { line: Figure, width: F64, color: Text }
@@ -72,3 +71,6 @@ pub fn Picture.paint_at(self, point: Vec) -> Text {
   if @sweeps.last_where(sweep => sweep.covers(point)) is some(top) { return top.color }
   if @uncut.fills(point) { "uncut" } else { "block" }
 }
+
+// The names and radii that are written beside the corners.
+pub fn labels(tab: BrowserTab) -> Text { tab.texts(css("#drawing text")).join(", ") }

@@ -1,0 +1,70 @@
+import ../planning/fixtures { tray, tray_with_gap }
+
+fn grip_on(handle: Handle, index: Int, outline: Int = 0) -> Grip {
+  Grip { handle, place: Place { outline, index } }
+}
+
+fn pocket_of(corners: [(F64, F64, F64)]) -> Pocket { Pocket { outlines: [Outline(corners)] } }
+
+test "a corner moves alone, in half millimeters" {
+  expect dragged(tray(1, 2, 3, 4), grip_on(:corner, 1), Vec(3.2, -1.3))
+    == pocket_of([(10, 10, 1), (113, 8.5, 2), (110, 70, 3), (10, 70, 4)])
+}
+
+test "a side moves square to itself, and takes both its corners" {
+  expect dragged(tray(1, 2, 3, 4), grip_on(:side, 3), Vec(4.1, 30))
+    == pocket_of([(14, 10, 1), (110, 10, 2), (110, 70, 3), (14, 70, 4)])
+  wedge = pocket_of([(10, 10, 0), (50, 10, 0), (10, 40, 0)])
+  moved = dragged(wedge, grip_on(:side, 1), Vec(3, 4) + Vec(-8, 6)).outlines[0]
+  for i, expected in [Vec(10, 10), Vec(53, 14), Vec(13, 44)] {
+    expect moved.point(i).distance(expected) < 1e-9
+  }
+}
+
+test "an arc's middle follows the pointer, whichever way its outline turns" {
+  ell = Outline([(20, 20, 2), (90, 20, 2), (90, 50, 2), (50, 50, 2), (50, 90, 2), (20, 90, 2)])
+  shape = each(ell, Outline { corners: ell.corners.reversed() })
+  grip = grip_on(:arc, each(0..6))
+
+  // A square corner's arc is 0.414 radii from its point, so this is where a radius of 10 puts it.
+  (point, apex) = (shape.point(grip.place.index), shape.apex(grip.place.index))
+  changed = dragged(Pocket { outlines: [shape] }, grip, (apex - point) * 4.0)
+  expect changed.radius(grip.place) == 10.0 and changed.point(grip.place) == point
+}
+
+test "an arc stops at a sharp corner, and where it meets its neighbor" {
+  expect dragged(tray(6, 6, 6, 20), grip_on(:arc, 0), Vec(-9, -9)) == tray(0, 6, 6, 20)
+  widest = dragged(tray(6, 6, 6, 20), grip_on(:arc, 0), Vec(90, 90)).outlines[0]
+  expect widest.radius(0).is_near(40, 1e-9) and widest.radius(3).is_near(20, 1e-9)
+}
+
+test "an island moves whole, and the pocket stays" {
+  moved = dragged(tray_with_gap(10), grip_on(:island, 0, outline: 1), Vec(-5.1, 2.4))
+  expect moved.outlines
+    == tray(8, 8, 8, 8).outlines + [Outline.box(Vec(35, 22.5), Vec(75, 47.5), 0)]
+}
+
+test "a corner is added in the middle of a side, and can be taken out again" {
+  added = with_corner_after(tray(1, 2, 3, 4), Place { outline: 0, index: 3 })
+  expect added == pocket_of([(10, 10, 1), (110, 10, 2), (110, 70, 3), (10, 70, 4), (10, 40, 8)])
+  expect without(added, grip_on(each(Handle.corner, Handle.arc), 4)) == tray(1, 2, 3, 4)
+}
+
+test "removing an island's corner leaves the rest of it" {
+  expect without(tray_with_gap(10), grip_on(:corner, 1, outline: 1)).outlines[1]
+    == Outline([(40, 20, 0), (80, 45, 0), (40, 45, 0)])
+  expect without(tray_with_gap(10), grip_on(:island, 0, outline: 1)) == tray(8, 8, 8, 8)
+}
+
+test "islands are added on the floor, until there are six or there's no room" {
+  var drawn = tray(6, 6, 6, 6)
+  for _ in 0..6 {
+    next = with_island(drawn) else panic("there's room")
+    expect next.outlines[..drawn.outlines.size] == drawn.outlines and find_flaw(next) is none
+    expect (drawn.floor().area() - next.floor().area()).is_near(130.27, 0.01)
+    drawn = next
+  }
+
+  expect with_island(drawn) is none
+  expect with_island(Pocket { outlines: [Outline.box(Vec(10, 10), Vec(150, 25), 0)] }) is none
+}

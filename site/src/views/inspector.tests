@@ -1,0 +1,78 @@
+import test_tabs { BrowserTab, css, open_tab }
+import ../geometry/vec { Vec }
+import ./screen { enter, figure_of, labels, open_example, picture_in, type_radius }
+
+with test_tabs
+
+test "the radius field shows the picked corner's radius, and sets just that one" {
+  tab = open_tab("/")
+  tab.focus("arc A")
+  expect tab.value("Radius of A") == "12"
+  tab.focus("corner C")
+  expect tab.value("Radius of C") == "1.5"
+  enter(tab, "Radius of C", "3")
+  expect labels(tab) == "A R12, B R10, C R3, D R14, E R12, F R10"
+  expect tab.texts(css(".sequence strong")) == ["Ø16", "Ø6"]
+  tab.click("Undo")
+  expect tab.value("Radius of C") == "1.5"
+}
+
+test "a radius that doesn't fit is shown as what it has become" {
+  tab = open_example(:plain)
+
+  // The side from B to C is 60 mm long, and has to hold radii of 90 and 10.
+  type_radius(tab, "B", "90")
+  expect labels(tab) == "A R10, B R54, C R6, D R10" and tab.value("Radius of B") == "54"
+}
+
+test "a radius that isn't a number changes nothing" {
+  tab = open_tab("/")
+  type_radius(tab, "C", each("", "wide", "NaN", "1e999"))
+  expect tab.is_visible("C R1.5") and tab.is_disabled("Undo")
+}
+
+test "a corner is added in the middle of the picked side" {
+  tab = open_example(:plain)
+  tab.focus("side B")
+  tab.click("Add a corner")
+  expect labels(tab) == "A R10, B R10, C R8, D R10, E R10"
+  expect figure_of(tab, `[aria-label="side C"]`).points() == [Vec(140, 50), Vec(140, 70)]
+}
+
+test "corners can be removed until three are left" {
+  tab = open_example(:plain)
+  tab.focus("corner B")
+  tab.click("Remove corner")
+  drawn = picture_in(tab)
+  expect drawn.paint_at(Vec(120, 30)) == "block" and drawn.walls.fills(Vec(40, 70))
+  tab.focus("corner A")
+  tab.click("Remove corner")
+  expect tab.is_visible("An outline needs at least three corners.") and picture_in(tab) == drawn
+}
+
+test "the picked island is removed, and its place is milled" {
+  tab = open_tab("/")
+  tab.focus("island A2")
+  tab.click("Remove island")
+  drawn = picture_in(tab)
+  expect drawn.paint_at(Vec(50, 39)) == "#2f6f9f" and drawn.paint_at(Vec(111, 49)) == "block"
+}
+
+test "an island that's added is left standing, and Undo lets go of it" {
+  tab = open_example(:plain)
+  tab.click("Add an island")
+
+  // This is the first place that's 24 mm from the walls.
+  expect picture_in(tab).paint_at(Vec(44, 44)) == "block"
+  tab.focus("corner D1")
+  expect tab.value("Radius of D1") == "4"
+  tab.click("Undo")
+  expect picture_in(tab).paint_at(Vec(44, 44)) == "#2f6f9f" and not tab.is_visible("Remove corner")
+}
+
+test "a seventh island is refused" {
+  tab = open_example(:plain)
+  for _ in 0..7 { tab.click("Add an island") }
+  expect tab.count(css(".grab-island")) == 6
+  expect tab.texts(css(".inspector .danger")) == ["A pocket can have up to six islands."]
+}
