@@ -1,0 +1,153 @@
+import test_tabs { BrowserTab, css, open_tab, wait }
+import ./screen { figure_of, labels, open_example, type_radius }
+
+with test_tabs
+
+const drawing = css("#drawing")
+
+// Places are in the block's millimeters, with y pointing up.
+fn pull(tab: BrowserTab, from: Vec, to: Vec) {
+  tab.point_at(drawing, from.x, -from.y)
+  tab.pointer_down()
+  tab.point_at(drawing, to.x, -to.y)
+  tab.pointer_up()
+}
+
+// The plain pocket runs from (20, 20) to (140, 80). With sharp corners, its walls are easy to read.
+fn open_sharp_box() -> BrowserTab {
+  tab = open_example(:plain)
+  for corner in ["A", "B", "C", "D"] { type_radius(tab, corner, "0") }
+  tab
+}
+
+fn corners(tab: BrowserTab) -> Text {
+  figure_of(tab, ".walls").chains[0][..4].map(point => "{point.x},{point.y}").join(" ")
+}
+
+fn zoom_in(tab: BrowserTab) {
+  before = tab.bounding_box(drawing)
+  tab.click("Zoom in")
+  wait(1s)
+  expect tab.bounding_box(drawing).width.is_near(2.0 * before.width, 1.0)
+}
+
+test "a side is dragged square to itself, as one step for Undo" {
+  tab = open_sharp_box()
+  tab.point_at(drawing, 140, -50)
+  tab.pointer_down()
+  tab.point_at(drawing, 135, -55)
+  expect corners(tab) == "20,20 135,20 135,80 20,80"
+  tab.point_at(drawing, 127.5, -60)
+  tab.pointer_up()
+  tab.point_at(drawing, 100, -60)
+  expect corners(tab) == "20,20 127.5,20 127.5,80 20,80"
+  tab.click("Undo")
+  expect corners(tab) == "20,20 140,20 140,80 20,80"
+}
+
+test "a corner is dragged by its diamond, but not off the block" {
+  tab = open_sharp_box()
+
+  // The diamond stands 3.2 mm back from the corner.
+  pull(tab, Vec(142.3, 82.3), Vec(132.3, 87.3))
+  expect corners(tab) == "20,20 140,20 130,85 20,80"
+  pull(tab, Vec(17.7, 17.7), Vec(-3.3, 17.7))
+  expect corners(tab) == "20,20 140,20 130,85 20,80"
+}
+
+test "an arc's drag goes on after the arc has shrunk to nothing" {
+  tab = open_example(:plain)
+  tab.point_at(drawing, 137.07, -77.07)
+  tab.pointer_down()
+  tab.point_at(drawing, 145, -85)
+  expect labels(tab) == "A R10, B R10, C R0, D R10"
+  tab.point_at(drawing, 138.54, -78.54)
+  tab.pointer_up()
+  expect labels(tab) == "A R10, B R10, C R5, D R10"
+}
+
+test "an island is dragged by as much as the pointer moves" {
+  tab = open_tab("/")
+  pull(tab, Vec(50, 39), Vec(54, 32.5))
+  expect figure_of(tab, `[aria-label="side A2"]`).points() == [Vec(42, 26.5), Vec(66, 26.5)]
+}
+
+test "while zoomed in, an island still keeps up with the pointer, and the view stays put" {
+  tab = open_tab("/")
+  zoom_in(tab)
+  frame = tab.bounding_box(drawing)
+  pull(tab, Vec(50, 39), Vec(54, 32.5))
+  expect figure_of(tab, `[aria-label="side A2"]`).points() == [Vec(42, 26.5), Vec(66, 26.5)]
+  expect tab.bounding_box(drawing) == frame
+}
+
+test "while zoomed in, dragging the floor moves the view and not the pocket" {
+  tab = open_tab("/")
+  zoom_in(tab)
+  frame = tab.bounding_box(drawing)
+  pull(tab, Vec(82, 55), Vec(72, 55))
+  expect tab.bounding_box(drawing).x < frame.x and tab.is_disabled("Undo")
+}
+
+test "each arrow key moves a corner half a millimeter its own way" {
+  tab = open_sharp_box()
+  (key, moved) =
+    each(("left", "139.5,80"), ("right", "140.5,80"), ("up", "140,80.5"), ("down", "140,79.5"))
+  tab.press_in("corner C", key)
+  expect corners(tab) == "20,20 140,20 {moved} 20,80" and tab.is_focused("corner C")
+}
+
+test "the arrow keys move a side only across itself, and widen or tighten an arc" {
+  tab = open_example(:plain)
+  for key in ["left", "up", "up", "a"] { tab.press_in("side A", key) }
+  expect figure_of(tab, `[aria-label="side A"]`).points() == [Vec(30, 21), Vec(130, 21)]
+  tab.press_in("arc C", "left")
+  tab.press_in("arc D", "left")
+  expect labels(tab) == "A R10, B R10, C R11, D R9"
+}
+
+test "while zoomed in, an arrow key moves the handle and not the view" {
+  tab = open_tab("/")
+  zoom_in(tab)
+  tab.focus("island A2")
+  wait(1s)
+  frame = tab.bounding_box(drawing)
+  tab.press("right")
+  wait(1s)
+  expect figure_of(tab, `[aria-label="side A2"]`).points() == [Vec(38.5, 33), Vec(62.5, 33)]
+  expect tab.bounding_box(drawing) == frame
+}
+
+test "a second finger neither steers a drag nor ends it" {
+  tab = open_tab("/")
+  tab.finger_down(drawing, 50, -39)
+  tab.finger_down(drawing, 82, -55, finger: 2)
+  tab.finger_move(drawing, 52, -39)
+  tab.finger_move(drawing, 82, -65, finger: 2)
+  tab.finger_up(finger: 2)
+  expect tab.is_disabled("Undo")
+  tab.finger_move(drawing, 54, -39)
+  tab.finger_up()
+  expect figure_of(tab, `[aria-label="side A2"]`).points() == [Vec(42, 33), Vec(66, 33)]
+}
+
+test "a touch that's interrupted leaves the pocket as it was" {
+  tab = open_tab("/")
+  before = figure_of(tab, ".walls")
+  tab.finger_down(drawing, 50, -39)
+  tab.finger_move(drawing, 54, -39)
+  expect figure_of(tab, ".walls") != before
+  tab.cancel_touch()
+  expect figure_of(tab, ".walls") == before and tab.is_disabled("Undo")
+}
+
+test "Escape cancels an arc's drag, even after the arc has shrunk to nothing" {
+  tab = open_tab("/")
+  tab.point_at(drawing, 147.5, -87.5)
+  tab.pointer_down()
+  tab.point_at(drawing, 152, -92)
+  expect tab.is_visible("C R0")
+  tab.press("escape")
+  tab.pointer_up()
+  expect tab.is_visible("C R1.5") and tab.is_disabled("Undo")
+}
