@@ -1,0 +1,97 @@
+// The spec's rules, checked on what the page shows after each step of a random session.
+import random
+import test_tabs { BrowserTab, css }
+import ./geometry/vec { Vec }
+import ./samples { Sample }
+import ./views/screen { Picture, enter, open_example, picture_in, type_radius }
+
+with test_tabs
+
+test "whatever is edited, the page keeps the spec's rules" {
+  set_time_limit(120s)
+
+  // A session takes a few seconds in a browser, so there are three for each example.
+  seed = each(0..15)
+  var dice = random.new(seed)
+  tab = open_example(Sample.all[seed % Sample.all.size])
+  for _ in 0..6 {
+    take_step(tab, edit dice)
+    drawn = picture_in(tab)
+    check_cutters(tab, drawn)
+    check_walls(drawn)
+    check_marks(tab, drawn, edit dice)
+  }
+}
+
+fn one_of(edit dice: random.Rng, choices: [Str]) -> Text { choices[dice.below(choices.size)] }
+
+fn take_step(tab: BrowserTab, edit dice: random.Rng) {
+  corner = one_of(edit dice, ["A", "B", "C"])
+  cutter = 1 + dice.below(tab.count(css(".crib .badge")))
+  match dice.below(8) {
+    0 => enter(tab, "Depth, mm", one_of(edit dice, ["5", "24", "24.001", "35", "49"]))
+    1 => enter(tab, "Diameter of cutter {cutter}", one_of(edit dice, ["3.175", "6", "16", "50"]))
+    2 => enter(tab, "Reach of cutter {cutter}", one_of(edit dice, ["17.999", "18", "60"]))
+    3 => type_radius(tab, corner, one_of(edit dice, ["0", "2.5", "100", "101"]))
+    4 => tab.press_in("corner {corner}", one_of(edit dice, ["left", "right", "up", "down"]))
+    5 => tab.click("Add an island")
+    6 => if tab.is_visible("Apply suggestion 1") { tab.click("Apply suggestion 1") }
+    else => if tab.is_enabled("Undo") { tab.click("Undo") }
+  }
+}
+
+fn number_in(text: Str) -> F64 { text.to_float() else panic("{text} isn't a number") }
+
+// Each cutter is on hand, is long enough, and is smaller than the one before.
+fn check_cutters(tab: BrowserTab, drawn: Picture) {
+  used = tab.texts(css(".sequence strong")).map(name => number_in(name.replace("Ø", "")))
+  expect drawn.sweeps.reversed().map(sweep => sweep.width) == used
+  for i in 1..used.size { expect used[i - 1] > used[i] }
+
+  depth = number_in(tab.value("Depth, mm"))
+  var marked_used = List<F64>()
+  for i, status in tab.texts(css(".crib .badge")) {
+    expect (status == "Too short") == (number_in(tab.value("Reach of cutter {i + 1}")) < depth)
+    if status == "Used" {
+      marked_used.push(number_in(tab.value("Diameter of cutter {i + 1}")))
+    }
+  }
+
+  expect marked_used.size == used.size and used.all(diameter => marked_used.has(diameter))
+}
+
+// No sweep is painted over a wall, or anywhere but on the floor.
+fn check_walls(drawn: Picture) {
+  for sweep in drawn.sweeps {
+    expect not drawn.walls.points().any(point => sweep.covers(point))
+    for pass in sweep.line.chains {
+      for i in 1..pass.size {
+        // The short moves are chords of arcs, and a few of those will do.
+        if i % 8 != 1 and pass[i - 1].distance(pass[i]) < 2.0 { continue }
+        middle = (pass[i - 1] + pass[i]) / 2.0
+        expect drawn.walls.fills(middle) and drawn.walls.distance(middle) > sweep.width / 2.0
+      }
+    }
+  }
+}
+
+// Metal is marked just where no sweep comes, give or take the 0.025 mm that counts as cut.
+fn check_marks(tab: BrowserTab, drawn: Picture, edit dice: random.Rng) {
+  near = drawn.walls.points() + drawn.missed.points()
+  for _ in 0..60 {
+    point = near[dice.below(near.size)] + Vec.toward(dice.float() * 7.0) * dice.float()
+    if drawn.walls.distance(point) < 0.003 { continue }
+    if drawn.missed.fills(point) {
+      expect drawn.walls.fills(point) and not drawn.sweeps.any(sweep => sweep.covers(point))
+    } else if drawn.walls.fills(point) {
+      expect drawn.sweeps.any(sweep => sweep.covers(point, slack: 0.03))
+    }
+  }
+
+  warnings = tab.texts(css(".finding.out-of-reach"))
+  expect warnings.size == if drawn.missed.chains.is_empty() { 0 } else { 1 }
+  if warnings.is_empty() or drawn.sweeps.is_empty() { return }
+  expect tab.is_visible(css(".ring.out-of-reach"))
+  reported = warnings[0].replace("under ", "").words().list()[3]
+  expect number_in(reported).is_near(drawn.missed.area(), 0.2)
+}
