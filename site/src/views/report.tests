@@ -1,0 +1,19 @@
+import test_tabs { css }
+import ./screen { enter, open_example }
+
+with test_tabs
+
+// The floor is 120 by 60 mm, less four corners of R10. Each of the Ø16's 4 layers is 1,112 mm of
+// clearing and 343 mm of wall at 16 mm a second, and a hop of 2 s. The tool change makes it 462 s.
+test "a plain pocket's figures are those worked out by hand" {
+  tab = open_example(:plain)
+  expect tab.texts(css(".verdict p"))
+    == ["$15.40 for 7.7 min", "One cutter clears the whole pocket."]
+  expect tab.texts(css(".sequence small")) == ["7114.2 mm², 4 layers"]
+  enter(tab, "$ an hour", "60")
+  expect tab.texts(css(".price")) == ["$7.70 for 7.7 min"]
+
+  // In aluminum it takes 3 layers, at twice the speed.
+  tab.type("Metal", "Aluminum")
+  expect tab.texts(css(".price")) == ["$3.87 for 3.9 min"]
+}
