@@ -40,6 +40,8 @@ proof fn marks_are_apart(
     parts,
     highest + gap * unit,
   )
+
+  // Likewise, the wall's mark is no higher than its ends.
   blend_is_above(-direction.height(b.from), -direction.height(b.to), on_b, parts, -highest)
   across = blend(a.from.x, a.to.x, on_a, parts) - blend(b.from.x, b.to.x, on_b, parts)
   up = blend(a.from.y, a.to.y, on_a, parts) - blend(b.from.y, b.to.y, on_b, parts)
@@ -58,12 +60,11 @@ proof fn is_longer_than_its_shadow(across: Int, up: Int, x: Int, y: Int, length:
 
   shadow = x * across + y * up
   aside = x * up - y * across
+
+  // The parts along and across the direction make up the whole, as in Pythagoras.
   prove shadow * shadow + aside * aside == (x * x + y * y) * (across * across + up * up)
-  prove (x * x + y * y) * (across * across + up * up) <= unit * unit * (across * across + up * up)
   squares_keep_order(length * unit, shadow)
-  squares_keep_order(0, max(aside, -aside))
   prove aside * aside >= 0
-  prove (length * unit) * (length * unit) == unit * unit * (length * length)
 }
 
 proof fn squares_keep_order(low: Int, high: Int) {

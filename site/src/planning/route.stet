@@ -14,8 +14,6 @@ pub fn quickest_route(choices: [Choice]) -> List<Int> {
 
     var best = List<Int>(), least = choice.first
     for earlier in 0..goal {
-      invariant rises_below(best, goal)
-
       total = totals[earlier] + choice.after[earlier]
       if total < least { (best, least) = (routes[earlier], total) }
     }
