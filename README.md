@@ -22,10 +22,10 @@ For the proofs, each wall is a chain of short straight segments, in whole micron
 | A tool that's too short is never selected | Every cutter in a plan is on hand and reaches the depth. | That a cutter is selected whenever one reaches and fits, and that the route to the last one is the quickest |
 | Tools appear once each, in decreasing size | Each is smaller than all those before it. | |
 | Unreachable metal stays visibly marked | The shading marks the job's whole floor as uncut, and paints only the plan's passes over that, each at its own cutter's width. So a point is never painted over unless a long enough cutter on hand can safely pass over it. The metal that's reported as missed is what the last cutter leaves of that floor, or all of it if there's no cutter. The last cutter leaves no more area than the smallest long enough one would, give or take a millionth of a mm². | Finding what a cutter leaves, and so the missed metal's outline, area and rings. On random jobs, sampled points are either cut by a pass or reported as missed, and none is reported that a cutter could get at. |
-| A flawed pocket is never planned | Every job has passed the check for flaws, which runs whenever a job gets a pocket. That covers a drag's preview, a suggestion and each step of Undo, and a pocket that passes is never refused. It has up to six islands, each outline has 3 to 26 corners, and each corner is on the block with a radius of 0 to 100 mm. | That the check finds walls that touch or cross, stray islands, short sides and spikes, and that it passes a sound pocket |
+| A flawed pocket is never planned | Every job has passed the check for flaws, which runs whenever a job gets a pocket. That covers a drag's preview, a suggestion and each step of Undo, and a job takes any pocket that passes. Such a pocket has up to six islands, each outline has 3 to 26 corners, and each corner is on the block with a radius of 0 to 100 mm. | That the check finds walls that touch or cross, stray islands, short sides and spikes, and that it passes a sound pocket |
 
 The proofs are about calls that return, so they don't rule out a panic or a plan that never ends.
-They stop at the values that the views are given, and the rest is only tested:
+They stop at a job, its plan and its shading. Getting those onto the screen is only tested:
 
 - **The drawing.** Tests read its paths back by SVG's rules, and compare the walls, shading, marks
   and rings with answers worked out by hand. Fifteen random sessions check the spec's rules against

@@ -39,5 +39,8 @@ pub fn Job.new(
 pub fn Job.cost(self, seconds: F64) -> F64 { F64(@rate) * seconds / 3600.0 }
 
 pub fn Job.with_pocket(self, take drawn: Pocket) -> Job {
+  claim succeeds == (find_flaw(drawn) is none)
+  claim if succeeds { identical(result, Job { ..self, pocket: drawn }) }
+
   Job(drawn, @depth, @metal, @cutters, @rate)
 }
