@@ -1,5 +1,5 @@
 import ../part/flaws { find_flaw }
-import ./fixtures { job_for, random_pocket, tray, tray_with_gap }
+import ./fixtures { job_for, mill, random_pocket, tray, tray_with_gap }
 
 fn summary(idea: Suggestion) -> Text {
   changes = idea.changes.map(change => "{change.place.name()}={change.to.to_fixed(1)}").join(" ")
@@ -11,6 +11,14 @@ test "the tightest corner forces the last cutter, and a middling one doesn't" {
   expect forcing_spots(order, Estimate(order)).map(spot => spot.place.name()) == ["B"]
   expect missed_spots(order, Estimate(order)).is_empty()
   expect suggestions(order).map(summary) == ["B=3.0 drops Ø3", "B=6.0 C=6.0 drops Ø6 Ø3"]
+}
+
+test "a corner is blamed even when its slower cutter does the whole job" {
+  // In so shallow a pocket, roughing with the Ø12 wouldn't pay for its tool change.
+  order = job_for(tray(6, 5, 6, 6), depth: 2000, cutters: [mill(12), mill(10)])
+  expect Estimate(order).cutters() == [mill(10)]
+  expect forcing_spots(order, Estimate(order)).map(spot => spot.place.name()) == ["B"]
+  expect suggestions(order).map(summary) == ["B=6.0 drops Ø10"]
 }
 
 test "a sharp corner is first brought within reach" {
