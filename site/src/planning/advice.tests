@@ -1,4 +1,6 @@
+import random
 import ../part/flaws { find_flaw }
+import ../part/pocket { Pocket }
 import ./fixtures { job_for, mill, random_pocket, tray, tray_with_gap }
 
 fn summary(idea: Suggestion) -> Text {
@@ -53,4 +55,44 @@ test "taking a suggestion does what it said, and no harm" (seed: u32) {
     expect gained > -1e-5
     expect gained > 0.0 or (not idea.dropped.is_empty() and then.seconds() < now.seconds())
   }
+}
+
+// Tries the radii on each corner in turn, and says whether one gives a quicker job that leaves no
+// more metal and does without the last cutter.
+fn can_shed_last_cutter(order: Job, radii: [F64]) -> Bool {
+  now = Estimate(order)
+  last = now.cutters().last() else return false
+  for place in order.pocket.places() {
+    for radius in radii {
+      var drawn = order.pocket.settled()
+      drawn.outlines[place.outline].corners[place.index].radius = radius
+      then = Estimate(order.with_pocket(drawn) catch _ { continue })
+      is_quicker = not then.cutters().has(last) and then.seconds() < now.seconds()
+      if is_quicker and then.missed().area() < now.missed().area() + same_area { return true }
+    }
+  }
+
+  false
+}
+
+fn suggests_shedding_last_cutter(order: Job) -> Bool {
+  last = Estimate(order).cutters().last() else return false
+  suggestions(order).any(idea => idea.dropped.has(last))
+}
+
+// A job of any depth, with the Ø3 and some larger cutters.
+fn random_job_for(drawn: Pocket, edit dice: random.Rng) -> Job {
+  sizes = [3] + [4, 6, 8, 10, 12].filter(_ => dice.below(2) == 0)
+  depth = [300, 2000, 18_000][dice.below(3)]
+  job_for(drawn, depth: depth, cutters: sizes.map(size => mill(size)))
+}
+
+test "a corner that costs a cutter is blamed, and a radius is suggested" (seed: u32) {
+  set_time_limit(120s)
+  var dice = random.new(seed)
+  order = random_job_for(tray(6, 1.5 + 4.5 * dice.float(), 6, 6), edit dice)
+  if not can_shed_last_cutter(order, [2, 3, 4, 5, 6]) { return }
+  expect forcing_spots(order, Estimate(order)).map(spot => (spot.cause, spot.place.index))
+    == [(:corner, 1)]
+  expect suggests_shedding_last_cutter(order)
 }
