@@ -5,11 +5,12 @@ import ./blame { Rounding, Spot, radius_for, rounded, roundings_for, tight_spots
 import ./estimate { Estimate, same_area }
 import ./job { Job }
 
-// The spots that force the last cutter, since the next size up can't clean them out.
+// The spots that force the last cutter, since the next size up can't clean them out. No spot is to
+// blame if that size is too wide for the whole pocket.
 pub fn forcing_spots(order: Job, now: Estimate) -> List<Spot> {
   last = now.cutters().last() else return []
   larger = now.survey.last_where(found => found.cutter.diameter > last.diameter) else return []
-  if now.steps.size == 1 { [] } else { tight_spots(order.pocket, larger) }
+  if larger.fits() { tight_spots(order.pocket, larger) } else { [] }
 }
 
 // The spots that even the last cutter can't clean out.
@@ -65,7 +66,7 @@ fn improves_on(milder: Suggestion, bolder: Suggestion) -> Bool {
   if bolder.missed_area < milder.missed_area - same_area { return true }
   sheds_a_tool =
     bolder.cutters.size < milder.cutters.size or bolder.dropped.size > milder.dropped.size
-  milder.cutters.size > 1 and sheds_a_tool and bolder.seconds < milder.seconds
+  sheds_a_tool and bolder.seconds < milder.seconds
 }
 
 // How the job would go with one corner at this radius.

@@ -23,6 +23,11 @@ test "a corner is blamed even when its slower cutter does the whole job" {
   expect suggestions(order).map(summary) == ["B=6.0 drops Ø10"]
 }
 
+test "no corner is blamed for a cutter that's too wide for the whole pocket" {
+  order = job_for(tray_with_gap(7), cutters: [mill(50), mill(6)])
+  expect forcing_spots(order, Estimate(order)).is_empty()
+}
+
 test "a sharp corner is first brought within reach" {
   first = suggestions(job_for(tray(0, 6, 6, 6)))[0]
   expect summary(first) == "A=1.5 drops " and first.missed_area == 0.0
