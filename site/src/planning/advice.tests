@@ -1,5 +1,6 @@
 import random
 import ../part/flaws { find_flaw }
+import ../part/outline { Outline }
 import ../part/pocket { Pocket }
 import ./fixtures { job_for, mill, random_pocket, tray, tray_with_gap }
 
@@ -37,6 +38,16 @@ test "no radius is suggested when it wouldn't help" {
   expect suggestions(job_for(tray(6, 6, 6, 6))).is_empty()
   expect suggestions(job_for(tray_with_gap(4))).is_empty()
   expect suggestions(job_for(tray(0, 0, 0, 0), cutters: [])).is_empty()
+}
+
+test "no radius is suggested for a corner that the cutter still couldn't get to" {
+  // The neck is 4 mm wide, and the chamber beyond it is 11.
+  chambered = Outline([
+    (10, 10, 8), (90, 10, 8), (90, 38, 0), (100, 38, 0), (100, 20, 6), (111, 20, 0), (111, 42, 0),
+    (90, 42, 0), (90, 70, 8), (10, 70, 8),
+  ])
+  expect suggestions(job_for(Pocket { outlines: [chambered] }, cutters: [mill(12)])).map(summary)
+    == []
 }
 
 test "a corner has a price for each cutter" {
