@@ -2,7 +2,7 @@ import random
 import ../part/flaws { find_flaw }
 import ../part/outline { Outline }
 import ../part/pocket { Pocket }
-import ./fixtures { job_for, mill, random_pocket, tray, tray_with_gap }
+import ./fixtures { job_for, mill, random_job, random_pocket, tray, tray_with_gap }
 
 fn summary(idea: Suggestion) -> Text {
   changes = idea.changes.map(change => "{change.place.name()}={change.to.to_fixed(1)}").join(" ")
@@ -70,6 +70,16 @@ test "taking a suggestion does what it said, and no harm" (seed: u32) {
     gained = now.missed().area() - then.missed().area()
     expect gained > -1e-5
     expect gained > 0.0 or (not idea.dropped.is_empty() and then.seconds() < now.seconds())
+  }
+}
+
+test "with one cutter, a suggestion gets it into a corner that it names" (seed: u32) {
+  set_time_limit(120s)
+  order = job_for(random_job(seed).pocket, cutters: [mill(each(12, 20, 30))])
+  for idea in suggestions(order) {
+    changed = rounded(order.pocket, idea.changes)
+    missed = Estimate(order.with_pocket(changed)).missed()
+    expect idea.changes.any(change => not missed.has_edge_within(0.001, changed.apex(change.place)))
   }
 }
 
