@@ -19,13 +19,14 @@ pub fn missed_spots(order: Job, now: Estimate) -> List<Spot> {
   tight_spots(order.pocket, last.access)
 }
 
-// `cutters`, `seconds` and `missed_area` are what the job would have after the changes.
+// The fields from `cutters` on are what the job would have after the changes.
 pub data Suggestion {
   changes: List<Rounding>,
   dropped: List<Cutter>,
   cutters: List<Cutter>,
   seconds: F64,
   missed_area: F64,
+  missed_patches: Int,
 }
 
 // Radius changes that eliminate a cutter or bring missed metal within reach, the mildest first.
@@ -57,13 +58,16 @@ fn outcome(now: Estimate, then: Estimate, changes: [Rounding]) -> Suggestion {
     cutters,
     seconds: then.seconds(),
     missed_area: then.missed().area(),
+    missed_patches: then.missed().patch_count(),
   }
 }
 
 // A bolder change has to offer more than a milder one did, and may never leave more metal behind.
 fn improves_on(milder: Suggestion, bolder: Suggestion) -> Bool {
   if bolder.missed_area > milder.missed_area + same_area { return false }
-  if bolder.missed_area < milder.missed_area - same_area { return true }
+
+  // A smaller area isn't enough, since rounding fills a corner in even if no cutter gets there.
+  if bolder.missed_patches < milder.missed_patches { return true }
   sheds_a_tool =
     bolder.cutters.size < milder.cutters.size or bolder.dropped.size > milder.dropped.size
   sheds_a_tool and bolder.seconds < milder.seconds
