@@ -29,6 +29,14 @@ test "no corner is blamed for a cutter that's too wide for the whole pocket" {
   expect forcing_spots(order, Estimate(order)).is_empty()
 }
 
+test "a corner is blamed and rounded even when its neighbor's arc takes up their side" {
+  // The side from B to C is 60 mm long.
+  order = job_for(tray(6, 58.5, 1.5, 6))
+  expect forcing_spots(order, Estimate(order)).map(spot => (spot.cause, spot.place.index))
+    == [(:corner, 2)]
+  expect suggestions(order).map(summary) == ["B=57.0 C=3.0 drops Ø3", "B=54.0 C=6.0 drops Ø6 Ø3"]
+}
+
 test "a sharp corner is first brought within reach" {
   first = suggestions(job_for(tray(0, 6, 6, 6)))[0]
   expect summary(first) == "A=1.5 drops " and first.missed_area == 0.0
