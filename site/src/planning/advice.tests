@@ -124,8 +124,12 @@ fn random_job_for(drawn: Pocket, edit dice: random.Rng) -> Job {
 test "a corner that costs a cutter is blamed, and a radius is suggested" (seed: u32) {
   set_time_limit(120s)
   var dice = random.new(seed)
-  order = random_job_for(tray(6, 1.5 + 4.5 * dice.float(), 6, 6), edit dice)
-  if not can_shed_last_cutter(order, [2, 3, 4, 5, 6]) { return }
+  tight = 1.5 + 4.5 * dice.float()
+
+  // The next corner's arc takes up a little of their side, most of it, or all that's left.
+  next = [6.0, 54.0, 60.0 - tight][dice.below(3)]
+  order = random_job_for(tray(6, tight, next, 6), edit dice)
+  if not can_shed_last_cutter(order, [2, 3, 4, 5, 6, 8]) { return }
   expect forcing_spots(order, Estimate(order)).map(spot => (spot.cause, spot.place.index))
     == [(:corner, 1)]
   expect suggests_shedding_last_cutter(order)
