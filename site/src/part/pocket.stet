@@ -32,11 +32,21 @@ pub fn Pocket.after(self, place: Place) -> Place {
   Place { ..place, index: (place.index + 1) % @outlines[place.outline].corners.size }
 }
 
+pub fn Pocket.before(self, place: Place) -> Place {
+  Place { ..place, index: (place.index - 1).floor_mod(@outlines[place.outline].corners.size) }
+}
+
 pub fn Pocket.point(self, place: Place) -> Vec { @outlines[place.outline].point(place.index) }
 
 pub fn Pocket.apex(self, place: Place) -> Vec { @outlines[place.outline].apex(place.index) }
 
 pub fn Pocket.radius(self, place: Place) -> F64 { @outlines[place.outline].radius(place.index) }
+
+pub fn Pocket.room(self, place: Place) -> F64 { @outlines[place.outline].room(place.index) }
+
+pub fn Pocket.set_radius(edit self, place: Place, radius: F64) {
+  @outlines[place.outline].corners[place.index].radius = radius
+}
 
 fn Pocket.has_floor_on_left(self, number: Int) -> Bool {
   @outlines[number].is_counterclockwise() == (number == 0)
@@ -74,9 +84,6 @@ pub fn Pocket.floor(self) -> Region {
 // otherwise grow or shrink when its neighbor's radius changed.
 pub fn Pocket.settled(self) -> Pocket {
   var same = self
-  for place in @places() {
-    same.outlines[place.outline].corners[place.index].radius = @radius(place)
-  }
-
+  for place in @places() { same.set_radius(place, @radius(place)) }
   same
 }

@@ -71,7 +71,7 @@ test "taking a suggestion does what it said, and no harm" (seed: u32) {
     changed = rounded(order.pocket, idea.changes)
     expect find_flaw(changed) is none
     expect idea.changes.all(
-      change => change.to > change.from and changed.radius(change.place).is_near(change.to, 1e-5)
+      change => change.to != change.from and changed.radius(change.place).is_near(change.to, 1e-5)
     )
     then = Estimate(order.with_pocket(changed))
     expect not then.cutters().any(tool => idea.dropped.has(tool))

@@ -16,11 +16,9 @@ pub data Rounding { place: Place, from: F64, to: F64 }
 
 pub fn tight_spots(drawn: Pocket, found: Access) -> List<Spot> {
   changes = roundings_for(drawn, found)
-  var spots = changes.map(change => Spot {
-    cause: :corner,
-    place: change.place,
-    at: drawn.apex(change.place),
-  })
+  var spots = changes
+    .filter(change => change.to > change.from)
+    .map(change => Spot { cause: :corner, place: change.place, at: drawn.apex(change.place) })
 
   floor = rounded(drawn, changes).floor()
   for patch in Access(floor, found.cutter).leftover.loops {
@@ -37,26 +35,56 @@ pub fn tight_spots(drawn: Pocket, found: Access) -> List<Spot> {
 
 // The changes that let a cutter into the corners that it misses, where there's room to make them.
 pub fn roundings_for(drawn: Pocket, found: Access) -> List<Rounding> {
-  var wanted = List<Rounding>()
+  var changed = drawn.settled()
   for place in drawn.places() {
-    if not drawn.is_inside_corner(place) { continue }
-    (from, to) = (drawn.radius(place), radius_for(drawn, place, found.cutter))
-    if from < to and found.leftover.has_edge_within(1e-4, drawn.apex(place)) {
-      wanted.push(Rounding { place, from, to })
-    }
+    if not is_too_tight(drawn, place, found) { continue }
+    if widened(changed, place, found) is some(next) and find_flaw(next) is none { changed = next }
   }
 
-  // Two corners may compete for one side, so they're tried together, and neither is favored.
-  trial = rounded(drawn, wanted)
-  var changes = List<Rounding>()
-  for change in wanted {
-    has_room = trial.radius(change.place) > change.to - 1e-6
-    if has_room and find_flaw(rounded(rounded(drawn, changes), [change])) is none {
-      changes.push(change)
-    }
+  changes_between(drawn, changed)
+}
+
+fn is_too_tight(drawn: Pocket, place: Place, found: Access) -> Bool {
+  drawn.is_inside_corner(place)
+    and drawn.radius(place) < radius_for(drawn, place, found.cutter)
+    and found.leftover.has_edge_within(1e-4, drawn.apex(place))
+}
+
+// Rounds one corner enough for the cutter. Its neighbors' arcs give way if they can spare the room.
+fn widened(drawn: Pocket, place: Place, found: Access) -> Pocket? {
+  neighbors = [drawn.before(place), drawn.after(place)]
+  radius = radius_for(drawn, place, found.cutter)
+  var changed = drawn
+  for next in neighbors { changed.set_radius(next, least_radius(drawn, next, found)) }
+  if changed.room(place) < radius - 1e-6 { return none }
+
+  changed.set_radius(place, radius)
+  for next in neighbors { changed.set_radius(next, 0) }
+  for next in neighbors {
+    (had, room) = (drawn.radius(next), changed.room(next))
+    changed.set_radius(next, if room > had - 1e-6 { had } else { tenths_below(room) })
   }
 
-  changes
+  changed
+}
+
+// What a corner keeps for itself. Two that are too tight may want one side, and neither is favored.
+fn least_radius(drawn: Pocket, place: Place, found: Access) -> F64 {
+  if not drawn.is_inside_corner(place) { return 0.0 }
+  needed = radius_for(drawn, place, found.cutter)
+  if is_too_tight(drawn, place, found) { needed } else { min(drawn.radius(place), needed) }
+}
+
+fn tenths_below(mm: F64) -> F64 { (mm * 10.0).round_to(6).floor() / 10.0 }
+
+fn changes_between(drawn: Pocket, changed: Pocket) -> List<Rounding> {
+  drawn.places()
+    .map(place => Rounding {
+      place,
+      from: drawn.radius(place),
+      to: changed.radius(place).round_to(6),
+    })
+    .filter(change => not change.to.is_near(change.from, 1e-5))
 }
 
 // The least radius, in tenths of a millimeter, at which a cutter cleans a corner out. That's its
@@ -69,10 +97,7 @@ pub fn radius_for(drawn: Pocket, place: Place, tool: Cutter) -> F64 {
 
 pub fn rounded(drawn: Pocket, changes: [Rounding]) -> Pocket {
   var changed = drawn.settled()
-  for change in changes {
-    changed.outlines[change.place.outline].corners[change.place.index].radius = change.to
-  }
-
+  for change in changes { changed.set_radius(change.place, change.to) }
   changed
 }
 
