@@ -37,6 +37,19 @@ test "a corner is blamed and rounded even when its neighbor's arc takes up their
   expect suggestions(order).map(summary) == ["B=57.0 C=3.0 drops Ø3", "B=54.0 C=6.0 drops Ø6 Ø3"]
 }
 
+// An island whose square corner A1 points at the bottom wall, from `gap` away.
+fn tray_with_point(gap: F64) -> Pocket {
+  y = 10.0 + gap
+  island = Outline([(60, y, 0), (75, y + 15.0, 0), (60, y + 30.0, 0), (45, y + 15.0, 0)])
+  Pocket { outlines: tray(6, 6, 6, 6).outlines + [island] }
+}
+
+test "an island's corner is rounded when that opens a gap" {
+  // Each millimeter of radius takes the corner 0.414 mm farther from the wall.
+  order = job_for(tray_with_point(9), cutters: [mill(12), mill(6)])
+  expect suggestions(order).map(summary) == ["A1=7.3 drops Ø6"]
+}
+
 test "a sharp corner is first brought within reach" {
   first = suggestions(job_for(tray(0, 6, 6, 6)))[0]
   expect summary(first) == "A=1.5 drops " and first.missed_area == 0.0
