@@ -1,4 +1,5 @@
 import random
+import ../geometry/vec { Vec }
 import ../part/flaws { find_flaw }
 import ../part/outline { Outline }
 import ../part/pocket { Pocket }
@@ -146,4 +147,20 @@ test "a corner that costs a cutter is blamed, and a radius is suggested" (seed: 
   expect forcing_spots(order, Estimate(order)).map(spot => (spot.cause, spot.place.index))
     == [(:corner, 1)]
   expect suggests_shedding_last_cutter(order)
+}
+
+test "a radius is suggested for a gap that one would open" (seed: u32) {
+  set_time_limit(120s)
+  var dice = random.new(seed)
+
+  // Either an island's corner crowds a wall, or the pocket's own wide arc crowds a round island.
+  boss = Outline.box(Vec(28, 28), Vec(48, 48), 10)
+  drawn = if dice.below(2) == 0 {
+    tray_with_point(3.5 + 9.0 * dice.float())
+  } else {
+    Pocket { outlines: tray(44.0 + 10.0 * dice.float(), 6, 6, 6).outlines + [boss] }
+  }
+
+  order = random_job_for(drawn, edit dice)
+  if can_shed_last_cutter(order, [6, 10, 20]) { expect suggests_shedding_last_cutter(order) }
 }
