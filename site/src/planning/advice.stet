@@ -1,9 +1,11 @@
 // What to tell the designer. Each figure here comes from estimating the changed job afresh.
-import ../part/pocket { Place }
+import ../part/pocket { Place, Pocket }
 import ../shop/cutter { Cutter, usable }
-import ./blame { Rounding, Spot, radius_for, rounded, roundings_for, tight_spots }
+import ./access { Access }
+import ./blame { Rounding, Spot, changes_between, radius_for, rounded, roundings_for, tight_spots }
 import ./estimate { Estimate, same_area }
 import ./job { Job }
+import ./openings { with_gaps_opened }
 
 // The spots that force the last cutter, since the next size up can't clean them out. No spot is to
 // blame if that size is too wide for the whole pocket.
@@ -36,7 +38,7 @@ pub fn suggestions(order: Job) -> List<Suggestion> {
   var found = List<Suggestion>(), best = outcome(now, now, [])
   for target in reverse now.survey {
     if target.cutter.diameter < last.diameter or not target.fits() { continue }
-    changes = roundings_for(order.pocket, target)
+    changes = changes_for(order.pocket, target)
     if changes.is_empty() { continue }
     changed = order.with_pocket(rounded(order.pocket, changes)) catch _ { continue }
     next = outcome(now, Estimate(changed), changes)
@@ -47,6 +49,12 @@ pub fn suggestions(order: Job) -> List<Suggestion> {
   }
 
   found
+}
+
+// What lets a cutter into the corners that it misses, and through the gaps too if radii can.
+fn changes_for(drawn: Pocket, target: Access) -> List<Rounding> {
+  cornered = rounded(drawn, roundings_for(drawn, target))
+  changes_between(drawn, with_gaps_opened(cornered, target.cutter) else cornered)
 }
 
 fn outcome(now: Estimate, then: Estimate, changes: [Rounding]) -> Suggestion {

@@ -2,7 +2,6 @@ import random
 import ../geometry/vec { Vec }
 import ../part/flaws { find_flaw }
 import ../part/outline { Outline }
-import ../part/pocket { Pocket }
 import ./fixtures { job_for, mill, random_job, random_pocket, tray, tray_with_gap }
 
 fn summary(idea: Suggestion) -> Text {

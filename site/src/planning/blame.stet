@@ -8,7 +8,8 @@ import ../part/pocket { Place, Pocket }
 import ../shop/cutter { Cutter }
 import ./access { Access, skin, standoff }
 
-// A larger radius would mend a corner, but not a gap. A gap is named for the nearest corner.
+// A corner is tighter than the cutter, and has room to be rounded. Any other place that the cutter
+// misses is a gap, which is named for the nearest corner.
 pub type Cause = corner | gap
 pub data Spot { cause: Cause, place: Place, at: Vec }
 
@@ -20,10 +21,7 @@ pub fn tight_spots(drawn: Pocket, found: Access) -> List<Spot> {
     .filter(change => change.to > change.from)
     .map(change => Spot { cause: :corner, place: change.place, at: drawn.apex(change.place) })
 
-  floor = rounded(drawn, changes).floor()
-  for patch in Access(floor, found.cutter).leftover.loops {
-    if enclosed_area(patch) < 0.0 { continue }
-    at = point_in(patch, floor, found.cutter)
+  for at in gaps_in(rounded(drawn, changes).floor(), found.cutter) {
     place = nearest_corner(drawn, at)
     if not spots.any(spot => spot.cause == :gap and spot.place == place) {
       spots.push(Spot { cause: :gap, place, at })
@@ -31,6 +29,12 @@ pub fn tight_spots(drawn: Pocket, found: Access) -> List<Spot> {
   }
 
   spots
+}
+
+// A point in each patch of metal that a cutter leaves.
+pub fn gaps_in(floor: Region, tool: Cutter) -> List<Vec> {
+  patches = Access(floor, tool).leftover.loops.filter(edges => enclosed_area(edges) > 0.0)
+  patches.map(patch => point_in(patch, floor, tool))
 }
 
 // The changes that let a cutter into the corners that it misses, where there's room to make them.
@@ -77,7 +81,7 @@ fn least_radius(drawn: Pocket, place: Place, found: Access) -> F64 {
 
 fn tenths_below(mm: F64) -> F64 { (mm * 10.0).round_to(6).floor() / 10.0 }
 
-fn changes_between(drawn: Pocket, changed: Pocket) -> List<Rounding> {
+pub fn changes_between(drawn: Pocket, changed: Pocket) -> List<Rounding> {
   drawn.places()
     .map(place => Rounding {
       place,
