@@ -17,6 +17,16 @@ test "a gap is marked in its middle" {
   expect spots.size == 1 and spots[0].cause == :gap and spots[0].at.distance(Vec(60, 13.5)) < 1e-6
 }
 
+test "a gap that leaves only a sliver is marked on the sliver" {
+  // The round island is 16 mm from the bottom wall, at x = 56.
+  drawn = Pocket {
+    outlines: tray(8, 8, 8, 8).outlines + [Outline.box(Vec(50, 26), Vec(62, 38), 6)],
+  }
+
+  spots = tight_spots(drawn, Access(drawn.floor(), mill(16)))
+  expect spots.map(spot => (spot.at.x.round_to(2), spot.at.y.round_to(2))) == [(56.0, 10.0)]
+}
+
 test "a narrow slot isn't blamed on the corners at its end" {
   keyed = Outline([
     (10, 10, 8), (90, 10, 8), (90, 36, 0), (110, 36, 1), (110, 44, 1), (90, 44, 0), (90, 70, 8),
