@@ -1,5 +1,5 @@
 import ../part/outline { Outline }
-import ./fixtures { mill, tray, tray_with_gap }
+import ./fixtures { mill, random_job, tray, tray_with_gap }
 
 fn spots_in(drawn: Pocket) -> List<Spot> { tight_spots(drawn, Access(drawn.floor(), mill(12))) }
 
@@ -46,4 +46,17 @@ test "rounding one corner leaves a squeezed neighbor as it was" {
   (a, d) = (Place { outline: 0, index: 0 }, Place { outline: 0, index: 3 })
   changed = rounded(tray(40, 6, 6, 40), [Rounding { place: a, from: 30, to: 6 }])
   expect changed.radius(d).is_near(30, 1e-9)
+}
+
+test "there are spots if a cutter leaves metal, and each is on that metal" (seed: u32) {
+  set_time_limit(120s)
+  drawn = random_job(seed).pocket
+  for diameter in [3, 12, 16, 30] {
+    found = Access(drawn.floor(), mill(diameter))
+    spots = tight_spots(drawn, found)
+    expect spots.is_empty() == found.leftover.is_empty()
+    for spot in spots {
+      expect found.leftover.contains(spot.at) or found.leftover.has_edge_within(0.001, spot.at)
+    }
+  }
 }
