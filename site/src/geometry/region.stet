@@ -20,8 +20,12 @@ pub fn Region.area(self) -> F64 { @loops.sum(edges => enclosed_area(edges)) }
 
 pub fn Region.perimeter(self) -> F64 { @loops.sum(edges => edges.sum(edge => edge.length())) }
 
-// How many separate pieces it's in.
-pub fn Region.patch_count(self) -> Int { @loops.count(edges => enclosed_area(edges) > 0.0) }
+// The outline of each separate piece.
+pub fn Region.patches(self) -> List<List<Curve>> {
+  @loops.filter(edges => enclosed_area(edges) > 0.0)
+}
+
+pub fn Region.patch_count(self) -> Int { @patches().size }
 
 pub fn Region.contains(self, point: Vec) -> Bool {
   @loops.sum(edges => edges.sum(edge => edge.angle_seen_from(point))) > pi

@@ -1,10 +1,10 @@
 // Which corners and gaps keep a cutter from finishing a pocket.
 import ../geometry/crossings { crossings }
 import ../geometry/curve { Curve, line }
-import ../geometry/region { Region, enclosed_area }
+import ../geometry/region { Region }
 import ../geometry/vec { Vec }
 import ../part/flaws { find_flaw }
-import ../part/pocket { Place, Pocket }
+import ../part/pocket { Place, Pocket, block }
 import ../shop/cutter { Cutter }
 import ./access { Access, skin, standoff }
 
@@ -15,17 +15,26 @@ pub data Spot { cause: Cause, place: Place, at: Vec }
 
 pub data Rounding { place: Place, from: F64, to: F64 }
 
+// Each patch of metal that the cutter leaves has a spot on it.
 pub fn tight_spots(drawn: Pocket, found: Access) -> List<Spot> {
   changes = roundings_for(drawn, found)
-  var spots = changes
+  corners = changes
     .filter(change => change.to > change.from)
     .map(change => Spot { cause: :corner, place: change.place, at: drawn.apex(change.place) })
 
-  for at in gaps_in(rounded(drawn, changes).floor(), found.cutter) {
-    place = nearest_corner(drawn, at)
-    if not spots.any(spot => spot.cause == :gap and spot.place == place) {
-      spots.push(Spot { cause: :gap, place, at })
+  // A patch that has a tight corner may run on into a gap, which rounding wouldn't clear.
+  lasting =
+    gaps_in(rounded(drawn, changes).floor(), found.cutter).filter(at => found.leftover.contains(at))
+  var spots = corners
+  for patch in found.leftover.patches() {
+    metal = Region { loops: [patch] }
+    at = if corners.any(corner => metal.has_edge_within(1e-4, corner.at)) {
+      lasting.first_where(gap => metal.contains(gap)) else continue
+    } else {
+      point_in(patch, found.leftover, drawn.floor())
     }
+
+    spots.push(Spot { cause: :gap, place: nearest_corner(drawn, at), at })
   }
 
   spots
@@ -33,8 +42,8 @@ pub fn tight_spots(drawn: Pocket, found: Access) -> List<Spot> {
 
 // A point in each patch of metal that a cutter leaves.
 pub fn gaps_in(floor: Region, tool: Cutter) -> List<Vec> {
-  patches = Access(floor, tool).leftover.loops.filter(edges => enclosed_area(edges) > 0.0)
-  patches.map(patch => point_in(patch, floor, tool))
+  leftover = Access(floor, tool).leftover
+  leftover.patches().map(patch => point_in(patch, leftover, floor))
 }
 
 // The changes that let a cutter into the corners that it misses, where there's room to make them.
@@ -106,13 +115,16 @@ pub fn rounded(drawn: Pocket, changes: [Rounding]) -> Pocket {
 }
 
 // A point that's halfway across a patch from the middle of its longest wall.
-fn point_in(patch: [Curve], floor: Region, tool: Cutter) -> Vec {
+fn point_in(patch: [Curve], leftover: Region, floor: Region) -> Vec {
   walls = patch.filter(edge => floor.has_edge_within(1e-4, edge.middle()))
   wall = walls.max_by(edge => edge.length()) else patch[0]
   (from, inward) = (wall.middle(), wall.heading(0.5).left())
-  across = line(from + inward * 0.001, from + inward * (2.0 * tool.radius()))
-  far_side = patch.flat_map(edge => crossings(across, edge)).min_by(point => point.distance(from))
-  (from + (far_side else across.end)) / 2.0
+  across = line(from + inward * 0.001, from + inward * block.length())
+  ends = leftover.edges().flat_map(edge => crossings(across, edge))
+  middle = ends.min_by(point => point.distance(from)).map(far_side => (from + far_side) / 2.0)
+
+  // A sliver is so thin that the line starts beyond it.
+  if middle is some(at) and leftover.contains(at) { at } else { from }
 }
 
 fn nearest_corner(drawn: Pocket, at: Vec) -> Place {

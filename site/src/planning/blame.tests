@@ -48,15 +48,19 @@ test "rounding one corner leaves a squeezed neighbor as it was" {
   expect changed.radius(d).is_near(30, 1e-9)
 }
 
-test "there are spots if a cutter leaves metal, and each is on that metal" (seed: u32) {
+fn is_on(metal: Region, spot: Spot) -> Bool {
+  metal.contains(spot.at) or metal.has_edge_within(0.001, spot.at)
+}
+
+test "each spot is on metal that the cutter leaves, and each patch has a spot" (seed: u32) {
   set_time_limit(120s)
   drawn = random_job(seed).pocket
   for diameter in [3, 12, 16, 30] {
     found = Access(drawn.floor(), mill(diameter))
     spots = tight_spots(drawn, found)
-    expect spots.is_empty() == found.leftover.is_empty()
-    for spot in spots {
-      expect found.leftover.contains(spot.at) or found.leftover.has_edge_within(0.001, spot.at)
+    expect spots.all(spot => is_on(found.leftover, spot))
+    for patch in found.leftover.patches() {
+      expect spots.any(spot => is_on(Region { loops: [patch] }, spot))
     }
   }
 }

@@ -43,7 +43,11 @@ fn opened_by(drawn: Pocket, place: Place, gap: Vec, tool: Cutter) -> Pocket? {
   if not is_open(with_tenths(drawn, place, open), gap, tool) { return none }
   while (open - shut).abs() > 1 {
     middle = (open + shut) / 2
-    if is_open(with_tenths(drawn, place, middle), gap, tool) { open = middle } else { shut = middle }
+    if is_open(with_tenths(drawn, place, middle), gap, tool) {
+      open = middle
+    } else {
+      shut = middle
+    }
   }
 
   with_tenths(drawn, place, open)

@@ -15,14 +15,15 @@ fn area_text(area: F64) -> Text {
   if area < 0.1 { "under 0.1 mm²" } else { "{area.to_fixed(1)} mm²" }
 }
 
+// A gap may leave a patch on each of its walls, and is only named once.
 fn spots_text(spots: [Spot]) -> Text {
-  spots
-    .map(spot => if spot.cause == :corner {
-      "corner {spot.place.name()}"
-    } else {
-      "the gap near {spot.place.name()}"
-    })
-    .join(", ")
+  var names = List<Text>()
+  for spot in spots {
+    name = "{if spot.cause == :corner { "corner" } else { "the gap near" }} {spot.place.name()}"
+    if not names.has(name) { names.push(name) }
+  }
+
+  names.join(", ")
 }
 
 fn cutters_text(cutters: [Cutter], joint: Str) -> Text {

@@ -1,4 +1,6 @@
 import test_tabs { css }
+import ../geometry/vec { Vec }
+import ../part/pocket { Place }
 import ./screen { enter, open_example }
 
 with test_tabs
@@ -16,4 +18,11 @@ test "a plain pocket's figures are those worked out by hand" {
   // In aluminum it takes 3 layers, at twice the speed.
   tab.type("Metal", "Aluminum")
   expect tab.texts(css(".price")) == ["$3.87 for 3.9 min"]
+}
+
+test "a gap that has two rings is named once" {
+  place = Place { outline: 1, index: 0 }
+  gaps = [Vec(60, 10), Vec(60, 22)].map(at => Spot { cause: :gap, place, at })
+  expect spots_text([Spot { cause: :corner, place, at: Vec(50, 22) }, gaps[0], gaps[1]])
+    == "corner A1, the gap near A1"
 }
