@@ -56,7 +56,7 @@ fn opened_by(drawn: Pocket, place: Place, gap: Vec, tool: Cutter) -> Pocket? {
 fn tenths(mm: F64) -> Int { to_microns(min(mm, largest_radius)) / 100 }
 
 fn with_tenths(drawn: Pocket, place: Place, radius: Int) -> Pocket {
-  var changed = drawn
+  var changed = copy drawn
   changed.set_radius(place, F64(radius) / 10.0)
   changed
 }
