@@ -30,6 +30,11 @@ pub fn Estimate.new(order: Job) -> Estimate {
     identical(step.access, Access(result.floor, step.access.cutter))
   }
 
+  // Some cutter is selected, unless the smallest that's long enough fits nowhere.
+  claim if result.steps.is_empty() and usable(order.cutters, order.depth).last() is some(smallest) {
+    not Access(result.floor, smallest).fits()
+  }
+
   // No more metal is missed than the smallest cutter that's long enough would miss.
   claim if result.steps.last() is some(last) {
     usable(order.cutters, order.depth).last() is some(smallest)
@@ -71,9 +76,10 @@ pub const same_area = 1e-6
 // The job is finished by the largest cutter that leaves no more than the smallest would.
 fn useful_count(survey: [Access]) -> Int {
   smallest = survey.last() else return 0
+  if not smallest.fits() { return 0 }
   least = smallest.leftover.area() + same_area
-  finisher =
-    survey.find_where(found => found.fits() and found.leftover.area() < least) else return 0
+  finisher = survey.find_where(found => found.fits() and found.leftover.area() < least)
+    else panic("the smallest cutter leaves no more than itself")
   finisher + 1
 }
 
