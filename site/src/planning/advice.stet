@@ -1,8 +1,8 @@
 // What to tell the designer. Each figure here comes from estimating the changed job afresh.
-import ../part/pocket { Place, Pocket }
-import ../shop/cutter { Cutter, usable }
+import ../part/pocket { Pocket }
+import ../shop/cutter { Cutter }
 import ./access { Access }
-import ./blame { Rounding, Spot, changes_between, radius_for, rounded, roundings_for, tight_spots }
+import ./blame { Rounding, Spot, changes_between, rounded, roundings_for, tight_spots }
 import ./estimate { Estimate, same_area }
 import ./job { Job }
 import ./openings { with_gaps_opened }
@@ -79,24 +79,4 @@ fn improves_on(milder: Suggestion, bolder: Suggestion) -> Bool {
   sheds_a_tool =
     bolder.cutters.size < milder.cutters.size or bolder.dropped.size > milder.dropped.size
   sheds_a_tool and bolder.seconds < milder.seconds
-}
-
-// How the job would go with one corner at this radius.
-pub data Price { radius: F64, cutters: List<Cutter>, seconds: F64 }
-
-// A price for each radius at which another cutter gets into a corner, the smallest first.
-pub fn price_list(order: Job, place: Place) -> List<Price> {
-  var prices = List<Price>()
-  if not order.pocket.is_inside_corner(place) { return prices }
-  for tool in reverse usable(order.cutters, order.depth) {
-    radius = radius_for(order.pocket, place, tool)
-    change = Rounding { place, from: order.pocket.radius(place), to: radius }
-    changed = order.with_pocket(rounded(order.pocket, [change])) catch _ { break }
-    if changed.pocket.radius(place) < radius - 1e-6 { break }
-    if prices.last()?.radius == radius { continue }
-    then = Estimate(changed)
-    prices.push(Price { radius, cutters: then.cutters(), seconds: then.seconds() })
-  }
-
-  prices
 }

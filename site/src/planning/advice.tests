@@ -71,11 +71,6 @@ test "no radius is suggested for a corner that the cutter still couldn't get to"
     == []
 }
 
-test "a corner has a price for each cutter" {
-  prices = price_list(job_for(tray(2, 6, 6, 6)), Place { outline: 0, index: 0 })
-  expect prices.map(price => (price.radius, price.cutters.size)) == [(1.5, 3), (3.0, 2), (6.0, 1)]
-}
-
 test "taking a suggestion does what it said, and no harm" (seed: u32) {
   set_time_limit(120s)
   order = job_for(random_pocket(seed))
