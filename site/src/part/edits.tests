@@ -38,6 +38,16 @@ test "an arc stops at a sharp corner, and where it meets its neighbor" {
   expect widest.radius(0).is_near(40, 1e-9) and widest.radius(3).is_near(20, 1e-9)
 }
 
+test "pulling a squeezed arc wider doesn't make it tighter" {
+  // The side from B to C is 60 mm long, so these radii are really 54 and 6.
+  pulled = dragged(tray(10, 90, 10, 10), grip_on(:arc, 2), Vec(-0.5, 0)).outlines[0]
+  expect (pulled.radius(1).round_to(6), pulled.radius(2).round_to(6)) == (54.0, 6.0)
+}
+
+test "an arc that's dragged back to where it began keeps its radius" {
+  expect dragged(tray(6, 6, 3.175, 6), grip_on(:arc, 2), Vec(0, 0)) == tray(6, 6, 3.175, 6)
+}
+
 test "an island moves whole, and the pocket stays" {
   moved = dragged(tray_with_gap(10), grip_on(:island, 0, outline: 1), Vec(-5.1, 2.4))
   expect moved.outlines
