@@ -1,4 +1,5 @@
-import ../planning/fixtures { tray, tray_with_gap }
+import random
+import ../planning/fixtures { random_job, tray, tray_with_gap }
 
 fn grip_on(handle: Handle, index: Int, outline: Int = 0) -> Grip {
   Grip { handle, place: Place { outline, index } }
@@ -46,6 +47,20 @@ test "pulling a squeezed arc wider doesn't make it tighter" {
 
 test "an arc that's dragged back to where it began keeps its radius" {
   expect dragged(tray(6, 6, 3.175, 6), grip_on(:arc, 2), Vec(0, 0)) == tray(6, 6, 3.175, 6)
+}
+
+test "an arc only ever goes the way that it's pulled, and no other arc changes" (seed: u32) {
+  var dice = random.new(seed)
+  drawn = random_job(seed).pocket
+  for place in drawn.places() {
+    pull = Vec.toward(dice.float() * 7.0) * [0.0, 0.1, 1.0, 30.0][dice.below(4)]
+    changed = dragged(drawn, Grip { handle: :arc, place }, pull)
+    moved = changed.apex(place) - drawn.apex(place)
+    expect moved.length() < 1e-6 or moved.dot(pull) > 0.0
+    for other in drawn.places() {
+      expect other == place or changed.radius(other).is_near(drawn.radius(other), 1e-6)
+    }
+  }
 }
 
 test "an island moves whole, and the pocket stays" {
