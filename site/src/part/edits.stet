@@ -16,8 +16,7 @@ pub fn dragged(drawn: Pocket, grip: Grip, pull: Vec) -> Pocket {
   edit shape = changed.outlines[grip.place.outline]
   match grip.handle {
     :corner => shape.corners[index].at += step
-    :arc =>
-      shape.corners[index].radius = pulled_radius(drawn.outlines[grip.place.outline], index, pull)
+    :arc => return with_arc_pulled(drawn, grip.place, pull)
     :island => {
       for edit corner in shape.corners { corner.at += step }
     }
@@ -32,13 +31,24 @@ pub fn dragged(drawn: Pocket, grip: Grip, pull: Vec) -> Pocket {
   changed
 }
 
-// The radius that keeps the middle of an arc under the pointer. A shallow corner's arc hardly
-// moves as it grows, so there's a limit to how fast the radius changes.
-fn pulled_radius(shape: Outline, index: Int, pull: Vec) -> F64 {
-  inward = shape.normal(index) * shape.turn(index).sign()
-  rate = max(1.0 / (shape.turn(index) / 2.0).cos() - 1.0, 0.2)
-  snap(shape.radius(index) + pull.dot(inward) / rate)
-    .clamp(0.0, min(shape.room(index), largest_radius))
+// Keeps the middle of an arc under the pointer. Less than a step leaves its radius as it was typed.
+fn with_arc_pulled(drawn: Pocket, place: Place, pull: Vec) -> Pocket {
+  shape = drawn.outlines[place.outline]
+  inward = shape.normal(place.index) * shape.turn(place.index).sign()
+  growth = pull.dot(inward) / arc_rate(drawn, place)
+  (from, most) = (drawn.radius(place), min(drawn.room(place), largest_radius))
+  to = snap(from + growth).clamp(0.0, most)
+  if snap(growth) == 0.0 or to.is_near(from, 1e-6) { return drawn }
+
+  var changed = drawn.settled()
+  changed.set_radius(place, to)
+  changed
+}
+
+// How far an arc's middle moves for each millimeter of radius. A shallow corner's hardly moves, so
+// there's a limit to how fast the radius changes.
+fn arc_rate(drawn: Pocket, place: Place) -> F64 {
+  max(1.0 / (drawn.outlines[place.outline].turn(place.index) / 2.0).cos() - 1.0, 0.2)
 }
 
 pub fn with_corner_after(drawn: Pocket, place: Place) -> Pocket {
