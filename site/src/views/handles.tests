@@ -106,6 +106,16 @@ test "the arrow keys move a side only across itself, and widen or tighten an arc
   expect labels(tab) == "A R10, B R10, C R11, D R9"
 }
 
+test "the arrow keys widen the arc of an acute corner" {
+  tab = open_example(:plain)
+  tab.focus("corner B")
+  tab.click("Remove corner")
+
+  // The corner at (140, 80) is now B, and is 27° wide.
+  tab.press_in("arc B", "left")
+  expect labels(tab) == "A R10, B R10.5, C R10"
+}
+
 test "while zoomed in, an arrow key moves the handle and not the view" {
   tab = open_tab("/")
   zoom_in(tab)
