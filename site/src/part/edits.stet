@@ -31,6 +31,11 @@ pub fn dragged(drawn: Pocket, grip: Grip, pull: Vec) -> Pocket {
   changed
 }
 
+// One press of an arrow key.
+pub fn nudged(drawn: Pocket, grip: Grip, direction: Vec) -> Pocket {
+  dragged(drawn, grip, direction * 0.5)
+}
+
 // Keeps the middle of an arc under the pointer. Less than a step leaves its radius as it was typed.
 fn with_arc_pulled(drawn: Pocket, place: Place, pull: Vec) -> Pocket {
   shape = drawn.outlines[place.outline]

@@ -63,6 +63,18 @@ test "an arc only ever goes the way that it's pulled, and no other arc changes" 
   }
 }
 
+test "every handle that can be dragged can be moved by some arrow key" (seed: u32) {
+  drawn = random_job(seed).pocket
+  ways = [Vec(1, 0), Vec(-1, 0), Vec(0, 1), Vec(0, -1)]
+  for place in drawn.places() {
+    for handle in Handle.all {
+      grip = Grip { handle, place }
+      if ways.all(way => dragged(drawn, grip, way * 30.0) == drawn) { continue }
+      expect ways.any(way => nudged(drawn, grip, way) != drawn)
+    }
+  }
+}
+
 test "an island moves whole, and the pocket stays" {
   moved = dragged(tray_with_gap(10), grip_on(:island, 0, outline: 1), Vec(-5.1, 2.4))
   expect moved.outlines

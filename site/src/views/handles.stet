@@ -2,7 +2,7 @@
 import page
 import ../geometry/units { mm_text }
 import ../geometry/vec { Vec }
-import ../part/edits { Grip, Handle, dragged }
+import ../part/edits { Grip, Handle, nudged }
 import ../part/pocket { Place, block }
 import ../state/editor
 import ./paths { curves_path }
@@ -14,16 +14,16 @@ pub fn pointer_at(event: PointerEvent) -> Vec {
 }
 
 fn nudge(grip: Grip, event: KeyEvent) {
-  pull = match event.key {
-    "ArrowLeft" => Vec(-0.5, 0)
-    "ArrowRight" => Vec(0.5, 0)
-    "ArrowUp" => Vec(0, 0.5)
-    "ArrowDown" => Vec(0, -0.5)
+  direction = match event.key {
+    "ArrowLeft" => Vec(-1, 0)
+    "ArrowRight" => Vec(1, 0)
+    "ArrowUp" => Vec(0, 1)
+    "ArrowDown" => Vec(0, -1)
     else => return
   }
 
   event.prevent_default()
-  editor.reshape(dragged(editor.current.pocket, grip, pull))
+  editor.reshape(nudged(editor.current.pocket, grip, direction))
 }
 
 pub view Handles() {
