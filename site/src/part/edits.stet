@@ -31,9 +31,10 @@ pub fn dragged(drawn: Pocket, grip: Grip, pull: Vec) -> Pocket {
   changed
 }
 
-// One press of an arrow key.
+// One press of an arrow key. An acute corner's arc has to go farther for a step of its radius.
 pub fn nudged(drawn: Pocket, grip: Grip, direction: Vec) -> Pocket {
-  dragged(drawn, grip, direction * 0.5)
+  stride = if grip.handle == :arc { max(arc_rate(drawn, grip.place), 1.0) } else { 1.0 }
+  dragged(drawn, grip, direction * (0.5 * stride))
 }
 
 // Keeps the middle of an arc under the pointer. Less than a step leaves its radius as it was typed.
