@@ -76,3 +76,18 @@ test "a seventh island is refused" {
   expect tab.count(css(".grab-island")) == 6
   expect tab.texts(css(".inspector .danger")) == ["A pocket can have up to six islands."]
 }
+
+// Presses Enter on a handle, and then Tab until a control under the drawing has the focus.
+fn go_to_controls(tab: BrowserTab, handle: Str) {
+  tab.press_in(handle, "enter")
+  for _ in 0..80 {
+    if tab.count(css(".inspector :focus")) > 0 { return }
+    tab.press("tab")
+  }
+}
+
+test "a corner's radius can be typed without a mouse" {
+  tab = open_tab("/")
+  go_to_controls(tab, "corner C")
+  expect tab.texts(css(".inspector label")) == ["Radius of C"] and tab.is_focused("Radius of C")
+}
