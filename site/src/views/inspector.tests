@@ -91,3 +91,16 @@ test "a corner's radius can be typed without a mouse" {
   go_to_controls(tab, "corner C")
   expect tab.texts(css(".inspector label")) == ["Radius of C"] and tab.is_focused("Radius of C")
 }
+
+test "from every sort of handle, the keyboard gets to the controls that it picked" {
+  tab = open_tab("/")
+  for handle in ["side A", "arc B", "corner F", "island A1", "arc C1", "island A2", "side C2"] {
+    tab.focus(handle)
+    controls = tab.texts(css(".inspector"))
+    go_to_controls(tab, handle)
+    expect tab.count(css(".inspector :focus")) == 1 and tab.texts(css(".inspector")) == controls
+    expect tab.attribute(css(".picked"), "aria-label") == handle
+  }
+
+  expect tab.is_disabled("Undo")
+}
