@@ -13,7 +13,14 @@ pub fn pointer_at(event: PointerEvent) -> Vec {
     * (block.x / max(frame.width, 1.0))
 }
 
-fn nudge(grip: Grip, event: KeyEvent) {
+fn press(grip: Grip, event: KeyEvent) {
+  // Tab would pick every later handle on its way to the controls.
+  if event.key is "Enter" | " " {
+    event.prevent_default()
+    Window.focus("inspector")
+    return
+  }
+
   direction = match event.key {
     "ArrowLeft" => Vec(-1, 0)
     "ArrowRight" => Vec(1, 0)
@@ -67,7 +74,7 @@ view Grab(handle: Handle, place: Place, path: Str) {
     tabindex="0"
     aria-label="{handle.name} {place.name()}"
     on.focus={editor.select(@grip)}
-    on.keydown={nudge(@grip, event)}
+    on.keydown={press(@grip, event)}
     on.pointerdown={
       event.stop_propagation()
       if event.button == 0 { editor.begin_drag(@grip, event.id, pointer_at(event)) }

@@ -10,7 +10,7 @@ fn set_radius(place: Place, to: F64) {
 }
 
 pub view Inspector() {
-  <div class="row inspector">
+  <div id="inspector" class="row inspector" role="group" aria-label="What's picked" tabindex="-1">
     if editor.selected is some(grip) {
       if grip.handle == :side {
         <button on.click={editor.reshape(with_corner_after(editor.current.pocket, grip.place))}>
@@ -37,7 +37,9 @@ pub view Inspector() {
         </button>
       }
     } else {
-      <span class="muted">"Drag a line, an arc, a corner's diamond or an island."</span>
+      <span class="muted">
+        "Drag a line, an arc, a corner's diamond or an island. Or Tab to one, and use the arrows or Enter."
+      </span>
     }
     <span class="danger" role="status">{editor.refusal}</span>
     <button class="end" on.click={editor.add_island()}>"Add an island"</button>
