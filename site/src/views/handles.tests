@@ -66,6 +66,18 @@ test "an arc's drag goes on after the arc has shrunk to nothing" {
   expect labels(tab) == "A R10, B R10, C R5, D R10"
 }
 
+test "an arc's drag ends when it's let go off the page, after the arc has shrunk to nothing" {
+  tab = open_example(:plain)
+  tab.resize(1400, 1100)
+  tab.point_at(drawing, 137.07, -22.93)
+  tab.pointer_down()
+  tab.point_at(drawing, 145, -15)
+  tab.point_at(drawing, 200, 70)
+  tab.pointer_up()
+  tab.point_at(drawing, 130, -30)
+  expect labels(tab) == "A R10, B R0, C R10, D R10"
+}
+
 test "an island is dragged by as much as the pointer moves" {
   tab = open_tab("/")
   pull(tab, Vec(50, 39), Vec(54, 32.5))
