@@ -78,6 +78,22 @@ test "an arc's drag ends when it's let go off the page, after the arc has shrunk
   expect labels(tab) == "A R10, B R0, C R10, D R10"
 }
 
+// A handle that left the page would lose the pointer and the focus.
+test "every line and arc keeps its handle, even when a drag leaves it no length" {
+  (handle, from, to) =
+    each(("arc C", Vec(147.5, 87.5), Vec(152, 92)), ("side D", Vec(68.9, 78.9), Vec(86, 62)))
+  tab = open_tab("/")
+  type_radius(tab, "D", "30")
+  type_radius(tab, "E", "36")
+  handles = tab.count(css(".grab"))
+  tab.point_at(drawing, from.x, -from.y)
+  tab.pointer_down()
+  tab.point_at(drawing, to.x, -to.y)
+  expect tab.is_focused(handle) and tab.count(css(".grab")) == handles
+  ends = figure_of(tab, "[aria-label='{handle}']").points()
+  expect ends.all(point => point == ends[0])
+}
+
 test "an island is dragged by as much as the pointer moves" {
   tab = open_tab("/")
   pull(tab, Vec(50, 39), Vec(54, 32.5))
