@@ -10,7 +10,7 @@ import ./views/inspector { Inspector }
 import ./views/report { Sequence, Suggestions, Verdict }
 
 view Page() {
-  // The whole page follows a drag, since an arc's own handle goes when its radius reaches 0.
+  // The handle that's held keeps the pointer, wherever it goes, and its events bubble up to here.
   <div
     class="app"
     on.pointermove={editor.drag_to(event.id, pointer_at(event))}

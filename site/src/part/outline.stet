@@ -65,12 +65,14 @@ pub fn Outline.arc(self, i: Int) -> Curve? {
   Arc { center, radius, from: (-inward).angle(), sweep }.curve()
 }
 
+// Where a side leaves its first corner's arc.
+pub fn Outline.side_start(self, i: Int) -> Vec { @point(i) + @side(i).unit() * @setback(i) }
+
 // What the arcs leave of a side, if anything.
 pub fn Outline.straight(self, i: Int) -> Curve? {
   (first, last) = (@setback(i), @setback(i + 1))
   if @side(i).length() - first - last < speck { return none }
-  heading = @side(i).unit()
-  line(@point(i) + heading * first, @point(i + 1) - heading * last)
+  line(@side_start(i), @point(i + 1) - @side(i).unit() * last)
 }
 
 // The middle of a corner's arc, or its point if it's sharp.

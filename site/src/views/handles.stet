@@ -1,5 +1,6 @@
 // The parts of the drawing that can be dragged, or moved with the arrow keys.
 import page
+import ../geometry/curve { Curve, line }
 import ../geometry/units { mm_text }
 import ../geometry/vec { Vec }
 import ../part/edits { Grip, Handle, nudged }
@@ -33,6 +34,8 @@ fn press(grip: Grip, event: KeyEvent) {
   editor.reshape(nudged(editor.current.pocket, grip, direction))
 }
 
+fn dot(at: Vec) -> Curve { line(at, at) }
+
 pub view Handles() {
   live drawn = editor.shown.pocket
 
@@ -41,12 +44,12 @@ pub view Handles() {
     if place.outline > 0 and place.index == 0 {
       <Grab handle={:island} place={place} path={curves_path(shape.curves())}/>
     }
-    if shape.straight(place.index) is some(side) {
-      <Grab handle={:side} place={place} path={curves_path([side])}/>
-    }
-    if shape.arc(place.index) is some(arc) {
-      <Grab handle={:arc} place={place} path={curves_path([arc])}/>
-    }
+
+    // A line or an arc that has no length keeps a dot, or a drag would lose its pointer.
+    side = shape.straight(place.index) else dot(shape.side_start(place.index))
+    arc = shape.arc(place.index) else dot(shape.point(place.index))
+    <Grab handle={:side} place={place} path={curves_path([side])}/>
+    <Grab handle={:arc} place={place} path={curves_path([arc])}/>
   }
 
   // A corner's knob stands back in the wall, so that it never hides the metal in the corner.

@@ -81,10 +81,10 @@ test "an arc's drag ends when it's let go off the page, after the arc has shrunk
 // A handle that left the page would lose the pointer and the focus.
 test "every line and arc keeps its handle, even when a drag leaves it no length" {
   (handle, from, to) =
-    each(("arc C", Vec(147.5, 87.5), Vec(152, 92)), ("side D", Vec(68.9, 78.9), Vec(86, 62)))
+    each(("arc C", Vec(147.5, 87.5), Vec(152, 92)), ("side D", Vec(74.6, 84.6), Vec(91.6, 67.6)))
   tab = open_tab("/")
-  type_radius(tab, "D", "30")
-  type_radius(tab, "E", "36")
+  type_radius(tab, "D", "5")
+  type_radius(tab, "E", "50")
   handles = tab.count(css(".grab"))
   tab.point_at(drawing, from.x, -from.y)
   tab.pointer_down()
@@ -92,6 +92,12 @@ test "every line and arc keeps its handle, even when a drag leaves it no length"
   expect tab.is_focused(handle) and tab.count(css(".grab")) == handles
   ends = figure_of(tab, "[aria-label='{handle}']").points()
   expect ends.all(point => point == ends[0])
+}
+
+test "a sharp corner is rounded by dragging its point inward" {
+  tab = open_sharp_box()
+  pull(tab, Vec(140, 80), Vec(137.07, 77.07))
+  expect labels(tab) == "A R0, B R0, C R10, D R0"
 }
 
 test "an island is dragged by as much as the pointer moves" {
