@@ -175,6 +175,19 @@ test "a second finger neither steers a drag nor ends it" {
   expect figure_of(tab, `[aria-label="side A2"]`).points() == [Vec(42, 33), Vec(66, 33)]
 }
 
+test "a second finger that lands on a handle doesn't take the drag over" {
+  tab = open_tab("/")
+  tab.finger_down(drawing, 50, -39)
+  tab.finger_move(drawing, 54, -39)
+
+  // These are an island, a side, an arc and a corner's diamond.
+  (x, y) = each((111.0, 49.0), (80.0, 12.0), (145.07, 14.93), (13.25, 13.25))
+  tab.finger_down(drawing, x, -y, finger: 2)
+  tab.finger_up(finger: 2)
+  tab.finger_up()
+  expect figure_of(tab, `[aria-label="side A2"]`).points() == [Vec(42, 33), Vec(66, 33)]
+}
+
 test "a touch that's interrupted leaves the pocket as it was" {
   tab = open_tab("/")
   before = figure_of(tab, ".walls")
