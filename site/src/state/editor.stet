@@ -64,6 +64,7 @@ pub fn add_island() {
 }
 
 pub fn begin_drag(grip: Grip, pointer: Int, from: Vec) {
+  if @drag is some(held) and held.pointer != pointer { return }
   select(grip)
   @drag = Drag { grip, pointer, from, preview: @current }
 }
