@@ -188,6 +188,14 @@ test "a second finger that lands on a handle doesn't take the drag over" {
   expect figure_of(tab, `[aria-label="side A2"]`).points() == [Vec(42, 33), Vec(66, 33)]
 }
 
+test "a radius that's been typed is kept when a finger picks another corner" {
+  tab = open_tab("/")
+  tab.focus("corner C")
+  tab.type("Radius of C", "5")
+  tab.tap("corner A")
+  expect tab.is_visible("C R5") and tab.value("Radius of A") == "12"
+}
+
 test "a touch that's interrupted leaves the pocket as it was" {
   tab = open_tab("/")
   before = figure_of(tab, ".walls")
