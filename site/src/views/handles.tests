@@ -196,6 +196,30 @@ test "a radius that's been typed is kept when a finger picks another corner" {
   expect tab.is_visible("C R5") and tab.value("Radius of A") == "12"
 }
 
+test "whatever has been typed counts as entered once a finger drags" {
+  (field, text) = each(
+    ("Radius of C", "5"),
+    ("Depth, mm", "30"),
+    ("$ an hour", "60"),
+    ("Diameter of cutter 1", "12"),
+    ("Reach of cutter 4", "10"),
+  )
+  var pages = List<(List<Text>, Text?)>()
+  for presses_enter in [true, false] {
+    tab = open_tab("/", browser: "{presses_enter}")
+    tab.focus("corner C")
+    tab.type(field, text)
+    if presses_enter { tab.press("enter") }
+    tab.finger_down(drawing, 50, -39)
+    tab.finger_move(drawing, 54, -39)
+    tab.finger_up()
+    pages.push((tab.texts(css(".report")), tab.attribute(css(".walls"), "d")))
+    expect figure_of(tab, `[aria-label="side A2"]`).points() == [Vec(42, 33), Vec(66, 33)]
+  }
+
+  expect pages[0] == pages[1]
+}
+
 test "a touch that's interrupted leaves the pocket as it was" {
   tab = open_tab("/")
   before = figure_of(tab, ".walls")
