@@ -1,4 +1,5 @@
 // The parts of the drawing that can be dragged, or moved with the arrow keys.
+import browser
 import page
 import ../geometry/curve { Curve, line }
 import ../geometry/units { mm_text }
@@ -32,6 +33,12 @@ fn press(grip: Grip, event: KeyEvent) {
 
   event.prevent_default()
   editor.reshape(nudged(editor.current.pocket, grip, direction))
+}
+
+// A mouse enters what's been typed before its press is heard, but a finger doesn't.
+fn leave_field() {
+  if document.active_element is some(focused) { focused.blur() }
+  await next_draw()
 }
 
 fn dot(at: Vec) -> Curve { line(at, at) }
@@ -80,7 +87,10 @@ view Grab(handle: Handle, place: Place, path: Str) {
     on.keydown={press(@grip, event)}
     on.pointerdown={
       event.stop_propagation()
-      if event.button == 0 { editor.begin_drag(@grip, event.id, pointer_at(event)) }
+      if event.button != 0 { return }
+      from = pointer_at(event)
+      if event.touch or event.pen { await leave_field() }
+      editor.begin_drag(@grip, event.id, from)
     }
     on.pointermove={}
   />
