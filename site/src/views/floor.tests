@@ -84,6 +84,14 @@ test "the mark and its ring are on the block, at the corner that's missed" {
   }
 }
 
+test "on a phone, the zoom buttons don't hide a corner that's missed" {
+  tab = open_example(:too_deep)
+  tab.resize(390, 800)
+  for ring in tab.bounding_boxes(css(".ring.out-of-reach")) {
+    expect not ring.overlaps(tab.bounding_box("Show all"))
+  }
+}
+
 test "the walls that are drawn are the example's, and so is the floor that's marked" {
   sample = Sample.all[each(0..Sample.all.size)]
   (drawn, floor) = (picture_in(open_example(sample)), sample.job().pocket.floor())
