@@ -92,6 +92,20 @@ test "on a phone, the zoom buttons don't hide a corner that's missed" {
   }
 }
 
+test "at any width, no control or text lies over the drawing, and the page fits" {
+  tab = open_example(:too_deep)
+  tab.focus("corner C")
+  for width in [320, 390, 768, 1000, 1920] {
+    tab.resize(width, 900)
+    frame = tab.bounding_box(css("#drawing"))
+    for other in tab.bounding_boxes(css("button, input, select, label, p, h1, h2")) {
+      expect not other.overlaps(frame)
+    }
+
+    expect not tab.overflows_horizontally(css("html"))
+  }
+}
+
 test "the walls that are drawn are the example's, and so is the floor that's marked" {
   sample = Sample.all[each(0..Sample.all.size)]
   (drawn, floor) = (picture_in(open_example(sample)), sample.job().pocket.floor())
