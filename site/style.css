@@ -18,6 +18,10 @@
 .app main { display: grid; grid-template-columns: minmax(0, 1fr) 25rem; gap: 1.5rem; align-items: start; }
 .bench { display: grid; grid-template-columns: minmax(0, 1fr); gap: 0.6rem; }
 
+/* A pocket may fill the block, so the zoom buttons go below it. */
+.bench .zoomable { padding-bottom: 2.5rem; }
+.bench .zoomable-buttons { inset-block-end: 0; inset-inline-end: 0; }
+
 @media (max-width: 60rem) {
   .app { padding-inline: 0.75rem; }
   .app main { grid-template-columns: minmax(0, 1fr); }

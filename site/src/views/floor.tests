@@ -102,6 +102,7 @@ test "at any width, no control or text lies over the drawing, and the page fits"
       expect not other.overlaps(frame)
     }
 
+    expect not tab.bounding_box("Show all").overlaps(tab.bounding_box(css(".inspector")))
     expect not tab.overflows_horizontally(css("html"))
   }
 }
