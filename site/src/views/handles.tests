@@ -55,6 +55,14 @@ test "a corner is dragged by its diamond, but not off the block" {
   expect corners(tab) == "20,20 140,20 130,85 20,80"
 }
 
+test "a corner that's dragged to the block's edge can be dragged back" {
+  tab = open_sharp_box()
+  pull(tab, Vec(142.3, 82.3), Vec(162.3, 102.3))
+  expect corners(tab) == "20,20 140,20 160,100 20,80"
+  pull(tab, Vec(162.3, 102.3), Vec(142.3, 82.3))
+  expect corners(tab) == "20,20 140,20 140,80 20,80"
+}
+
 test "an arc's drag goes on after the arc has shrunk to nothing" {
   tab = open_example(:plain)
   tab.point_at(drawing, 137.07, -77.07)
