@@ -63,6 +63,31 @@ test "a corner that's dragged to the block's edge can be dragged back" {
   expect corners(tab) == "20,20 140,20 140,80 20,80"
 }
 
+test "wherever a pocket meets the block's edge, its diamonds, names and rings stay in sight" {
+  tab = open_sharp_box()
+
+  // The pocket fills the block, or else it's a rhombus that touches the middle of each edge.
+  ends = each(
+    [Vec(0, 0), Vec(160, 0), Vec(160, 100), Vec(0, 100)],
+    [Vec(0, 50), Vec(80, 0), Vec(160, 50), Vec(80, 100)],
+  )
+  for i, end in ends {
+    (metal, diamond) = (tab.bounding_box(css(".block")), tab.bounding_boxes(css(".grab-corner"))[i])
+    from = Vec(
+      diamond.x + diamond.width / 2.0 - metal.x,
+      metal.y + metal.height - diamond.y - diamond.height / 2.0,
+    ) * (160.0 / metal.width)
+    pull(tab, from, from + end - figure_of(tab, ".walls").chains[0][i])
+  }
+
+  expect figure_of(tab, ".walls").chains[0][..4] == ends
+  frame = tab.bounding_box(drawing)
+  for box in tab.bounding_boxes(css(".grab-corner, .ring, #drawing text")) {
+    expect frame.x <= box.x and box.x + box.width <= frame.x + frame.width
+    expect frame.y <= box.y and box.y + box.height <= frame.y + frame.height
+  }
+}
+
 test "an arc's drag goes on after the arc has shrunk to nothing" {
   tab = open_example(:plain)
   tab.point_at(drawing, 137.07, -77.07)
