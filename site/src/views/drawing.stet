@@ -2,13 +2,13 @@
 import ../part/pocket { block }
 import ../state/results
 import ./floor { FinishedFloor, Missed, Rings }
-import ./handles { Handles }
+import ./handles { Handles, margin }
 import ./paths { region_path }
 
 pub view Drawing() {
   <svg
     id="drawing"
-    viewBox="0 {-block.y} {block.x} {block.y}"
+    viewBox="{-margin} {-block.y - margin} {block.x + 2.0 * margin} {block.y + 2.0 * margin}"
     role="group"
     aria-label="The pocket, seen from above"
   >

@@ -9,8 +9,11 @@ import ../part/pocket { Place, block }
 import ../state/editor
 import ./paths { curves_path }
 
+// The picture goes this far past the block, for the diamond and rings of a corner at its edge.
+pub const margin = 6.0
+
 pub fn pointer_at(event: PointerEvent) -> Vec {
-  frame = page.rect("#drawing") else panic("the drawing is always there")
+  frame = page.rect("#drawing .block") else panic("the block is always there")
   Vec(event.client_x - frame.x, frame.y + frame.height - event.client_y)
     * (block.x / max(frame.width, 1.0))
 }
@@ -43,6 +46,19 @@ fn leave_field() {
 
 fn dot(at: Vec) -> Curve { line(at, at) }
 
+// A corner's name goes behind its diamond. At the block's edge, it goes above or below instead.
+fn label_point(knob: Vec, behind: Vec) -> Vec {
+  wanted = knob + behind * 4.5
+  x = wanted.x.clamp(1.0, block.x - 1.0)
+  y = if x == wanted.x {
+    wanted.y
+  } else {
+    knob.y + 3.0 * (if behind.y < 0.0 { -1.0 } else { 1.0 })
+  }
+
+  Vec(x, y.clamp(2.0 - margin, block.y + margin - 2.0))
+}
+
 pub view Handles() {
   live drawn = editor.shown.pocket
 
@@ -64,7 +80,7 @@ pub view Handles() {
     if place.outline >= @drawn.outlines.size { continue }
     knob = @drawn.apex(place) + @drawn.into_wall(place) * 3.2
     <Grab handle={:corner} place={place} path="M{knob.x - 1.3} {-knob.y}l1.3 1.3 1.3-1.3-1.3-1.3Z"/>
-    label = knob + @drawn.into_wall(place) * 4.5
+    label = label_point(knob, @drawn.into_wall(place))
     if place.outline == 0 or @drawn.is_inside_corner(place) {
       <text x={label.x} y={-label.y}>
         "{place.name()} R{mm_text(@drawn.radius(place).round_to(2))}"
