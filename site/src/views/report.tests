@@ -1,7 +1,7 @@
 import test_tabs { css }
 import ../geometry/vec { Vec }
 import ../part/pocket { Place }
-import ./screen { enter, open_example }
+import ./screen { enter, labels, open_example }
 
 with test_tabs
 
@@ -25,4 +25,9 @@ test "a gap that has two rings is named once" {
   gaps = [Vec(60, 10), Vec(60, 22)].map(at => Spot { cause: :gap, place, at })
   expect spots_text([Spot { cause: :corner, place, at: Vec(50, 22) }, gaps[0], gaps[1]])
     == "corner A1, the gap near A1"
+}
+
+test "the corner that a gap is named for has its name on the drawing" {
+  tab = open_example(:crowded_island)
+  expect tab.has_text(css(".finding.forced"), "the gap near A1") and tab.is_visible("A1 R3")
 }
