@@ -1,6 +1,7 @@
 import test_tabs { css }
 import ../geometry/vec { Vec }
 import ../part/pocket { Place }
+import ../samples { Sample }
 import ./screen { enter, labels, open_example }
 
 with test_tabs
@@ -30,4 +31,22 @@ test "a gap that has two rings is named once" {
 test "the corner that a gap is named for has its name on the drawing" {
   tab = open_example(:crowded_island)
   expect tab.has_text(css(".finding.forced"), "the gap near A1") and tab.is_visible("A1 R3")
+}
+
+fn is_corner_name(word: Str) -> Bool {
+  word.size <= 2 and word[0] is 'A'..='Q' and word.bytes[1..].all(byte => byte.is_digit())
+}
+
+test "every corner that the report names is labeled" {
+  tab = open_example(Sample.all[each(0..Sample.all.size)])
+
+  // A Ø25 is kept out of more gaps, and at 40 mm deep, no other cutter reaches into them.
+  for (field, text) in [("Depth, mm", "18"), ("Diameter of cutter 1", "25"), ("Depth, mm", "40")] {
+    enter(tab, field, text)
+    drawn = labels(tab).words().list()
+    report = tab.texts(css(".finding, .suggestions strong")).join(" ")
+    for word in report.replace(",", "").replace(".", " ").words() {
+      expect not is_corner_name(word) or drawn.has(word)
+    }
+  }
 }
