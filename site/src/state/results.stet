@@ -12,3 +12,7 @@ pub live missed_spots = advice.missed_spots(@planned.job, @planned.estimate)
 
 // These take several estimates, so they wait for a drag to end.
 pub live suggestions = advice.suggestions(editor.current)
+
+// The corners that the report speaks of.
+pub live named_places = (@forcing_spots + @missed_spots).map(spot => spot.place)
+  + @suggestions.flat_map(idea => idea.changes.map(change => change.place))

@@ -7,6 +7,7 @@ import ../geometry/vec { Vec }
 import ../part/edits { Grip, Handle, nudged }
 import ../part/pocket { Place, block }
 import ../state/editor
+import ../state/results
 import ./paths { curves_path }
 
 // The picture goes this far past the block, for the diamond and rings of a corner at its edge.
@@ -81,7 +82,7 @@ pub view Handles() {
     knob = @drawn.apex(place) + @drawn.into_wall(place) * 3.2
     <Grab handle={:corner} place={place} path="M{knob.x - 1.3} {-knob.y}l1.3 1.3 1.3-1.3-1.3-1.3Z"/>
     label = label_point(knob, @drawn.into_wall(place))
-    if place.outline == 0 or @drawn.is_inside_corner(place) {
+    if place.outline == 0 or @drawn.is_inside_corner(place) or results.named_places.has(place) {
       <text x={label.x} y={-label.y}>
         "{place.name()} R{mm_text(@drawn.radius(place).round_to(2))}"
       </text>
