@@ -40,6 +40,7 @@
 .forced { --tone: var(--amber); }
 .out-of-reach { --tone: var(--red); }
 .ring { fill: none; stroke: var(--tone); stroke-width: 0.7px; }
+.halo { fill: none; stroke: #fff; stroke-width: 1.3px; }
 #drawing text { fill: var(--ink); font-size: 2.4px; font-weight: 600; text-anchor: middle; dominant-baseline: middle; pointer-events: none; stroke: #d6dce2; stroke-width: 0.6px; stroke-linejoin: round; paint-order: stroke; }
 .grab { fill: none; stroke: transparent; stroke-width: 2.6px; cursor: grab; outline: none; }
 .grab:hover, .grab.picked { stroke: color-mix(in srgb, var(--picked) 25%, transparent); }

@@ -31,6 +31,11 @@ pub view Rings() {
   for i, spot in results.forcing_spots key i {
     <circle class="ring forced" cx={spot.at.x} cy={-spot.at.y} r="5.2"/>
   }
+
+  // In a wide patch, a red ring would be lost against the red hatch.
+  for i, spot in results.missed_spots key i {
+    <circle class="halo" cx={spot.at.x} cy={-spot.at.y} r="4.2"/>
+  }
   for i, spot in results.missed_spots key i {
     <circle class="ring out-of-reach" cx={spot.at.x} cy={-spot.at.y} r="4.2"/>
   }

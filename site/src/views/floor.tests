@@ -44,6 +44,8 @@ test "a gap that's too narrow for every cutter is marked, and ringed in its midd
   enter(tab, "Depth, mm", "30")
   expect picture_in(tab).paint_at(Vec(57, 16)) == "missed"
   expect rings(tab, "out-of-reach") == [Vec(57, 16)]
+  expect tab.count(css(".missed ~ .halo + .ring.out-of-reach")) == 1
+  expect tab.attribute(css(".halo"), "cx") == tab.attribute(css(".ring.out-of-reach"), "cx")
   expect tab.has_text(css(".finding.out-of-reach"), "See the gap near A1.")
 }
 
