@@ -47,6 +47,7 @@
 .grab-island { fill: transparent; cursor: move; }
 .grab-corner { fill: #fff; stroke: var(--ink); stroke-width: 0.25px; }
 .grab-corner:hover, .grab-corner.picked { fill: var(--picked); }
+.inspector:focus-visible { outline: 2px solid var(--picked); outline-offset: 3px; border-radius: var(--radius); }
 .inspector label { display: flex; gap: 0.5rem; align-items: center; white-space: nowrap; }
 .inspector input { width: 5rem; }
 
