@@ -1,4 +1,5 @@
 import test_tabs { BrowserTab, css, open_tab }
+import ../views/screen { enter, type_radius }
 
 with test_tabs
 
@@ -57,4 +58,12 @@ test "a drag that ends in a wall keeps its last sound shape" {
   expect walls(tab) == before
   tab.click("Redo")
   expect walls(tab) == sound
+}
+
+test "a pocket and its cutters are still there after a reload" {
+  tab = open_tab("/")
+  type_radius(tab, "C", "5")
+  enter(tab, "Diameter of cutter 2", "9.525")
+  tab.reload()
+  expect tab.is_visible("C R5") and tab.value("Diameter of cutter 2") == "9.525"
 }
