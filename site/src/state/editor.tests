@@ -67,3 +67,43 @@ test "a pocket and its cutters are still there after a reload" {
   tab.reload()
   expect tab.is_visible("C R5") and tab.value("Diameter of cutter 2") == "9.525"
 }
+
+// All that a person can see of the job.
+fn job_in(tab: BrowserTab) -> List<Text> {
+  var fields: List<Text> = ["Depth, mm", "Metal", "$ an hour"]
+  for number in 1..=tab.count(css(".crib .badge")) {
+    fields += ["Diameter of cutter {number}", "Reach of cutter {number}"]
+  }
+
+  fields.map(field => tab.value(field)) + tab.texts(css(".report")) + [walls(tab) else ""]
+}
+
+test "a reload keeps what each sort of change has made" {
+  tab = open_tab("/")
+  tab.press_in("side D", "left")
+  before = job_in(tab)
+  match each(0..11) {
+    0 => enter(tab, "Depth, mm", "24.001")
+    1 => tab.type("Metal", "Titanium")
+    2 => enter(tab, "$ an hour", "75")
+    3 => enter(tab, "Reach of cutter 5", "19")
+    4 => tab.click("Add a cutter")
+    5 => tab.click("Remove cutter 2")
+    6 => tab.click("Add an island")
+    7 => tab.click("Apply suggestion 1")
+    8 => tab.click("Undo")
+    9 => {
+      tab.press("left")
+      tab.click("Undo")
+      tab.click("Redo")
+    }
+    else => {
+      tab.click("Examples")
+      tab.click("A plain pocket")
+    }
+  }
+
+  made = job_in(tab)
+  tab.reload()
+  expect made != before and job_in(tab) == made
+}
