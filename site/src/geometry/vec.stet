@@ -1,6 +1,9 @@
+import json { Json }
+
 // A point or a direction in the plane, in millimeters. As on a drawing, y points up.
 pub data Vec { x: F64, y: F64 }
 pub Vec is vector
+pub Vec is Json
 
 pub fn Vec.new(x: F64, y: F64) -> Vec { Vec { x, y } }
 

@@ -1,4 +1,5 @@
 // A closed shape, drawn as a polygon whose corners are rounded off by arcs.
+import json { Json }
 import ../geometry/crossings { speck }
 import ../geometry/curve { Arc, Curve, line }
 import ../geometry/vec { Vec }
@@ -6,9 +7,11 @@ import ../geometry/vec { Vec }
 // `at` is where two sides would meet if they weren't rounded. `radius` is what was asked for, and
 // the arc is smaller for as long as its sides are too short for that.
 pub data Corner { at: Vec, radius: F64 }
+pub Corner is Json
 
 // Side i runs from corner i to the next.
 pub data Outline { corners: List<Corner> }
+pub Outline is Json
 
 // Each corner is given as its x, its y and its radius.
 pub fn Outline.new(corners: [(F64, F64, F64)]) -> Outline {

@@ -1,4 +1,5 @@
 // A pocket is a recess in a block of metal. An island is metal that's left standing in it.
+import json { Json }
 import ../geometry/curve { Curve }
 import ../geometry/region { Region }
 import ../geometry/vec { Vec }
@@ -9,6 +10,7 @@ pub const block = Vec { x: 160.0, y: 100.0 }
 
 // The first outline is the pocket's own, and the rest are its islands.
 pub data Pocket { outlines: List<Outline> }
+pub Pocket is Json
 
 // A corner, or the side that starts there.
 pub data Place { outline: Int, index: Int }

@@ -1,4 +1,5 @@
 // The cutters on hand, and which of them may be used at a given depth.
+import json { Json }
 import ../geometry/units { mm_text, to_mm }
 
 // These are all in microns.
@@ -8,6 +9,7 @@ pub type Depth = Int where 100 <= it <= 200_000
 
 // A flat end mill. Its reach is the deepest that it can cut.
 pub data Cutter { diameter: Diameter, reach: Reach }
+pub Cutter is Json
 
 pub fn Cutter.radius(self) -> F64 { to_mm(@diameter) / 2.0 }
 

@@ -1,5 +1,6 @@
 // A rough model of how long milling takes. A small cutter is slow three times over: it feeds more
 // slowly, its passes are closer together, and it needs more layers to reach the floor.
+import json { Json }
 import ../geometry/units { to_mm }
 import ./cutter { Cutter, Depth }
 
@@ -9,6 +10,8 @@ pub table Metal | label: Str | feed: F64 | layer: F64 {
   steel         | "Steel"    | 60.0      | 0.3
   titanium      | "Titanium" | 25.0      | 0.2
 }
+
+pub Metal is Json
 
 // To load a cutter and measure it.
 const change_seconds = 90.0

@@ -1,4 +1,5 @@
 // The job that's being edited, its history, and the drag that's under way.
+import storage
 import extra/undo
 import ../geometry/vec { Vec }
 import ../part/edits { Grip, dragged }
@@ -6,11 +7,17 @@ import ../part/flaws { Flaw, most_islands }
 import ../part/pocket { Pocket }
 import ../planning/job { Job }
 import ../samples { Sample }
+import ./saved_job { SavedJob }
 
 // `preview` is the job with the latest shape of the drag that had no flaw.
 data Drag { grip: Grip, pointer: Int, from: Vec, preview: Job }
 
-pub var current = Sample.tight_corner.job()
+fn first_job() -> Job { Sample.tight_corner.job() }
+
+// Every tab shows the one job that the browser keeps.
+live saved = storage.slot("job", SavedJob(first_job()), on.outside_change: start_afresh())
+
+pub live current = @saved.value.job() else first_job()
 pub var history = undo.History<Job>.new()
 pub var refusal = ""
 var picked: Grip? = none
@@ -29,7 +36,7 @@ pub fn commit(next: Job) {
   cancel_drag()
   if next == @current { return }
   @history.record(@current)
-  @current = next
+  @saved.set(SavedJob(next))
 }
 
 pub fn reshape(drawn: Pocket) {
@@ -43,12 +50,20 @@ pub fn reshape(drawn: Pocket) {
 
 pub fn step_back() {
   cancel_drag()
-  @history.undo(edit @current)
+  var earlier = copy @current
+  if @history.undo(edit earlier) { @saved.set(SavedJob(earlier)) }
 }
 
 pub fn step_forward() {
   cancel_drag()
-  @history.redo(edit @current)
+  var later = copy @current
+  if @history.redo(edit later) { @saved.set(SavedJob(later)) }
+}
+
+// Another tab has changed the job, and neither a drag nor Undo may erase that.
+fn start_afresh() {
+  cancel_drag()
+  @history.clear()
 }
 
 pub fn select(grip: Grip?) { @picked = grip }

@@ -107,3 +107,41 @@ test "a reload keeps what each sort of change has made" {
   tab.reload()
   expect made != before and job_in(tab) == made
 }
+
+test "a second tab's change shows in the first, whose drag and Undo can't erase it" {
+  first = open_tab("/")
+  type_radius(first, "C", "5")
+  second = open_tab("/")
+  first.point_at(css("#drawing"), 50, -39)
+  first.pointer_down()
+  first.point_at(css("#drawing"), 54, -39)
+  second.focus("island A2")
+  second.click("Remove island")
+  first.point_at(css("#drawing"), 56, -39)
+  first.pointer_up()
+  expect second.is_visible("C R5") and second.count(css(".grab-island")) == 1
+  expect walls(first) == walls(second) and first.is_disabled("Undo")
+}
+
+test "a saved job that's flawed or unreadable gives way to the first example" {
+  tab = open_tab("/")
+  usual = job_in(tab)
+  enter(tab, "Depth, mm", "20")
+  text = tab.stored(:local, "job") else panic("the job was saved")
+
+  // The first of these puts an island through a wall.
+  (sound, damaged) = each((`"x":126`, `"x":159`), (`"diameter":3000`, `"diameter":0`), ("]", ""))
+  expect text.contains(sound)
+  tab.store(:local, "job", text.replace(sound, damaged))
+  tab.reload()
+  expect job_in(tab) == usual
+}
+
+test "the page goes on working when nothing can be saved" {
+  tab = open_tab("/")
+  tab.set_storage_full(true)
+  type_radius(tab, "C", "5")
+  expect tab.is_visible("C R5")
+  tab.click("Undo")
+  expect tab.is_visible("C R1.5")
+}
