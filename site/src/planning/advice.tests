@@ -50,6 +50,14 @@ test "an island's corner is rounded when that opens a gap" {
   expect suggestions(order).map(summary) == ["A1=7.3 drops Ø6"]
 }
 
+test "a gap is opened even when its only sliver is on the far wall" {
+  // The gap is 10.005 mm, which is just too narrow for the Ø10 to stand off both walls.
+  boss = Outline.box(Vec(28, 28), Vec(48, 48), 10)
+  drawn = Pocket { outlines: tray(47.3026, 6, 6, 6).outlines + [boss] }
+  expect suggestions(job_for(drawn, cutters: [mill(10), mill(8)])).map(summary)
+    == ["A=47.2 drops Ø8"]
+}
+
 test "a sharp corner is first brought within reach" {
   first = suggestions(job_for(tray(0, 6, 6, 6)))[0]
   expect summary(first) == "A=1.5 drops " and first.missed_area == 0.0
