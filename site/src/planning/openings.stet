@@ -19,11 +19,14 @@ pub fn with_gaps_opened(drawn: Pocket, tool: Cutter) -> Pocket? {
   changed
 }
 
+// A gap that's a hair wider than a cutter still keeps it out, since it stands off both walls.
+fn widest_gap(tool: Cutter) -> F64 { 2.0 * tool.radius() + 0.1 }
+
 fn opened(drawn: Pocket, gap: Vec, tool: Cutter) -> Pocket? {
   for place in drawn.places() {
     arc = drawn.outlines[place.outline].arc(place.index)
     distance = arc?.distance(gap) else drawn.point(place).distance(gap)
-    if distance < 2.0 * tool.radius() and opened_by(drawn, place, gap, tool) is some(changed) {
+    if distance < widest_gap(tool) and opened_by(drawn, place, gap, tool) is some(changed) {
       return changed
     }
   }
@@ -65,5 +68,5 @@ fn with_tenths(drawn: Pocket, place: Place, radius: Int) -> Pocket {
 fn is_open(drawn: Pocket, gap: Vec, tool: Cutter) -> Bool {
   if find_flaw(drawn) is not none { return false }
   leftover = Access(drawn.floor(), tool).leftover
-  not leftover.contains(gap) and not leftover.has_edge_within(2.0 * tool.radius(), gap)
+  not leftover.contains(gap) and not leftover.has_edge_within(widest_gap(tool), gap)
 }
