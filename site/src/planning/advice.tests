@@ -24,6 +24,13 @@ test "a corner is blamed even when its slower cutter does the whole job" {
   expect suggestions(order).map(summary) == ["B=6.0 drops Ø10"]
 }
 
+test "no corner is blamed for keeping out a cutter that would be slower" {
+  // The Ø12 is so long that it has to take thin layers.
+  order = job_for(tray(5, 6, 6, 6), cutters: [mill(12, reach: 100), mill(10, reach: 25)])
+  expect Estimate(order).cutters() == [mill(10, reach: 25)]
+  expect forcing_spots(order, Estimate(order)).is_empty()
+}
+
 test "no corner is blamed for a cutter that's too wide for the whole pocket" {
   order = job_for(tray_with_gap(7), cutters: [mill(50), mill(6)])
   expect forcing_spots(order, Estimate(order)).is_empty()
