@@ -158,6 +158,23 @@ test "a corner that costs a cutter is blamed, and a radius is suggested" (seed: 
   expect suggests_shedding_last_cutter(order)
 }
 
+test "a corner is only blamed if some larger cutter would be quicker" (seed: u32) {
+  var dice = random.new(seed)
+  cutters = [12, 10, 8, 6].map(size => mill(size, reach: 20 + dice.below(100)))
+  order = job_for(tray(6, 3.0 + 3.0 * dice.float(), 6, 6), cutters: cutters)
+  now = Estimate(order)
+  if forcing_spots(order, now).is_empty() { return }
+
+  // These are the times for each cutter alone, with every corner roomy.
+  last = now.steps[now.steps.size - 1].access.cutter
+  times = cutters
+    .filter(tool => tool.diameter >= last.diameter)
+    .map(tool => Estimate(job_for(tray(6, 6, 6, 6), cutters: [tool])).seconds())
+
+  // The tight corner's own metal is worth under a hundredth of the time.
+  expect times[..times.size - 1].any(time => time < 1.01 * times[times.size - 1])
+}
+
 test "a radius is suggested for a gap that one would open" (seed: u32) {
   set_time_limit(120s)
   var dice = random.new(seed)
