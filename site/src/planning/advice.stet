@@ -3,16 +3,20 @@ import ../part/pocket { Pocket }
 import ../shop/cutter { Cutter }
 import ./access { Access }
 import ./blame { Rounding, Spot, changes_between, rounded, roundings_for, tight_spots }
-import ./estimate { Estimate, same_area }
+import ./estimate { Estimate, same_area, step_for }
 import ./job { Job }
 import ./openings { with_gaps_opened }
 
 // The spots that force the last cutter, since the next size up can't clean them out. No spot is to
-// blame if that size is too wide for the whole pocket.
+// blame unless some larger cutter fits the pocket and is quicker.
 pub fn forcing_spots(order: Job, now: Estimate) -> List<Spot> {
-  last = now.cutters().last() else return []
-  larger = now.survey.last_where(found => found.cutter.diameter > last.diameter) else return []
-  if larger.fits() { tight_spots(order.pocket, larger) } else { [] }
+  last = now.steps.last()?.access else return []
+  larger = now.survey.filter(found => found.cutter.diameter > last.cutter.diameter)
+  next_size = larger.last() else return []
+  alone = step_for(order, last, now.floor).seconds
+  is_slower =
+    larger.any(found => found.fits() and step_for(order, found, now.floor).seconds < alone)
+  if is_slower { tight_spots(order.pocket, next_size) } else { [] }
 }
 
 // The spots that even the last cutter can't clean out.

@@ -109,7 +109,8 @@ fn choices_among(order: Job, floor: Region, useful: [Access]) -> List<Choice> {
   choices
 }
 
-fn step_for(order: Job, own: Access, before: Region) -> Step {
+// What it takes one cutter to clear as much of `before` as it can.
+pub fn step_for(order: Job, own: Access, before: Region) -> Step {
   area = before.area() - own.leftover.area()
   work = Work { area, perimeter: before.perimeter(), patches: before.patch_count() }
   layers = layer_count(own.cutter, order.depth, order.metal)
