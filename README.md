@@ -6,7 +6,7 @@ pages are experimental. Run it with `stet run --watch`.
 Drag a line, an arc, a corner's diamond or an island, or focus one and use the arrow keys. Enter
 goes on to its controls, and Escape cancels a drag. List your cutters and set the depth. The floor
 is shaded by the cutter that clears it, thin lines show where each cutter's center goes, and red is
-metal that none can reach. An amber ring marks what forces the last cutter. Apply a suggested radius
+metal that none can reach. An amber ring marks what forces a slower cutter. Apply a suggested radius
 to see a tool drop out.
 
 A suggestion rounds the corners that are too tight, shrinks a neighbor's arc if that's in the way,
@@ -40,7 +40,7 @@ For the proofs, each wall is a chain of short straight segments, in whole micron
 | Tools appear once each, in decreasing size | Each is smaller than all those before it. | |
 | Unreachable metal stays visibly marked | The shading marks the job's whole floor as uncut, and paints only the plan's passes over that, each at its own cutter's width. So a point is never painted over unless a long enough cutter on hand can safely pass over it. The metal that's reported as missed is what the last cutter leaves of that floor, or all of it if there's no cutter. The last cutter leaves no more area than the smallest long enough one would, give or take a millionth of a mm². | Finding what a cutter leaves, and so the missed metal's outline, area and rings. On random jobs, sampled points are either cut by a pass or reported as missed, and none is reported that a cutter could get at. |
 | A flawed pocket is never planned | Every job has passed the check for flaws, which runs whenever a job gets a pocket. That covers a drag's preview, a suggestion, each step of Undo and a job that's read back from the browser, and a job takes any pocket that passes. Such a pocket has up to six islands, each outline has 3 to 26 corners, and each corner is on the block with a radius of 0 to 100 mm. | That the check finds walls that touch or cross, stray islands, short sides and spikes, and that it passes a sound pocket |
-| A reload loses nothing | The record that's saved gives back the very same job. | That each change is saved, and that the record survives being written as JSON |
+| A reload keeps the job | The record that's saved gives back the very same job. | That each change is saved, and that the record survives being written as JSON |
 
 The proofs are about calls that return, so they don't rule out a panic or a plan that never ends.
 They stop at a job, its plan and its shading. Getting those onto the screen is only tested:
