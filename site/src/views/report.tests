@@ -1,8 +1,8 @@
-import test_tabs { css }
+import test_tabs { css, open_tab }
 import ../geometry/vec { Vec }
 import ../part/pocket { Place }
 import ../samples { Sample }
-import ./screen { enter, labels, open_example }
+import ./screen { enter, labels, open_example, rings }
 
 with test_tabs
 
@@ -19,6 +19,31 @@ test "a plain pocket's figures are those worked out by hand" {
   // In aluminum it takes 3 layers, at twice the speed.
   tab.type("Metal", "Aluminum")
   expect tab.texts(css(".price")) == ["$3.87 for 3.9 min"]
+}
+
+test "a long, slow cutter is passed over for a smaller one, and the corner is still blamed" {
+  tab = open_tab("/")
+  enter(tab, "Reach of cutter 4", "60")
+  enter(tab, "Reach of cutter 5", "18")
+  expect tab.texts(css(".price")) == ["$93.87 for 46.9 min"]
+  expect tab.texts(css(".sequence strong")) == ["Ø16", "Ø6", "Ø2"]
+  expect tab.texts(css(".crib .badge")) == ["Used", "Not needed", "Used", "Not needed", "Used"]
+  expect tab.texts(css(".finding strong")) == ["The Ø2 cutter is forced by corner C."]
+  expect rings(tab, "forced") == [Vec(147.6, 87.6)]
+  expect tab.texts(css(".suggestions strong"))
+    == ["Round C to R3", "Round C to R5", "Round C to R8"]
+  expect tab.texts(css(".suggestions span")) == ["$25.70", "$22.90", "$18.50"]
+  tab.click("Remove cutter 4")
+  expect tab.texts(css(".price")) == ["$93.87 for 46.9 min"]
+}
+
+test "the largest cutter does a plain pocket only for as long as it's the quickest" {
+  tab = open_example(:plain)
+  enter(tab, "Reach of cutter 1", "100")
+  expect tab.texts(css(".price strong, .sequence strong")) == ["$55.63", "Ø16"]
+  enter(tab, "Reach of cutter 1", "200")
+  expect tab.texts(css(".price strong, .sequence strong")) == ["$67.23", "Ø10"]
+  expect tab.count(css(".ring")) == 0 and tab.count(css(".suggestions li")) == 0
 }
 
 test "a gap that has two rings is named once" {
