@@ -2,7 +2,9 @@ import random
 import ../geometry/vec { Vec }
 import ../part/flaws { find_flaw }
 import ../part/outline { Outline }
-import ./fixtures { job_for, mill, random_job, random_pocket, tray, tray_with_gap }
+import ./fixtures {
+  job_for, job_with_slow_cutters, mill, random_job, random_pocket, tray, tray_with_gap,
+}
 
 fn summary(idea: Suggestion) -> Text {
   changes = idea.changes.map(change => "{change.place.name()}={change.to.to_fixed(1)}").join(" ")
@@ -173,6 +175,21 @@ test "a corner is only blamed if some larger cutter would be quicker" (seed: u32
 
   // The tight corner's own metal is worth under a hundredth of the time.
   expect times[..times.size - 1].any(time => time < 1.01 * times[times.size - 1])
+}
+
+test "a cutter that's passed over as too slow hides no blame and no suggestion" (seed: u32) {
+  set_time_limit(120s)
+  var order = job_with_slow_cutters(seed)
+  order.depth = 18_000
+  order.cutters = [mill(16, reach: 48), mill(2, reach: 18)] + order.cutters.filter(
+    tool => tool.reach < 30_000 and tool.diameter != 3000 and tool.diameter != 4000
+  )
+
+  // With so long a reach, either of these takes over ten times the Ø2's layers.
+  var with_slow = copy order
+  with_slow.cutters.push(mill(each(3, 4), reach: 200))
+  expect forcing_spots(with_slow, Estimate(with_slow)) == forcing_spots(order, Estimate(order))
+  expect suggestions(with_slow) == suggestions(order)
 }
 
 test "a radius is suggested for a gap that one would open" (seed: u32) {

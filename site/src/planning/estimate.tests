@@ -1,5 +1,7 @@
 import ../geometry/vec { Vec }
-import ./fixtures { job_for, mill, points_near_walls, random_job, tray, tray_with_gap }
+import ./fixtures {
+  job_for, job_with_slow_cutters, mill, points_near_walls, random_job, tray, tray_with_gap,
+}
 
 fn tools(order: Job) -> Text { Estimate(order).cutters().map(tool => tool.name()).join(" ") }
 
@@ -49,5 +51,54 @@ test "metal isn't called missed if a cutter on hand could get at it" (seed: u32)
     for tool in order.cutters {
       expect tool.reach < order.depth or not can_stand_over(floor, tool, point)
     }
+  }
+}
+
+// Tries every set of the cutters on hand, and gives the time and the diameters of the best.
+fn best_of_all_sequences(order: Job) -> (F64, List<Int>) {
+  floor = order.pocket.floor()
+  lineup = order.cutters
+    .filter(tool => tool.reach >= order.depth)
+    .sorted_by(tool => -tool.diameter)
+    .map(tool => Access(floor, tool))
+    .filter(found => found.fits())
+  least = lineup.last()?.leftover.area() else return (0.0, [])
+  var finished = List<(F64, List<Int>)>()
+  for set in 1..(1 << lineup.size) {
+    var standing = floor, seconds = 0.0, sizes = List<Int>()
+    for i, own in lineup {
+      if ((set >> i) & 1) == 0 or sizes.has(own.cutter.diameter) { continue }
+      area = standing.area() - own.leftover.area()
+      work = Work { area, perimeter: standing.perimeter(), patches: standing.patch_count() }
+      seconds += seconds_for(own.cutter, work, order.depth, order.metal).round()
+      sizes.push(own.cutter.diameter)
+      standing = own.leftover
+    }
+
+    if standing.area() < least + 1e-6 { finished.push((seconds, sizes)) }
+  }
+
+  finished.min_by(((seconds, sizes)) => (seconds, sizes.size, sizes.map(size => -size)))
+    else panic("the smallest cutter can finish alone")
+}
+
+test "the plan is the quickest sequence that finishes, then the shortest and largest" (seed: u32) {
+  set_time_limit(120s)
+  order = job_with_slow_cutters(seed)
+  found = Estimate(order)
+  expect (found.seconds(), found.cutters().map(tool => tool.diameter))
+    == best_of_all_sequences(order)
+}
+
+test "another cutter never raises the price, unless it reaches more metal" (seed: u32) {
+  set_time_limit(120s)
+  order = job_with_slow_cutters(seed)
+  with_all = Estimate(order)
+  for spare in 0..order.cutters.size {
+    var fewer = copy order
+    _ = fewer.cutters.remove(spare)
+    without_it = Estimate(fewer)
+    reaches_more = with_all.missed().area() < without_it.missed().area() - 1e-9
+    expect reaches_more or with_all.seconds() <= without_it.seconds()
   }
 }

@@ -90,6 +90,20 @@ pub fn random_job(seed: u32) -> Job {
   job_for(drawn, cutters: cutters)
 }
 
+// The cutters' reaches vary so much that a large one is often slower than a small one. The pocket
+// is a tray with up to two tight corners, or else any at all.
+pub fn job_with_slow_cutters(seed: u32) -> Job {
+  var dice = random.new(Int(seed) + 2), cutters = List<Cutter>()
+  for _ in 0..2 + dice.below(5) {
+    reach = [17, 18, 24, 35, 60, 100, 200][dice.below(7)]
+    cutters.push(mill([2, 3, 4, 6, 8, 10, 12, 16][dice.below(8)], reach: reach))
+  }
+
+  (a, b) = (1.0 + 8.0 * dice.float(), 1.0 + 8.0 * dice.float())
+  drawn = if dice.below(4) == 0 { edited_pocket(seed) } else { tray(a, b, 8, 8) }
+  job_for(drawn, depth: [100, 2000, 18_000][dice.below(3)], cutters: cutters)
+}
+
 // Mistakes gather where walls meet, so most of these are close to there, on either side.
 pub fn points_near_walls(floor: Region, seed: u32) -> List<Vec> {
   var dice = random.new(seed), points = List<Vec>()
