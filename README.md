@@ -9,6 +9,12 @@ is shaded by the cutter that clears it, thin lines show where each cutter's cent
 metal that none can reach. An amber ring marks what forces a slower cutter. Apply a suggested radius
 to see a tool drop out.
 
+Of all the sequences that leave no more metal than the smallest long enough cutter would, the plan is
+the quickest, in whole seconds. On a tie it has the fewest cutters, and then the largest, compared
+from the first. So another cutter on hand never raises the price, unless it reaches metal that the
+others can't. The corners and gaps that are blamed are those that keep out the next size up that
+would end the job sooner, and a slower size in between is passed over.
+
 A suggestion rounds the corners that are too tight, shrinks a neighbor's arc if that's in the way,
 and opens a gap if one corner's radius can. It doesn't try every mix of radii. A corner whose sides
 are too short for the cutter's radius, as in a small chamfer, is called a gap.
@@ -22,8 +28,6 @@ job, which every tab shows. Undo starts afresh after a reload, or a change in an
 - **Should a cutter enter a slot of exactly its own width?** Today a gap has to be 0.012 mm wider,
   so a 12 mm slot forces something smaller than a Ø12. Allowing it means passes that touch both
   walls, which the proved check can't tell from a gouge.
-- **Should the plan end with the quickest cutter that can finish?** Today it ends with the largest.
-  If that one is long and slow, removing it or tightening a corner lowers the price.
 - **Should an example keep your cutters, metal and rate?** Today it brings its own, since its lesson
   depends on them. Undo brings yours back, but not after a reload.
 - **Should a typed radius that doesn't fit stop at its neighbor?** A drag does. Today typing
@@ -36,7 +40,7 @@ For the proofs, each wall is a chain of short straight segments, in whole micron
 | Rule | Proved | Only tested |
 |-|-|-|
 | No path crosses a wall or an island | Each pass of a plan is unbroken, and all along each move it keeps its cutter's radius from the outline and from every island of the job's own pocket. Each of those is a closed chain that skips no line or arc. This is checked on every call by a proved check, and a pass that fails is withheld. | That the lines and arcs are worked out rightly from the corners, that the segments follow them to within 3 microns, that the check's test of being on the floor is right, and that no pass is withheld |
-| A tool that's too short is never selected | Every cutter in a plan is on hand and reaches the depth. Some cutter is selected if the smallest long enough one was found to fit. | Finding whether a cutter fits, and that the route to the last one is the quickest |
+| A tool that's too short is never selected | Every cutter in a plan is on hand and reaches the depth. Some cutter is selected if the smallest long enough one was found to fit. | Finding whether a cutter fits, and that the plan is the quickest |
 | Tools appear once each, in decreasing size | Each is smaller than all those before it. | |
 | Unreachable metal stays visibly marked | The shading marks the job's whole floor as uncut, and paints only the plan's passes over that, each at its own cutter's width. So a point is never painted over unless a long enough cutter on hand can safely pass over it. The metal that's reported as missed is what the last cutter leaves of that floor, or all of it if there's no cutter. The last cutter leaves no more area than the smallest long enough one would, give or take a millionth of a mm². | Finding what a cutter leaves, and so the missed metal's outline, area and rings. On random jobs, sampled points are either cut by a pass or reported as missed, and none is reported that a cutter could get at. |
 | A flawed pocket is never planned | Every job has passed the check for flaws, which runs whenever a job gets a pocket. That covers a drag's preview, a suggestion, each step of Undo and a job that's read back from the browser, and a job takes any pocket that passes. Such a pocket has up to six islands, each outline has 3 to 26 corners, and each corner is on the block with a radius of 0 to 100 mm. | That the check finds walls that touch or cross, stray islands, short sides and spikes, and that it passes a sound pocket |

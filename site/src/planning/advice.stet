@@ -3,20 +3,22 @@ import ../part/pocket { Pocket }
 import ../shop/cutter { Cutter }
 import ./access { Access }
 import ./blame { Rounding, Spot, changes_between, rounded, roundings_for, tight_spots }
-import ./estimate { Estimate, same_area, step_for }
+import ./estimate { Estimate, same_area }
 import ./job { Job }
 import ./openings { with_gaps_opened }
 
-// The spots that force the last cutter, since the next size up can't clean them out. No spot is to
-// blame unless some larger cutter fits the pocket and is quicker.
+// The spots that force the last cutter, since they keep out the next size up that would end the job
+// sooner. A slower size in between is passed over, and with no quicker one, no spot is to blame.
 pub fn forcing_spots(order: Job, now: Estimate) -> List<Spot> {
-  last = now.steps.last()?.access else return []
-  larger = now.survey.filter(found => found.cutter.diameter > last.cutter.diameter)
-  next_size = larger.last() else return []
-  alone = step_for(order, last, now.floor).seconds
-  is_slower =
-    larger.any(found => found.fits() and step_for(order, found, now.floor).seconds < alone)
-  if is_slower { tight_spots(order.pocket, next_size) } else { [] }
+  last = now.cutters().last() else return []
+  for i, found in reverse now.survey {
+    is_quicker = found.fits() and now.routes[i].seconds < now.seconds()
+    if found.cutter.diameter > last.diameter and is_quicker {
+      return tight_spots(order.pocket, found)
+    }
+  }
+
+  []
 }
 
 // The spots that even the last cutter can't clean out.
@@ -30,7 +32,7 @@ pub data Suggestion {
   changes: List<Rounding>,
   dropped: List<Cutter>,
   cutters: List<Cutter>,
-  seconds: F64,
+  seconds: Int,
   missed_area: F64,
   missed_patches: Int,
 }

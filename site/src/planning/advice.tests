@@ -33,6 +33,24 @@ test "no corner is blamed for keeping out a cutter that would be slower" {
   expect forcing_spots(order, Estimate(order)).is_empty()
 }
 
+test "a corner that only a slow cutter in between could finish is blamed too" {
+  // Rounding B for the Ø6 would save nothing, so C forces the Ø3 as much as B does.
+  cutters = [mill(12), mill(6, reach: 200), mill(3, reach: 20)]
+  order = job_for(tray(6, 1.5, 4, 6), cutters: cutters)
+  expect forcing_spots(order, Estimate(order)).map(spot => spot.place.name()) == ["B", "C"]
+  expect suggestions(order).map(summary) == ["B=6.0 C=6.0 drops Ø3"]
+}
+
+test "a gap is blamed and opened when a slow cutter that fits it was passed over" {
+  order = job_for(tray_with_point(9), cutters: [mill(12), mill(8, reach: 200), mill(6)])
+  expect Estimate(order).cutters() == [mill(12), mill(6)]
+
+  // The Ø12 leaves a patch on each of the gap's walls.
+  expect forcing_spots(order, Estimate(order)).map(spot => (spot.cause, spot.place.name()))
+    == [(:gap, "A1"), (:gap, "A1")]
+  expect suggestions(order).map(summary) == ["A1=7.3 drops Ø6"]
+}
+
 test "no corner is blamed for a cutter that's too wide for the whole pocket" {
   order = job_for(tray_with_gap(7), cutters: [mill(50), mill(6)])
   expect forcing_spots(order, Estimate(order)).is_empty()
@@ -174,7 +192,7 @@ test "a corner is only blamed if some larger cutter would be quicker" (seed: u32
     .map(tool => Estimate(job_for(tray(6, 6, 6, 6), cutters: [tool])).seconds())
 
   // The tight corner's own metal is worth under a hundredth of the time.
-  expect times[..times.size - 1].any(time => time < 1.01 * times[times.size - 1])
+  expect times[..times.size - 1].any(time => 100 * time < 101 * times[times.size - 1])
 }
 
 test "a cutter that's passed over as too slow hides no blame and no suggestion" (seed: u32) {

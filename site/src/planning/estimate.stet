@@ -4,13 +4,14 @@ import ../shop/cutter { Cutter, is_decreasing, usable }
 import ../shop/timing { Work, layer_count, seconds_for }
 import ./access { Access }
 import ./job { Job }
-import ./route { Choice, quickest_route }
+import ./route { Choice, Route, best_routes }
 
 // `area` is how much of the floor this cutter is the first to clear.
-pub data Step { access: Access, area: F64, layers: Int, seconds: F64 }
+pub data Step { access: Access, area: F64, layers: Int, seconds: Int }
 
 // `survey` has every size of cutter that's long enough, largest first, whether it's used or not.
-pub data Estimate { floor: Region, survey: List<Access>, steps: List<Step> }
+// `routes` has the best way to end with each of those, whatever it leaves.
+pub data Estimate { floor: Region, survey: List<Access>, routes: List<Route>, steps: List<Step> }
 
 // Every cutter is on hand and reaches the floor, and each is smaller than all those before it.
 pub spec fn is_sequence_for(steps: [Step], order: Job) -> Bool {
@@ -43,11 +44,12 @@ pub fn Estimate.new(order: Job) -> Estimate {
 
   floor = order.pocket.floor()
   survey = survey_of(floor, usable(order.cutters, order.depth))
-  steps = sequence(order, floor, survey[..useful_count(survey)])
-  Estimate { floor, survey, steps }
+  routes = best_routes(choices_among(order, floor, survey))
+  steps = sequence(order, floor, survey, best_to_finish(survey, routes))
+  Estimate { floor, survey, routes, steps }
 }
 
-pub fn Estimate.seconds(self) -> F64 { @steps.sum(step => step.seconds) }
+pub fn Estimate.seconds(self) -> Int { @steps.sum(step => step.seconds) }
 
 pub fn Estimate.cutters(self) -> List<Cutter> { @steps.map(step => step.access.cutter) }
 
@@ -73,36 +75,46 @@ fn survey_of(floor: Region, cutters: [Cutter]) -> List<Access> {
 // Two areas that differ by less than this many square millimeters are the same.
 pub const same_area = 1e-6
 
-// The job is finished by the largest cutter that leaves no more than the smallest would.
-fn useful_count(survey: [Access]) -> Int {
-  smallest = survey.last() else return 0
-  if not smallest.fits() { return 0 }
-  least = smallest.leftover.area() + same_area
-  finisher = survey.find_where(found => found.fits() and found.leftover.area() < least)
-    else panic("the smallest cutter leaves no more than itself")
-  finisher + 1
+// It fits the pocket, and leaves no more metal than the smallest cutter does.
+fn can_finish(found: Access, smallest: Access) -> Bool {
+  found.fits() and found.leftover.area() < smallest.leftover.area() + same_area
 }
 
-fn sequence(order: Job, floor: Region, useful: [Access]) -> List<Step> {
-  chosen = quickest_route(choices_among(order, floor, useful))
+// The best of the routes to a cutter that can finish.
+fn best_to_finish(survey: [Access], routes: [Route]) -> List<Int> {
+  smallest = survey.last() else return []
+  if not smallest.fits() { return [] }
+  var best: Int? = none
+  for goal, found in survey {
+    invariant if best is some(at) { 0 <= at < goal and can_finish(survey[at], smallest) }
+
+    if not can_finish(found, smallest) { continue }
+    if best is some(rival) and routes[rival].beats(routes[goal]) { continue }
+    best = goal
+  }
+
+  routes[best else panic("the smallest cutter leaves no more than itself")].stops
+}
+
+fn sequence(order: Job, floor: Region, survey: [Access], chosen: [Int]) -> List<Step> {
   var steps = List<Step>()
   for i, position in chosen {
-    invariant steps.size == i and every k in 0..i { identical(steps[k].access, useful[chosen[k]]) }
+    invariant steps.size == i and every k in 0..i { identical(steps[k].access, survey[chosen[k]]) }
 
-    before = if i == 0 { floor } else { useful[chosen[i - 1]].leftover }
-    steps.push(step_for(order, useful[position], before))
+    before = if i == 0 { floor } else { survey[chosen[i - 1]].leftover }
+    steps.push(step_for(order, survey[position], before))
   }
 
   steps
 }
 
-// A cutter that fits nowhere costs time and saves none, so it's never on the quickest route.
-fn choices_among(order: Job, floor: Region, useful: [Access]) -> List<Choice> {
-  claim result.size == useful.size
+// A cutter that fits nowhere costs time and saves none, so it's never on the way to another.
+fn choices_among(order: Job, floor: Region, survey: [Access]) -> List<Choice> {
+  claim result.size == survey.size
 
   var choices = List<Choice>()
-  for i, own in useful {
-    after = useful[..i].map(earlier => step_for(order, own, earlier.leftover).seconds)
+  for i, own in survey {
+    after = survey[..i].map(earlier => step_for(order, own, earlier.leftover).seconds)
     choices.push(Choice { first: step_for(order, own, floor).seconds, after })
   }
 
@@ -110,14 +122,11 @@ fn choices_among(order: Job, floor: Region, useful: [Access]) -> List<Choice> {
 }
 
 // What it takes one cutter to clear as much of `before` as it can.
-pub fn step_for(order: Job, own: Access, before: Region) -> Step {
+fn step_for(order: Job, own: Access, before: Region) -> Step {
   area = before.area() - own.leftover.area()
   work = Work { area, perimeter: before.perimeter(), patches: before.patch_count() }
   layers = layer_count(own.cutter, order.depth, order.metal)
-  Step {
-    access: own,
-    area,
-    layers,
-    seconds: seconds_for(own.cutter, work, order.depth, order.metal).round(),
-  }
+  seconds = seconds_for(own.cutter, work, order.depth, order.metal).round().to_int()
+    else panic("a time isn't finite")
+  Step { access: own, area, layers, seconds }
 }

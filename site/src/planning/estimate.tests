@@ -17,6 +17,13 @@ test "a middle size is used only when it pays for its tool change" {
   expect tools(job_for(drawn, depth: 500)) == "Ø12 Ø3"
 }
 
+test "of two cutters that take the same time, the larger is used" {
+  cutters = [Cutter { diameter: 11_999, reach: 30_000 }, mill(12)]
+  alone = cutters.map(tool => Estimate(job_for(tray(6, 6, 6, 6), depth: 100, cutters: [tool])))
+  expect alone[0].seconds() == alone[1].seconds()
+  expect tools(job_for(tray(6, 6, 6, 6), depth: 100, cutters: cutters)) == "Ø12"
+}
+
 test "a cutter that's too short is passed over, and its corner is missed" {
   order = job_for(tray(1.5, 6, 6, 6), depth: 20_001)
   expect tools(order) == "Ø12 Ø6"
@@ -86,7 +93,7 @@ test "the plan is the quickest sequence that finishes, then the shortest and lar
   set_time_limit(120s)
   order = job_with_slow_cutters(seed)
   found = Estimate(order)
-  expect (found.seconds(), found.cutters().map(tool => tool.diameter))
+  expect (F64(found.seconds()), found.cutters().map(tool => tool.diameter))
     == best_of_all_sequences(order)
 }
 

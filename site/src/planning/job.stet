@@ -36,7 +36,7 @@ pub fn Job.new(
   Job { pocket, depth, metal, cutters, rate }
 }
 
-pub fn Job.cost(self, seconds: F64) -> F64 { F64(@rate) * seconds / 3600.0 }
+pub fn Job.cost(self, seconds: Int) -> F64 { F64(@rate) * F64(seconds) / 3600.0 }
 
 pub fn Job.with_pocket(self, take drawn: Pocket) -> Job {
   claim succeeds == (find_flaw(drawn) is none)

@@ -1,29 +1,38 @@
-// Chooses which cutters to use on the way to the one that finishes. A middle size costs a tool
-// change, but may save a smaller cutter far more than that.
+// Chooses which cutters to use on the way to each one. A middle size costs a tool change, but may
+// save a smaller cutter far more than that.
 
-// What it takes to use a cutter first, or after each of those that are listed before it.
-pub data Choice { first: F64, after: List<F64> }
+// The seconds that it takes to use a cutter first, or after each of those that are listed before
+// it.
+pub data Choice { first: Int, after: List<Int> }
 
-// Returns the positions of the choices on the quickest route that ends with the last one.
-pub fn quickest_route(choices: [Choice]) -> List<Int> {
-  claim if choices.is_empty() { result.is_empty() } else { is_route_to(result, choices.size - 1) }
+// `stops` are positions among the choices, which are listed from the largest cutter.
+pub data Route { stops: List<Int>, seconds: Int }
 
-  var routes = List<List<Int>>(), totals = List<F64>()
+// The quicker route is better. On a tie it's the one with fewer cutters, and then with larger ones.
+pub fn Route.beats(self, other: Route) -> Bool {
+  if @seconds != other.seconds { return @seconds < other.seconds }
+  (@stops.size, @stops) < (other.stops.size, other.stops)
+}
+
+// For each choice, the best route that ends with it.
+pub fn best_routes(choices: [Choice]) -> List<Route> {
+  claim result.size == choices.size
+    and every goal, route in result { is_route_to(route.stops, goal) }
+
+  var routes = List<Route>()
   for goal, choice in choices {
-    invariant routes.size == goal and every i, route in routes { is_route_to(route, i) }
+    invariant routes.size == goal and every i, route in routes { is_route_to(route.stops, i) }
 
-    var best = List<Int>(), least = choice.first
-    for earlier in 0..goal {
-      total = totals[earlier] + choice.after[earlier]
-      if total < least { (best, least) = (routes[earlier], total) }
+    var best = Route { stops: [goal], seconds: choice.first }
+    for earlier, route in routes {
+      longer = Route { stops: route.stops + [goal], seconds: route.seconds + choice.after[earlier] }
+      if longer.beats(best) { best = longer }
     }
 
-    best.push(goal)
     routes.push(best)
-    totals.push(least)
   }
 
-  routes.pop() else []
+  routes
 }
 
 pub spec fn is_route_to(route: [Int], goal: Int) -> Bool {

@@ -7,9 +7,9 @@ import ../state/editor
 import ../state/results
 import ./colors { step_color }
 
-fn cost_text(seconds: F64) -> Text { "${editor.current.cost(seconds).to_fixed(2)}" }
+fn cost_text(seconds: Int) -> Text { "${editor.current.cost(seconds).to_fixed(2)}" }
 
-fn time_text(seconds: F64) -> Text { "{(seconds / 60.0).to_fixed(1)} min" }
+fn time_text(seconds: Int) -> Text { "{(F64(seconds) / 60.0).to_fixed(1)} min" }
 
 fn area_text(area: F64) -> Text {
   if area < 0.1 { "under 0.1 mm²" } else { "{area.to_fixed(1)} mm²" }
@@ -39,7 +39,7 @@ pub view Verdict() {
         <strong>{cost_text(@found.seconds())}</strong>" for {time_text(@found.seconds())}"
       </p>
       if not results.forcing_spots.is_empty() {
-        share = (100.0 * last.seconds / @found.seconds()).to_fixed(0)
+        share = (100.0 * F64(last.seconds) / F64(@found.seconds())).to_fixed(0)
         <p class="finding forced">
           <strong>
             "The {last.access.cutter.name()} cutter is forced by {spots_text(results.forcing_spots)}."
@@ -80,7 +80,7 @@ pub view Sequence() {
         <span>{time_text(step.seconds)}</span>
         <div
           class="time-bar"
-          style.width="{100.0 * step.seconds / @found.seconds()}%"
+          style.width="{100.0 * F64(step.seconds) / F64(@found.seconds())}%"
           style.background-color={step_color(i, @found.steps.size)}
         ></div>
       </li>
