@@ -40,7 +40,8 @@ For the proofs, each wall is a chain of short straight segments, in whole micron
 | Rule | Proved | Only tested |
 |-|-|-|
 | No path crosses a wall or an island | Each pass of a plan is unbroken, and all along each move it keeps its cutter's radius from the outline and from every island of the job's own pocket. Each of those is a closed chain that skips no line or arc. This is checked on every call by a proved check, and a pass that fails is withheld. | That the lines and arcs are worked out rightly from the corners, that the segments follow them to within 3 microns, that the check's test of being on the floor is right, and that no pass is withheld |
-| A tool that's too short is never selected | Every cutter in a plan is on hand and reaches the depth. Some cutter is selected if the smallest long enough one was found to fit. | Finding whether a cutter fits, and that the plan is the quickest |
+| A tool that's too short is never selected | Every cutter in a plan is on hand and reaches the depth. Some cutter is selected if the smallest long enough one was found to fit. | Finding whether a cutter fits |
+| The plan is the quickest | Take the shortest long enough cutter of each size. No decreasing sequence of those that leaves as little metal as the smallest would is quicker than the plan. | Each step's time, that a longer cutter of the same size is no quicker, how ties are broken, and that another cutter never raises the price. Random jobs are compared with every set of their cutters. |
 | Tools appear once each, in decreasing size | Each is smaller than all those before it. | |
 | Unreachable metal stays visibly marked | The shading marks the job's whole floor as uncut, and paints only the plan's passes over that, each at its own cutter's width. So a point is never painted over unless a long enough cutter on hand can safely pass over it. The metal that's reported as missed is what the last cutter leaves of that floor, or all of it if there's no cutter. The last cutter leaves no more area than the smallest long enough one would, give or take a millionth of a mm². | Finding what a cutter leaves, and so the missed metal's outline, area and rings. On random jobs, sampled points are either cut by a pass or reported as missed, and none is reported that a cutter could get at. |
 | A flawed pocket is never planned | Every job has passed the check for flaws, which runs whenever a job gets a pocket. That covers a drag's preview, a suggestion, each step of Undo and a job that's read back from the browser, and a job takes any pocket that passes. Such a pocket has up to six islands, each outline has 3 to 26 corners, and each corner is on the block with a radius of 0 to 100 mm. | That the check finds walls that touch or cross, stray islands, short sides and spikes, and that it passes a sound pocket |

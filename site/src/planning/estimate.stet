@@ -4,7 +4,7 @@ import ../shop/cutter { Cutter, is_decreasing, usable }
 import ../shop/timing { Work, layer_count, seconds_for }
 import ./access { Access }
 import ./job { Job }
-import ./route { Choice, Route, best_routes }
+import ./route { Choice, Route, best_routes, is_route_to, time_of }
 
 // `area` is how much of the floor this cutter is the first to clear.
 pub data Step { access: Access, area: F64, layers: Int, seconds: Int }
@@ -42,10 +42,33 @@ pub fn Estimate.new(order: Job) -> Estimate {
       and last.access.leftover.area() < Access(result.floor, smallest).leftover.area() + same_area
   }
 
+  // No other sequence that leaves so little is quicker, and every size of cutter was considered.
+  claim every goal, last in result.survey {
+    least = result.survey[result.survey.size - 1].leftover.area()
+    if not result.steps.is_empty() and last.fits() and last.leftover.area() < least + same_area {
+      every other: [Int] {
+        not is_route_to(other, goal)
+          or result.steps.sum(step => step.seconds)
+            <= time_of(other, choices_among(order, result.floor, result.survey))
+      }
+    }
+  }
+
+  claim result.survey.size == usable(order.cutters, order.depth).size
+  claim every i, tool in usable(order.cutters, order.depth) {
+    identical(result.survey[i], Access(result.floor, tool))
+  }
+
   floor = order.pocket.floor()
   survey = survey_of(floor, usable(order.cutters, order.depth))
-  routes = best_routes(choices_among(order, floor, survey))
-  steps = sequence(order, floor, survey, best_to_finish(survey, routes))
+  choices = choices_among(order, floor, survey)
+  routes = best_routes(choices)
+  chosen = best_to_finish(survey, routes)
+  steps = sequence(order, floor, survey, chosen)
+  prove every n in 0..=steps.size {
+    steps[..n].sum(step => step.seconds) == time_of(chosen[..n], choices)
+  }
+
   Estimate { floor, survey, routes, steps }
 }
 
@@ -82,11 +105,17 @@ fn can_finish(found: Access, smallest: Access) -> Bool {
 
 // The best of the routes to a cutter that can finish.
 fn best_to_finish(survey: [Access], routes: [Route]) -> List<Int> {
+  require routes.size == survey.size
+
   smallest = survey.last() else return []
   if not smallest.fits() { return [] }
   var best: Int? = none
   for goal, found in survey {
     invariant if best is some(at) { 0 <= at < goal and can_finish(survey[at], smallest) }
+    invariant every other in 0..goal {
+      not can_finish(survey[other], smallest)
+        or best is some(at) and routes[at].seconds <= routes[other].seconds
+    }
 
     if not can_finish(found, smallest) { continue }
     if best is some(rival) and routes[rival].beats(routes[goal]) { continue }
@@ -100,6 +129,10 @@ fn sequence(order: Job, floor: Region, survey: [Access], chosen: [Int]) -> List<
   var steps = List<Step>()
   for i, position in chosen {
     invariant steps.size == i and every k in 0..i { identical(steps[k].access, survey[chosen[k]]) }
+    invariant every k in 0..i {
+      standing = if k == 0 { floor } else { survey[chosen[k - 1]].leftover }
+      steps[k].seconds == step_for(order, survey[chosen[k]], standing).seconds
+    }
 
     before = if i == 0 { floor } else { survey[chosen[i - 1]].leftover }
     steps.push(step_for(order, survey[position], before))
@@ -111,6 +144,13 @@ fn sequence(order: Job, floor: Region, survey: [Access], chosen: [Int]) -> List<
 // A cutter that fits nowhere costs time and saves none, so it's never on the way to another.
 fn choices_among(order: Job, floor: Region, survey: [Access]) -> List<Choice> {
   claim result.size == survey.size
+  claim every i, choice in result {
+    choice.first == step_for(order, survey[i], floor).seconds
+      and choice.after.size == i
+      and every k in 0..i {
+        choice.after[k] == step_for(order, survey[i], survey[k].leftover).seconds
+      }
+  }
 
   var choices = List<Choice>()
   for i, own in survey {

@@ -18,13 +18,19 @@ pub fn Route.beats(self, other: Route) -> Bool {
 pub fn best_routes(choices: [Choice]) -> List<Route> {
   claim result.size == choices.size
     and every goal, route in result { is_route_to(route.stops, goal) }
+  claim every goal, route in result { is_quickest_to(route, goal, choices) }
 
   var routes = List<Route>()
   for goal, choice in choices {
     invariant routes.size == goal and every i, route in routes { is_route_to(route.stops, i) }
+    invariant every i, route in routes { is_quickest_to(route, i, choices) }
 
     var best = Route { stops: [goal], seconds: choice.first }
     for earlier, route in routes {
+      invariant is_route_to(best.stops, goal) and best.seconds == time_of(best.stops, choices)
+      invariant best.seconds <= choice.first
+      invariant every i in 0..earlier { best.seconds <= routes[i].seconds + choice.after[i] }
+
       longer = Route { stops: route.stops + [goal], seconds: route.seconds + choice.after[earlier] }
       if longer.beats(best) { best = longer }
     }
@@ -33,6 +39,19 @@ pub fn best_routes(choices: [Choice]) -> List<Route> {
   }
 
   routes
+}
+
+pub spec fn is_quickest_to(route: Route, goal: Int, choices: [Choice]) -> Bool {
+  route.seconds == time_of(route.stops, choices) and every other: [Int] {
+    if is_route_to(other, goal) { route.seconds <= time_of(other, choices) }
+  }
+}
+
+pub spec fn time_of(stops: [Int], choices: [Choice]) -> Int {
+  goal = stops.last() else return 0
+  choice = choices.get(goal) else return 0
+  if stops.size == 1 { return choice.first }
+  time_of(stops[..stops.size - 1], choices) + (choice.after.get(stops[stops.size - 2]) else 0)
 }
 
 pub spec fn is_route_to(route: [Int], goal: Int) -> Bool {
