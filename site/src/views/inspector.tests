@@ -25,6 +25,27 @@ test "a radius that doesn't fit is shown as what it has become" {
   expect labels(tab) == "A R10, B R54, C R6, D R10" and tab.value("Radius of B") == "54"
 }
 
+test "a radius that doesn't fit is refused, and the most that would fit is accepted" {
+  tab = open_tab("/")
+  type_radius(tab, "C", "100")
+  expect labels(tab) == "A R12, B R10, C R1.5, D R14, E R12, F R10"
+  expect tab.texts(css(".inspector .danger")) == ["The most that fits at C is R64.2."]
+  expect tab.value("Radius of C") == "1.5" and tab.is_disabled("Undo")
+  enter(tab, "Radius of C", "64.2")
+  expect labels(tab) == "A R12, B R10, C R64.2, D R14, E R12, F R10"
+  expect not tab.has_text(css(".inspector"), "The most that fits")
+}
+
+test "a radius that fits exactly is accepted, and a hundredth more isn't" {
+  tab = open_example(:plain)
+
+  // The side from B to C is 60 mm long, and C takes 10 of them.
+  type_radius(tab, "B", "50.01")
+  expect tab.texts(css(".inspector .danger")) == ["The most that fits at B is R50."]
+  type_radius(tab, "B", "50")
+  expect labels(tab) == "A R10, B R50, C R10, D R10"
+}
+
 test "a radius that isn't a number changes nothing" {
   tab = open_tab("/")
   type_radius(tab, "C", each("", "wide", "NaN", "1e999"))
