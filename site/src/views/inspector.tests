@@ -1,5 +1,9 @@
-import test_tabs { BrowserTab, css, open_tab }
+import json
+import random
+import test_tabs { BrowserTab, css, open_blank_tab, open_tab }
 import ../geometry/vec { Vec }
+import ../planning/fixtures { job_for, random_job }
+import ../state/saved_job { SavedJob }
 import ./screen { enter, figure_of, labels, open_example, picture_in, type_radius }
 
 with test_tabs
@@ -44,6 +48,32 @@ test "a radius that fits exactly is accepted, and a hundredth more isn't" {
   expect tab.texts(css(".inspector .danger")) == ["The most that fits at B is R50."]
   type_radius(tab, "B", "50")
   expect labels(tab) == "A R10, B R50, C R10, D R10"
+}
+
+fn radii_in(tab: BrowserTab, corners: [Place]) -> List<Text> {
+  corners.map(place => {
+    tab.focus("corner {place.name()}")
+    tab.value("Radius of {place.name()}")
+  })
+}
+
+// Many of these pockets have arcs that a drag has squeezed.
+test "a typed radius is taken or refused, and no other corner's changes" (seed: u32) {
+  set_time_limit(120s)
+  var dice = random.new(seed)
+  drawn = random_job(seed).pocket
+  tab = open_blank_tab()
+  tab.store(:local, "job", json.encode(SavedJob(job_for(drawn, cutters: []))))
+  tab.visit("/")
+  place = drawn.places()[dice.below(drawn.places().size)]
+  corners = drawn.places().filter(other => other.outline == place.outline)
+  var expected = radii_in(tab, corners)
+  for _ in 0..3 {
+    typed = ["0", "3.175", "8", "30", "100"][dice.below(5)]
+    type_radius(tab, place.name(), typed)
+    if tab.texts(css(".inspector .danger")) == [""] { expected[place.index] = typed }
+    expect radii_in(tab, corners) == expected
+  }
 }
 
 test "a radius that isn't a number changes nothing" {
