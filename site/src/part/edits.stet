@@ -57,6 +57,29 @@ fn arc_rate(drawn: Pocket, place: Place) -> F64 {
   max(1.0 / (drawn.outlines[place.outline].turn(place.index) / 2.0).cos() - 1.0, 0.2)
 }
 
+// This is none if the radius doesn't fit between the neighbors' arcs, as they're drawn.
+pub fn with_radius(drawn: Pocket, place: Place, radius: F64) -> Pocket? {
+  claim if result is some(changed) {
+    changed.radius(place) == radius and every other in drawn.places() {
+      other == place or changed.radius(other) == drawn.radius(other)
+    }
+  }
+
+  var changed = drawn.settled()
+  changed.set_radius(place, radius)
+  if changed.radius(place) != radius { return none }
+  for other in drawn.places() {
+    if other != place and changed.radius(other) != drawn.radius(other) { return none }
+  }
+
+  changed
+}
+
+// The largest radius that fits at a corner, in whole hundredths of a millimeter.
+pub fn most_that_fits(drawn: Pocket, place: Place) -> F64 {
+  (drawn.room(place) * 100.0).round_to(9).floor() / 100.0
+}
+
 pub fn with_corner_after(drawn: Pocket, place: Place) -> Pocket {
   at = (drawn.point(place) + drawn.point(drawn.after(place))) / 2.0
   var changed = drawn

@@ -75,6 +75,37 @@ test "every handle that can be dragged can be moved by some arrow key" (seed: u3
   }
 }
 
+test "a radius has to fit beside a squeezed neighbor as that's drawn" {
+  // The side from B to C is 60 mm long, so these radii are really 54 and 6.
+  (drawn, c) = (tray(10, 90, 10, 10), Place { outline: 0, index: 2 })
+  expect most_that_fits(drawn, c) == 6.0 and with_radius(drawn, c, 6.01) is none
+  expect with_radius(drawn, c, 1)?.outlines[0].radius(1).is_near(54, 1e-9) == true
+}
+
+test "an exact fit leaves its neighbor's radius just as it was typed" {
+  neighbor = F64(each(3170..3180)) / 1000.0
+  rest = (60.0 - neighbor).round_to(3)
+  expect with_radius(tray(6, neighbor, 6, 6), Place { outline: 0, index: 2 }, rest)
+    == tray(6, neighbor, rest, 6)
+}
+
+test "a corner that doesn't turn takes any radius, even when its side is used up" {
+  drawn = pocket_of([(10, 10, 0), (110, 10, 30), (110, 40, 8), (110, 70, 0), (10, 70, 0)])
+  expect with_radius(drawn, Place { outline: 0, index: 2 }, 100) is not none
+}
+
+test "the most that fits is accepted, and a hundredth more is refused" (seed: u32) {
+  drawn = random_job(seed).pocket
+  for place in drawn.places() {
+    most = most_that_fits(drawn, place)
+    expect with_radius(drawn, place, drawn.radius(place)) == drawn.settled()
+    expect with_radius(drawn, place, min(most, largest_radius)) is not none
+    if most < largest_radius and drawn.outlines[place.outline].turn(place.index).abs() > 1e-6 {
+      expect with_radius(drawn, place, most + 0.01) is none
+    }
+  }
+}
+
 test "an island moves whole, and the pocket stays" {
   moved = dragged(tray_with_gap(10), grip_on(:island, 0, outline: 1), Vec(-5.1, 2.4))
   expect moved.outlines

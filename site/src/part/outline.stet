@@ -40,11 +40,14 @@ fn Outline.setback_rate(self, i: Int) -> F64 { (@turn(i).abs() / 2.0).tan() }
 
 fn Outline.asked_radius(self, i: Int) -> F64 { @corners[i.floor_mod(@corners.size)].radius }
 
+// Two arcs that fit on a side exactly may seem to overlap by this much, from rounding.
+const overlap = 1e-10
+
 // What the radii at both ends of a side are multiplied by, so that their arcs don't overlap.
 fn Outline.squeeze(self, i: Int) -> F64 {
   wanted = @asked_radius(i) * @setback_rate(i) + @asked_radius(i + 1) * @setback_rate(i + 1)
   length = @side(i).length()
-  if wanted > length { length / wanted } else { 1.0 }
+  if wanted > length + overlap { length / wanted } else { 1.0 }
 }
 
 // The radius that a corner really has.

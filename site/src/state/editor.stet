@@ -1,10 +1,11 @@
 // The job that's being edited, its history, and the drag that's under way.
 import storage
 import extra/undo
+import ../geometry/units { mm_text }
 import ../geometry/vec { Vec }
 import ../part/edits { Grip, dragged }
-import ../part/flaws { Flaw, most_islands }
-import ../part/pocket { Pocket }
+import ../part/flaws { Flaw, largest_radius, most_islands }
+import ../part/pocket { Place, Pocket }
 import ../planning/job { Job }
 import ../samples { Sample }
 import ./saved_job { SavedJob }
@@ -46,6 +47,17 @@ pub fn reshape(drawn: Pocket) {
   }
 
   commit(next)
+}
+
+pub fn set_radius(place: Place, radius: F64) {
+  if edits.with_radius(@current.pocket, place, radius) is some(next) {
+    reshape(next)
+  } else if radius > largest_radius {
+    @refusal = Flaw.bad_radius.message
+  } else {
+    most = edits.most_that_fits(@current.pocket, place)
+    @refusal = "The most that fits at {place.name()} is R{mm_text(most)}."
+  }
 }
 
 pub fn step_back() {

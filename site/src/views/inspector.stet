@@ -1,13 +1,6 @@
 // The controls under the drawing, for whatever is picked in it.
 import ../part/edits { with_corner_after, without }
-import ../part/pocket { Place }
-import ../planning/blame { Rounding, rounded }
 import ../state/editor
-
-fn set_radius(place: Place, to: F64) {
-  drawn = editor.current.pocket
-  editor.reshape(rounded(drawn, [Rounding { place, from: drawn.radius(place), to }]))
-}
 
 pub view Inspector() {
   <div id="inspector" class="row inspector" role="group" aria-label="What's picked" tabindex="-1">
@@ -23,7 +16,7 @@ pub view Inspector() {
             <input
               inputmode="decimal"
               value={editor.shown.pocket.radius(grip.place).round_to(3)}
-              on.change={set_radius(grip.place, value)}
+              on.change={editor.set_radius(grip.place, value)}
             />
           </label>
         }

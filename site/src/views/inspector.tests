@@ -21,14 +21,6 @@ test "the radius field shows the picked corner's radius, and sets just that one"
   expect tab.value("Radius of C") == "1.5"
 }
 
-test "a radius that doesn't fit is shown as what it has become" {
-  tab = open_example(:plain)
-
-  // The side from B to C is 60 mm long, and has to hold radii of 90 and 10.
-  type_radius(tab, "B", "90")
-  expect labels(tab) == "A R10, B R54, C R6, D R10" and tab.value("Radius of B") == "54"
-}
-
 test "a radius that doesn't fit is refused, and the most that would fit is accepted" {
   tab = open_tab("/")
   type_radius(tab, "C", "100")
@@ -36,7 +28,9 @@ test "a radius that doesn't fit is refused, and the most that would fit is accep
   expect tab.texts(css(".inspector .danger")) == ["The most that fits at C is R64.2."]
   expect tab.value("Radius of C") == "1.5" and tab.is_disabled("Undo")
   enter(tab, "Radius of C", "64.2")
-  expect labels(tab) == "A R12, B R10, C R64.2, D R14, E R12, F R10"
+
+  // So wide an arc leaves a gap by the round island, which is named too.
+  expect labels(tab) == "A R12, B R10, C R64.2, D R14, E R12, F R10, C1 R15"
   expect not tab.has_text(css(".inspector"), "The most that fits")
 }
 
@@ -50,11 +44,10 @@ test "a radius that fits exactly is accepted, and a hundredth more isn't" {
   expect labels(tab) == "A R10, B R50, C R10, D R10"
 }
 
-fn radii_in(tab: BrowserTab, corners: [Place]) -> List<Text> {
-  corners.map(place => {
-    tab.focus("corner {place.name()}")
-    tab.value("Radius of {place.name()}")
-  })
+fn saved_radii(tab: BrowserTab) -> List<F64> {
+  saved = json.decode<SavedJob>(tab.stored(:local, "job") else "")
+  drawn = saved.job()?.pocket else panic("the saved pocket has a flaw")
+  drawn.places().map(place => drawn.radius(place))
 }
 
 // Many of these pockets have arcs that a drag has squeezed.
@@ -65,14 +58,13 @@ test "a typed radius is taken or refused, and no other corner's changes" (seed: 
   tab = open_blank_tab()
   tab.store(:local, "job", json.encode(SavedJob(job_for(drawn, cutters: []))))
   tab.visit("/")
-  place = drawn.places()[dice.below(drawn.places().size)]
-  corners = drawn.places().filter(other => other.outline == place.outline)
-  var expected = radii_in(tab, corners)
+  var expected = saved_radii(tab)
   for _ in 0..3 {
-    typed = ["0", "3.175", "8", "30", "100"][dice.below(5)]
-    type_radius(tab, place.name(), typed)
-    if tab.texts(css(".inspector .danger")) == [""] { expected[place.index] = typed }
-    expect radii_in(tab, corners) == expected
+    at = dice.below(expected.size)
+    typed = [0.0, 3.175, 8.0, 30.0, 100.0][dice.below(5)]
+    type_radius(tab, drawn.places()[at].name(), "{typed}")
+    if tab.texts(css(".inspector .danger")) == [""] { expected[at] = typed }
+    expect saved_radii(tab) == expected
   }
 }
 
