@@ -1,5 +1,5 @@
 import test_tabs { BrowserTab, css, open_tab }
-import ../views/screen { enter, type_radius }
+import ../views/screen { choose_example, enter, type_radius }
 
 with test_tabs
 
@@ -66,6 +66,21 @@ test "a pocket and its cutters are still there after a reload" {
   enter(tab, "Diameter of cutter 2", "9.525")
   tab.reload()
   expect tab.is_visible("C R5") and tab.value("Diameter of cutter 2") == "9.525"
+}
+
+test "an example is priced with my cutters and rate, which outlast a reload" {
+  tab = open_tab("/")
+  tab.click("Remove cutter 1")
+  enter(tab, "$ an hour", "60")
+  choose_example(tab, :too_deep)
+  expect tab.value("Depth, mm") == "30" and tab.value("$ an hour") == "60"
+  expect tab.count(css(".crib .badge")) == 4 and tab.texts(css(".price strong")) == ["$55.42"]
+  choose_example(tab, :plain)
+  tab.reload()
+  expect tab.value("Depth, mm") == "18"
+  expect [1, 2, 3, 4].map(number => tab.value("Diameter of cutter {number}"))
+    == ["10", "6", "3", "2"]
+  expect tab.count(css(".crib .badge")) == 4 and tab.texts(css(".price")) == ["$33.62 for 33.6 min"]
 }
 
 // All that a person can see of the job.

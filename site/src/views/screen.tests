@@ -6,9 +6,13 @@ import ./svg { Figure, read_path }
 
 pub fn open_example(sample: Sample) -> BrowserTab {
   tab = open_tab("/")
+  choose_example(tab, sample)
+  tab
+}
+
+pub fn choose_example(tab: BrowserTab, sample: Sample) {
   tab.click("Examples")
   tab.click(sample.title)
-  tab
 }
 
 pub fn enter(tab: BrowserTab, field: Str, text: Str) {
