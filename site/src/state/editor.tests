@@ -1,5 +1,7 @@
 import test_tabs { BrowserTab, css, open_tab }
-import ../views/screen { choose_example, enter, type_radius }
+import ../planning/fixtures { random_job }
+import ../shop/timing { Metal }
+import ../views/screen { choose_example, enter, open_with, saved_job_in, type_radius }
 
 with test_tabs
 
@@ -81,6 +83,22 @@ test "an example is priced with my cutters and rate, which outlast a reload" {
   expect [1, 2, 3, 4].map(number => tab.value("Diameter of cutter {number}"))
     == ["10", "6", "3", "2"]
   expect tab.count(css(".crib .badge")) == 4 and tab.texts(css(".price")) == ["$33.62 for 33.6 min"]
+}
+
+// This compares whole jobs, so it covers any setting that a job gains later.
+test "an example changes the pocket and the depth, and nothing else" {
+  set_time_limit(120s)
+  seed = each(0..10)
+  sample = Sample.all[seed % Sample.all.size]
+  var mine = random_job(u32(seed))
+  (mine.depth, mine.metal, mine.rate) = (7000, Metal.all[seed % Metal.all.size], 1 + 37 * seed)
+  tab = open_with(mine)
+  choose_example(tab, sample)
+  var expected = mine.with_pocket(sample.job().pocket)
+  expected.depth = sample.job().depth
+  expect saved_job_in(tab) == expected
+  tab.click("Undo")
+  expect saved_job_in(tab) == mine
 }
 
 // All that a person can see of the job.

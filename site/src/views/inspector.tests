@@ -1,10 +1,10 @@
-import json
 import random
-import test_tabs { BrowserTab, css, open_blank_tab, open_tab }
+import test_tabs { BrowserTab, css, open_tab }
 import ../geometry/vec { Vec }
 import ../planning/fixtures { job_for, random_job }
-import ../state/saved_job { SavedJob }
-import ./screen { enter, figure_of, labels, open_example, picture_in, type_radius }
+import ./screen {
+  enter, figure_of, labels, open_example, open_with, picture_in, saved_job_in, type_radius,
+}
 
 with test_tabs
 
@@ -45,8 +45,7 @@ test "a radius that fits exactly is accepted, and a hundredth more isn't" {
 }
 
 fn saved_radii(tab: BrowserTab) -> List<F64> {
-  saved = json.decode<SavedJob>(tab.stored(:local, "job") else "")
-  drawn = saved.job()?.pocket else panic("the saved pocket has a flaw")
+  drawn = saved_job_in(tab).pocket
   drawn.places().map(place => drawn.radius(place))
 }
 
@@ -55,9 +54,7 @@ test "a typed radius is taken or refused, and no other corner's changes" (seed: 
   set_time_limit(120s)
   var dice = random.new(seed)
   drawn = random_job(seed).pocket
-  tab = open_blank_tab()
-  tab.store(:local, "job", json.encode(SavedJob(job_for(drawn, cutters: []))))
-  tab.visit("/")
+  tab = open_with(job_for(drawn, cutters: []))
   var expected = saved_radii(tab)
   for _ in 0..3 {
     at = dice.below(expected.size)

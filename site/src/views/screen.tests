@@ -1,7 +1,10 @@
 // What the page tests share: ways to set a job up, and to see what's drawn.
-import test_tabs { BrowserTab, css, open_tab }
+import json
+import test_tabs { BrowserTab, css, open_blank_tab, open_tab }
 import ../geometry/vec { Vec }
+import ../planning/job { Job }
 import ../samples { Sample }
+import ../state/saved_job { SavedJob }
 import ./svg { Figure, read_path }
 
 pub fn open_example(sample: Sample) -> BrowserTab {
@@ -13,6 +16,18 @@ pub fn open_example(sample: Sample) -> BrowserTab {
 pub fn choose_example(tab: BrowserTab, sample: Sample) {
   tab.click("Examples")
   tab.click(sample.title)
+}
+
+// Opens the page as it would be after a visit that left this job.
+pub fn open_with(order: Job) -> BrowserTab {
+  tab = open_blank_tab()
+  tab.store(:local, "job", json.encode(SavedJob(order)))
+  tab.visit("/")
+  tab
+}
+
+pub fn saved_job_in(tab: BrowserTab) -> Job {
+  json.decode<SavedJob>(tab.stored(:local, "job") else "").job() else panic("the job has a flaw")
 }
 
 pub fn enter(tab: BrowserTab, field: Str, text: Str) {
