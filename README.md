@@ -22,17 +22,16 @@ are too short for the cutter's radius, as in a small chamfer, is called a gap.
 Typing one corner's radius never changes another's. One that doesn't fit between its neighbors' arcs,
 as they're drawn, is refused, and the page gives the most that fits, rounded down to 0.01 mm.
 
+An example sets only the pocket and the depth, and is priced with your cutters, metal and rate.
+
+## Limits
+
+A cutter doesn't enter a slot of exactly its own width. A gap has to be 0.012 mm wider, so a 12 mm
+slot takes something smaller than a Ø12.
+
 Times and costs come from a rough model (site/src/shop/timing.stet), and aren't a quote. Metal
 within 0.025 mm of a cutter's edge counts as cut. The block is 160 by 100 mm. The browser keeps one
 job, which every tab shows. Undo starts afresh after a reload, or a change in another tab.
-
-## Questions for the owner
-
-- **Should a cutter enter a slot of exactly its own width?** Today a gap has to be 0.012 mm wider,
-  so a 12 mm slot forces something smaller than a Ø12. Allowing it means passes that touch both
-  walls, which the proved check can't tell from a gouge.
-- **Should an example keep your cutters, metal and rate?** Today it brings its own, since its lesson
-  depends on them. Undo brings yours back, but not after a reload.
 
 ## The rules
 
@@ -47,6 +46,7 @@ For the proofs, each wall is a chain of short straight segments, in whole micron
 | Unreachable metal stays visibly marked | The shading marks the job's whole floor as uncut, and paints only the plan's passes over that, each at its own cutter's width. So a point is never painted over unless a long enough cutter on hand can safely pass over it. The metal that's reported as missed is what the last cutter leaves of that floor, or all of it if there's no cutter. The last cutter leaves no more area than the smallest long enough one would, give or take a millionth of a mm². | Finding what a cutter leaves, and so the missed metal's outline, area and rings. On random jobs, sampled points are either cut by a pass or reported as missed, and none is reported that a cutter could get at. |
 | A flawed pocket is never planned | Every job has passed the check for flaws, which runs whenever a job gets a pocket. That covers a drag's preview, a suggestion, each step of Undo and a job that's read back from the browser, and a job takes any pocket that passes. Such a pocket has up to six islands, each outline has 3 to 26 corners, and each corner is on the block with a radius of 0 to 100 mm. | That the check finds walls that touch or cross, stray islands, short sides and spikes, and that it passes a sound pocket |
 | Typing a radius changes no other | A radius that's accepted is drawn as typed, and every other corner's stays as it was. This is checked on every call. | That a radius which fits is accepted, the most that's said to fit, and that the field goes through this check |
+| An example keeps your shop | A job that's given an example takes its pocket and depth, and keeps its own cutters, metal and rate. | That the menu does this to the job on the screen |
 | A reload keeps the job | The record that's saved gives back the very same job. | That each change is saved, and that the record survives being written as JSON |
 
 The proofs are about calls that return, so they don't rule out a panic or a plan that never ends.

@@ -13,11 +13,23 @@ pub table Sample | title: Str {
   plain          | "A plain pocket"
 }
 
+// The example with the usual cutters, metal and rate, as on a first visit.
 pub fn Sample.job(self) -> Job {
   depth = if self == :too_deep { 30_000 } else { 18_000 }
   Job(Pocket { outlines: @outlines() }, depth, :steel, usual_cutters(), rate: 120) catch _ {
     panic("an example has a flaw")
   }
+}
+
+// Someone's own job, with the example's pocket and depth.
+pub fn Sample.applied_to(self, order: Job) -> Job {
+  claim identical(result.pocket, @job().pocket) and result.depth == @job().depth
+  claim result.cutters == order.cutters and result.metal == order.metal and result.rate == order.rate
+
+  example = @job()
+  var changed = order.with_pocket(example.pocket) catch _ { panic("a job's pocket has no flaw") }
+  changed.depth = example.depth
+  changed
 }
 
 fn usual_cutters() -> List<Cutter> {
