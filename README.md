@@ -19,6 +19,11 @@ A suggestion rounds the corners that are too tight, shrinks a neighbor's arc if 
 and opens a gap if one corner's radius can. It doesn't try every mix of radii. A corner whose sides
 are too short for the cutter's radius, as in a small chamfer, is called a gap.
 
+A price is marked "unfinished" whenever metal is left, and so is a suggestion that would still leave
+some. A suggestion saves or adds the difference between the two prices as they're shown. It names
+together the corners that get one radius, as in "Round A and C to R5; B to R20". Corner names are at
+least 10 pixels high, and stay in the picture.
+
 Typing one corner's radius never changes another's. One that doesn't fit between its neighbors' arcs,
 as they're drawn, is refused, and the page gives the most that fits, rounded down to 0.01 mm.
 
