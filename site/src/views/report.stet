@@ -1,7 +1,7 @@
 // The cost, the tool sequence, and the radius changes that would shorten it.
 import ../geometry/units { mm_text }
 import ../planning/advice { Suggestion }
-import ../planning/blame { Spot, rounded }
+import ../planning/blame { Cause, Rounding, Spot, rounded }
 import ../shop/cutter { Cutter }
 import ../state/editor
 import ../state/results
@@ -15,15 +15,49 @@ fn area_text(area: F64) -> Text {
   if area < 0.1 { "under 0.1 mm²" } else { "{area.to_fixed(1)} mm²" }
 }
 
-// A gap may leave a patch on each of its walls, and is only named once.
-fn spots_text(spots: [Spot]) -> Text {
-  var names = List<Text>()
-  for spot in spots {
-    name = "{if spot.cause == :corner { "corner" } else { "the gap near" }} {spot.place.name()}"
-    if not names.has(name) { names.push(name) }
+fn distinct(names: [Text]) -> List<Text> {
+  var found = List<Text>()
+  for name in names {
+    if not found.has(name) { found.push(name) }
   }
 
-  names.join(", ")
+  found
+}
+
+// "A", "A and C", or "A, C and D".
+fn list_text(names: [Text]) -> Text {
+  if names.size < 2 { return names.join("") }
+  "{names[..names.size - 1].join(", ")} and {names[names.size - 1]}"
+}
+
+// A gap may leave a patch on each of its walls, and is only named once.
+fn spots_text(spots: [Spot]) -> Text {
+  var phrases = List<Text>()
+  for cause in Cause.all {
+    names = distinct(spots.filter(spot => spot.cause == cause).map(spot => spot.place.name()))
+    if not names.is_empty() {
+      phrases.push("{noun_for(cause, names.size)} {list_text(names)}")
+    }
+  }
+
+  phrases.join(", and ")
+}
+
+table noun_for(cause: Cause, count: Int) -> Str {
+  :corner | 1 => "corner"
+  :corner | _ => "corners"
+  :gap    | 1 => "the gap near"
+  :gap    | _ => "the gaps near"
+}
+
+// The corners that get one radius are named together, in the order of each group's first corner.
+fn changes_text(changes: [Rounding]) -> Text {
+  var groups = Map<Text, List<Text>>()
+  for change in changes {
+    groups.get_or_insert(mm_text(change.to), []).push(change.place.name())
+  }
+
+  groups.map((radius, names) => "{list_text(names)} to R{radius}").join("; ")
 }
 
 fn cutters_text(cutters: [Cutter], joint: Str) -> Text {
@@ -97,7 +131,6 @@ pub view Suggestions() {
 }
 
 view Idea(idea: Suggestion, number: Int) {
-  changes = idea.changes.map(change => "{change.place.name()} to R{mm_text(change.to)}").join(", ")
   gain: Text = if idea.dropped.is_empty() {
     "Reaches more metal"
   } else {
@@ -106,7 +139,7 @@ view Idea(idea: Suggestion, number: Int) {
 
   <li>
     <div>
-      <strong>"Round {changes}"</strong>
+      <strong>"Round {changes_text(idea.changes)}"</strong>
       <small>"{gain}. Uses {cutters_text(idea.cutters, " → ")}."</small>
     </div>
     <span>{cost_text(idea.seconds)}</span>
