@@ -46,7 +46,9 @@ view Toolbar() {
     <menus.Menu>
       view label() { "Examples" }
       for sample in Sample.all {
-        <menus.MenuItem on.click={editor.commit(sample.applied_to(editor.current))}>{sample.title}</menus.MenuItem>
+        <menus.MenuItem on.click={editor.commit(sample.applied_to(editor.current))}>
+          {sample.title}
+        </menus.MenuItem>
       }
     </menus.Menu>
   </div>

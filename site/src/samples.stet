@@ -24,7 +24,9 @@ pub fn Sample.job(self) -> Job {
 // Someone's own job, with the example's pocket and depth.
 pub fn Sample.applied_to(self, order: Job) -> Job {
   claim identical(result.pocket, @job().pocket) and result.depth == @job().depth
-  claim result.cutters == order.cutters and result.metal == order.metal and result.rate == order.rate
+  claim result.cutters == order.cutters
+    and result.metal == order.metal
+    and result.rate == order.rate
 
   example = @job()
   var changed = order.with_pocket(example.pocket) catch _ { panic("a job's pocket has no flaw") }
