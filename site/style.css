@@ -63,6 +63,8 @@
 .time-bar { grid-column: 1 / -1; height: 0.5rem; min-width: 0.5rem; border-radius: 0.25rem; }
 .suggestions li { display: grid; grid-template-columns: 1fr auto auto; gap: 0.75rem; align-items: center; margin: 0; }
 .suggestions small { display: block; }
+.offer { display: grid; justify-items: end; white-space: nowrap; }
+.offer span { font-weight: 600; }
 
 /* The settings and the cutters */
 

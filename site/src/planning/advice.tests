@@ -3,7 +3,7 @@ import ../geometry/vec { Vec }
 import ../part/flaws { find_flaw }
 import ../part/outline { Outline }
 import ./fixtures {
-  job_for, job_with_slow_cutters, mill, random_job, random_pocket, tray, tray_with_gap,
+  job_for, job_with_slow_cutters, mill, random_job, random_pocket, tray, tray_with_gap, tray_with_point,
 }
 
 fn summary(idea: Suggestion) -> Text {
@@ -62,13 +62,6 @@ test "a corner is blamed and rounded even when its neighbor's arc takes up their
   expect forcing_spots(order, Estimate(order)).map(spot => (spot.cause, spot.place.index))
     == [(:corner, 2)]
   expect suggestions(order).map(summary) == ["B=57.0 C=3.0 drops Ø3", "B=54.0 C=6.0 drops Ø6 Ø3"]
-}
-
-// An island whose square corner A1 points at the bottom wall, from `gap` away.
-fn tray_with_point(gap: F64) -> Pocket {
-  y = 10.0 + gap
-  island = Outline([(60, y, 0), (75, y + 15.0, 0), (60, y + 30.0, 0), (45, y + 15.0, 0)])
-  Pocket { outlines: tray(6, 6, 6, 6).outlines + [island] }
 }
 
 test "an island's corner is rounded when that opens a gap" {

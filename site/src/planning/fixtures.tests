@@ -26,6 +26,13 @@ pub fn tray_with_gap(gap: F64) -> Pocket {
   Pocket { outlines: tray(8, 8, 8, 8).outlines + [island] }
 }
 
+// An island whose square corner A1 points at the bottom wall, from `gap` away.
+pub fn tray_with_point(gap: F64) -> Pocket {
+  y = 10.0 + gap
+  island = Outline([(60, y, 0), (75, y + 15.0, 0), (60, y + 30.0, 0), (45, y + 15.0, 0)])
+  Pocket { outlines: tray(6, 6, 6, 6).outlines + [island] }
+}
+
 // Half of these are on a coarse grid, where walls line up and gaps match cutters exactly.
 pub fn random_pocket(seed: u32) -> Pocket {
   var dice = random.new(seed), drawn = tray(6, 3, 0, 2)

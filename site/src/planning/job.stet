@@ -9,6 +9,8 @@ pub const most_cutters = 12
 // In dollars an hour.
 pub type Rate = Int where 1 <= it <= 10_000, "Enter a whole number from 1 to 10,000."
 
+pub type Usd = Decimal(2)
+
 pub type Job {
   pub readonly pocket: Pocket,
   pub depth: Depth,
@@ -36,7 +38,10 @@ pub fn Job.new(
   Job { pocket, depth, metal, cutters, rate }
 }
 
-pub fn Job.cost(self, seconds: Int) -> F64 { F64(@rate) * F64(seconds) / 3600.0 }
+// A price is in whole cents, so the difference between two is just what a reader would work out.
+pub fn Job.cost(self, seconds: Int) -> Usd {
+  Usd.read((F64(@rate) * F64(seconds) / 3600.0).to_fixed(2)) else panic("a price is too large")
+}
 
 pub fn Job.with_pocket(self, take drawn: Pocket) -> Job {
   claim succeeds == (find_flaw(drawn) is none)

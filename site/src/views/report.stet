@@ -2,12 +2,18 @@
 import ../geometry/units { mm_text }
 import ../planning/advice { Suggestion }
 import ../planning/blame { Cause, Rounding, Spot, rounded }
+import ../planning/job { Usd }
 import ../shop/cutter { Cutter }
 import ../state/editor
 import ../state/results
 import ./colors { step_color }
 
-fn cost_text(seconds: Int) -> Text { "${editor.current.cost(seconds).to_fixed(2)}" }
+fn cost_text(seconds: Int) -> Text { "${editor.current.cost(seconds)}" }
+
+fn saving_text(now: Usd, then: Usd) -> Text {
+  if then == now { return "same price" }
+  if then < now { "saves ${now - then}" } else { "adds ${then - now}" }
+}
 
 fn time_text(seconds: Int) -> Text { "{(F64(seconds) / 60.0).to_fixed(1)} min" }
 
@@ -66,11 +72,15 @@ fn cutters_text(cutters: [Cutter], joint: Str) -> Text {
 
 pub view Verdict() {
   live found = results.planned.estimate
+  live has_withheld = results.planned.toolpaths.any(path => path.withheld > 0)
 
   <div class="verdict">
     if @found.steps.last() is some(last) {
       <p class="price">
         <strong>{cost_text(@found.seconds())}</strong>" for {time_text(@found.seconds())}"
+        if @has_withheld or not results.missed.is_empty() {
+          ", " <b class="danger">"unfinished"</b>
+        }
       </p>
       if not results.forcing_spots.is_empty() {
         share = (100.0 * F64(last.seconds) / F64(@found.seconds())).to_fixed(0)
@@ -94,7 +104,7 @@ pub view Verdict() {
         "No cutter on hand both reaches the floor and fits the pocket."
       </p>
     }
-    if results.planned.toolpaths.any(path => path.withheld > 0) {
+    if @has_withheld {
       <p class="finding out-of-reach">
         "A pass came too near a wall and was withheld. Its metal stays red."
       </p>
@@ -131,6 +141,7 @@ pub view Suggestions() {
 }
 
 view Idea(idea: Suggestion, number: Int) {
+  now = results.planned.estimate
   gain: Text = if idea.dropped.is_empty() {
     "Reaches more metal"
   } else {
@@ -142,7 +153,17 @@ view Idea(idea: Suggestion, number: Int) {
       <strong>"Round {changes_text(idea.changes)}"</strong>
       <small>"{gain}. Uses {cutters_text(idea.cutters, " → ")}."</small>
     </div>
-    <span>{cost_text(idea.seconds)}</span>
+    <div class="offer">
+      <span>{cost_text(idea.seconds)}</span>
+
+      // The price at the top follows a drag, and is gone while no cutter fits.
+      if not now.steps.is_empty() {
+        <div>
+          {saving_text(editor.current.cost(now.seconds()), editor.current.cost(idea.seconds))}
+        </div>
+      }
+      if idea.missed_patches > 0 { <b class="danger">"unfinished"</b> }
+    </div>
     <button class="small" aria-label="Apply suggestion {number}" on.click={apply(idea)}>
       "Apply"
     </button>

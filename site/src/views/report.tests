@@ -1,8 +1,9 @@
-import test_tabs { css, open_tab }
+import test_tabs { BrowserTab, css, open_tab }
 import ../geometry/vec { Vec }
 import ../part/pocket { Place }
+import ../planning/fixtures { job_for, mill, tray_with_point }
 import ../samples { Sample }
-import ./screen { enter, labels, open_example, rings }
+import ./screen { choose_example, enter, labels, open_example, open_with, rings, type_radius }
 
 with test_tabs
 
@@ -92,6 +93,67 @@ test "the report lists several corners as a person would" {
   expect tab.has_text(css(".finding.out-of-reach"), "See corners A and C.")
   expect tab.texts(css(".suggestions strong"))
     == ["Round A and C to R5", "Round A, C, D and E to R8"]
+}
+
+fn offers_in(tab: BrowserTab) -> List<Text> { tab.texts(css(".offer")) }
+
+test "each suggestion says what it saves" {
+  tab = open_tab("/")
+  enter(tab, "Reach of cutter 5", "18")
+  expect tab.texts(css(".sequence strong")) == ["Ø16", "Ø6", "Ø3"]
+  expect tab.texts(css(".price")) == ["$54.03 for 27.0 min"]
+  expect offers_in(tab) == ["$25.70 saves $28.33", "$22.90 saves $31.13", "$18.50 saves $35.53"]
+}
+
+test "a price with metal left is unfinished, and so is a suggestion that still leaves some" {
+  tab = open_example(:too_deep)
+  expect tab.texts(css(".price")) == ["$39.53 for 19.8 min, unfinished"]
+  expect offers_in(tab) == ["$39.10 saves $0.43", "$26.60 saves $12.93"]
+
+  // Rounding C again does nothing for the gap beside the island.
+  choose_example(tab, :crowded_island)
+  enter(tab, "Depth, mm", "30")
+  type_radius(tab, "C", "0")
+  expect tab.texts(css(".price")) == ["$44.43 for 22.2 min, unfinished"]
+  expect offers_in(tab) == ["$44.33 saves $0.10 unfinished"]
+}
+
+test "a suggestion that reaches more metal may add to the price, or leave it the same" {
+  (gap, price, offer) =
+    each((4.0, "$24.57", "$24.90 adds $0.33"), (9.0, "$24.77", "$24.77 same price"))
+  tab = open_with(job_for(tray_with_point(gap), cutters: [mill(12)]))
+  expect tab.texts(css(".price strong")) == [price] and offers_in(tab) == [offer]
+}
+
+fn cents_in(price: Str) -> Int {
+  price.replace("$", "").replace(".", "").to_int() else panic("{price} isn't a price")
+}
+
+fn check_savings(tab: BrowserTab) {
+  now = cents_in(tab.texts(css(".price strong"))[0])
+  expect offers_in(tab).size == 3
+  for offer in offers_in(tab) {
+    words = offer.words().list()
+    expect cents_in(words[0]) + cents_in(words[2]) * (if words[1] == "saves" { 1 } else { -1 })
+      == now
+  }
+}
+
+test "at any rate, a saving is the difference between the prices as they're rounded" {
+  tab = open_tab("/")
+  for rate in [1, 7, 18, 54, 75, 90, 101, 9999] {
+    enter(tab, "$ an hour", "{rate}")
+    check_savings(tab)
+  }
+}
+
+test "a saving follows the price while a drag changes it" {
+  tab = open_tab("/")
+  tab.point_at(css("#drawing"), 147.5, -87.5)
+  tab.pointer_down()
+  tab.point_at(css("#drawing"), 145, -85)
+  expect tab.has_text(css(".offer"), "adds")
+  check_savings(tab)
 }
 
 test "the corner that a gap is named for has its name on the drawing" {
