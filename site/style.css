@@ -22,6 +22,7 @@
 .bench .zoomable { padding-bottom: 2.5rem; }
 .bench .zoomable-buttons { inset-block-end: 0; inset-inline-end: 0; }
 
+/* views/names.stet sizes the corners' names by the width that these rules leave the drawing. */
 @media (max-width: 60rem) {
   .app { padding-inline: 0.75rem; }
   .app main { grid-template-columns: minmax(0, 1fr); }
@@ -41,7 +42,7 @@
 .out-of-reach { --tone: var(--red); }
 .ring { fill: none; stroke: var(--tone); stroke-width: 0.7px; }
 .halo { fill: none; stroke: #fff; stroke-width: 1.3px; }
-#drawing text { fill: var(--ink); font-size: 2.4px; font-weight: 600; text-anchor: middle; dominant-baseline: middle; pointer-events: none; stroke: #d6dce2; stroke-width: 0.6px; stroke-linejoin: round; paint-order: stroke; }
+#drawing text { fill: var(--ink); font-weight: 600; text-anchor: middle; dominant-baseline: middle; pointer-events: none; stroke: #d6dce2; stroke-linejoin: round; paint-order: stroke; }
 .grab { fill: none; stroke: transparent; stroke-width: 2.6px; cursor: grab; outline: none; }
 .grab:hover, .grab.picked { stroke: color-mix(in srgb, var(--picked) 25%, transparent); }
 .grab-island { fill: transparent; cursor: move; }

@@ -3,7 +3,8 @@ import ../geometry/vec { Vec }
 import ../part/flaws { find_flaw }
 import ../part/outline { Outline }
 import ./fixtures {
-  job_for, job_with_slow_cutters, mill, random_job, random_pocket, tray, tray_with_gap, tray_with_point,
+  job_for, job_with_slow_cutters, mill, random_job, random_pocket, tray, tray_with_gap,
+  tray_with_point,
 }
 
 fn summary(idea: Suggestion) -> Text {

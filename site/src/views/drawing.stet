@@ -3,6 +3,7 @@ import ../part/pocket { block }
 import ../state/results
 import ./floor { FinishedFloor, Missed, Rings }
 import ./handles { Handles, margin }
+import ./names { Names }
 import ./paths { region_path }
 
 pub view Drawing() {
@@ -18,6 +19,7 @@ pub view Drawing() {
     <FinishedFloor/>
     <path class="walls" d={region_path(results.planned.estimate.floor)}/>
     <Missed/>
+    <Names/>
     <Rings/>
     <Handles/>
   </svg>

@@ -2,12 +2,10 @@
 import browser
 import page
 import ../geometry/curve { Curve, line }
-import ../geometry/units { mm_text }
 import ../geometry/vec { Vec }
 import ../part/edits { Grip, Handle, nudged }
-import ../part/pocket { Place, block }
+import ../part/pocket { Place, Pocket, block }
 import ../state/editor
-import ../state/results
 import ./paths { curves_path }
 
 // The picture goes this far past the block, for the diamond and rings of a corner at its edge.
@@ -47,17 +45,9 @@ fn leave_field() {
 
 fn dot(at: Vec) -> Curve { line(at, at) }
 
-// A corner's name goes behind its diamond. At the block's edge, it goes above or below instead.
-fn label_point(knob: Vec, behind: Vec) -> Vec {
-  wanted = knob + behind * 4.5
-  x = wanted.x.clamp(1.0, block.x - 1.0)
-  y = if x == wanted.x {
-    wanted.y
-  } else {
-    knob.y + 3.0 * (if behind.y < 0.0 { -1.0 } else { 1.0 })
-  }
-
-  Vec(x, y.clamp(2.0 - margin, block.y + margin - 2.0))
+// A corner's knob stands back in the wall, so that it never hides the metal in the corner.
+pub fn knob_of(drawn: Pocket, place: Place) -> Vec {
+  drawn.apex(place) + drawn.into_wall(place) * 3.2
 }
 
 pub view Handles() {
@@ -76,17 +66,10 @@ pub view Handles() {
     <Grab handle={:arc} place={place} path={curves_path([arc])}/>
   }
 
-  // A corner's knob stands back in the wall, so that it never hides the metal in the corner.
   for place in @drawn.places() key place.name() {
     if place.outline >= @drawn.outlines.size { continue }
-    knob = @drawn.apex(place) + @drawn.into_wall(place) * 3.2
+    knob = knob_of(@drawn, place)
     <Grab handle={:corner} place={place} path="M{knob.x - 1.3} {-knob.y}l1.3 1.3 1.3-1.3-1.3-1.3Z"/>
-    label = label_point(knob, @drawn.into_wall(place))
-    if place.outline == 0 or @drawn.is_inside_corner(place) or results.named_places.has(place) {
-      <text x={label.x} y={-label.y}>
-        "{place.name()} R{mm_text(@drawn.radius(place).round_to(2))}"
-      </text>
-    }
   }
 }
 

@@ -1,0 +1,87 @@
+// The name and radius that's written beside a corner.
+import page { Rect }
+import ../geometry/units { mm_text }
+import ../geometry/vec { Vec }
+import ../part/pocket { Place, Pocket, block }
+import ../state/editor
+import ../state/results
+import ./handles { knob_of, margin }
+
+var window_width = Window.size().0
+
+task follow_window {
+  loop {
+    await Window.wait_for(["resize"])
+    @window_width = Window.size().0
+  }
+}
+
+// The font's size in millimeters, which grows so that it's at least 10 pixels. By style.css, the
+// drawing has the window less its padding and a scroll bar, and less the report if that's beside
+// it.
+fn font_size(window: Int) -> F64 {
+  pixels = max(window - if window > 960 { 480 } else { 40 }, 200)
+  max(10.0 * (block.x + 2.0 * margin) / F64(pixels), 2.4)
+}
+
+data Label { place: Place, text: Text, at: Vec }
+
+fn box_around(middle: Vec, half: Vec) -> Rect {
+  Rect { x: middle.x - half.x, y: middle.y - half.y, width: 2.0 * half.x, height: 2.0 * half.y }
+}
+
+// Half the width and height of some text, with enough to spare for a wide font.
+fn half_extent(text: Str, size: F64) -> Vec {
+  ems = text.bytes.sum(byte => if byte is ' ' | '.' { 0.38 } else { 0.72 })
+  Vec(ems + 0.4, 1.4) * (size / 2.0)
+}
+
+// How far a name's middle has to go one way, for its edge to be `gap` from where it began.
+fn step_clear(way: Vec, half: Vec, gap: F64) -> Vec {
+  way * min((half.x + gap) / way.x.abs(), (half.y + gap) / way.y.abs())
+}
+
+// A name can go behind its diamond, or else to one side of where its ring would be. Either is then
+// moved into the picture.
+fn points_for(drawn: Pocket, place: Place, half: Vec) -> List<Vec> {
+  behind = drawn.into_wall(place)
+  up = Vec(0, if behind.y < 0.0 { -1.0 } else { 1.0 })
+  across = Vec(if behind.x < 0.0 { -1.0 } else { 1.0 }, 0)
+  var points: List<Vec> = [knob_of(drawn, place) + step_clear(behind, half, 2.2)]
+  for way in [up, across, -across, -up] {
+    points.push(drawn.apex(place) + step_clear(way, half, 5.4))
+  }
+
+  (low, high) = (half - margin, block + margin - half)
+  points.map(point => Vec(point.x.clamp(low.x, high.x), point.y.clamp(low.y, high.y)))
+}
+
+// Each name takes the first point that meets the fewest diamonds, named corners and earlier names.
+fn labels_for(drawn: Pocket, named: [Place], size: F64) -> List<Label> {
+  var taken = drawn.places().map(place => box_around(knob_of(drawn, place), Vec(1.3, 1.3)))
+  var labels = List<Label>()
+  for place in drawn.places() {
+    if not (place.outline == 0 or drawn.is_inside_corner(place) or named.has(place)) { continue }
+    text = "{place.name()} R{mm_text(drawn.radius(place).round_to(2))}"
+    half = half_extent(text, size)
+    taken.push(box_around(drawn.apex(place), Vec(3.9, 3.9)))
+    at = points_for(drawn, place, half)
+        .min_by(point => taken.count(other => other.overlaps(box_around(point, half))))
+      else panic("there are five points")
+    taken.push(box_around(at, half))
+    labels.push(Label { place, text, at })
+  }
+
+  labels
+}
+
+pub view Names() {
+  live size = font_size(@window_width)
+
+  <g font-size={@size} stroke-width={@size / 4.0}>
+    for label in labels_for(editor.shown.pocket, results.named_places, @size)
+        key label.place.name() {
+      <text x={label.at.x} y={-label.at.y}>{label.text}</text>
+    }
+  </g>
+}
