@@ -50,8 +50,9 @@ fn saved_radii(tab: BrowserTab) -> List<F64> {
 }
 
 // Many of these pockets have arcs that a drag has squeezed.
-test "a typed radius is taken or refused, and no other corner's changes" (seed: u32) {
+test "a typed radius is taken or refused, and no other corner's changes" {
   set_time_limit(120s)
+  seed = u32(each(0..30))
   var dice = random.new(seed)
   drawn = random_job(seed).pocket
   tab = open_with(job_for(drawn, cutters: []))
