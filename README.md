@@ -65,9 +65,14 @@ They stop at a job, its plan and its shading. Getting those onto the screen is o
 - **Areas, times, blame and suggestions.** On random pockets, each patch that a cutter leaves has a
   ring's center on it. For one tight corner or one gap, suggestions are compared with trying a range
   of radii on every corner.
+- **The report and the names.** Page tests read back the wording, the savings and "unfinished", and
+  measure the corners' names in windows from 320 to 1,920 pixels wide.
+- **The paint.** test/pixels.mjs reads a picture of "Too deep for the small cutters" from Chromium.
+  It checks that missed metal is red, that the red and amber rings show, and that the sweeps have
+  round corners. It runs with `stet test --scripts`.
 
-Tests check that no control lies over the drawing, but none looks at pixels. So the colors and stroke
-styles in site/style.css are checked only by eye.
+Tests check that no control lies over the drawing. The rest of site/style.css, and dark mode, are
+checked only by eye.
 
 ## Stet's parts
 
