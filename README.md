@@ -34,6 +34,8 @@ An example sets only the pocket and the depth, and is priced with your cutters, 
 A cutter doesn't enter a slot of exactly its own width. A gap has to be 0.012 mm wider, so a 12 mm
 slot takes something smaller than a Ø12.
 
+Where many corners crowd together, their names may overlap.
+
 Times and costs come from a rough model (site/src/shop/timing.stet), and aren't a quote. Metal
 within 0.025 mm of a cutter's edge counts as cut. The block is 160 by 100 mm. The browser keeps one
 job, which every tab shows. Undo starts afresh after a reload, or a change in another tab.
