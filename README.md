@@ -27,7 +27,46 @@ least 10 pixels high, and stay in the picture.
 Typing one corner's radius never changes another's. One that doesn't fit between its neighbors' arcs,
 as they're drawn, is refused, and the page gives the most that fits, rounded down to 0.01 mm.
 
-An example sets only the pocket and the depth, and is priced with your cutters, metal and rate.
+An example sets only the block, the pocket and the depth, and is priced with your cutters, metal and
+rate. Its block is 160 by 100 mm, and so is that of a job that was saved before blocks had sizes.
+
+## Exact numbers
+
+The block is from 10 to 500 mm each way. X runs right and Y runs up from its lower left corner.
+Resizing moves nothing, and is refused if a corner would be off the block. The picture keeps its
+shape, and the block is drawn as large as fits in it. Names, diamonds and rings keep their size on
+the screen.
+
+A picked corner has an X and a Y, for the point where its sides meet. A picked island has them for
+the middle of the box around its corners. Typing one moves it, and every radius stays as drawn. A
+flaw is refused as in a drag, and so are arcs that would no longer fit on their side.
+
+"Part as text" shows the part, to copy or replace:
+
+    block 240 150
+    depth 20
+    pocket
+    15.25 15 8    # X, Y and radius of corner A, in millimeters
+    225 15 8
+    225 135 3
+    15.25 135 8
+    island
+    circle 120 75 40    # X, Y and diameter
+
+- `block`, `depth` and `pocket` come once each, in that order, and then any islands. Corners may run
+  either way round. A circle is a whole outline, and becomes four corners, counterclockwise from the
+  lower left.
+- Spaces or tabs separate the words. Capitals, blank lines and anything after `#` don't matter.
+- Numbers are plain decimals with a point, in the ranges of their fields.
+- A text loads whole or not at all, and sets only the block, depth and pocket. No radius is squeezed
+  to fit.
+- A refusal names the first line that can't be read, has a number out of range or puts a corner off
+  the block. If there's none, it names the `pocket` or `island` line of the first outline that's
+  flawed, alone or with those before it. If the text ends too soon, it says what's missing.
+- The text that the page writes always loads, and gives the same part, to 0.001 mm, at the same
+  price. Its numbers have six decimals at most, unless that takes more.
+
+Each load, resize and typed move is one step of Undo. One that's refused changes nothing.
 
 ## Limits
 
@@ -37,8 +76,8 @@ slot takes something smaller than a Ø12.
 Where many corners crowd together, their names may overlap.
 
 Times and costs come from a rough model (site/src/shop/timing.stet), and aren't a quote. Metal
-within 0.025 mm of a cutter's edge counts as cut. The block is 160 by 100 mm. The browser keeps one
-job, which every tab shows. Undo starts afresh after a reload, or a change in another tab.
+within 0.025 mm of a cutter's edge counts as cut. The browser keeps one job, which every tab shows.
+Undo starts afresh after a reload, or a change in another tab.
 
 ## The rules
 
