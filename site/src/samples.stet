@@ -21,7 +21,7 @@ pub fn Sample.job(self) -> Job {
   }
 }
 
-// Someone's own job, with the example's pocket and depth.
+// Someone's own job, with the example's block, pocket and depth.
 pub fn Sample.applied_to(self, order: Job) -> Job {
   claim identical(result.pocket, @job().pocket) and result.depth == @job().depth
   claim result.cutters == order.cutters

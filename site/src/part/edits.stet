@@ -1,4 +1,5 @@
 // The ways to change a pocket. Any of them may leave a flaw, which the caller has to look for.
+import ../geometry/units { to_microns }
 import ../geometry/vec { Vec }
 import ./flaws { find_flaw, largest_radius }
 import ./outline { Corner, Outline }
@@ -101,10 +102,10 @@ pub fn without(drawn: Pocket, grip: Grip) -> Pocket {
 // Puts a small island on the floor, well away from the walls if it can.
 pub fn with_island(drawn: Pocket) -> Pocket? {
   floor = drawn.floor()
+  spots = grid_on(drawn.block).filter(at => floor.contains(at))
   var changed = drawn
   for margin in [24.0, 17.0, 12.0, 8.0] {
-    for cell in 0..40 * 25 {
-      at = Vec(F64(cell % 40), F64(cell / 40)) * 4.0
+    for at in spots {
       if floor.has_edge_within(margin, at) { continue }
       changed.outlines.push(Outline.box(at - 6.0, at + 6.0, 4))
       if find_flaw(changed) is none { return changed }
@@ -113,4 +114,10 @@ pub fn with_island(drawn: Pocket) -> Pocket? {
   }
 
   none
+}
+
+// Points 4 mm apart, a row at a time from the lower left.
+fn grid_on(block: Vec) -> List<Vec> {
+  (columns, rows) = (to_microns(block.x).ceil_div(4000), to_microns(block.y).ceil_div(4000))
+  List.filled_by(columns * rows, cell => Vec(F64(cell % columns), F64(cell / columns)) * 4.0)
 }

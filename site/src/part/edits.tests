@@ -136,3 +136,10 @@ test "islands are added on the floor, until there are six or there's no room" {
   expect with_island(drawn) is none
   expect with_island(Pocket { outlines: [Outline.box(Vec(10, 10), Vec(150, 25), 0)] }) is none
 }
+
+test "there's room for an island in any corner of the largest block" {
+  low = Vec(each(0.0, 479.0), each(0.0, 479.0))
+  drawn = Pocket { outlines: [Outline.box(low, low + 21.0, 0)], block: Vec(500, 500) }
+  next = with_island(drawn) else panic("there's room")
+  expect next.outlines.size == 2 and next.block == drawn.block and find_flaw(next) is none
+}

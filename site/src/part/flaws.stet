@@ -2,13 +2,16 @@
 import ../geometry/crossings { crossings, grazes, speck }
 import ../geometry/curve { Curve }
 import ../geometry/region { Region }
+import ../geometry/vec { Vec }
 import ./outline { Outline }
-import ./pocket { Pocket, block }
+import ./pocket { Pocket }
 
 // There's a letter for each corner.
 pub const most_corners = 26
 pub const most_islands = 6
 pub const largest_radius = 100.0
+pub const smallest_block = 10.0
+pub const largest_block = 500.0
 const shortest_side = 0.5
 const sharpest_turn_degrees = 170.0
 
@@ -19,6 +22,7 @@ pub table Flaw | message: Str {
   few_corners  | "An outline needs at least three corners."
   many_corners | "An outline can have up to 26 corners."
   many_islands | "A pocket can have up to six islands."
+  bad_block    | "A block's width and height have to be from 10 to 500 mm."
   off_block    | "A corner can't leave the block."
   bad_radius   | "A radius has to be from 0 to 100 mm."
   short_side   | "Corners have to be at least 0.5 mm apart."
@@ -30,13 +34,19 @@ pub table Flaw | message: Str {
 // Nothing else may be asked of a pocket until this has found nothing wrong with it.
 pub fn find_flaw(drawn: Pocket) -> Flaw? {
   claim if result is none {
-    1 <= drawn.outlines.size <= 7 and every shape in drawn.outlines { is_on_block(shape) }
+    1 <= drawn.outlines.size <= 7
+      and every shape in drawn.outlines { is_on_block(shape, drawn.block) }
   }
 
+  claim if result is none {
+    10.0 <= drawn.block.x <= 500.0 and 10.0 <= drawn.block.y <= 500.0
+  }
+
+  if flaw_of_block(drawn.block) is some(flaw) { return flaw }
   if drawn.outlines.is_empty() { return :few_corners }
   if drawn.outlines.size > most_islands + 1 { return :many_islands }
   for shape in drawn.outlines {
-    if flaw_of_corners(shape) is some(flaw) { return flaw }
+    if flaw_of_corners(shape, drawn.block) is some(flaw) { return flaw }
   }
 
   floor = drawn.floor()
@@ -51,14 +61,24 @@ pub fn find_flaw(drawn: Pocket) -> Flaw? {
 }
 
 // It has from 3 to 26 corners, and each is on the block and has a radius of up to 100 mm.
-pub spec fn is_on_block(shape: Outline) -> Bool {
+pub spec fn is_on_block(shape: Outline, block: Vec) -> Bool {
   3 <= shape.corners.size <= 26 and every corner in shape.corners {
-    0.0 <= corner.at.x <= 160.0 and 0.0 <= corner.at.y <= 100.0 and 0.0 <= corner.radius <= 100.0
+    0.0 <= corner.at.x <= block.x
+      and 0.0 <= corner.at.y <= block.y
+      and 0.0 <= corner.radius <= 100.0
   }
 }
 
-fn flaw_of_corners(shape: Outline) -> Flaw? {
-  claim if result is none { is_on_block(shape) }
+fn flaw_of_block(block: Vec) -> Flaw? {
+  if smallest_block <= block.x <= largest_block and smallest_block <= block.y <= largest_block {
+    return none
+  }
+
+  :bad_block
+}
+
+fn flaw_of_corners(shape: Outline, block: Vec) -> Flaw? {
+  claim if result is none { is_on_block(shape, block) }
 
   if shape.corners.size < 3 { return :few_corners }
   if shape.corners.size > most_corners { return :many_corners }

@@ -67,3 +67,21 @@ test "each wall of a pocket that passes has floor on one side and metal on the o
     }
   }
 }
+
+test "a block is from 10 to 500 mm each way, and its corners' limits follow it" {
+  outlines: List<Outline> = [Outline.box(Vec(1, 1), Vec(9, 9), 2)]
+  for block in [Vec(10, 10), Vec(500, 10), Vec(10, 500)] {
+    expect find_flaw(Pocket { outlines, block }) is none
+  }
+
+  for block in [
+    Vec(9.999, 10), Vec(10, 9.999), Vec(500.001, 10), Vec(10, 500.001), Vec(F64.nan(), 10),
+  ] {
+    expect find_flaw(Pocket { outlines, block }) == :bad_block
+  }
+
+  tall: List<Outline> = [Outline.box(Vec(0, 0), Vec(200, 300), 2)]
+  expect find_flaw(Pocket { outlines: tall, block: Vec(200, 300) }) is none
+  expect find_flaw(Pocket { outlines: tall, block: Vec(199.999, 300) }) == :off_block
+  expect find_flaw(Pocket { outlines: tall, block: Vec(200, 299.999) }) == :off_block
+}

@@ -5,11 +5,12 @@ import ../geometry/region { Region }
 import ../geometry/vec { Vec }
 import ./outline { Outline }
 
-// The block's far corner, in millimeters. Its near corner is the origin.
-pub const block = Vec { x: 160.0, y: 100.0 }
+// The examples are on this block, and so is a job that was saved before a block had a size.
+pub const usual_block = Vec { x: 160.0, y: 100.0 }
 
-// The first outline is the pocket's own, and the rest are its islands.
-pub data Pocket { outlines: List<Outline> }
+// The first outline is the pocket's own, and the rest are its islands. `block` is the block's upper
+// right corner, in millimeters. Its lower left corner is the origin.
+pub data Pocket { outlines: List<Outline>, block: Vec = usual_block }
 pub Pocket is Json
 
 // A corner, or the side that starts there.

@@ -3,8 +3,8 @@ import ../geometry/crossings { crossings }
 import ../geometry/curve { Curve, line }
 import ../geometry/region { Region }
 import ../geometry/vec { Vec }
-import ../part/flaws { find_flaw }
-import ../part/pocket { Place, Pocket, block }
+import ../part/flaws { find_flaw, largest_block }
+import ../part/pocket { Place, Pocket }
 import ../shop/cutter { Cutter }
 import ./access { Access, skin, standoff }
 
@@ -119,7 +119,7 @@ fn point_in(patch: [Curve], leftover: Region, floor: Region) -> Vec {
   walls = patch.filter(edge => floor.has_edge_within(1e-4, edge.middle()))
   wall = walls.max_by(edge => edge.length()) else patch[0]
   (from, inward) = (wall.middle(), wall.heading(0.5).left())
-  across = line(from + inward * 0.001, from + inward * block.length())
+  across = line(from + inward * 0.001, from + inward * (2.0 * largest_block))
   ends = leftover.edges().flat_map(edge => crossings(across, edge))
   middle = ends.min_by(point => point.distance(from)).map(far_side => (from + far_side) / 2.0)
 

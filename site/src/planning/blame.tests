@@ -1,5 +1,5 @@
 import ../part/outline { Outline }
-import ./fixtures { mill, random_job, tray, tray_with_gap }
+import ./fixtures { job_on_random_block, mill, random_job, tray, tray_with_gap }
 
 fn spots_in(drawn: Pocket) -> List<Spot> { tight_spots(drawn, Access(drawn.floor(), mill(12))) }
 
@@ -54,7 +54,7 @@ fn is_on(metal: Region, spot: Spot) -> Bool {
 
 test "each spot is on metal that the cutter leaves, and each patch has a spot" (seed: u32) {
   set_time_limit(120s)
-  drawn = random_job(seed).pocket
+  drawn = each(random_job(seed), job_on_random_block(seed)).pocket
   for diameter in [3, 12, 16, 30] {
     found = Access(drawn.floor(), mill(diameter))
     spots = tight_spots(drawn, found)

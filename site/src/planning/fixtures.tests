@@ -84,6 +84,31 @@ pub fn edited_pocket(seed: u32) -> Pocket {
   drawn
 }
 
+// The pocket, stretched with its block to some size from the least to the greatest.
+pub fn on_random_block(drawn: Pocket, seed: u32) -> Pocket {
+  var dice = random.new(Int(seed) + 3)
+  sizes = [10.0, 25.4, 148.0, 333.333, 500.0, 500.0]
+  for _ in 0..10 {
+    block = Vec(sizes[dice.below(sizes.size)], sizes[dice.below(sizes.size)])
+    var stretched = Pocket { ..drawn, block }
+    for edit shape in stretched.outlines {
+      for edit corner in shape.corners {
+        corner.at =
+          Vec(corner.at.x / drawn.block.x * block.x, corner.at.y / drawn.block.y * block.y)
+      }
+    }
+
+    if find_flaw(stretched) is none { return stretched }
+  }
+
+  Pocket { ..drawn, block: Vec(500, 500) }
+}
+
+pub fn job_on_random_block(seed: u32) -> Job {
+  order = random_job(seed)
+  job_for(on_random_block(order.pocket, seed), cutters: order.cutters)
+}
+
 // The cutters are in no order. Some are too short or too wide, and some share a diameter.
 pub fn random_job(seed: u32) -> Job {
   var dice = random.new(Int(seed) + 1), cutters = List<Cutter>()

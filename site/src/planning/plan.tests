@@ -2,7 +2,9 @@ import ../geometry/curve { Curve, line }
 import ../geometry/vec { Vec }
 import ./access { skin }
 import ./fence { to_vec }
-import ./fixtures { job_for, mill, points_near_walls, random_job, random_pocket, tray }
+import ./fixtures {
+  job_for, job_on_random_block, mill, points_near_walls, random_job, random_pocket, tray,
+}
 
 fn moves_of(path: Toolpath) -> List<Curve> {
   path.passes.flat_map(pass => pass.moves.map(move => line(to_vec(move.from), to_vec(move.to))))
@@ -16,7 +18,7 @@ test "a pass through a wall is withheld" {
 }
 
 fn random_plans(seed: u32) -> List<Plan> {
-  [Plan(job_for(random_pocket(seed))), Plan(random_job(seed))]
+  [Plan(job_for(random_pocket(seed))), Plan(random_job(seed)), Plan(job_on_random_block(seed))]
 }
 
 // The claims are about chords, and would hold of a plan that had no passes at all.

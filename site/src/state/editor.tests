@@ -170,6 +170,20 @@ test "a saved job that's flawed or unreadable gives way to the first example" {
   expect job_in(tab) == usual
 }
 
+test "a job that was saved before a block had a size opens as it was, on 160 by 100" {
+  tab = open_tab("/")
+  corners = [(20, 20), (140, 20), (140, 80), (20, 80)].map(
+    ((x, y)) => `{"at":{"x":` + "{x}" + `,"y":` + "{y}" + `},"radius":10}`
+  )
+  pocket = `{"pocket":{"outlines":[{"corners":[` + corners.join(",") + `]}]},`
+  shop = `"depth":18000,"metal":"steel","cutters":[{"diameter":16000,"reach":48000}],"rate":60}`
+  tab.store(:local, "job", pocket + shop)
+  tab.reload()
+  expect tab.texts(css(".price")) == ["$7.70 for 7.7 min"] and tab.count(css(".crib .badge")) == 1
+  expect saved_job_in(tab).pocket
+    == Pocket { outlines: Sample.plain.job().pocket.outlines, block: Vec(160, 100) }
+}
+
 test "the page goes on working when nothing can be saved" {
   tab = open_tab("/")
   tab.set_storage_full(true)

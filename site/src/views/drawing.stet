@@ -1,5 +1,5 @@
 // The block, seen from above.
-import ../part/pocket { block }
+import ../part/pocket { usual_block }
 import ../state/results
 import ./floor { FinishedFloor, Missed, Rings }
 import ./handles { Handles, margin }
@@ -9,13 +9,13 @@ import ./paths { region_path }
 pub view Drawing() {
   <svg
     id="drawing"
-    viewBox="{-margin} {-block.y - margin} {block.x + 2.0 * margin} {block.y + 2.0 * margin}"
+    viewBox="{-margin} {-usual_block.y - margin} {usual_block.x + 2.0 * margin} {usual_block.y + 2.0 * margin}"
     role="group"
     aria-label="The pocket, seen from above"
   >
     <Paints/>
-    <rect class="block" y={-block.y} width={block.x} height={block.y}/>
-    <rect class="grid" y={-block.y} width={block.x} height={block.y}/>
+    <rect class="block" y={-usual_block.y} width={usual_block.x} height={usual_block.y}/>
+    <rect class="grid" y={-usual_block.y} width={usual_block.x} height={usual_block.y}/>
     <FinishedFloor/>
     <path class="walls" d={region_path(results.planned.estimate.floor)}/>
     <Missed/>

@@ -4,7 +4,7 @@ import page
 import ../geometry/curve { Curve, line }
 import ../geometry/vec { Vec }
 import ../part/edits { Grip, Handle, nudged }
-import ../part/pocket { Place, Pocket, block }
+import ../part/pocket { Place, Pocket, usual_block }
 import ../state/editor
 import ./paths { curves_path }
 
@@ -14,7 +14,7 @@ pub const margin = 6.0
 pub fn pointer_at(event: PointerEvent) -> Vec {
   frame = page.rect("#drawing .block") else panic("the block is always there")
   Vec(event.client_x - frame.x, frame.y + frame.height - event.client_y)
-    * (block.x / max(frame.width, 1.0))
+    * (usual_block.x / max(frame.width, 1.0))
 }
 
 fn press(grip: Grip, event: KeyEvent) {

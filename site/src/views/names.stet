@@ -2,7 +2,7 @@
 import page { Rect }
 import ../geometry/units { mm_text }
 import ../geometry/vec { Vec }
-import ../part/pocket { Place, Pocket, block }
+import ../part/pocket { Place, Pocket, usual_block }
 import ../state/editor
 import ../state/results
 import ./handles { knob_of, margin }
@@ -21,7 +21,7 @@ task follow_window {
 // it.
 fn font_size(window: Int) -> F64 {
   pixels = max(window - if window > 960 { 480 } else { 40 }, 200)
-  max(10.0 * (block.x + 2.0 * margin) / F64(pixels), 2.4)
+  max(10.0 * (usual_block.x + 2.0 * margin) / F64(pixels), 2.4)
 }
 
 data Label { place: Place, text: Text, at: Vec }
@@ -52,7 +52,7 @@ fn points_for(drawn: Pocket, place: Place, half: Vec) -> List<Vec> {
     points.push(drawn.apex(place) + step_clear(way, half, 5.4))
   }
 
-  (low, high) = (half - margin, block + margin - half)
+  (low, high) = (half - margin, usual_block + margin - half)
   points.map(point => Vec(point.x.clamp(low.x, high.x), point.y.clamp(low.y, high.y)))
 }
 
