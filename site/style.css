@@ -28,25 +28,26 @@
   .app main { grid-template-columns: minmax(0, 1fr); }
 }
 
-/* The drawing. Its lengths are in millimeters. */
+/* The drawing. Its lengths are in millimeters, and --scale keeps a line as wide on the screen with
+   any block (views/frame.stet). */
 
 #drawing { display: block; width: 100%; user-select: none; touch-action: none; }
 #drawing path { stroke-linecap: round; stroke-linejoin: round; }
 #drawing .block { fill: url(#steel); }
 #drawing .grid { fill: url(#grid); }
 .sweep { fill: none; }
-.track { fill: none; stroke: #fff; stroke-opacity: 0.35; stroke-width: 0.14px; }
-.walls { fill: none; stroke: var(--ink); stroke-width: 0.4px; }
-.missed { stroke: var(--red); stroke-width: 0.45px; }
+.track { fill: none; stroke: #fff; stroke-opacity: 0.35; stroke-width: calc(0.14px * var(--scale)); }
+.walls { fill: none; stroke: var(--ink); stroke-width: calc(0.4px * var(--scale)); }
+.missed { stroke: var(--red); stroke-width: calc(0.45px * var(--scale)); }
 .forced { --tone: var(--amber); }
 .out-of-reach { --tone: var(--red); }
-.ring { fill: none; stroke: var(--tone); stroke-width: 0.7px; }
-.halo { fill: none; stroke: #fff; stroke-width: 1.3px; }
+.ring { fill: none; stroke: var(--tone); stroke-width: calc(0.7px * var(--scale)); }
+.halo { fill: none; stroke: #fff; stroke-width: calc(1.3px * var(--scale)); }
 #drawing text { fill: var(--ink); font-weight: 600; text-anchor: middle; dominant-baseline: middle; pointer-events: none; stroke: #d6dce2; stroke-linejoin: round; paint-order: stroke; }
-.grab { fill: none; stroke: transparent; stroke-width: 2.6px; cursor: grab; outline: none; }
+.grab { fill: none; stroke: transparent; stroke-width: calc(2.6px * var(--scale)); cursor: grab; outline: none; }
 .grab:hover, .grab.picked { stroke: color-mix(in srgb, var(--picked) 25%, transparent); }
 .grab-island { fill: transparent; cursor: move; }
-.grab-corner { fill: #fff; stroke: var(--ink); stroke-width: 0.25px; }
+.grab-corner { fill: #fff; stroke: var(--ink); stroke-width: calc(0.25px * var(--scale)); }
 .grab-corner:hover, .grab-corner.picked { fill: var(--picked); }
 .inspector:focus-visible { outline: 2px solid var(--picked); outline-offset: 3px; border-radius: var(--radius); }
 .inspector label { display: flex; gap: 0.5rem; align-items: center; white-space: nowrap; }

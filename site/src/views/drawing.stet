@@ -1,21 +1,26 @@
 // The block, seen from above.
-import ../part/pocket { usual_block }
+import ../state/editor
 import ../state/results
 import ./floor { FinishedFloor, Missed, Rings }
-import ./handles { Handles, margin }
+import ./frame
+import ./handles { Handles }
 import ./names { Names }
 import ./paths { region_path }
 
 pub view Drawing() {
+  live block = editor.current.pocket.block
+  (low, size) = (frame.picture.low, frame.picture.size)
+
   <svg
     id="drawing"
-    viewBox="{-margin} {-usual_block.y - margin} {usual_block.x + 2.0 * margin} {usual_block.y + 2.0 * margin}"
+    viewBox="{low.x} {-low.y - size.y} {size.x} {size.y}"
+    style.--scale={frame.picture.scale}
     role="group"
     aria-label="The pocket, seen from above"
   >
     <Paints/>
-    <rect class="block" y={-usual_block.y} width={usual_block.x} height={usual_block.y}/>
-    <rect class="grid" y={-usual_block.y} width={usual_block.x} height={usual_block.y}/>
+    <rect class="block" y={-@block.y} width={@block.x} height={@block.y}/>
+    <rect class="grid" y={-@block.y} width={@block.x} height={@block.y}/>
     <FinishedFloor/>
     <path class="walls" d={region_path(results.planned.estimate.floor)}/>
     <Missed/>
@@ -34,14 +39,20 @@ view Paints() {
       <stop offset="1" stop-color="#b4bdc7"/>
     </linearGradient>
     <pattern id="grid" width="10" height="10" patternUnits="userSpaceOnUse">
-      <path d="M0 10V0H10" fill="none" stroke="#0f1f2e" stroke-opacity="0.14" stroke-width="0.2"/>
+      <path
+        d="M0 10V0H10"
+        fill="none"
+        stroke="#0f1f2e"
+        stroke-opacity="0.14"
+        stroke-width={0.2 * frame.picture.scale}
+      />
     </pattern>
     <pattern
       id="hatch"
       width="1.2"
       height="1.2"
       patternUnits="userSpaceOnUse"
-      patternTransform="rotate(45)"
+      patternTransform="rotate(45) scale({frame.picture.scale})"
     >
       <rect width="1.2" height="1.2" fill="#f0303c"/>
       <rect width="0.4" height="1.2" fill="#a3121c"/>

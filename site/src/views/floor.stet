@@ -2,6 +2,7 @@
 import ../geometry/units { to_mm }
 import ../state/results
 import ./colors { step_color }
+import ./frame
 import ./paths { passes_path, region_path }
 
 pub view FinishedFloor() {
@@ -28,15 +29,17 @@ pub view Missed() {
 
 // A sliver of metal is easy to overlook, so each spot that matters has a ring round it.
 pub view Rings() {
+  live scale = frame.picture.scale
+
   for i, spot in results.forcing_spots key i {
-    <circle class="ring forced" cx={spot.at.x} cy={-spot.at.y} r="5.2"/>
+    <circle class="ring forced" cx={spot.at.x} cy={-spot.at.y} r={5.2 * @scale}/>
   }
 
   // In a wide patch, a red ring would be lost against the red hatch.
   for i, spot in results.missed_spots key i {
-    <circle class="halo" cx={spot.at.x} cy={-spot.at.y} r="4.2"/>
+    <circle class="halo" cx={spot.at.x} cy={-spot.at.y} r={4.2 * @scale}/>
   }
   for i, spot in results.missed_spots key i {
-    <circle class="ring out-of-reach" cx={spot.at.x} cy={-spot.at.y} r="4.2"/>
+    <circle class="ring out-of-reach" cx={spot.at.x} cy={-spot.at.y} r={4.2 * @scale}/>
   }
 }

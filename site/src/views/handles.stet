@@ -4,17 +4,15 @@ import page
 import ../geometry/curve { Curve, line }
 import ../geometry/vec { Vec }
 import ../part/edits { Grip, Handle, nudged }
-import ../part/pocket { Place, Pocket, usual_block }
+import ../part/pocket { Place, Pocket }
 import ../state/editor
-import ./paths { curves_path }
-
-// The picture goes this far past the block, for the diamond and rings of a corner at its edge.
-pub const margin = 6.0
+import ./frame { Frame }
+import ./paths { curves_path, diamond_path }
 
 pub fn pointer_at(event: PointerEvent) -> Vec {
-  frame = page.rect("#drawing .block") else panic("the block is always there")
-  Vec(event.client_x - frame.x, frame.y + frame.height - event.client_y)
-    * (usual_block.x / max(frame.width, 1.0))
+  box = page.rect("#drawing .block") else panic("the block is always there")
+  Vec(event.client_x - box.x, box.y + box.height - event.client_y)
+    * (editor.current.pocket.block.x / max(box.width, 1.0))
 }
 
 fn press(grip: Grip, event: KeyEvent) {
@@ -47,7 +45,7 @@ fn dot(at: Vec) -> Curve { line(at, at) }
 
 // A corner's knob stands back in the wall, so that it never hides the metal in the corner.
 pub fn knob_of(drawn: Pocket, place: Place) -> Vec {
-  drawn.apex(place) + drawn.into_wall(place) * 3.2
+  drawn.apex(place) + drawn.into_wall(place) * (3.2 * Frame.around(drawn.block).scale)
 }
 
 pub view Handles() {
@@ -68,8 +66,8 @@ pub view Handles() {
 
   for place in @drawn.places() key place.name() {
     if place.outline >= @drawn.outlines.size { continue }
-    knob = knob_of(@drawn, place)
-    <Grab handle={:corner} place={place} path="M{knob.x - 1.3} {-knob.y}l1.3 1.3 1.3-1.3-1.3-1.3Z"/>
+    path = diamond_path(knob_of(@drawn, place), 1.3 * frame.picture.scale)
+    <Grab handle={:corner} place={place} path={path}/>
   }
 }
 

@@ -1,6 +1,6 @@
 import test_tabs { BrowserTab, css }
 import ../part/outline { Outline }
-import ../planning/fixtures { job_for, random_job }
+import ../planning/fixtures { job_for, job_on_random_block, random_job }
 import ../samples { Sample }
 import ./screen { open_with }
 
@@ -36,6 +36,16 @@ test "at any width, names are at least 10 pixels high, and stay in the picture" 
   }
 }
 
+test "on any block, names are at least 10 pixels high, and stay in the picture" with test_tabs {
+  block = each(Vec(10, 10), Vec(500, 500), Vec(10, 500), Vec(500, 10))
+  tab = open_with(job_for(Pocket { outlines: [Outline.box(Vec(0, 0), block, 0.25)], block }))
+  for width in [320, 390, 961, 1920] {
+    tab.resize(width, 900)
+    expect tab.count(names) == 4
+    check_names(tab)
+  }
+}
+
 test "on a phone, no example's names run into one another or a diamond" with test_tabs {
   tab = open_with(Sample.all[each(0..Sample.all.size)].job())
   tab.resize(390, 800)
@@ -54,13 +64,15 @@ test "missed metal never hides a name, and a name never hides a ring" with test_
 }
 
 test "every corner of any pocket can be named inside the picture" (seed: u32) {
-  drawn = random_job(seed).pocket
-  size = font_size(each(320, 390, 1280))
+  drawn = each(random_job(seed), job_on_random_block(seed)).pocket
+  picture = Frame.around(drawn.block)
+  (low, high) = (picture.low - 0.001, picture.low + picture.size + 0.001)
+  size = font_size(each(320, 390, 1280)) * picture.scale
   labels = labels_for(drawn, drawn.places(), size)
   expect labels.map(label => label.place) == drawn.places()
   for label in labels {
     box = box_around(label.at, half_extent(label.text, size))
-    expect -6.001 < box.x and box.x + box.width < 166.001
-    expect -6.001 < box.y and box.y + box.height < 106.001
+    expect low.x < box.x and box.x + box.width < high.x
+    expect low.y < box.y and box.y + box.height < high.y
   }
 }

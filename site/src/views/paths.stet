@@ -34,4 +34,9 @@ pub fn passes_path(passes: [Pass]) -> Text {
   path
 }
 
+pub fn diamond_path(middle: Vec, reach: F64) -> Text {
+  tips = [Vec(-1, 0), Vec(0, -1), Vec(1, 0), Vec(0, 1)].map(way => pair(middle + way * reach))
+  "M{tips.join("L")}Z"
+}
+
 fn pair(point: Vec) -> Text { "{point.x.round_to(3)} {(-point.y).round_to(3)}" }

@@ -1,0 +1,50 @@
+import test_tabs { BrowserTab, css }
+import ../part/outline { Outline }
+import ../part/pocket { Place, Pocket }
+import ../planning/fixtures { job_for }
+import ./handles { knob_of }
+import ./screen { open_example, open_with, saved_job_in }
+
+with test_tabs
+
+// The pocket has sharp corners, and leaves a tenth of the block on each side.
+fn open_on(block: Vec) -> BrowserTab {
+  open_with(job_for(Pocket { outlines: [Outline.box(block * 0.1, block * 0.9, 0)], block }))
+}
+
+fn any_block() -> Vec { each(Vec(10, 10), Vec(500, 500), Vec(10, 500), Vec(500, 10)) }
+
+fn mark_sizes(tab: BrowserTab) -> List<F64> {
+  [".ring.out-of-reach", ".grab-corner", "#drawing text", "#drawing"].map(
+    mark => tab.bounding_boxes(css(mark))[0].height
+  )
+}
+
+test "rings, diamonds, names and the picture are as large on the screen with any block" {
+  usual = mark_sizes(open_example(:sharp_corners))
+  for i, size in mark_sizes(open_on(any_block())) { expect size.is_near(usual[i], 0.6) }
+}
+
+test "the block keeps its shape, and fills the picture one way with its marks in sight" {
+  block = any_block()
+  tab = open_on(block)
+  (whole, metal) = (tab.bounding_box(css("#drawing")), tab.bounding_box(css(".block")))
+  expect (metal.width / metal.height / (block.x / block.y)).is_near(1, 0.01)
+  expect max(metal.width / whole.width, metal.height / whole.height) > 0.89
+  for box in tab.bounding_boxes(css(".block, .grab-corner, .ring")) {
+    expect whole.x <= box.x and box.x + box.width <= whole.x + whole.width
+    expect whole.y <= box.y and box.y + box.height <= whole.y + whole.height
+  }
+}
+
+test "on any block, a corner keeps up with the pointer" {
+  block = any_block()
+  tab = open_on(block)
+  from = knob_of(saved_job_in(tab).pocket, Place { outline: 0, index: 2 })
+  to = from + block * 0.1
+  tab.point_at(css("#drawing"), from.x, -from.y)
+  tab.pointer_down()
+  tab.point_at(css("#drawing"), to.x, -to.y)
+  tab.pointer_up()
+  expect saved_job_in(tab).pocket.outlines[0].point(2) == block
+}
