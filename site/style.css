@@ -70,7 +70,7 @@
 
 /* The settings and the cutters */
 
-.settings { display: grid; grid-template-columns: repeat(3, minmax(0, 9rem)); gap: 0.75rem; }
+.settings { display: grid; max-width: 40rem; grid-template-columns: repeat(auto-fill, minmax(6.5rem, 1fr)); gap: 0.75rem; }
 .settings input { width: 100%; }
 .crib { margin-bottom: 0.6rem; }
 .crib input { width: 4.5rem; text-align: end; }

@@ -81,6 +81,12 @@ pub fn most_that_fits(drawn: Pocket, place: Place) -> F64 {
   (drawn.room(place) * 100.0).round_to(9).floor() / 100.0
 }
 
+pub fn with_block(drawn: Pocket, block: Vec) -> Pocket {
+  claim identical(result.outlines, drawn.outlines) and identical(result.block, block)
+
+  Pocket { ..drawn, block }
+}
+
 pub fn with_corner_after(drawn: Pocket, place: Place) -> Pocket {
   at = (drawn.point(place) + drawn.point(drawn.after(place))) / 2.0
   var changed = drawn

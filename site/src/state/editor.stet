@@ -49,6 +49,8 @@ pub fn reshape(drawn: Pocket) {
   commit(next)
 }
 
+pub fn resize(block: Vec) { reshape(edits.with_block(@current.pocket, block)) }
+
 pub fn set_radius(place: Place, radius: F64) {
   if edits.with_radius(@current.pocket, place, radius) is some(next) {
     reshape(next)

@@ -1,13 +1,13 @@
 import test_tabs { BrowserTab, css, open_tab }
-import ../planning/fixtures { random_job }
+import ../planning/fixtures { job_on_random_block, random_job }
 import ../shop/timing { Metal }
-import ../views/screen { choose_example, enter, open_with, saved_job_in, type_radius }
+import ../views/screen {
+  block_in, choose_example, enter, open_with, price_in, refusal_in, saved_job_in, type_radius,
+}
 
 with test_tabs
 
 fn walls(tab: BrowserTab) -> Text? { tab.attribute(css(".walls"), "d") }
-
-fn refusal_in(tab: BrowserTab) -> Text { tab.texts(css(".inspector .danger")).join("") }
 
 test "a radius that's out of range is refused, and changes nothing" {
   tab = open_tab("/")
@@ -62,6 +62,39 @@ test "a drag that ends in a wall keeps its last sound shape" {
   expect walls(tab) == sound
 }
 
+test "a block is resized as far as its corners allow, and an example sets it back" {
+  tab = open_tab("/")
+  before = walls(tab)
+  enter(tab, "Block width", "147.9")
+  expect refusal_in(tab) == "A corner can't leave the block."
+  expect block_in(tab) == "160 by 100" and tab.is_disabled("Undo")
+  enter(tab, "Block width", "148")
+  enter(tab, "Block height", "500")
+  expect refusal_in(tab) == ""
+  tab.reload()
+  expect block_in(tab) == "148 by 500" and price_in(tab) == "$54.03" and walls(tab) == before
+  choose_example(tab, :plain)
+  expect block_in(tab) == "160 by 100"
+}
+
+test "each resize is one step of Undo" {
+  tab = open_tab("/")
+  enter(tab, "Block width", "203.2")
+  enter(tab, "Block height", "88.0625")
+  expect block_in(tab) == "203.2 by 88.0625"
+  tab.click("Undo")
+  expect block_in(tab) == "203.2 by 100"
+  tab.click("Undo")
+  expect block_in(tab) == "160 by 100" and tab.is_disabled("Undo")
+}
+
+test "a block that's too small or too large is refused" {
+  tab = open_tab("/")
+  enter(tab, each("Block width", "Block height"), each("9.999", "500.001"))
+  expect tab.is_visible("Enter from 10 to 500 mm.")
+  expect block_in(tab) == "160 by 100" and tab.is_disabled("Undo")
+}
+
 test "a pocket and its cutters are still there after a reload" {
   tab = open_tab("/")
   type_radius(tab, "C", "5")
@@ -86,11 +119,11 @@ test "an example is priced with my cutters and rate, which outlast a reload" {
 }
 
 // This compares whole jobs, so it covers any setting that a job gains later.
-test "an example changes the pocket and the depth, and nothing else" {
+test "an example changes the block, the pocket and the depth, and nothing else" {
   set_time_limit(120s)
   seed = each(0..10)
   sample = Sample.all[seed % Sample.all.size]
-  var mine = random_job(u32(seed))
+  var mine = if seed % 2 == 0 { random_job(u32(seed)) } else { job_on_random_block(u32(seed)) }
   (mine.depth, mine.metal, mine.rate) = (7000, Metal.all[seed % Metal.all.size], 1 + 37 * seed)
   tab = open_with(mine)
   choose_example(tab, sample)
@@ -180,8 +213,7 @@ test "a job that was saved before a block had a size opens as it was, on 160 by 
   tab.store(:local, "job", pocket + shop)
   tab.reload()
   expect tab.texts(css(".price")) == ["$7.70 for 7.7 min"] and tab.count(css(".crib .badge")) == 1
-  expect saved_job_in(tab).pocket
-    == Pocket { outlines: Sample.plain.job().pocket.outlines, block: Vec(160, 100) }
+  expect saved_job_in(tab).pocket == Sample.plain.job().pocket and block_in(tab) == "160 by 100"
 }
 
 test "the page goes on working when nothing can be saved" {

@@ -3,6 +3,8 @@ import fields
 import extra/data_table
 import widgets/toasts
 import ../geometry/units { mm_text, to_microns, to_mm }
+import ../geometry/vec { Vec }
+import ../part/flaws { largest_block, smallest_block }
 import ../planning/job { Job, most_cutters }
 import ../shop/cutter { Cutter }
 import ../shop/timing { Metal }
@@ -41,16 +43,20 @@ fn change(make_change: fn(edit Job)) {
 }
 
 pub view Settings() {
+  live block = editor.current.pocket.block
+
   <h2>"The job"</h2>
   <div class="settings">
+    <BlockLength label="Block width" mm={@block.x} on.set={editor.resize(Vec(value, @block.y))}/>
+    <BlockLength label="Block height" mm={@block.y} on.set={editor.resize(Vec(@block.x, value))}/>
     <label>
       "Depth, mm"
       <Length
         label="Depth, mm"
-        microns={editor.current.depth}
+        mm={to_mm(editor.current.depth)}
         least={0.1}
         most={200.0}
-        on.set={change((edit it) => it.depth = value)}
+        on.set={change((edit it) => it.depth = to_microns(value))}
       />
     </label>
     <label>
@@ -93,17 +99,17 @@ pub view Crib() {
       match field {
         "diameter" => <Length
           label="Diameter of cutter {row.number}"
-          microns={row.diameter}
+          mm={to_mm(row.diameter)}
           least={0.5}
           most={50.0}
-          on.set={change((edit it) => it.cutters[at].diameter = value)}
+          on.set={change((edit it) => it.cutters[at].diameter = to_microns(value))}
         />
         "reach" => <Length
           label="Reach of cutter {row.number}"
-          microns={row.reach}
+          mm={to_mm(row.reach)}
           least={1.0}
           most={200.0}
-          on.set={change((edit it) => it.cutters[at].reach = value)}
+          on.set={change((edit it) => it.cutters[at].reach = to_microns(value))}
         />
         "status" => <span class="badge" class.success={row.status == "Used"}>{row.status}</span>
         else => <button
@@ -124,15 +130,24 @@ pub view Crib() {
   </button>
 }
 
-// A length that's typed in millimeters and kept in microns.
-view Length(label: Str, microns: Int, least: F64, most: F64, on.set: Int) {
+view BlockLength(label: Str, mm: F64, on.set: F64) {
+  <label>
+    {label}
+    <span class="input">
+      <Length label={label} mm={mm} least={smallest_block} most={largest_block} on.set={on.set(value)}/>
+      "mm"
+    </span>
+  </label>
+}
+
+view Length(label: Str, mm: F64, least: F64, most: F64, on.set: F64) {
   <input
     inputmode="decimal"
     aria-label={label}
-    value={to_mm(microns)}
+    value={mm}
     on.change={
       if least <= value <= most {
-        on.set(to_microns(value))
+        on.set(value)
       } else {
         toasts.show("Enter from {mm_text(least)} to {mm_text(most)} mm.")
       }

@@ -40,6 +40,12 @@ pub fn type_radius(tab: BrowserTab, corner: Str, radius: Str) {
   enter(tab, "Radius of {corner}", radius)
 }
 
+pub fn block_in(tab: BrowserTab) -> Text { "{tab.value("Block width")} by {tab.value("Block height")}" }
+
+pub fn price_in(tab: BrowserTab) -> Text { tab.texts(css(".price strong")).join("") }
+
+pub fn refusal_in(tab: BrowserTab) -> Text { tab.texts(css(".inspector .danger")).join("") }
+
 pub fn figure_of(tab: BrowserTab, selector: Str) -> Figure {
   if not tab.is_visible(css(selector)) { return Figure { chains: [] } }
   read_path(tab.attribute(css(selector), "d") else "")
