@@ -52,6 +52,7 @@
 .inspector:focus-visible { outline: 2px solid var(--picked); outline-offset: 3px; border-radius: var(--radius); }
 .inspector label { display: flex; gap: 0.5rem; align-items: center; white-space: nowrap; }
 .inspector input { width: 5rem; }
+.inspector .coordinate { width: 6.5rem; }
 
 /* The report */
 

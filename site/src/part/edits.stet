@@ -1,7 +1,7 @@
 // The ways to change a pocket. Any of them may leave a flaw, which the caller has to look for.
 import ../geometry/units { to_microns }
 import ../geometry/vec { Vec }
-import ./flaws { find_flaw, largest_radius }
+import ./flaws { find_flaw, find_misfit, largest_radius }
 import ./outline { Corner, Outline }
 import ./pocket { Place, Pocket }
 
@@ -79,6 +79,53 @@ pub fn with_radius(drawn: Pocket, place: Place, radius: F64) -> Pocket? {
 // The largest radius that fits at a corner, in whole hundredths of a millimeter.
 pub fn most_that_fits(drawn: Pocket, place: Place) -> F64 {
   (drawn.room(place) * 100.0).round_to(9).floor() / 100.0
+}
+
+// An island is at the middle of the box around its corners.
+pub fn position_of(drawn: Pocket, grip: Grip) -> Vec {
+  if grip.handle != :island { return drawn.point(grip.place) }
+  (low, high) = drawn.outlines[grip.place.outline].bounds()
+  (low + high) / 2.0
+}
+
+// Moves a corner or an island, and keeps every radius as it's drawn. This fails with a Misfit.
+pub fn with_position(drawn: Pocket, grip: Grip, to: Vec) -> Pocket {
+  claim if succeeds {
+    identical(result.block, drawn.block) and result.outlines.size == drawn.outlines.size
+  }
+
+  claim if succeeds {
+    every number, shape in drawn.outlines {
+      result.outlines[number].corners.size == shape.corners.size
+        and every i, corner in shape.corners {
+          result.outlines[number].radius(i) == shape.radius(i)
+            and identical(
+              result.outlines[number].corners[i].at,
+              if number != grip.place.outline {
+                corner.at
+              } else if grip.handle == :island {
+                corner.at + (to - position_of(drawn, grip))
+              } else if i == grip.place.index {
+                to
+              } else {
+                corner.at
+              },
+            )
+        }
+    }
+  }
+
+  var changed = drawn.settled()
+  edit corners = changed.outlines[grip.place.outline].corners
+  if grip.handle == :island {
+    step = to - position_of(drawn, grip)
+    for edit corner in corners { corner.at += step }
+  } else {
+    corners[grip.place.index].at = to
+  }
+
+  if find_misfit(changed) is some(misfit) { fail misfit }
+  changed
 }
 
 pub fn with_block(drawn: Pocket, block: Vec) -> Pocket {

@@ -1,5 +1,5 @@
 import random
-import ../planning/fixtures { random_job, tray, tray_with_gap }
+import ../planning/fixtures { job_on_random_block, random_job, tray, tray_with_gap }
 
 fn grip_on(handle: Handle, index: Int, outline: Int = 0) -> Grip {
   Grip { handle, place: Place { outline, index } }
@@ -102,6 +102,55 @@ test "the most that fits is accepted, and a hundredth more is refused" (seed: u3
     expect with_radius(drawn, place, min(most, largest_radius)) is not none
     if most < largest_radius and drawn.outlines[place.outline].turn(place.index).abs() > 1e-6 {
       expect with_radius(drawn, place, most + 0.01) is none
+    }
+  }
+}
+
+test "a typed move keeps a squeezed arc as it's drawn, though its side grows" {
+  // The side from B to C is 60 mm long, so these radii are really 54 and 6.
+  moved = with_position(tray(10, 90, 10, 10), grip_on(:corner, 2), Vec(110, 90)).outlines[0]
+  expect (moved.radius(1).round_to(9), moved.radius(2).round_to(9)) == (54.0, 6.0)
+}
+
+fn refusal_of(drawn: Pocket, grip: Grip, to: Vec) -> Text {
+  _ = with_position(drawn, grip, to) catch misfit { return misfit.message() }
+  ""
+}
+
+test "a typed move names the side that its arcs outgrow, which may not be one of its own" {
+  expect refusal_of(tray(30, 6, 6, 30), grip_on(:corner, 0), Vec(10, 10.001))
+    == "The arcs at D and A don't fit on their side."
+
+  // Raising B makes A sharper, so A's arc takes more of the side from D.
+  expect refusal_of(tray(30, 6, 6, 30), grip_on(:corner, 1), Vec(110, 11))
+    == "The arcs at D and A don't fit on their side."
+  boss = Pocket {
+    outlines: tray(6, 6, 6, 6).outlines + [Outline.box(Vec(40, 30), Vec(60, 50), 10)],
+  }
+
+  expect refusal_of(boss, grip_on(:corner, 1, outline: 1), Vec(59, 30))
+    == "The arcs at A1 and B1 don't fit on their side."
+}
+
+test "a typed move is refused just when a drag there would be, or would squeeze an arc" (
+  seed: u32,
+) {
+  var dice = random.new(seed)
+  drawn = job_on_random_block(seed).pocket
+  for _ in 0..6 {
+    place = drawn.places()[dice.below(drawn.places().size)]
+    grip = Grip {
+      handle: if place.outline > 0 and dice.below(2) == 0 { :island } else { :corner },
+      place,
+    }
+
+    pull = Vec(F64(dice.below(9) - 4), F64(dice.below(9) - 4))
+    (to, pulled) = (position_of(drawn, grip) + pull, dragged(drawn.settled(), grip, pull))
+    fits = find_flaw(pulled) is none
+      and drawn.places().all(other => pulled.radius(other) == drawn.radius(other))
+    expect (refusal_of(drawn, grip, to) == "") == fits
+    if fits {
+      expect position_of(with_position(drawn, grip, to), grip).distance(to) < 1e-9
     }
   }
 }

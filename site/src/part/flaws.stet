@@ -4,7 +4,7 @@ import ../geometry/curve { Curve }
 import ../geometry/region { Region }
 import ../geometry/vec { Vec }
 import ./outline { Outline }
-import ./pocket { Pocket }
+import ./pocket { Place, Pocket }
 
 // There's a letter for each corner.
 pub const most_corners = 26
@@ -58,6 +58,38 @@ pub fn find_flaw(drawn: Pocket) -> Flaw? {
   }
 
   none
+}
+
+// A drag squeezes two arcs that outgrow their side. Numbers that are entered have to fit as they
+// are.
+pub type Misfit = flawed(Flaw) | crowded(from: Place, to: Place)
+
+pub fn Misfit.message(self) -> Text {
+  match self {
+    :flawed(flaw) => flaw.message
+    :crowded(from, to) => "The arcs at {from.name()} and {to.name()} don't fit on their side."
+  }
+}
+
+pub fn find_misfit(drawn: Pocket) -> Misfit? {
+  claim if result is none {
+    find_flaw(drawn) is none and every shape in drawn.outlines { is_as_asked(shape) }
+  }
+
+  if find_flaw(drawn) is some(flaw) { return :flawed(flaw) }
+  for outline, shape in drawn.outlines {
+    for index in 0..shape.corners.size {
+      place = Place { outline, index }
+      if shape.is_crowded(index) { return :crowded(place, drawn.after(place)) }
+    }
+  }
+
+  none
+}
+
+// Each corner is drawn with just the radius that it asks for.
+pub spec fn is_as_asked(shape: Outline) -> Bool {
+  every i, corner in shape.corners { shape.radius(i) == corner.radius }
 }
 
 // It has from 3 to 26 corners, and each is on the block and has a radius of up to 100 mm.

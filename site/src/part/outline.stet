@@ -28,6 +28,17 @@ pub fn Outline.point(self, i: Int) -> Vec { @corners[i.floor_mod(@corners.size)]
 
 pub fn Outline.side(self, i: Int) -> Vec { @point(i + 1) - @point(i) }
 
+// The lower left and upper right of the box around its corners.
+pub fn Outline.bounds(self) -> (Vec, Vec) {
+  var low = @point(0), high = @point(0)
+  for corner in @corners {
+    low = Vec(min(low.x, corner.at.x), min(low.y, corner.at.y))
+    high = Vec(max(high.x, corner.at.x), max(high.y, corner.at.y))
+  }
+
+  (low, high)
+}
+
 // How far the outline turns to the left at a corner.
 pub fn Outline.turn(self, i: Int) -> F64 { @side(i - 1).turn_to(@side(i)) }
 
@@ -49,6 +60,8 @@ fn Outline.squeeze(self, i: Int) -> F64 {
   length = @side(i).length()
   if wanted > length + overlap { length / wanted } else { 1.0 }
 }
+
+pub fn Outline.is_crowded(self, i: Int) -> Bool { @squeeze(i) != 1.0 }
 
 // The radius that a corner really has.
 pub fn Outline.radius(self, i: Int) -> F64 { @asked_radius(i) * min(@squeeze(i - 1), @squeeze(i)) }

@@ -51,6 +51,16 @@ pub fn reshape(drawn: Pocket) {
 
 pub fn resize(block: Vec) { reshape(edits.with_block(@current.pocket, block)) }
 
+pub fn set_position(grip: Grip, to: Vec) {
+  if to == edits.position_of(@current.pocket, grip) { return cancel_drag() }
+  next = edits.with_position(@current.pocket, grip, to) catch misfit {
+    @refusal = misfit.message()
+    return
+  }
+
+  reshape(next)
+}
+
 pub fn set_radius(place: Place, radius: F64) {
   if edits.with_radius(@current.pocket, place, radius) is some(next) {
     reshape(next)

@@ -232,6 +232,7 @@ test "a radius that's been typed is kept when a finger picks another corner" {
 test "whatever has been typed counts as entered once a finger drags" {
   (field, text) = each(
     ("Radius of C", "5"),
+    ("X of C", "150"),
     ("Depth, mm", "30"),
     ("$ an hour", "60"),
     ("Diameter of cutter 1", "12"),

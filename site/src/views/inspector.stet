@@ -1,5 +1,6 @@
 // The controls under the drawing, for whatever is picked in it.
-import ../part/edits { with_corner_after, without }
+import ../geometry/vec { Vec }
+import ../part/edits { Grip, position_of, with_corner_after, without }
 import ../state/editor
 
 pub view Inspector() {
@@ -20,6 +21,7 @@ pub view Inspector() {
             />
           </label>
         }
+        <Position grip={grip}/>
         <button
           on.click={
             editor.reshape(without(editor.current.pocket, grip))
@@ -37,4 +39,29 @@ pub view Inspector() {
     <span class="danger" role="status">{editor.refusal}</span>
     <button class="end" on.click={editor.add_island()}>"Add an island"</button>
   </div>
+}
+
+view Position(grip: Grip) {
+  live at = position_of(editor.shown.pocket, grip)
+  name = if grip.handle == :island { "island {grip.place.outline}" } else { grip.place.name() }
+
+  <Coordinate
+    key="X {name}"
+    label="X of {name}"
+    mm={@at.x}
+    on.set={editor.set_position(grip, Vec(value, @at.y))}
+  />
+  <Coordinate
+    key="Y {name}"
+    label="Y of {name}"
+    mm={@at.y}
+    on.set={editor.set_position(grip, Vec(@at.x, value))}
+  />
+}
+
+view Coordinate(label: Str, mm: F64, on.set: F64) {
+  <label>
+    {label}
+    <input class="coordinate" inputmode="decimal" value={mm.round_to(6)} on.change={on.set(value)}/>
+  </label>
 }

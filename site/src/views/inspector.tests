@@ -3,7 +3,8 @@ import test_tabs { BrowserTab, css, open_tab }
 import ../geometry/vec { Vec }
 import ../planning/fixtures { job_for, random_job }
 import ./screen {
-  enter, figure_of, labels, open_example, open_with, picture_in, saved_job_in, type_radius,
+  enter, figure_of, labels, open_example, open_with, picture_in, price_in, refusal_in, saved_job_in,
+  type_radius,
 }
 
 with test_tabs
@@ -72,6 +73,58 @@ test "a radius that isn't a number changes nothing" {
   expect tab.is_visible("C R1.5") and tab.is_disabled("Undo")
 }
 
+test "a corner goes where it's typed, unless its arc would no longer fit" {
+  tab = open_example(:plain)
+  tab.focus("corner B")
+  enter(tab, "X of B", "150.25")
+  expect price_in(tab) == "$15.87"
+  tab.focus("arc C")
+  expect (tab.value("X of C"), tab.value("Y of C")) == ("140", "80")
+  enter(tab, "X of C", "150.25")
+  expect price_in(tab) == "$16.37" and labels(tab) == "A R10, B R10, C R10, D R10"
+  before = saved_job_in(tab)
+  enter(tab, "Y of C", "30")
+  expect refusal_in(tab) == "The arcs at B and C don't fit on their side."
+  expect tab.value("Y of C") == "80" and saved_job_in(tab) == before
+  tab.click("Undo")
+  expect price_in(tab) == "$15.87" and tab.value("X of C") == "140"
+  tab.reload()
+  expect price_in(tab) == "$15.87"
+}
+
+test "an island's middle goes where it's typed, but not into a wall" {
+  tab = open_example(:crowded_island)
+  tab.focus("island A1")
+  expect (tab.value("X of island 1"), tab.value("Y of island 1")) == ("57", "41")
+  enter(tab, "Y of island 1", "30")
+  expect refusal_in(tab) == "Walls can't touch or cross." and tab.value("Y of island 1") == "41"
+  enter(tab, "Y of island 1", "43.1")
+  expect tab.texts(css(".price strong, .sequence strong")) == ["$29.90", "Ø16", "Ø10"]
+  enter(tab, "Y of island 1", "49.1")
+  expect tab.texts(css(".price strong, .sequence strong")) == ["$19.83", "Ø16"]
+  tab.focus("corner A1")
+  expect (tab.value("X of A1"), tab.value("Y of A1")) == ("34", "28.1")
+  tab.focus("island A2")
+  enter(tab, "X of island 2", "115.0625")
+  expect (tab.value("X of island 2"), tab.value("Y of island 2")) == ("115.0625", "53")
+}
+
+test "a position that's off the block, isn't a number or is the same changes nothing" {
+  tab = open_tab("/")
+  tab.focus("corner C")
+  (typed, message) = each(
+    ("160.001", "A corner can't leave the block."),
+    ("-1", "A corner can't leave the block."),
+    ("148.0", ""),
+    ("", ""),
+    ("NaN", ""),
+  )
+  enter(tab, "X of C", typed)
+  expect refusal_in(tab) == message and tab.is_disabled("Undo")
+  tab.focus("Y of C")
+  expect tab.value("X of C").to_float() == 148.0
+}
+
 test "a corner is added in the middle of the picked side" {
   tab = open_example(:plain)
   tab.focus("side B")
@@ -130,7 +183,8 @@ fn go_to_controls(tab: BrowserTab, handle: Str) {
 test "a corner's radius can be typed without a mouse" {
   tab = open_tab("/")
   go_to_controls(tab, "corner C")
-  expect tab.texts(css(".inspector label")) == ["Radius of C"] and tab.is_focused("Radius of C")
+  expect tab.texts(css(".inspector label")) == ["Radius of C", "X of C", "Y of C"]
+    and tab.is_focused("Radius of C")
 }
 
 test "from every sort of handle, the keyboard gets to the controls that it picked" {
