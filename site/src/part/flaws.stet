@@ -117,7 +117,7 @@ fn flaw_of_corners(shape: Outline, block: Vec) -> Flaw? {
   for i, corner in shape.corners {
     if not (0.0 <= corner.at.x <= block.x and 0.0 <= corner.at.y <= block.y) { return :off_block }
     if not (0.0 <= corner.radius <= largest_radius) { return :bad_radius }
-    if shape.side(i).length() < shortest_side { return :short_side }
+    if shape.side(i).length() < shortest_side - speck { return :short_side }
     if shape.turn(i).abs().to_degrees() > sharpest_turn_degrees { return :spike }
   }
 
@@ -133,13 +133,30 @@ fn do_walls_meet(a: Curve, b: Curve) -> Bool {
     or not crossings(a, b).is_empty()
 }
 
+// Two walls are neighbors if there's less wall than this between them.
+const sliver = 1e-4
+
+// Neighbors share an end, and may only meet there.
+fn do_neighbors_meet(wall: Curve, next: Curve) -> Bool {
+  crossings(wall, next).any(point => point.distance(wall.end) > 0.001)
+}
+
 fn meets_itself(walls: [Curve]) -> Bool {
+  lengths = walls.map(wall => wall.length())
+  around = lengths.sum()
   for i, wall in walls {
-    // Neighbors share an end, and may only meet there.
-    next = walls[(i + 1) % walls.size]
-    if crossings(wall, next).any(point => point.distance(wall.end) > 0.001) { return true }
-    for j in i + 2..walls.size {
-      if (j + 1) % walls.size != i and do_walls_meet(wall, walls[j]) { return true }
+    var between = 0.0
+    for j in i + 1..walls.size {
+      do_meet = if between < sliver {
+        do_neighbors_meet(wall, walls[j])
+      } else if around - lengths[i] - between - lengths[j] < sliver {
+        do_neighbors_meet(walls[j], wall)
+      } else {
+        do_walls_meet(wall, walls[j])
+      }
+
+      if do_meet { return true }
+      between += lengths[j]
     }
   }
 

@@ -1,5 +1,5 @@
 import ../geometry/vec { Vec }
-import ../planning/fixtures { random_job }
+import ../planning/fixtures { job_on_random_block, random_job, with_slivers }
 
 fn flaw_of(corners: [(F64, F64, F64)]) -> Flaw? {
   find_flaw(Pocket { outlines: [Outline(corners)] })
@@ -84,4 +84,22 @@ test "a block is from 10 to 500 mm each way, and its corners' limits follow it" 
   expect find_flaw(Pocket { outlines: tall, block: Vec(200, 300) }) is none
   expect find_flaw(Pocket { outlines: tall, block: Vec(199.999, 300) }) == :off_block
   expect find_flaw(Pocket { outlines: tall, block: Vec(200, 299.999) }) == :off_block
+}
+
+// Numbers that were rounded to six decimals leave such slivers of wall.
+test "two walls don't touch just because the one between them is very short" {
+  sliver = each(2e-7, 5e-7, 1e-6, 2e-6)
+  expect flaw_of([(10, 10, 5), (90, 10, 5), (90, 20, 5), (10, 20, 5.0 - sliver)]) is none
+  expect flaw_of([(10, 10, 5), (50, 10.0 + sliver, 8), (90, 10, 5), (90, 50, 5)]) is none
+}
+
+test "corners that are typed 0.5 mm apart are far enough" {
+  left = F64(each(0..100)) / 10.0
+  (near, far) = ((left + 0.499).round_to(3), (left + 0.5).round_to(1))
+  expect flaw_of([(left, 0, 0), (far, 0, 0), (50, 50, 0), (0, 50, 0)]) is none
+  expect flaw_of([(left, 0, 0), (near, 0, 0), (50, 50, 0), (0, 50, 0)]) == :short_side
+}
+
+test "slivers of wall make no flaw in any pocket" (seed: u32) {
+  expect find_flaw(with_slivers(job_on_random_block(seed).pocket, seed)) is none
 }

@@ -109,6 +109,14 @@ pub fn job_on_random_block(seed: u32) -> Job {
   job_for(on_random_block(order.pocket, seed), cutters: order.cutters)
 }
 
+// Each radius is a hair smaller, which leaves a sliver of straight wall wherever two arcs met.
+pub fn with_slivers(drawn: Pocket, seed: u32) -> Pocket {
+  hair = [1e-7, 3e-7, 1e-6, 1e-5][Int(seed) / 2 % 4]
+  var changed = drawn
+  for place in drawn.places() { changed.set_radius(place, max(drawn.radius(place) - hair, 0.0)) }
+  changed
+}
+
 // The cutters are in no order. Some are too short or too wide, and some share a diameter.
 pub fn random_job(seed: u32) -> Job {
   var dice = random.new(Int(seed) + 1), cutters = List<Cutter>()

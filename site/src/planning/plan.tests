@@ -4,6 +4,7 @@ import ./access { skin }
 import ./fence { to_vec }
 import ./fixtures {
   job_for, job_on_random_block, mill, points_near_walls, random_job, random_pocket, tray,
+  with_slivers,
 }
 
 fn moves_of(path: Toolpath) -> List<Curve> {
@@ -18,7 +19,9 @@ test "a pass through a wall is withheld" {
 }
 
 fn random_plans(seed: u32) -> List<Plan> {
-  [Plan(job_for(random_pocket(seed))), Plan(random_job(seed)), Plan(job_on_random_block(seed))]
+  stretched = job_on_random_block(seed)
+  slivered = stretched.with_pocket(with_slivers(stretched.pocket, seed))
+  [job_for(random_pocket(seed)), random_job(seed), stretched, slivered].map(order => Plan(order))
 }
 
 // The claims are about chords, and would hold of a plan that had no passes at all.
