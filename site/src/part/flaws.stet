@@ -3,7 +3,7 @@ import ../geometry/crossings { crossings, grazes, speck }
 import ../geometry/curve { Curve }
 import ../geometry/region { Region }
 import ../geometry/vec { Vec }
-import ./outline { Outline }
+import ./outline { Corner, Outline }
 import ./pocket { Place, Pocket }
 
 // There's a letter for each corner.
@@ -101,12 +101,18 @@ pub spec fn is_on_block(shape: Outline, block: Vec) -> Bool {
   }
 }
 
-fn flaw_of_block(block: Vec) -> Flaw? {
+pub fn flaw_of_block(block: Vec) -> Flaw? {
   if smallest_block <= block.x <= largest_block and smallest_block <= block.y <= largest_block {
     return none
   }
 
   :bad_block
+}
+
+pub fn flaw_of_corner(corner: Corner, block: Vec) -> Flaw? {
+  if not (0.0 <= corner.at.x <= block.x and 0.0 <= corner.at.y <= block.y) { return :off_block }
+  if not (0.0 <= corner.radius <= largest_radius) { return :bad_radius }
+  none
 }
 
 fn flaw_of_corners(shape: Outline, block: Vec) -> Flaw? {
@@ -115,8 +121,7 @@ fn flaw_of_corners(shape: Outline, block: Vec) -> Flaw? {
   if shape.corners.size < 3 { return :few_corners }
   if shape.corners.size > most_corners { return :many_corners }
   for i, corner in shape.corners {
-    if not (0.0 <= corner.at.x <= block.x and 0.0 <= corner.at.y <= block.y) { return :off_block }
-    if not (0.0 <= corner.radius <= largest_radius) { return :bad_radius }
+    if flaw_of_corner(corner, block) is some(flaw) { return flaw }
     if shape.side(i).length() < shortest_side - speck { return :short_side }
     if shape.turn(i).abs().to_degrees() > sharpest_turn_degrees { return :spike }
   }
