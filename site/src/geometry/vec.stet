@@ -21,6 +21,8 @@ pub fn Vec.distance(self, other: Vec) -> F64 { (other - self).length() }
 
 pub fn Vec.unit(self) -> Vec { self / @length() }
 
+pub fn Vec.round_to(self, places: Int) -> Vec { Vec(@x.round_to(places), @y.round_to(places)) }
+
 // The same vector, turned a quarter turn to the left.
 pub fn Vec.left(self) -> Vec { Vec(-@y, @x) }
 

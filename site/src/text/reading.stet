@@ -129,8 +129,7 @@ fn corners_on(line: Line) -> List<Corner> {
 // Rounding gives the sums that decimals would, so a circle that reaches the block's edge stays on
 // it.
 fn circle(center: Vec, radius: F64) -> Outline {
-  ends = [center - radius, center + radius].map(end => Vec(end.x.round_to(12), end.y.round_to(12)))
-  Outline.box(ends[0], ends[1], radius)
+  Outline.box((center - radius).round_to(12), (center + radius).round_to(12), radius)
 }
 
 // Each outline is checked with those before it, so that the first one at fault is named.
