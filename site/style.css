@@ -73,8 +73,16 @@
 
 .settings { display: grid; max-width: 40rem; grid-template-columns: repeat(auto-fill, minmax(6.5rem, 1fr)); gap: 0.75rem; }
 .settings input { width: 100%; }
+.settings .input { padding-inline-end: 0.6rem; }
 .crib { margin-bottom: 0.6rem; }
 .crib input { width: 4.5rem; text-align: end; }
+
+/* The part as text */
+
+.part-text { --code-min-height: 12rem; --code-max-height: 45dvh; }
+.part-text h2, .part-text p { margin: 0; }
+.part-text code { white-space: nowrap; }
+.part-text .danger { overflow-wrap: anywhere; }
 
 @media (min-width: 60.01rem) {
   .bench { position: sticky; top: 0.75rem; }

@@ -7,6 +7,7 @@ import ./views/crib { Crib, Settings }
 import ./views/drawing { Drawing }
 import ./views/handles { pointer_at }
 import ./views/inspector { Inspector }
+import ./views/part_text { PartText }
 import ./views/report { Sequence, Suggestions, Verdict }
 
 view Page() {
@@ -36,6 +37,8 @@ view Page() {
 }
 
 view Toolbar() {
+  var is_text_open = false
+
   <div class="row">
     <button class="ghost" disabled={not editor.history.can_undo()} on.click={editor.step_back()}>
       "Undo"
@@ -43,6 +46,8 @@ view Toolbar() {
     <button class="ghost" disabled={not editor.history.can_redo()} on.click={editor.step_forward()}>
       "Redo"
     </button>
+    <button on.click={@is_text_open = true}>"Part as text"</button>
+    if @is_text_open { <PartText on.close={@is_text_open = false}/> }
     <menus.Menu>
       view label() { "Examples" }
       for sample in Sample.all {

@@ -1,9 +1,11 @@
 // The spec's rules, checked on what the page shows after each step of a random session.
 import random
-import test_tabs { BrowserTab, css }
+import test_tabs { BrowserTab, css, open_tab }
 import ./geometry/vec { Vec }
+import ./planning/fixtures { on_random_block }
 import ./samples { Sample }
-import ./views/screen { Picture, enter, open_example, picture_in, type_radius }
+import ./text/writing { text_of }
+import ./views/screen { Picture, enter, load_text, open_example, picture_in, text_in, type_radius }
 
 with test_tabs
 
@@ -16,6 +18,25 @@ test "whatever is edited, the page keeps the spec's rules" {
   tab = open_example(Sample.all[seed % Sample.all.size])
   for _ in 0..6 {
     take_step(tab, edit dice)
+    drawn = picture_in(tab)
+    check_cutters(tab, drawn)
+    check_walls(drawn)
+    check_marks(tab, drawn, edit dice)
+  }
+}
+
+test "on any block, the page keeps the spec's rules, and its text loads at the same price" {
+  set_time_limit(120s)
+  seed = each(0..6)
+  var dice = random.new(seed)
+  example = Sample.all[seed % Sample.all.size].job()
+  tab = open_tab("/")
+  load_text(tab, text_of(example.with_pocket(on_random_block(example.pocket, u32(seed)))))
+  for _ in 0..2 {
+    take_step(tab, edit dice)
+    price = tab.texts(css(".price"))
+    load_text(tab, text_in(tab))
+    expect not tab.is_visible("Load") and tab.texts(css(".price")) == price
     drawn = picture_in(tab)
     check_cutters(tab, drawn)
     check_walls(drawn)

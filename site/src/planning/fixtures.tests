@@ -113,7 +113,10 @@ pub fn job_on_random_block(seed: u32) -> Job {
 pub fn with_slivers(drawn: Pocket, seed: u32) -> Pocket {
   hair = [1e-7, 3e-7, 1e-6, 1e-5][Int(seed) / 2 % 4]
   var changed = drawn
-  for place in drawn.places() { changed.set_radius(place, max(drawn.radius(place) - hair, 0.0)) }
+  for place in drawn.places() {
+    changed.set_radius(place, max(drawn.radius(place) - hair, 0.0))
+  }
+
   changed
 }
 

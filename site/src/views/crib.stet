@@ -134,7 +134,13 @@ view BlockLength(label: Str, mm: F64, on.set: F64) {
   <label>
     {label}
     <span class="input">
-      <Length label={label} mm={mm} least={smallest_block} most={largest_block} on.set={on.set(value)}/>
+      <Length
+        label={label}
+        mm={mm}
+        least={smallest_block}
+        most={largest_block}
+        on.set={on.set(value)}
+      />
       "mm"
     </span>
   </label>

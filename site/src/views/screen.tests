@@ -40,7 +40,22 @@ pub fn type_radius(tab: BrowserTab, corner: Str, radius: Str) {
   enter(tab, "Radius of {corner}", radius)
 }
 
-pub fn block_in(tab: BrowserTab) -> Text { "{tab.value("Block width")} by {tab.value("Block height")}" }
+pub fn load_text(tab: BrowserTab, text: Str) {
+  tab.click("Part as text")
+  tab.type("Text of the part", text)
+  tab.click("Load")
+}
+
+pub fn text_in(tab: BrowserTab) -> Text {
+  tab.click("Part as text")
+  text = tab.value("Text of the part")
+  tab.click("Close")
+  text
+}
+
+pub fn block_in(tab: BrowserTab) -> Text {
+  "{tab.value("Block width")} by {tab.value("Block height")}"
+}
 
 pub fn price_in(tab: BrowserTab) -> Text { tab.texts(css(".price strong")).join("") }
 
