@@ -39,9 +39,10 @@
 .track { fill: none; stroke: #fff; stroke-opacity: 0.35; stroke-width: calc(0.14px * var(--scale)); }
 .walls { fill: none; stroke: var(--ink); stroke-width: calc(0.4px * var(--scale)); }
 .missed { stroke: var(--red); stroke-width: calc(0.45px * var(--scale)); }
-.forced { --tone: var(--amber); }
-.out-of-reach { --tone: var(--red); }
+.forced { --tone: var(--amber); --edge: var(--ink); }
+.out-of-reach { --tone: var(--red); --edge: #fff; }
 .ring { fill: none; stroke: var(--tone); stroke-width: calc(0.7px * var(--scale)); }
+.rim { fill: none; stroke: var(--ink); stroke-width: calc(1.3px * var(--scale)); }
 .halo { fill: none; stroke: #fff; stroke-width: calc(1.3px * var(--scale)); }
 #drawing text { fill: var(--ink); font-weight: 600; text-anchor: middle; dominant-baseline: middle; pointer-events: none; stroke: #d6dce2; stroke-linejoin: round; paint-order: stroke; }
 .grab { fill: none; stroke: transparent; stroke-width: calc(2.6px * var(--scale)); cursor: grab; outline: none; }
@@ -53,6 +54,15 @@
 .inspector label { display: flex; gap: 0.5rem; align-items: center; white-space: nowrap; }
 .inspector input { width: 5rem; }
 .inspector .coordinate { width: 6.5rem; }
+
+/* The key */
+
+.key { display: flex; flex-wrap: wrap; gap: 0.3rem 1rem; margin: 0; padding: 0; list-style: none; font-size: 0.8rem; }
+.key li { display: flex; gap: 0.4rem; align-items: center; margin: 0; }
+.swatch { flex: none; width: 1rem; height: 1rem; border-radius: 2px; print-color-adjust: exact; }
+.swatch-metal { background: repeating-linear-gradient(135deg, var(--red) 0 4px, #a3121c 4px 6px); }
+.swatch-ring { border: 3px solid var(--tone); border-radius: 50%; box-shadow: 0 0 0 1px var(--edge), inset 0 0 0 1px var(--edge); }
+.swatch-lines { background: repeating-linear-gradient(#2f6f9f 0 5px, #a9c3d8 5px 6px); }
 
 /* The report */
 

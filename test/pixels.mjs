@@ -8,10 +8,10 @@ import { inflateSync } from "node:zlib";
 const pixelRatio = 2;
 
 // Returns a function that gives the red, green and blue at a point of the block, in millimeters.
-function pictureOf(example) {
+function pictureAfter(setup, [blockWidth, blockHeight] = [160, 100]) {
   const file = "tmp/screenshots/pixels.png";
   rmSync(file, { force: true });
-  const steps = `tab = open_tab("/"); tab.click("Examples"); tab.click("${example}");
+  const steps = `tab = open_tab("/"); ${setup};
     tab.resize(1400, 900, pixel_ratio: ${pixelRatio}); tab.screenshot("pixels");
     tab.bounding_box(css("#drawing .block"))`.replaceAll("\n", "");
   const printed = execFileSync("stet", ["eval", "site/src/app.stet", "--for", "5m", steps]).toString();
@@ -20,10 +20,14 @@ function pictureOf(example) {
   const [left, top, width] = box.slice(1).map((pixels) => pixels * pixelRatio);
   const rows = rowsOf(readFileSync(file));
   return ([x, y]) => {
-    const column = Math.floor(left + (x * width) / 160);
-    return [...rows[Math.floor(top + ((100 - y) * width) / 160)].subarray(3 * column, 3 * column + 3)];
+    const column = Math.floor(left + (x * width) / blockWidth);
+    return [...rows[Math.floor(top + ((blockHeight - y) * width) / blockWidth)].subarray(3 * column, 3 * column + 3)];
   };
 }
+
+const choose = (example) => `tab.click("Examples"); tab.click("${example}")`;
+const load = (text) =>
+  `tab.click("Part as text"); tab.type("Text of the part", ${JSON.stringify(text)}); tab.click("Load")`;
 
 // Decodes the one sort of PNG that Chromium writes.
 function rowsOf(png) {
@@ -59,13 +63,15 @@ function colorName([r, g, b]) {
   if (r > 230 && g > 150 && g < 200 && b < 80) return "amber";
   if (r < 80 && g > 90 && g < 140 && b > 140) return "blue";
   if (r > 160 && r <= g && g <= b && b < 240) return "steel";
+  if (r < 50 && g < 60 && b < 70) return "dark";
+  if (r > 240 && g > 240 && b > 240) return "white";
   return `rgb(${r} ${g} ${b})`;
 }
 
 const toward = ([x, y], angle, mm) => [x + mm * Math.cos(angle), y + mm * Math.sin(angle)];
 const angleTo = (from, to) => Math.atan2(to[1] - from[1], to[0] - from[0]);
 
-const colorAt = pictureOf("Too deep for the small cutters");
+let colorAt = pictureAfter(choose("Too deep for the small cutters"));
 
 function expectColor(what, points, color) {
   const wrong = points.map((point) => colorName(colorAt(point))).filter((found) => found !== color);
@@ -100,4 +106,23 @@ for (const [name, before, point, after, radius] of corners) {
     expectColor(`The inner ring at ${name}`, ring(4.2), "red");
     expectColor(`The missed metal at ${name}`, along(wall + 0.5, wall + 1, wall + 1.5, small - 0.5), "red");
   }
+}
+
+const circle = (center, mm, angles) => angles.map((angle) => toward(center, angle, mm));
+
+// This ring stands on amber shading, so only its rim shows it there.
+colorAt = pictureAfter(choose("An island near a wall"));
+const level = [-0.5, -0.25, 0, 0.25, 0.5].flatMap((angle) => [angle, Math.PI + angle]);
+expectColor("The ring in the gap", circle([57, 16], 5.2, level), "amber");
+for (const mm of [4.7, 5.7]) expectColor(`Its rim at ${mm} mm`, circle([57, 16], mm, level), "dark");
+
+// On the least and the greatest block, C's rings are as wide on the screen, and its metal is red.
+for (const size of [10, 500]) {
+  const [low, high, scale] = [0.1 * size, 0.9 * size, size / 100];
+  const text = `block ${size} ${size}\ndepth 18\npocket\n${low} ${low} 3\n${high} ${low} 3\n${high} ${high} 0\n${low} ${high} 3`;
+  colorAt = pictureAfter(load(text), [size, size]);
+  const ring = (mm) => circle([high, high], mm * scale, [2, 2.5, 3.5, 4, 4.5, 5.5]);
+  const bands = [[3.7, "white"], [4.2, "red"], [5.2, "amber"], [5.7, "dark"]];
+  for (const [mm, color] of bands) expectColor(`On ${size} mm, the band at ${mm}`, ring(mm), color);
+  expectColor(`On ${size} mm, the missed metal`, [[high - 0.2, high - 0.2]], "red");
 }

@@ -7,6 +7,7 @@ import ./views/crib { Crib, Settings }
 import ./views/drawing { Drawing }
 import ./views/handles { pointer_at }
 import ./views/inspector { Inspector }
+import ./views/key { Key }
 import ./views/part_text { PartText }
 import ./views/report { Sequence, Suggestions, Verdict }
 
@@ -28,7 +29,7 @@ view Page() {
     </header>
     <main>
       <section class="bench" aria-label="Drawing">
-        <Zoomable label="The block"><Drawing/></Zoomable><Inspector/><div><Settings/></div>
+        <Zoomable label="The block"><Drawing/></Zoomable><Key/><Inspector/><div><Settings/></div>
       </section>
       <section class="report" aria-label="Plan"><Verdict/><Sequence/><Suggestions/><Crib/></section>
     </main>

@@ -31,6 +31,10 @@ pub view Missed() {
 pub view Rings() {
   live scale = frame.picture.scale
 
+  // An amber ring would be lost against amber shading.
+  for i, spot in results.forcing_spots key i {
+    <circle class="rim" cx={spot.at.x} cy={-spot.at.y} r={5.2 * @scale}/>
+  }
   for i, spot in results.forcing_spots key i {
     <circle class="ring forced" cx={spot.at.x} cy={-spot.at.y} r={5.2 * @scale}/>
   }

@@ -49,6 +49,23 @@ test "a gap that's too narrow for every cutter is marked, and ringed in its midd
   expect tab.has_text(css(".finding.out-of-reach"), "See the gap near A1.")
 }
 
+test "an amber ring has a dark rim under it" {
+  tab = open_example(:crowded_island)
+  expect rings(tab, "forced") == [Vec(57, 16)] and tab.count(css(".rim + .ring.forced")) == 1
+  for name in ["cx", "cy", "r"] {
+    expect tab.attribute(css(".rim"), name) == tab.attribute(css(".ring.forced"), name)
+  }
+}
+
+test "the key explains red metal, both rings and the thin lines" {
+  expect open_tab("/").texts(css(".key li")) == [
+    "Red metal: no cutter reaches it",
+    "Red ring: where metal is left",
+    "Amber ring: forces a slower cutter",
+    "Thin lines: where a cutter's center goes",
+  ]
+}
+
 test "every corner that's missed has its own ring" {
   expect rings(open_example(:sharp_corners), "out-of-reach")
     == [Vec(12, 12), Vec(120, 12), Vec(150, 88), Vec(12, 88), Vec(56, 46)]
@@ -100,7 +117,7 @@ test "at any width, no control or text lies over the drawing, and the page fits"
   for width in [320, 390, 768, 1000, 1920] {
     tab.resize(width, 900)
     frame = tab.bounding_box(css("#drawing"))
-    for other in tab.bounding_boxes(css("button, input, select, label, p, h1, h2")) {
+    for other in tab.bounding_boxes(css("button, input, select, label, p, h1, h2, .key")) {
       expect not other.overlaps(frame)
     }
 
