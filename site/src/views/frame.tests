@@ -37,6 +37,24 @@ test "the block keeps its shape, and fills the picture one way with its marks in
   }
 }
 
+test "an island that's tiny on the screen is picked at its middle, and each corner by its diamond" {
+  tab = open_on(Vec(500, 500))
+  tab.click("Add an island")
+  drawn = saved_job_in(tab).pocket
+  (low, high) = drawn.outlines[1].bounds()
+  targets = [
+    ("island A1", (low + high) / 2.0),
+    ("corner A1", low - 10.0),
+    ("corner C1", high + 10.0),
+  ]
+  for (handle, at) in targets {
+    tab.point_at(css("#drawing"), at.x, -at.y)
+    tab.pointer_down()
+    tab.pointer_up()
+    expect tab.attribute(css(".picked"), "aria-label") == handle
+  }
+}
+
 test "on any block, a corner keeps up with the pointer" {
   block = any_block()
   tab = open_on(block)

@@ -43,9 +43,23 @@ fn leave_field() {
 
 fn dot(at: Vec) -> Curve { line(at, at) }
 
-// A corner's knob stands back in the wall, so that it never hides the metal in the corner.
+// On a large block, handles of the usual width would bury a small island. So they're narrower.
+fn handle_scale(drawn: Pocket, number: Int) -> F64 {
+  scale = Frame.around(drawn.block).scale
+  if number == 0 { return scale }
+  (low, high) = drawn.outlines[number].bounds()
+  min(scale, max(max(high.x - low.x, high.y - low.y) / 10.0, 1.0))
+}
+
+// A corner's knob stands back in the wall, so that it never hides the metal in the corner. A small
+// island has no room for that, so its outside corners' knobs stand on the floor.
+pub fn toward_knob(drawn: Pocket, place: Place) -> Vec {
+  is_small = handle_scale(drawn, place.outline) < Frame.around(drawn.block).scale
+  if is_small and not drawn.is_inside_corner(place) { -drawn.into_wall(place) } else { drawn.into_wall(place) }
+}
+
 pub fn knob_of(drawn: Pocket, place: Place) -> Vec {
-  drawn.apex(place) + drawn.into_wall(place) * (3.2 * Frame.around(drawn.block).scale)
+  drawn.apex(place) + toward_knob(drawn, place) * (3.2 * Frame.around(drawn.block).scale)
 }
 
 pub view Handles() {
@@ -53,31 +67,33 @@ pub view Handles() {
 
   for place in @drawn.places() key place.name() {
     shape = @drawn.outlines.get(place.outline) else continue
+    scale = handle_scale(@drawn, place.outline)
     if place.outline > 0 and place.index == 0 {
-      <Grab handle={:island} place={place} path={curves_path(shape.curves())}/>
+      <Grab handle={:island} place={place} path={curves_path(shape.curves())} scale={scale}/>
     }
 
     // A line or an arc that has no length keeps a dot, or a drag would lose its pointer.
     side = shape.straight(place.index) else dot(shape.side_start(place.index))
     arc = shape.arc(place.index) else dot(shape.point(place.index))
-    <Grab handle={:side} place={place} path={curves_path([side])}/>
-    <Grab handle={:arc} place={place} path={curves_path([arc])}/>
+    <Grab handle={:side} place={place} path={curves_path([side])} scale={scale}/>
+    <Grab handle={:arc} place={place} path={curves_path([arc])} scale={scale}/>
   }
 
   for place in @drawn.places() key place.name() {
     if place.outline >= @drawn.outlines.size { continue }
     path = diamond_path(knob_of(@drawn, place), 1.3 * frame.picture.scale)
-    <Grab handle={:corner} place={place} path={path}/>
+    <Grab handle={:corner} place={place} path={path} scale={frame.picture.scale}/>
   }
 }
 
-view Grab(handle: Handle, place: Place, path: Str) {
+view Grab(handle: Handle, place: Place, path: Str, scale: F64) {
   live grip = Grip { handle, place }
 
   <path
     class="grab grab-{handle.name}"
     class.picked={editor.selected == @grip}
     d={path}
+    style.--scale={scale}
     role="button"
     tabindex="0"
     aria-label="{handle.name} {place.name()}"

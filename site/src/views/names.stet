@@ -6,7 +6,7 @@ import ../part/pocket { Place, Pocket, usual_block }
 import ../state/editor
 import ../state/results
 import ./frame { Frame }
-import ./handles { knob_of }
+import ./handles { knob_of, toward_knob }
 
 var window_width = Window.size().0
 
@@ -46,7 +46,7 @@ fn step_clear(way: Vec, half: Vec, gap: F64) -> Vec {
 // moved into the picture.
 fn points_for(drawn: Pocket, place: Place, half: Vec) -> List<Vec> {
   picture = Frame.around(drawn.block)
-  behind = drawn.into_wall(place)
+  behind = toward_knob(drawn, place)
   up = Vec(0, if behind.y < 0.0 { -1.0 } else { 1.0 })
   across = Vec(if behind.x < 0.0 { -1.0 } else { 1.0 }, 0)
   var points: List<Vec> = [knob_of(drawn, place) + step_clear(behind, half, 2.2 * picture.scale)]
