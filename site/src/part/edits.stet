@@ -95,37 +95,41 @@ pub fn with_position(drawn: Pocket, grip: Grip, to: Vec) -> Pocket {
   }
 
   claim if succeeds {
+    every number, shape in drawn.outlines { keeps_radii(shape, result.outlines[number]) }
+  }
+
+  claim if succeeds {
     every number, shape in drawn.outlines {
-      result.outlines[number].corners.size == shape.corners.size
-        and every i, corner in shape.corners {
-          result.outlines[number].radius(i) == shape.radius(i)
-            and identical(
-              result.outlines[number].corners[i].at,
-              if number != grip.place.outline {
-                corner.at
-              } else if grip.handle == :island {
-                corner.at + (to - position_of(drawn, grip))
-              } else if i == grip.place.index {
-                to
-              } else {
-                corner.at
-              },
-            )
+      every index, corner in shape.corners {
+        at = result.outlines[number].corners[index].at
+        if number == grip.place.outline and grip.handle == :island {
+          identical(at, corner.at + (to - position_of(drawn, grip)))
+        } else {
+          identical(
+            at,
+            if number == grip.place.outline and index == grip.place.index { to } else { corner.at },
+          )
         }
+      }
     }
   }
 
   var changed = drawn.settled()
-  edit corners = changed.outlines[grip.place.outline].corners
+  edit shape = changed.outlines[grip.place.outline]
   if grip.handle == :island {
     step = to - position_of(drawn, grip)
-    for edit corner in corners { corner.at += step }
+    shape.corners = shape.corners.map(corner => Corner { ..corner, at: corner.at + step })
   } else {
-    corners[grip.place.index].at = to
+    shape.corners[grip.place.index].at = to
   }
 
   if find_misfit(changed) is some(misfit) { fail misfit }
   changed
+}
+
+spec fn keeps_radii(before: Outline, after: Outline) -> Bool {
+  after.corners.size == before.corners.size
+    and every i in 0..before.corners.size { after.radius(i) == before.radius(i) }
 }
 
 pub fn with_block(drawn: Pocket, block: Vec) -> Pocket {

@@ -3,7 +3,7 @@ import ../geometry/crossings { crossings, grazes, speck }
 import ../geometry/curve { Curve }
 import ../geometry/region { Region }
 import ../geometry/vec { Vec }
-import ./outline { Corner, Outline }
+import ./outline { Corner, Outline, is_as_asked }
 import ./pocket { Place, Pocket }
 
 // There's a letter for each corner.
@@ -78,18 +78,11 @@ pub fn find_misfit(drawn: Pocket) -> Misfit? {
 
   if find_flaw(drawn) is some(flaw) { return :flawed(flaw) }
   for outline, shape in drawn.outlines {
-    for index in 0..shape.corners.size {
-      place = Place { outline, index }
-      if shape.is_crowded(index) { return :crowded(place, drawn.after(place)) }
-    }
+    place = Place { outline, index: shape.crowded_side() else continue }
+    return :crowded(place, drawn.after(place))
   }
 
   none
-}
-
-// Each corner is drawn with just the radius that it asks for.
-pub spec fn is_as_asked(shape: Outline) -> Bool {
-  every i, corner in shape.corners { shape.radius(i) == corner.radius }
 }
 
 // It has from 3 to 26 corners, and each is on the block and has a radius of up to 100 mm.

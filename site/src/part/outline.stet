@@ -61,10 +61,56 @@ fn Outline.squeeze(self, i: Int) -> F64 {
   if wanted > length + overlap { length / wanted } else { 1.0 }
 }
 
-pub fn Outline.is_crowded(self, i: Int) -> Bool { @squeeze(i) != 1.0 }
+// The first side that's too short for the arcs at its ends.
+pub fn Outline.crowded_side(self) -> Int? {
+  claim if result is none and every corner in @corners { corner.radius >= 0.0 } {
+    is_as_asked(self)
+  }
+
+  for i in 0..@corners.size {
+    invariant every earlier in 0..i { @squeeze(earlier) == 1.0 }
+
+    if @squeeze(i) != 1.0 { return i }
+  }
+
+  prove every i, corner in @corners {
+    if corner.radius >= 0.0 { @radius(i) == corner.radius }
+  } by {
+    // The side before the first corner is the last one.
+    if i == 0 {
+      prove (-1).floor_mod(@corners.size) == @corners.size - 1
+      prove (-2).floor_mod(@corners.size) == (@corners.size - 2).floor_mod(@corners.size)
+      prove 1.floor_mod(@corners.size) == (@corners.size + 1).floor_mod(@corners.size)
+      prove @corners.size.floor_mod(@corners.size) == 0
+      prove identical(@squeeze(-1), @squeeze(@corners.size - 1))
+    }
+
+    prove @squeeze(i - 1) == 1.0 and @squeeze(i) == 1.0
+    prove identical(@asked_radius(i), corner.radius)
+    prove identical(min(@squeeze(i - 1), @squeeze(i)), 1.0)
+  }
+
+  none
+}
+
+// Each corner is drawn with just the radius that it asks for.
+pub spec fn is_as_asked(shape: Outline) -> Bool {
+  every i, corner in shape.corners { shape.radius(i) == corner.radius }
+}
 
 // The radius that a corner really has.
 pub fn Outline.radius(self, i: Int) -> F64 { @asked_radius(i) * min(@squeeze(i - 1), @squeeze(i)) }
+
+pub fn Outline.settled(self) -> Outline {
+  claim result.corners.size == @corners.size
+  claim every i, corner in result.corners {
+    identical(corner, Corner { at: @corners[i].at, radius: @radius(i) })
+  }
+
+  Outline {
+    corners: List.filled_by(@corners.size, i => Corner { ..@corners[i], radius: @radius(i) }),
+  }
+}
 
 fn Outline.setback(self, i: Int) -> F64 { @radius(i) * @setback_rate(i) }
 

@@ -86,7 +86,5 @@ pub fn Pocket.floor(self) -> Region {
 // The same shape, with each corner asking for just the radius that it has. A squeezed corner would
 // otherwise grow or shrink when its neighbor's radius changed.
 pub fn Pocket.settled(self) -> Pocket {
-  var same = self
-  for place in @places() { same.set_radius(place, @radius(place)) }
-  same
+  Pocket { ..self, outlines: @outlines.map(shape => shape.settled()) }
 }

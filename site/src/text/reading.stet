@@ -1,8 +1,8 @@
 // Reads a part from its text, whose rules are in README.md.
 import ../geometry/units { to_microns }
 import ../geometry/vec { Vec }
-import ../part/flaws { find_misfit, flaw_of_block, flaw_of_corner, is_as_asked }
-import ../part/outline { Corner, Outline }
+import ../part/flaws { find_misfit, flaw_of_block, flaw_of_corner }
+import ../part/outline { Corner, Outline, is_as_asked }
 import ../part/pocket { Pocket }
 import ../planning/job { Job }
 import ../shop/cutter { Depth }

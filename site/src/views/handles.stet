@@ -55,7 +55,11 @@ fn handle_scale(drawn: Pocket, number: Int) -> F64 {
 // island has no room for that, so its outside corners' knobs stand on the floor.
 pub fn toward_knob(drawn: Pocket, place: Place) -> Vec {
   is_small = handle_scale(drawn, place.outline) < Frame.around(drawn.block).scale
-  if is_small and not drawn.is_inside_corner(place) { -drawn.into_wall(place) } else { drawn.into_wall(place) }
+  if is_small and not drawn.is_inside_corner(place) {
+    -drawn.into_wall(place)
+  } else {
+    drawn.into_wall(place)
+  }
 }
 
 pub fn knob_of(drawn: Pocket, place: Place) -> Vec {
