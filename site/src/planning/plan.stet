@@ -55,8 +55,6 @@ pub fn Plan.new(order: Job) -> Plan {
 
   prove every number in 0..order.pocket.outlines.size {
     every wall in ring_of(order.pocket.walls(number)) { walls.walls.has(wall) }
-  } by {
-    prove identical(found.floor.loops[number], order.pocket.walls(number))
   }
 
   Plan { job: order, estimate: found, fence: walls, toolpaths }
