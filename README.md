@@ -6,8 +6,8 @@ pages are experimental. Run it with `stet run --watch`.
 Drag a line, an arc, a corner's diamond or an island, or focus one and use the arrow keys. Enter
 goes on to its controls, and Escape cancels a drag. List your cutters and set the depth. The floor
 is shaded by the cutter that clears it, thin lines show where each cutter's center goes, and red is
-metal that none can reach. An amber ring marks what forces a slower cutter. Apply a suggested radius
-to see a tool drop out.
+metal that none can reach. An amber ring marks what forces a slower cutter, and a red one where
+metal is left. A key under the drawing says so. Apply a suggested radius to see a tool drop out.
 
 Of all the sequences that leave no more metal than the smallest long enough cutter would, the plan is
 the quickest, in whole seconds. On a tie it has the fewest cutters, and then the largest, compared
@@ -35,7 +35,8 @@ rate. Its block is 160 by 100 mm, and so is that of a job that was saved before 
 The block is from 10 to 500 mm each way. X runs right and Y runs up from its lower left corner.
 Resizing moves nothing, and is refused if a corner would be off the block. The picture keeps its
 shape, and the block is drawn as large as fits in it. Names, diamonds and rings keep their size on
-the screen.
+the screen. On a large block, an island that's too small to hold its diamonds has them outside it.
+"Add an island" looks all over the block for room for a 12 mm one.
 
 A picked corner has an X and a Y, for the point where its sides meet. A picked island has them for
 the middle of the box around its corners. Typing one moves it, and every radius stays as drawn. A
@@ -57,16 +58,21 @@ flaw is refused as in a drag, and so are arcs that would no longer fit on their 
   either way round. A circle is a whole outline, and becomes four corners, counterclockwise from the
   lower left.
 - Spaces or tabs separate the words. Capitals, blank lines and anything after `#` don't matter.
-- Numbers are plain decimals with a point, in the ranges of their fields.
+- Numbers are plain decimals with a point, in the ranges of their fields. `.5` is one, and `1,5`,
+  `1e2` and `+5` aren't. A circle's diameter is up to 200 mm, and the depth is kept to 0.001 mm.
 - A text loads whole or not at all, and sets only the block, depth and pocket. No radius is squeezed
   to fit.
 - A refusal names the first line that can't be read, has a number out of range or puts a corner off
   the block. If there's none, it names the `pocket` or `island` line of the first outline that's
-  flawed, alone or with those before it. If the text ends too soon, it says what's missing.
+  flawed, alone or with those before it. A flaw is reported before arcs that don't fit. If the text
+  ends too soon, it says what's missing, and names the line after the last.
 - The text that the page writes always loads, and gives the same part, to 0.001 mm, at the same
-  price. Its numbers have six decimals at most, unless that takes more.
+  price. Its numbers have six decimals at most, unless that takes more. Where rounding would make
+  two arcs outgrow their side, their radii are rounded down. The text has no cutters, metal or rate,
+  so "the same price" is with yours.
 
-Each load, resize and typed move is one step of Undo. One that's refused changes nothing.
+Each load, resize and typed move is one step of Undo, unless it leaves the job as it was. One that's
+refused changes nothing.
 
 ## Limits
 
@@ -74,6 +80,9 @@ A cutter doesn't enter a slot of exactly its own width. A gap has to be 0.012 mm
 slot takes something smaller than a Ø12.
 
 Where many corners crowd together, their names may overlap.
+
+The page doesn't respond while it plans. That takes some 20 seconds for a part with 182 corners, and
+over 10 to clear a whole 500 mm block with a Ø0.5.
 
 Times and costs come from a rough model (site/src/shop/timing.stet), and aren't a quote. Metal
 within 0.025 mm of a cutter's edge counts as cut. The browser keeps one job, which every tab shows.
@@ -90,33 +99,37 @@ For the proofs, each wall is a chain of short straight segments, in whole micron
 | The plan is the quickest | Take the shortest long enough cutter of each size. No decreasing sequence of those that leaves as little metal as the smallest would is quicker than the plan. | Each step's time, that a longer cutter of the same size is no quicker, how ties are broken, and that another cutter never raises the price. Random jobs are compared with every set of their cutters. |
 | Tools appear once each, in decreasing size | Each is smaller than all those before it. | |
 | Unreachable metal stays visibly marked | The shading marks the job's whole floor as uncut, and paints only the plan's passes over that, each at its own cutter's width. So a point is never painted over unless a long enough cutter on hand can safely pass over it. The metal that's reported as missed is what the last cutter leaves of that floor, or all of it if there's no cutter. The last cutter leaves no more area than the smallest long enough one would, give or take a millionth of a mm². | Finding what a cutter leaves, and so the missed metal's outline, area and rings. On random jobs, sampled points are either cut by a pass or reported as missed, and none is reported that a cutter could get at. |
-| A flawed pocket is never planned | Every job has passed the check for flaws, which runs whenever a job gets a pocket. That covers a drag's preview, a suggestion, each step of Undo and a job that's read back from the browser, and a job takes any pocket that passes. Such a pocket has up to six islands, each outline has 3 to 26 corners, and each corner is on the block with a radius of 0 to 100 mm. | That the check finds walls that touch or cross, stray islands, short sides and spikes, and that it passes a sound pocket |
+| A flawed pocket is never planned | Every job has passed the check for flaws, which runs whenever a job gets a pocket. That covers a drag's preview, a suggestion, each step of Undo and a job that's read back from the browser, and a job takes any pocket that passes. Such a pocket's block is from 10 to 500 mm each way, it has up to six islands, each outline has 3 to 26 corners, and each corner is on the block with a radius of 0 to 100 mm. | That the check finds walls that touch or cross, stray islands, short sides and spikes, and that it passes a sound pocket |
 | Typing a radius changes no other | A radius that's accepted is drawn as typed, and every other corner's stays as it was. This is checked on every call. | That a radius which fits is accepted, the most that's said to fit, and that the field goes through this check |
-| An example keeps your shop | A job that's given an example takes its pocket and depth, and keeps its own cutters, metal and rate. | That the menu does this to the job on the screen |
-| A reload keeps the job | The record that's saved gives back the very same job. | That each change is saved, and that the record survives being written as JSON |
+| A typed move or a resize changes nothing else | After a move that's accepted, the corner is where it was typed, or all the island's corners have moved by one step. Every other corner and the block are as they were, and every radius is as it was drawn. A resize leaves every corner and radius as it was. | Finding an island's middle, that a move which fits is accepted, that the fields do these things, and that a refusal changes nothing |
+| A load squeezes no radius, and keeps your shop | In a text that loads, each corner is drawn with just the radius that was read for it. The cutters, metal and rate are as they were. | Reading the lines and numbers, that a sound text loads, which line is named, and that a refusal changes nothing |
+| The page's text loads as the same part | The text that's written for a job loads into that job with the same depth, with its block, corners and radii within 0.001 mm, and with the same time in seconds. This is checked on every call. | That some text always passes the check, and how its numbers are spelled |
+| An example keeps your shop | A job that's given an example takes its block, pocket and depth, and keeps its own cutters, metal and rate. | That the menu does this to the job on the screen |
+| A reload keeps the job | The record that's saved gives back the very same job. | That each change is saved, that the record survives being written as JSON, and that one with no block opens on 160 by 100 |
 
 The proofs are about calls that return, so they don't rule out a panic or a plan that never ends.
 They stop at a job, its plan and its shading. Getting those onto the screen is only tested:
 
 - **The drawing.** Tests read its paths back by SVG's rules, and compare the walls, shading, marks
-  and rings with answers worked out by hand. Fifteen random sessions check the spec's rules against
-  what the page shows after each step.
-- **Editing.** Each kind of drag, the arrow keys, the radius field, adding and removing corners and
-  islands, refusals, zoom, touch and two tabs at once have page tests.
+  and rings with answers worked out by hand. Random sessions check the spec's rules against what
+  the page shows after each step, fifteen on the usual block and six on others. Marks are measured
+  on blocks of 10 and 500 mm each way.
+- **Editing.** Each kind of drag, the arrow keys, the fields, the text's box, adding and removing
+  corners and islands, refusals, zoom, touch and two tabs at once have page tests.
 - **Areas, times, blame and suggestions.** On random pockets, each patch that a cutter leaves has a
   ring's center on it. For one tight corner or one gap, suggestions are compared with trying a range
   of radii on every corner.
 - **The report and the names.** Page tests read back the wording, the savings and "unfinished", and
   measure the corners' names in windows from 320 to 1,920 pixels wide.
-- **The paint.** test/pixels.mjs reads a picture of "Too deep for the small cutters" from Chromium.
-  It checks that missed metal is red, that the red and amber rings show, and that the sweeps have
-  round corners. It runs with `stet test --scripts`.
+- **The paint.** test/pixels.mjs reads Chromium's pictures of two examples, and of the least and
+  greatest blocks. It checks that missed metal is red, that the red and amber rings show, even on
+  amber, and that the sweeps have round corners. It runs with `stet test --scripts`.
 
 Tests check that no control lies over the drawing. The rest of site/style.css, and dark mode, are
 checked only by eye.
 
 ## Stet's parts
 
-It uses the look, extra/data_table, extra/zoomable, extra/undo, menus and toasts. The tool sequence
-is a list and not a data table, since its order is fixed and its rows are bars. widgets/shortcuts
-is left out, since Escape is the only key that applies to the whole page.
+It uses the look, extra/data_table, extra/zoomable, extra/undo, extra/code_view's field, dialog, menus
+and toasts. The tool sequence is a list and not a data table, since its order is fixed and its rows
+are bars. widgets/shortcuts is left out, since Escape is the only key that applies to the whole page.
