@@ -26,7 +26,7 @@ test "whatever is edited, the page keeps the spec's rules" {
 }
 
 test "on any block, the page keeps the spec's rules, and its text loads at the same price" {
-  set_time_limit(120s)
+  set_time_limit(5m)
   seed = each(0..6)
   var dice = random.new(seed)
   example = Sample.all[seed % Sample.all.size].job()

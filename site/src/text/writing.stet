@@ -1,7 +1,6 @@
 // Writes a part as text. Rounding its numbers can make two arcs outgrow their side, or tip the time
 // into another second, so each text is loaded and priced before it's given out.
 import ../geometry/units { to_mm }
-import ../geometry/vec { Vec }
 import ../part/pocket { Pocket }
 import ../planning/estimate { Estimate }
 import ../planning/job { Job }

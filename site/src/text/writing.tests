@@ -1,3 +1,4 @@
+import ../geometry/vec { Vec }
 import ../part/edits { Grip, dragged }
 import ../part/outline { Outline }
 import ../part/pocket { Place }
