@@ -7,28 +7,51 @@ Drag a line, an arc, a corner's diamond or an island, or focus one and use the a
 goes on to its controls, and Escape cancels a drag. List your cutters and set the depth. The floor
 is shaded by the cutter that clears it, thin lines show where each cutter's center goes, and red is
 metal that none can reach. An amber ring marks what forces a slower cutter, and a red one where
-metal is left. A key under the drawing says so. Apply a suggested radius to see a tool drop out.
+red metal is left. Metal that you let the plan skip is bare. A key under the drawing says so. Apply
+a suggested radius to see a tool drop out.
 
-Of all the sequences that leave no more metal than the smallest long enough cutter would, the plan is
-the quickest, in whole seconds. On a tie it has the fewest cutters, and then the largest, compared
-from the first. So another cutter on hand never raises the price, unless it reaches metal that the
-others can't. The corners and gaps that are blamed are those that keep out the next size up that
-would end the job sooner, and a slower size in between is passed over.
+Of all the sequences that leave no more metal than you allow, or than the smallest long enough cutter
+would, the plan is the quickest, in whole seconds. On a tie it has the fewest cutters, and then the
+largest, compared from the first. So another cutter on hand never raises the price, unless it reaches
+metal that the others can't. The corners and gaps that are blamed are those that keep out the next
+size up that would end the job sooner, and a slower size in between is passed over.
 
 A suggestion rounds the corners that are too tight, shrinks a neighbor's arc if that's in the way,
 and opens a gap if one corner's radius can. It doesn't try every mix of radii. A corner whose sides
 are too short for the cutter's radius, as in a small chamfer, is called a gap.
 
-A price is marked "unfinished" whenever metal is left, and so is a suggestion that would still leave
-some. A suggestion saves or adds the difference between the two prices as they're shown. It names
-together the corners that get one radius, as in "Round A and C to R5; B to R20". Corner names are at
-least 10 pixels high, and stay in the picture.
+A price is marked "unfinished" whenever more metal is left than you allow, and so is a suggestion that
+would leave more. A suggestion saves or adds the difference between the two prices as they're shown.
+It names together the corners that get one radius, as in "Round A and C to R5; B to R20". Corner
+names are at least 10 pixels high, and stay in the picture.
 
 Typing one corner's radius never changes another's. One that doesn't fit between its neighbors' arcs,
 as they're drawn, is refused, and the page gives the most that fits, rounded down to 0.01 mm.
 
-An example sets only the block, the pocket and the depth, and is priced with your cutters, metal and
-rate. Its block is 160 by 100 mm, and so is that of a job that was saved before blocks had sizes.
+An example sets only the block, the pocket and the depth, and is priced with your cutters, metal, rate
+and allowance. Its block is 160 by 100 mm, and so is that of a job that was saved before blocks had
+sizes.
+
+## Letting metal stay
+
+"Leave up to, mm²" is an allowance for all the metal that's left in the pocket, added together, before
+any rounding. It's a whole number from 0 to 1,000, and anything else is refused as a bad rate is. It's
+0 at first, and in a job that was saved before there were allowances. A change to it is one step of
+Undo, and survives a reload. An example or a load keeps it.
+
+- Within the allowance the job is finished, and the report says how much stays. If no sequence is
+  within it, the plan, report and drawing are those for an allowance of 0.
+- Every cutter in a plan fits the pocket. A floor that's smaller than the allowance still gets a
+  cutter, and if none fits, it's all red.
+- Metal that the plan skips, and that a cutter on hand could reach, is bare like the block, with no red
+  ring. **Metal that no cutter can reach stays red and ringed, even within the allowance,** since
+  SPEC.md says that it stays visibly marked. It counts toward the allowance, and the report gives no
+  warning of it.
+- Suggestions try the same radii whatever the allowance, and are priced with it. A finished job only
+  gets those that drop a cutter and save time, and they may leave more metal, up to the allowance.
+- Raising the allowance never raises the price. Two areas within a millionth of a mm² count as the
+  same when a plan is chosen, so if the allowance falls between two such, the quicker plan is kept,
+  and is marked "unfinished" if it's over.
 
 ## Exact numbers
 
@@ -68,8 +91,8 @@ flaw is refused as in a drag, and so are arcs that would no longer fit on their 
   ends too soon, it says what's missing, and names the line after the last.
 - The text that the page writes always loads, and gives the same part, to 0.001 mm, at the same
   price. Its numbers have six decimals at most, unless that takes more. Where rounding would make
-  two arcs outgrow their side, their radii are rounded down. The text has no cutters, metal or rate,
-  so "the same price" is with yours.
+  two arcs outgrow their side, their radii are rounded down. The text has no cutters, metal, rate or
+  allowance, so "the same price" is with yours.
 
 Each load, resize and typed move is one step of Undo, unless it leaves the job as it was. One that's
 refused changes nothing.
