@@ -13,10 +13,11 @@ pub table Sample | title: Str {
   plain          | "A plain pocket"
 }
 
-// The example with the usual cutters, metal and rate, as on a first visit.
+// The example with the usual cutters, metal and rate, and no allowance, as on a first visit.
 pub fn Sample.job(self) -> Job {
   depth = if self == :too_deep { 30_000 } else { 18_000 }
-  Job(Pocket { outlines: @outlines() }, depth, :steel, usual_cutters(), rate: 120) catch _ {
+  drawn = Pocket { outlines: @outlines() }
+  Job(drawn, depth, :steel, usual_cutters(), rate: 120, allowance: 0) catch _ {
     panic("an example has a flaw")
   }
 }
@@ -27,6 +28,7 @@ pub fn Sample.applied_to(self, order: Job) -> Job {
   claim result.cutters == order.cutters
     and result.metal == order.metal
     and result.rate == order.rate
+    and result.allowance == order.allowance
 
   example = @job()
   var changed = order.with_pocket(example.pocket) catch _ { panic("a job's pocket has no flaw") }

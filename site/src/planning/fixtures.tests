@@ -9,7 +9,7 @@ import ../part/pocket { Pocket }
 import ../samples { Sample }
 import ../shop/cutter { Cutter, Depth }
 import ./blame { Rounding, rounded }
-import ./job { Job }
+import ./job { Allowance, Job }
 
 pub fn mill(diameter: Int, reach: Int = 30) -> Cutter {
   Cutter { diameter: diameter * 1000, reach: reach * 1000 }
@@ -59,7 +59,13 @@ pub fn random_pocket(seed: u32) -> Pocket {
 const three_mills: List<Cutter> = [mill(3, reach: 20), mill(12, reach: 36), mill(6, reach: 24)]
 
 pub fn job_for(drawn: Pocket, depth: Depth = 18_000, cutters: [Cutter] = three_mills) -> Job {
-  Job(drawn, depth, :steel, cutters, rate: 120)
+  Job(drawn, depth, :steel, cutters, rate: 120, allowance: 0)
+}
+
+pub fn allowing(order: Job, allowance: Allowance) -> Job {
+  var changed = copy order
+  changed.allowance = allowance
+  changed
 }
 
 // An example, after some of the edits that the page offers.

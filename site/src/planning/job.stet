@@ -9,6 +9,9 @@ pub const most_cutters = 12
 // In dollars an hour.
 pub type Rate = Int where 1 <= it <= 10_000, "Enter a whole number from 1 to 10,000."
 
+// How many square millimeters of the floor may stay uncut, all added together.
+pub type Allowance = Int where 0 <= it <= 1000, "Enter a whole number from 0 to 1,000."
+
 pub type Usd = Decimal(2)
 
 pub type Job {
@@ -17,6 +20,7 @@ pub type Job {
   pub metal: Metal,
   pub cutters: List<Cutter>,
   pub rate: Rate,
+  pub allowance: Allowance,
 }
   // So no flawed pocket is ever planned, previewed, priced or kept for Undo.
   claim find_flaw(@pocket) is none
@@ -28,14 +32,15 @@ pub fn Job.new(
   metal: Metal,
   take cutters: List<Cutter>,
   rate: Rate,
+  allowance: Allowance,
 ) -> Job {
   claim succeeds == (find_flaw(pocket) is none)
   claim if succeeds {
-    identical(result, Job { pocket, depth, metal, cutters, rate })
+    identical(result, Job { pocket, depth, metal, cutters, rate, allowance })
   }
 
   if find_flaw(pocket) is some(flaw) { fail flaw }
-  Job { pocket, depth, metal, cutters, rate }
+  Job { pocket, depth, metal, cutters, rate, allowance }
 }
 
 // A price is in whole cents, so the difference between two is just what a reader would work out.
@@ -47,5 +52,5 @@ pub fn Job.with_pocket(self, take drawn: Pocket) -> Job {
   claim succeeds == (find_flaw(drawn) is none)
   claim if succeeds { identical(result, Job { ..self, pocket: drawn }) }
 
-  Job(drawn, @depth, @metal, @cutters, @rate)
+  Job(drawn, @depth, @metal, @cutters, @rate, @allowance)
 }

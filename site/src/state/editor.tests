@@ -125,6 +125,7 @@ test "an example changes the block, the pocket and the depth, and nothing else" 
   sample = Sample.all[seed % Sample.all.size]
   var mine = if seed % 2 == 0 { random_job(u32(seed)) } else { job_on_random_block(u32(seed)) }
   (mine.depth, mine.metal, mine.rate) = (7000, Metal.all[seed % Metal.all.size], 1 + 37 * seed)
+  mine.allowance = 111 * seed
   tab = open_with(mine)
   choose_example(tab, sample)
   var expected = mine.with_pocket(sample.job().pocket)
@@ -196,7 +197,12 @@ test "a saved job that's flawed or unreadable gives way to the first example" {
   text = tab.stored(:local, "job") else panic("the job was saved")
 
   // The first of these puts an island through a wall.
-  (sound, damaged) = each((`"x":126`, `"x":159`), (`"diameter":3000`, `"diameter":0`), ("]", ""))
+  (sound, damaged) = each(
+    (`"x":126`, `"x":159`),
+    (`"diameter":3000`, `"diameter":0`),
+    (`"allowance":0`, `"allowance":1001`),
+    ("]", ""),
+  )
   expect text.contains(sound)
   tab.store(:local, "job", text.replace(sound, damaged))
   tab.reload()
@@ -214,6 +220,16 @@ test "a job that was saved before a block had a size opens as it was, on 160 by 
   tab.reload()
   expect tab.texts(css(".price")) == ["$7.70 for 7.7 min"] and tab.count(css(".crib .badge")) == 1
   expect saved_job_in(tab).pocket == Sample.plain.job().pocket and block_in(tab) == "160 by 100"
+}
+
+test "a job that was saved before there were allowances opens with 0, at its old price" {
+  tab = open_tab("/")
+  enter(tab, "$ an hour", "60")
+  text = tab.stored(:local, "job") else panic("the job was saved")
+  expect text.contains(`,"allowance":0`)
+  tab.store(:local, "job", text.replace(`,"allowance":0`, ""))
+  tab.reload()
+  expect saved_job_in(tab).allowance == 0 and price_in(tab) == "$27.02"
 }
 
 test "the page goes on working when nothing can be saved" {

@@ -1,11 +1,19 @@
 // A job as the browser keeps it. Anything may have written there, so its pocket isn't trusted.
 import json { Json }
 import ../part/pocket { Pocket }
-import ../planning/job { Job, Rate }
+import ../planning/job { Allowance, Job, Rate }
 import ../shop/cutter { Cutter, Depth }
 import ../shop/timing { Metal }
 
-pub type SavedJob { pocket: Pocket, depth: Depth, metal: Metal, cutters: List<Cutter>, rate: Rate }
+pub type SavedJob {
+  pocket: Pocket,
+  depth: Depth,
+  metal: Metal,
+  cutters: List<Cutter>,
+  rate: Rate,
+  allowance: Allowance = 0,
+}
+
 pub SavedJob is Json
 
 pub fn SavedJob.new(order: Job) -> SavedJob {
@@ -18,10 +26,11 @@ pub fn SavedJob.new(order: Job) -> SavedJob {
     metal: order.metal,
     cutters: order.cutters,
     rate: order.rate,
+    allowance: order.allowance,
   }
 }
 
 // This is none if the pocket has a flaw.
 pub fn SavedJob.job(self) -> Job? {
-  Job(@pocket, @depth, @metal, @cutters, @rate) catch _ { return none }
+  Job(@pocket, @depth, @metal, @cutters, @rate, @allowance) catch _ { return none }
 }

@@ -14,7 +14,10 @@ pub fn Refusal.message(self) -> Text { "Line {@line}: {@problem}" }
 // Someone's own job, with the text's block, depth and pocket. This fails with a Refusal.
 pub fn loaded(order: Job, text: Str) -> Job {
   claim if succeeds {
-    result.cutters == order.cutters and result.metal == order.metal and result.rate == order.rate
+    result.cutters == order.cutters
+      and result.metal == order.metal
+      and result.rate == order.rate
+      and result.allowance == order.allowance
   }
 
   claim if succeeds {
