@@ -3,7 +3,7 @@ import ../geometry/region { Region }
 import ../shop/cutter { Cutter, is_decreasing, usable }
 import ../shop/timing { Work, layer_count, seconds_for }
 import ./access { Access }
-import ./job { Job }
+import ./job { Allowance, Job }
 import ./route { Choice, Route, best_routes, is_route_to, time_of }
 
 // `area` is how much of the floor this cutter is the first to clear.
@@ -11,7 +11,13 @@ pub data Step { access: Access, area: F64, layers: Int, seconds: Int }
 
 // `survey` has every size of cutter that's long enough, largest first, whether it's used or not.
 // `routes` has the best way to end with each of those, whatever it leaves.
-pub data Estimate { floor: Region, survey: List<Access>, routes: List<Route>, steps: List<Step> }
+pub data Estimate {
+  floor: Region,
+  allowance: Allowance,
+  survey: List<Access>,
+  routes: List<Route>,
+  steps: List<Step>,
+}
 
 // Every cutter is on hand and reaches the floor, and each is smaller than all those before it.
 pub spec fn is_sequence_for(steps: [Step], order: Job) -> Bool {
@@ -26,7 +32,7 @@ pub spec fn is_sequence_for(steps: [Step], order: Job) -> Bool {
 
 pub fn Estimate.new(order: Job) -> Estimate {
   claim is_sequence_for(result.steps, order)
-  claim identical(result.floor, order.pocket.floor())
+  claim identical(result.floor, order.pocket.floor()) and result.allowance == order.allowance
   claim every step in result.steps {
     identical(step.access, Access(result.floor, step.access.cutter))
   }
@@ -36,16 +42,21 @@ pub fn Estimate.new(order: Job) -> Estimate {
     not Access(result.floor, smallest).fits()
   }
 
-  // No more metal is missed than the smallest cutter that's long enough would miss.
+  // No more metal stays than is allowed, or than the smallest cutter that's long enough would miss.
   claim if result.steps.last() is some(last) {
-    usable(order.cutters, order.depth).last() is some(smallest)
-      and last.access.leftover.area() < Access(result.floor, smallest).leftover.area() + same_area
+    left = last.access.leftover.area()
+    last.access.fits()
+      and usable(order.cutters, order.depth).last() is some(smallest)
+      and (left < Access(result.floor, smallest).leftover.area() + same_area
+        or (order.allowance > 0 and left <= F64(order.allowance)))
   }
 
   // No other sequence that leaves so little is quicker, and every size of cutter was considered.
   claim every goal, last in result.survey {
     least = result.survey[result.survey.size - 1].leftover.area()
-    if not result.steps.is_empty() and last.fits() and last.leftover.area() < least + same_area {
+    left = last.leftover.area()
+    is_enough = left < least + same_area or (order.allowance > 0 and left <= F64(order.allowance))
+    if not result.steps.is_empty() and last.fits() and is_enough {
       every other: [Int] {
         not is_route_to(other, goal)
           or result.steps.sum(step => step.seconds)
@@ -63,13 +74,13 @@ pub fn Estimate.new(order: Job) -> Estimate {
   survey = survey_of(floor, usable(order.cutters, order.depth))
   choices = choices_among(order, floor, survey)
   routes = best_routes(choices)
-  chosen = best_to_finish(survey, routes)
+  chosen = best_to_finish(survey, routes, order.allowance)
   steps = sequence(order, floor, survey, chosen)
   prove every n in 0..=steps.size {
     steps[..n].sum(step => step.seconds) == time_of(chosen[..n], choices)
   }
 
-  Estimate { floor, survey, routes, steps }
+  Estimate { floor, allowance: order.allowance, survey, routes, steps }
 }
 
 pub fn Estimate.seconds(self) -> Int { @steps.sum(step => step.seconds) }
@@ -86,6 +97,18 @@ pub fn Estimate.missed(self) -> Region {
   @steps.last()?.access.leftover else @floor
 }
 
+// What makes the job unfinished. That's all of the missed metal, unless the allowance covers it. A
+// pocket that no cutter has been in is never finished, however small it is.
+pub fn Estimate.unfinished(self) -> Region {
+  left = @missed()
+  if not @steps.is_empty() and is_allowed(left, @allowance) { Region {} } else { left }
+}
+
+// An allowance of 0 plays no part, even where rounding has given a sliver no area.
+fn is_allowed(left: Region, allowance: Allowance) -> Bool {
+  allowance > 0 and left.area() <= F64(allowance)
+}
+
 fn survey_of(floor: Region, cutters: [Cutter]) -> List<Access> {
   claim result.size == cutters.size and every i, found in result { found.cutter == cutters[i] }
   claim every i, found in result { identical(found, Access(floor, cutters[i])) }
@@ -98,26 +121,34 @@ fn survey_of(floor: Region, cutters: [Cutter]) -> List<Access> {
 // Two areas that differ by less than this many square millimeters are the same.
 pub const same_area = 1e-6
 
-// It fits the pocket, and leaves no more metal than the smallest cutter does.
-fn can_finish(found: Access, smallest: Access) -> Bool {
-  found.fits() and found.leftover.area() < smallest.leftover.area() + same_area
+fn leaves_least(found: Access, smallest: Access) -> Bool {
+  found.leftover.area() < smallest.leftover.area() + same_area
+}
+
+// It fits the pocket, and leaves no more metal than the smallest cutter does or than is allowed. So
+// a larger allowance only ever adds to the cutters that can finish.
+fn can_finish(found: Access, smallest: Access, allowance: Allowance) -> Bool {
+  found.fits() and (leaves_least(found, smallest) or is_allowed(found.leftover, allowance))
 }
 
 // The best of the routes to a cutter that can finish.
-fn best_to_finish(survey: [Access], routes: [Route]) -> List<Int> {
+fn best_to_finish(survey: [Access], routes: [Route], allowance: Allowance) -> List<Int> {
   require routes.size == survey.size
 
   smallest = survey.last() else return []
   if not smallest.fits() { return [] }
   var best: Int? = none
   for goal, found in survey {
-    invariant if best is some(at) { 0 <= at < goal and can_finish(survey[at], smallest) }
+    invariant if best is some(at) {
+      0 <= at < goal and can_finish(survey[at], smallest, allowance)
+    }
+
     invariant every other in 0..goal {
-      not can_finish(survey[other], smallest)
+      not can_finish(survey[other], smallest, allowance)
         or best is some(at) and routes[at].seconds <= routes[other].seconds
     }
 
-    if not can_finish(found, smallest) { continue }
+    if not can_finish(found, smallest, allowance) { continue }
     if best is some(rival) and routes[rival].beats(routes[goal]) { continue }
     best = goal
   }

@@ -1,6 +1,9 @@
 import ../geometry/vec { Vec }
+import ../part/outline { Outline }
+import ../part/pocket { Pocket }
 import ./fixtures {
-  job_for, job_with_slow_cutters, mill, points_near_walls, random_job, tray, tray_with_gap,
+  allowing, job_for, job_with_slow_cutters, mill, points_near_walls, random_job, tray,
+  tray_with_gap, with_random_allowance,
 }
 
 fn tools(order: Job) -> Text { Estimate(order).cutters().map(tool => tool.name()).join(" ") }
@@ -40,6 +43,41 @@ test "with no cutter that reaches and fits, the whole floor is missed" {
   expect tools(job_for(drawn, cutters: [mill(50), mill(6)])) == "Ø6"
 }
 
+// In each R2 corner, the Ø6 leaves 0.99 mm² and the Ø12 leaves 6.7.
+test "the allowance is for all the corners together, and is rounded nowhere" {
+  order = job_for(tray(2, 2, 2, 2))
+  expect [0, 3, 4, 26, 27, 1000].map(allowance => tools(allowing(order, allowance)))
+    == ["Ø12 Ø6 Ø3", "Ø12 Ø6 Ø3", "Ø12 Ø6", "Ø12 Ø6", "Ø12", "Ø12"]
+  found = Estimate(allowing(order, 4))
+  expect found.missed().patch_count() == 4 and found.unfinished().is_empty()
+}
+
+test "when no sequence is within the allowance, the plan is as it is with none" {
+  // The Ø3 leaves 1.8 mm² in these corners.
+  order = job_for(tray(0, 0, 0, 0))
+  found = Estimate(allowing(order, 1))
+  expect found.steps == Estimate(order).steps and found.unfinished() == found.missed()
+  expect Estimate(allowing(order, 2)).unfinished().is_empty()
+}
+
+test "a floor that's smaller than the allowance still takes a cutter that fits" {
+  drawn = Pocket { outlines: [Outline.box(Vec(10, 10), Vec(18, 18), 0)] }
+  expect tools(allowing(job_for(drawn), 1000)) == "Ø6"
+  found = Estimate(allowing(job_for(drawn, cutters: [mill(12)]), 1000))
+  expect found.steps.is_empty() and found.unfinished() == found.floor
+}
+
+test "an allowance between two areas that count as the same keeps the quicker cutter" {
+  survey = [5.0 + 2e-7, 5.0 - 2e-7].map(area => Access {
+    cutter: mill(6),
+    travel: tray(6, 6, 6, 6).floor(),
+    leftover: Pocket { outlines: [Outline.box(Vec(0, 0), Vec(1, area), 0)] }.floor(),
+  })
+
+  routes = [Route { stops: [0], seconds: 100 }, Route { stops: [1], seconds: 200 }]
+  expect best_to_finish(survey, routes, each(0, 4, 5, 6)) == [0]
+}
+
 // This tries the cutter at places all round the point, and shrinks no region.
 fn can_stand_over(floor: Region, tool: Cutter, point: Vec) -> Bool {
   List
@@ -70,7 +108,7 @@ fn best_of_all_sequences(order: Job) -> (F64, List<Int>) {
     .map(tool => Access(floor, tool))
     .filter(found => found.fits())
   least = lineup.last()?.leftover.area() else return (0.0, [])
-  var finished = List<(F64, List<Int>)>()
+  var allowed = List<(F64, List<Int>)>(), finished = List<(F64, List<Int>)>()
   for set in 1..(1 << lineup.size) {
     var standing = floor, seconds = 0.0, sizes = List<Int>()
     for i, own in lineup {
@@ -83,9 +121,11 @@ fn best_of_all_sequences(order: Job) -> (F64, List<Int>) {
     }
 
     if standing.area() < least + 1e-6 { finished.push((seconds, sizes)) }
+    if standing.area() <= F64(order.allowance) { allowed.push((seconds, sizes)) }
   }
 
-  finished.min_by(((seconds, sizes)) => (seconds, sizes.size, sizes.map(size => -size)))
+  rivals = if order.allowance == 0 or allowed.is_empty() { finished } else { allowed }
+  rivals.min_by(((seconds, sizes)) => (seconds, sizes.size, sizes.map(size => -size)))
     else panic("the smallest cutter can finish alone")
 }
 
@@ -97,9 +137,37 @@ test "the plan is the quickest sequence that finishes, then the shortest and lar
     == best_of_all_sequences(order)
 }
 
+test "with an allowance, the plan is the quickest sequence that leaves no more" (seed: u32) {
+  set_time_limit(120s)
+  order = with_random_allowance(job_with_slow_cutters(seed), seed)
+  found = Estimate(order)
+  expect (F64(found.seconds()), found.cutters().map(tool => tool.diameter))
+    == best_of_all_sequences(order)
+}
+
+test "a larger allowance never costs more, and a finished job keeps within it" (seed: u32) {
+  set_time_limit(120s)
+  order = each(random_job(seed), job_with_slow_cutters(seed))
+  var before = Estimate(order)
+  for allowance in [1, 3, 10, 40, 1000] {
+    found = Estimate(allowing(order, allowance))
+    expect order.cost(found.seconds()) <= order.cost(before.seconds())
+    expect found.steps.is_empty() == before.steps.is_empty()
+    expect found.steps.all(step => step.access.fits())
+    if found.unfinished().is_empty() {
+      expect found.missed().area() <= F64(allowance)
+    } else {
+      expect found.steps == before.steps and not before.unfinished().is_empty()
+    }
+
+    before = found
+  }
+}
+
 test "another cutter never raises the price, unless it reaches more metal" (seed: u32) {
   set_time_limit(120s)
-  order = job_with_slow_cutters(seed)
+  strict = job_with_slow_cutters(seed)
+  order = each(strict, with_random_allowance(strict, seed))
   with_all = Estimate(order)
   for spare in 0..order.cutters.size {
     var fewer = copy order

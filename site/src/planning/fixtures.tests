@@ -68,6 +68,13 @@ pub fn allowing(order: Job, allowance: Allowance) -> Job {
   changed
 }
 
+// Most of these are about as much as a cutter leaves in a few corners.
+pub fn with_random_allowance(order: Job, seed: u32) -> Job {
+  var dice = random.new(Int(seed) + 4)
+  most = [5, 20, 100, 1000][dice.below(4)]
+  allowing(order, 1 + dice.below(most))
+}
+
 // An example, after some of the edits that the page offers.
 pub fn edited_pocket(seed: u32) -> Pocket {
   var dice = random.new(seed), drawn = Sample.all[dice.below(Sample.all.size)].job().pocket
