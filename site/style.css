@@ -81,7 +81,7 @@
 
 /* The settings and the cutters */
 
-.settings { display: grid; max-width: 40rem; grid-template-columns: repeat(auto-fill, minmax(6.5rem, 1fr)); gap: 0.75rem; }
+.settings { display: grid; max-width: 52rem; grid-template-columns: repeat(auto-fill, minmax(7.5rem, 1fr)); gap: 0.75rem; }
 .settings input { width: 100%; }
 .settings .input { padding-inline-end: 0.6rem; }
 .crib { margin-bottom: 0.6rem; }

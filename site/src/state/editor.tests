@@ -2,7 +2,7 @@ import test_tabs { BrowserTab, css, open_tab }
 import ../planning/fixtures { job_on_random_block, random_job }
 import ../shop/timing { Metal }
 import ../views/screen {
-  block_in, choose_example, enter, open_with, price_in, refusal_in, saved_job_in, type_radius,
+  allowance_in, block_in, choose_example, enter, open_with, price_in, refusal_in, saved_job_in, type_radius,
 }
 
 with test_tabs
@@ -229,7 +229,7 @@ test "a job that was saved before there were allowances opens with 0, at its old
   expect text.contains(`,"allowance":0`)
   tab.store(:local, "job", text.replace(`,"allowance":0`, ""))
   tab.reload()
-  expect saved_job_in(tab).allowance == 0 and price_in(tab) == "$27.02"
+  expect allowance_in(tab) == "0" and price_in(tab) == "$27.02"
 }
 
 test "the page goes on working when nothing can be saved" {

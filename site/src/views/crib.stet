@@ -73,6 +73,14 @@ pub view Settings() {
         on.change={change((edit it) => it.rate = value)}
       />
     </label>
+    <label>
+      "Leave up to, mm²"
+      <input
+        inputmode="numeric"
+        value={editor.current.allowance}
+        on.change={change((edit it) => it.allowance = value)}
+      />
+    </label>
   </div>
 }
 

@@ -72,13 +72,12 @@ fn cutters_text(cutters: [Cutter], joint: Str) -> Text {
 
 pub view Verdict() {
   live found = results.planned.estimate
-  live has_withheld = results.planned.toolpaths.any(path => path.withheld > 0)
 
   <div class="verdict">
     if @found.steps.last() is some(last) {
       <p class="price">
         <strong>{cost_text(@found.seconds())}</strong>" for {time_text(@found.seconds())}"
-        if @has_withheld or not results.missed.is_empty() {
+        if not results.planned.is_finished() {
           ", " <b class="danger">"unfinished"</b>
         }
       </p>
@@ -91,10 +90,14 @@ pub view Verdict() {
           " It takes {share}% of the time to clear {area_text(last.area)}."
         </p>
       }
-      if not results.missed.is_empty() {
+      if not @found.unfinished().is_empty() {
         <p class="finding out-of-reach">
           <strong>"No cutter reaches {area_text(results.missed.area())}."</strong>
           " See {spots_text(results.missed_spots)}."
+        </p>
+      } else if not results.missed.is_empty() {
+        <p class="finding">
+          "{area_text(results.missed.area()).replace("under", "Under")} stays, within the allowance."
         </p>
       } else if @found.steps.size == 1 {
         <p class="finding">"One cutter clears the whole pocket."</p>
@@ -104,7 +107,7 @@ pub view Verdict() {
         "No cutter on hand both reaches the floor and fits the pocket."
       </p>
     }
-    if @has_withheld {
+    if results.planned.has_withheld() {
       <p class="finding out-of-reach">
         "A pass came too near a wall and was withheld. Its metal stays red."
       </p>

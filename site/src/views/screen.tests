@@ -35,6 +35,10 @@ pub fn enter(tab: BrowserTab, field: Str, text: Str) {
   tab.press("enter")
 }
 
+pub fn allow(tab: BrowserTab, text: Str) { enter(tab, "Leave up to, mm²", text) }
+
+pub fn allowance_in(tab: BrowserTab) -> Text { tab.value("Leave up to, mm²") }
+
 pub fn type_radius(tab: BrowserTab, corner: Str, radius: Str) {
   tab.focus("corner {corner}")
   enter(tab, "Radius of {corner}", radius)
