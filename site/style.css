@@ -35,7 +35,7 @@
 #drawing path { stroke-linecap: round; stroke-linejoin: round; }
 #drawing .block { fill: url(#steel); }
 #drawing .grid { fill: url(#grid); }
-.sweep { fill: none; }
+.sweep, .bare, .bare-grid { fill: none; }
 .track { fill: none; stroke: #fff; stroke-opacity: 0.35; stroke-width: calc(0.14px * var(--scale)); }
 .walls { fill: none; stroke: var(--ink); stroke-width: calc(0.4px * var(--scale)); }
 .missed { stroke: var(--red); stroke-width: calc(0.45px * var(--scale)); }
@@ -61,6 +61,7 @@
 .key li { display: flex; gap: 0.4rem; align-items: center; margin: 0; }
 .swatch { flex: none; width: 1rem; height: 1rem; border-radius: 2px; print-color-adjust: exact; }
 .swatch-metal { background: repeating-linear-gradient(135deg, var(--red) 0 4px, #a3121c 4px 6px); }
+.swatch-bare { background: linear-gradient(135deg, #dfe4e9, #b4bdc7); box-shadow: inset 0 0 0 1px #8793a0; }
 .swatch-ring { border: 3px solid var(--tone); border-radius: 50%; box-shadow: 0 0 0 1px var(--edge), inset 0 0 0 1px var(--edge); }
 .swatch-lines { background: repeating-linear-gradient(#2f6f9f 0 5px, #a9c3d8 5px 6px); }
 

@@ -26,6 +26,7 @@ function pictureAfter(setup, [blockWidth, blockHeight] = [160, 100]) {
 }
 
 const choose = (example) => `tab.click("Examples"); tab.click("${example}")`;
+const allow = (area) => `tab.type("Leave up to, mm²", "${area}"); tab.press("enter")`;
 const load = (text) =>
   `tab.click("Part as text"); tab.type("Text of the part", ${JSON.stringify(text)}); tab.click("Load")`;
 
@@ -115,6 +116,25 @@ colorAt = pictureAfter(choose("An island near a wall"));
 const level = [-0.5, -0.25, 0, 0.25, 0.5].flatMap((angle) => [angle, Math.PI + angle]);
 expectColor("The ring in the gap", circle([57, 16], 5.2, level), "amber");
 for (const mm of [4.7, 5.7]) expectColor(`Its rim at ${mm} mm`, circle([57, 16], mm, level), "dark");
+
+// Skipped metal is bare, and is the same shade as the block just across the wall.
+colorAt = pictureAfter(`${allow(358)}; ${choose("An island near a wall")}`);
+expectColor("The skipped gap", [[42, 14], [57, 16], [72, 17], [53, 16], [61.2, 16]], "steel");
+const [inside, outside] = [colorAt([57, 13]), colorAt([57, 11])];
+if (inside.some((level, i) => Math.abs(level - outside[i]) > 3)) {
+  console.log(`The skipped gap is ${inside}, but the block beside it is ${outside}.`);
+  process.exitCode = 1;
+}
+
+colorAt = pictureAfter(allow(14));
+expectColor("The skipped corner", [[146.5, 86.5]], "steel");
+
+// With the Ø16 alone, A has metal that the Ø10 would clear, and beyond that some that none can.
+colorAt = pictureAfter(`${allow(1000)}; ${choose("Too deep for the small cutters")}`);
+const opening = angleTo(a, e) - angleTo(a, b);
+const fromA = (r) => toward(a, angleTo(a, b) + opening / 2, r * (1 / Math.sin(opening / 2) - 1));
+expectColor("The allowed metal that none can reach", [3, 4].map(fromA), "red");
+expectColor("The skipped metal beside it", [5.5, 7.7].map(fromA), "steel");
 
 // On the least and the greatest block, C's rings are as wide on the screen, and its metal is red.
 for (const size of [10, 500]) {

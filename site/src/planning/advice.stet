@@ -21,10 +21,10 @@ pub fn forcing_spots(order: Job, now: Estimate) -> List<Spot> {
   []
 }
 
-// The spots that even the last cutter can't clean out.
+// The spots that no cutter on hand can clean out.
 pub fn missed_spots(order: Job, now: Estimate) -> List<Spot> {
-  last = now.steps.last() else return []
-  tight_spots(order.pocket, last.access)
+  finest = now.finest() else return []
+  tight_spots(order.pocket, finest)
 }
 
 // The fields from `cutters` on are what the job would have after the changes.

@@ -104,6 +104,28 @@ pub fn Estimate.unfinished(self) -> Region {
   if not @steps.is_empty() and is_allowed(left, @allowance) { Region {} } else { left }
 }
 
+// The smaller cutters that could go on to clear what the allowance lets the plan skip, largest
+// first.
+pub fn Estimate.spares(self) -> List<Access> {
+  last = @steps.last() else return []
+  var spares = List<Access>()
+  for found in @survey {
+    if found.cutter.diameter >= last.access.cutter.diameter { continue }
+    if leaves_least(spares.last() else last.access, @survey[@survey.size - 1]) { break }
+    spares.push(found)
+  }
+
+  spares
+}
+
+// The plan's last cutter, or else the spare that reaches all that can be reached.
+pub fn Estimate.finest(self) -> Access? {
+  if @spares().last() is some(spare) { spare } else { @steps.last()?.access }
+}
+
+// The part of the missed metal that no cutter on hand could clear, whatever the allowance.
+pub fn Estimate.unreachable(self) -> Region { @finest()?.leftover else @floor }
+
 // An allowance of 0 plays no part, even where rounding has given a sliver no area.
 fn is_allowed(left: Region, allowance: Allowance) -> Bool {
   allowance > 0 and left.area() <= F64(allowance)

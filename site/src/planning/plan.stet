@@ -63,11 +63,9 @@ pub fn Plan.new(order: Job) -> Plan {
 pub fn Plan.has_withheld(self) -> Bool { @toolpaths.any(path => path.withheld > 0) }
 
 // A price is marked "unfinished" unless this is true.
-pub fn Plan.is_finished(self) -> Bool {
-  not @has_withheld() and @estimate.unfinished().is_empty()
-}
+pub fn Plan.is_finished(self) -> Bool { not @has_withheld() and @estimate.unfinished().is_empty() }
 
-fn screened(proposed: [Pass], tool: Cutter, walls: Fence) -> Toolpath {
+pub fn screened(proposed: [Pass], tool: Cutter, walls: Fence) -> Toolpath {
   claim every pass in result.passes { is_safe(pass, tool, walls) }
 
   var passes = List<Pass>()

@@ -4,8 +4,9 @@ import ./access { skin }
 import ./fence { to_vec }
 import ./fixtures {
   job_for, job_on_random_block, mill, points_near_walls, random_job, random_pocket, tray,
-  with_slivers,
+  with_random_allowance, with_slivers,
 }
+import ./shading { Shading }
 
 fn moves_of(path: Toolpath) -> List<Curve> {
   path.passes.flat_map(pass => pass.moves.map(move => line(to_vec(move.from), to_vec(move.to))))
@@ -55,6 +56,28 @@ test "every point of the floor is either cut by a pass or reported as missed" (s
       } else if floor.contains(point) {
         expect is_swept(sweeps, point, skin + 0.003)
       }
+    }
+  }
+}
+
+test "with an allowance, just the metal that would be missed without one stays marked" (seed: u32) {
+  set_time_limit(120s)
+  strict = each(random_job(seed), job_on_random_block(seed))
+  made = Plan(with_random_allowance(strict, seed))
+  (floor, missed, marked) =
+    (made.estimate.floor, Estimate(strict).missed(), made.estimate.unreachable())
+  expect marked.area().is_near(missed.area(), 1e-6) and not made.has_withheld()
+  shaded = Shading(made)
+  paths = shaded.sweeps.map(sweep => (sweep.width, sweep.passes))
+    + shaded.skips.map(skip => (skip.width, skip.passes))
+  painted = paths.map(
+    ((width, passes)) => (F64(width) / 2000.0, moves_of(Toolpath { passes, withheld: 0 }))
+  )
+  for point in points_near_walls(floor, seed) {
+    if missed.contains(point) {
+      expect marked.contains(point) and not is_swept(painted, point, 0)
+    } else if floor.contains(point) {
+      expect not marked.contains(point) and is_swept(painted, point, skin + 0.003)
     }
   }
 }

@@ -1,18 +1,23 @@
 // What the floor is painted with. All of it is first marked as uncut, and each checked pass is
-// painted over that at its cutter's full width. So the mark goes only where a cutter has been.
+// painted over that at its cutter's full width. So the mark goes only where a cutter has been, or
+// where a spare one could go to clear metal that the plan skips.
 import ../geometry/region { Region }
 import ../shop/cutter { Diameter }
 import ./clearance { Point, Segment, keeps_away }
 import ./fence { Fence, Pass, is_safe }
 import ./job { Job }
-import ./plan { Plan }
+import ./plan { Plan, screened }
+import ./toolpath { propose_passes }
 
 // The passes of one step of the tool sequence.
 pub data Sweep { step: Int, width: Diameter, passes: List<Pass> }
 
+// The passes that a spare cutter would make. They're never made, so they're painted as bare metal.
+pub data Skip { width: Diameter, passes: List<Pass> }
+
 // The smallest cutter's sweep comes first and goes underneath, so that it shows only where the
-// larger ones didn't reach.
-pub data Shading { uncut: Region, sweeps: List<Sweep> }
+// larger ones didn't reach. The skips go under them all.
+pub data Shading { uncut: Region, skips: List<Skip>, sweeps: List<Sweep> }
 
 pub fn Shading.new(made: Plan) -> Shading {
   // Unreachable metal stays marked: the mark is on the whole floor, and isn't painted over there.
@@ -20,6 +25,13 @@ pub fn Shading.new(made: Plan) -> Shading {
   claim every point: Point {
     is_reachable(made.job, point) or every sweep in result.sweeps {
       every pass in sweep.passes { not covers(pass, sweep.width, point) }
+    }
+  }
+
+  // That holds whatever is allowed, since only metal that could be reached is painted as bare.
+  claim every point: Point {
+    is_reachable(made.job, point) or every skip in result.skips {
+      every pass in skip.passes { not covers(pass, skip.width, point) }
     }
   }
 
@@ -37,7 +49,20 @@ pub fn Shading.new(made: Plan) -> Shading {
     sweeps.push(Sweep { step, width, passes: path.passes })
   }
 
-  Shading { uncut: made.estimate.floor, sweeps }
+  Shading { uncut: made.estimate.floor, skips: skips_of(made), sweeps }
+}
+
+fn skips_of(made: Plan) -> List<Skip> {
+  last = made.estimate.steps.last() else return []
+  spares = made.estimate.spares()
+  var skips = List<Skip>()
+  for i, spare in spares {
+    earlier = if i == 0 { last.access } else { spares[i - 1] }
+    path = screened(propose_passes(made.estimate.floor, spare, earlier), spare.cutter, made.fence)
+    skips.push(Skip { width: spare.cutter.diameter, passes: path.passes })
+  }
+
+  skips
 }
 
 // Some cutter on hand is long enough, and could pass over the point without cutting into a wall.

@@ -7,6 +7,7 @@ import ./editor
 pub live planned = Plan(editor.shown)
 pub live shaded = Shading(@planned)
 pub live missed = @planned.estimate.missed()
+pub live unreachable = @planned.estimate.unreachable()
 pub live forcing_spots = advice.forcing_spots(@planned.job, @planned.estimate)
 pub live missed_spots = advice.missed_spots(@planned.job, @planned.estimate)
 

@@ -31,8 +31,19 @@ pub view Drawing() {
 }
 
 view Paints() {
+  live block = editor.current.pocket.block
+
   <defs>
-    <linearGradient id="steel" x1="0" y1="0" x2="1" y2="1">
+    // This spans the block whatever it's painted on, so that skipped metal matches the rest.
+    <linearGradient
+      id="steel"
+      x1="0"
+      y1="-1"
+      x2="1"
+      y2="0"
+      gradientUnits="userSpaceOnUse"
+      gradientTransform="scale({@block.x} {@block.y})"
+    >
       <stop offset="0" stop-color="#dfe4e9"/>
       <stop offset="0.45" stop-color="#c3cbd3"/>
       <stop offset="0.6" stop-color="#d6dce2"/>

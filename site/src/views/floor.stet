@@ -10,6 +10,11 @@ pub view FinishedFloor() {
   live tracks = @sweeps.map(sweep => passes_path(sweep.passes))
 
   <path class="uncut" fill="url(#hatch)" d={region_path(results.shaded.uncut)}/>
+  for i, skip in results.shaded.skips key i {
+    track = passes_path(skip.passes)
+    <path class="bare" d={track} stroke="url(#steel)" stroke-width={to_mm(skip.width)}/>
+    <path class="bare-grid" d={track} stroke="url(#grid)" stroke-width={to_mm(skip.width)}/>
+  }
   for i, sweep in @sweeps key i {
     <path
       class="sweep"
@@ -22,8 +27,8 @@ pub view FinishedFloor() {
 }
 
 pub view Missed() {
-  if not results.missed.is_empty() {
-    <path class="missed" fill="url(#hatch)" d={region_path(results.missed)}/>
+  if not results.unreachable.is_empty() {
+    <path class="missed" fill="url(#hatch)" d={region_path(results.unreachable)}/>
   }
 }
 

@@ -2,7 +2,7 @@ import math { pi }
 import test_tabs { BrowserTab, css, open_tab }
 import ../geometry/vec { Vec }
 import ../samples { Sample }
-import ./screen { each_of, enter, figure_of, open_example, picture_in, rings, type_radius }
+import ./screen { allow, each_of, enter, figure_of, open_example, picture_in, rings, type_radius }
 
 with test_tabs
 
@@ -24,6 +24,37 @@ test "each part of a corner has the color of the first cutter that gets there" {
   type_radius(tab, "C", "0")
   expect paints_toward_c(tab) == [blue, green, green, amber, amber, "missed"]
   expect rings(tab, "out-of-reach") == [Vec(148, 88)]
+}
+
+test "metal that the plan skips is bare, with no red ring" {
+  tab = open_tab("/")
+  allow(tab, "2")
+  expect paints_toward_c(tab) == [blue, amber, amber, "bare", "bare", "block"]
+  expect rings(tab, "forced") == [Vec(147.6, 87.6)] and rings(tab, "out-of-reach").is_empty()
+  allow(tab, "14")
+  expect paints_toward_c(tab) == [blue, "bare", "bare", "bare", "bare", "block"]
+  expect picture_in(tab).paint_at(Vec(146.5, 86.5)) == "bare"
+  expect tab.count(css(".missed, .ring")) == 0 and tab.count(css(".sweep ~ .bare")) == 0
+  expect tab.count(css(".track")) == 1
+}
+
+test "a gap that the plan skips is bare" {
+  tab = open_example(:crowded_island)
+  allow(tab, "358")
+  drawn = picture_in(tab)
+  expect [Vec(40, 13), Vec(57, 16), Vec(74, 19)].all(point => drawn.paint_at(point) == "bare")
+  expect tab.count(css(".missed, .ring")) == 0
+}
+
+test "metal that no cutter reaches stays red and ringed, even within the allowance" {
+  tab = open_tab("/")
+  type_radius(tab, "C", "0")
+  unreachable = picture_in(tab).missed
+  allow(tab, "14")
+  expect tab.texts(css(".verdict p"))
+    == ["$18.53 for 9.3 min", "13.5 mm² stays, within the allowance."]
+  expect paints_toward_c(tab) == [blue, "bare", "bare", "bare", "bare", "missed"]
+  expect picture_in(tab).missed == unreachable and rings(tab, "out-of-reach") == [Vec(148, 88)]
 }
 
 test "the mark covers just the corner that's missed, and its area is reported" {
@@ -57,9 +88,10 @@ test "an amber ring has a dark rim under it" {
   }
 }
 
-test "the key explains red metal, both rings and the thin lines" {
+test "the key explains red and bare metal, both rings and the thin lines" {
   expect open_tab("/").texts(css(".key li")) == [
     "Red metal: no cutter reaches it",
+    "Bare metal: stays, within the allowance",
     "Red ring: where metal is left",
     "Amber ring: forces a slower cutter",
     "Thin lines: where a cutter's center goes",

@@ -90,17 +90,25 @@ pub fn rings(tab: BrowserTab, kind: Str) -> List<Vec> {
 }
 
 pub data Stroke { line: Figure, width: F64, color: Text }
-pub data Picture { walls: Figure, uncut: Figure, sweeps: List<Stroke>, missed: Figure }
+pub data Picture { walls: Figure, uncut: Figure, skips: List<Stroke>, sweeps: List<Stroke>, missed: Figure }
+
+fn stroke_of(tab: BrowserTab, selector: Str) -> Stroke {
+  Stroke {
+    line: figure_of(tab, selector),
+    width: number_in(tab, selector, "stroke-width"),
+    color: tab.attribute(css(selector), "stroke") else "",
+  }
+}
 
 pub fn picture_in(tab: BrowserTab) -> Picture {
   Picture {
     walls: figure_of(tab, ".walls"),
     uncut: figure_of(tab, ".uncut"),
-    sweeps: each_of(tab, ".sweep").map(sweep => Stroke {
-      line: figure_of(tab, sweep),
-      width: number_in(tab, sweep, "stroke-width"),
-      color: tab.attribute(css(sweep), "stroke") else "",
-    }),
+    skips: List.filled_by(
+      tab.count(css(".bare")),
+      i => stroke_of(tab, ".uncut + .bare" + " + .bare-grid + .bare".repeat(i)),
+    ),
+    sweeps: each_of(tab, ".sweep").map(sweep => stroke_of(tab, sweep)),
     missed: figure_of(tab, ".missed"),
   }
 }
@@ -109,10 +117,11 @@ pub fn Stroke.covers(self, point: Vec, slack: F64 = 0.0) -> Bool {
   @line.distance(point) < @width / 2.0 + slack
 }
 
-// The topmost paint at a point: "missed", a sweep's color, "uncut" or "block".
+// The topmost paint at a point: "missed", a sweep's color, "bare", "uncut" or "block".
 pub fn Picture.paint_at(self, point: Vec) -> Text {
   if @missed.fills(point) { return "missed" }
   if @sweeps.last_where(sweep => sweep.covers(point)) is some(top) { return top.color }
+  if @skips.any(skip => skip.covers(point)) { return "bare" }
   if @uncut.fills(point) { "uncut" } else { "block" }
 }
 
