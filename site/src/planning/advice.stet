@@ -27,7 +27,8 @@ pub fn missed_spots(order: Job, now: Estimate) -> List<Spot> {
   tight_spots(order.pocket, finest)
 }
 
-// The fields from `cutters` on are what the job would have after the changes.
+// The fields from `cutters` on are what the job would have after the changes. Metal that's within
+// the allowance isn't counted as missed.
 pub data Suggestion {
   changes: List<Rounding>,
   dropped: List<Cutter>,
@@ -40,10 +41,10 @@ pub data Suggestion {
 // Radius changes that eliminate a cutter or bring missed metal within reach, the mildest first.
 pub fn suggestions(order: Job) -> List<Suggestion> {
   now = Estimate(order)
-  last = now.cutters().last() else return []
+  finest = now.finest() else return []
   var found = List<Suggestion>(), best = outcome(now, now, [])
   for target in reverse now.survey {
-    if target.cutter.diameter < last.diameter or not target.fits() { continue }
+    if target.cutter.diameter < finest.cutter.diameter or not target.fits() { continue }
     changes = changes_for(order.pocket, target)
     if changes.is_empty() { continue }
     changed = order.with_pocket(rounded(order.pocket, changes)) catch _ { continue }
@@ -71,12 +72,12 @@ fn outcome(now: Estimate, then: Estimate, changes: [Rounding]) -> Suggestion {
     dropped,
     cutters,
     seconds: then.seconds(),
-    missed_area: then.missed().area(),
-    missed_patches: then.missed().patch_count(),
+    missed_area: then.unfinished().area(),
+    missed_patches: then.unfinished().patch_count(),
   }
 }
 
-// A bolder change has to offer more than a milder one did, and may never leave more metal behind.
+// A bolder change has to offer more than a milder one did, and may leave no more missed metal.
 fn improves_on(milder: Suggestion, bolder: Suggestion) -> Bool {
   if bolder.missed_area > milder.missed_area + same_area { return false }
 

@@ -3,8 +3,8 @@ import ../geometry/vec { Vec }
 import ../part/flaws { find_flaw }
 import ../part/outline { Outline }
 import ./fixtures {
-  job_for, job_with_slow_cutters, mill, random_job, random_pocket, tray, tray_with_gap,
-  tray_with_point,
+  allowing, job_for, job_with_slow_cutters, mill, random_job, random_pocket, tray, tray_with_gap,
+  tray_with_point, with_random_allowance,
 }
 
 fn summary(idea: Suggestion) -> Text {
@@ -115,6 +115,41 @@ test "taking a suggestion does what it said, and no harm" (seed: u32) {
     gained = now.missed().area() - then.missed().area()
     expect gained > -1e-5
     expect gained > 0.0 or (not idea.dropped.is_empty() and then.seconds() < now.seconds())
+  }
+}
+
+test "no radius is suggested just to reach metal that's allowed to stay" {
+  expect suggestions(allowing(job_for(tray(0, 6, 6, 6)), 1000)).is_empty()
+}
+
+test "a suggestion may leave more metal than now, if that's within the allowance" {
+  // The Ø12 leaves 7.1 mm² at B and 4.1 at C, and the Ø6 leaves 1.4 at B.
+  order = allowing(job_for(tray(6, 1.5, 4, 6), cutters: [mill(12), mill(6), mill(3)]), 10)
+  first = suggestions(order)[0]
+  expect summary(first) == "B=3.0 drops Ø6" and first.missed_patches == 0
+  then = Estimate(order.with_pocket(rounded(order.pocket, first.changes)))
+  expect Estimate(order).missed().area() < then.missed().area() <= 10.0
+}
+
+test "an allowance doesn't hide the radius for a cutter that it has dropped" {
+  // The Ø12 leaves 7.6 mm² in a sharp corner, and 5.6 at R3.
+  order = allowing(job_for(tray(0, 6, 6, 6), cutters: [mill(12), mill(8), mill(6)]), 6)
+  expect Estimate(order).cutters() == [mill(12), mill(8)]
+  expect suggestions(order).map(summary) == ["A=3.0 drops Ø8"]
+}
+
+test "a suggestion is priced with the allowance, and is unfinished only beyond it" (seed: u32) {
+  set_time_limit(120s)
+  order = with_random_allowance(job_for(random_pocket(seed)), seed)
+  now = Estimate(order)
+  for idea in suggestions(order) {
+    then = Estimate(order.with_pocket(rounded(order.pocket, idea.changes)))
+    expect idea.seconds == then.seconds() and idea.cutters == then.cutters()
+    expect (idea.missed_patches > 0) == (then.missed().area() > F64(order.allowance))
+    if now.missed().area() <= F64(order.allowance) {
+      expect idea.missed_patches == 0 and not idea.dropped.is_empty()
+      expect idea.seconds < now.seconds()
+    }
   }
 }
 

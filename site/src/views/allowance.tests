@@ -34,6 +34,30 @@ test "metal that's shown as 13.0 mm² is still over an allowance of 13" {
   expect outcome_in(tab) == "$18.50 13.0 mm² stays, within the allowance. Ø16"
 }
 
+test "suggestions are priced with the allowance" {
+  tab = open_tab("/")
+  allow(tab, "2")
+  expect tab.texts(css(".suggestions strong, .offer"))
+    == ["Round C to R5", "$22.90 saves $2.87", "Round C to R8", "$18.50 saves $7.27"]
+  tab.click("Apply suggestion 2")
+  expect outcome_in(tab) == "$18.50 One cutter clears the whole pocket. Ø16"
+}
+
+test "a suggestion is unfinished only if it would leave more than the allowance" {
+  tab = open_example(:crowded_island)
+  enter(tab, "Depth, mm", "30")
+  type_radius(tab, "C", "0")
+
+  // The Ø10 leaves 304.4 mm² in the gap, and 5.2 at C.
+  allow(tab, "304")
+  expect tab.texts(css(".offer")) == ["$44.33 saves $0.10 unfinished"]
+  allow(tab, "305")
+  expect tab.texts(css(".price")) == ["$44.43 for 22.2 min, unfinished"]
+  expect tab.texts(css(".offer")) == ["$44.33 saves $0.10"]
+  tab.click("Apply suggestion 1")
+  expect outcome_in(tab) == "$44.33 304.4 mm² stays, within the allowance. Ø16 Ø10"
+}
+
 test "the allowance has to cover all four corners together" {
   tab = open_example(:plain)
   for corner in ["A", "B", "C", "D"] { type_radius(tab, corner, "2") }
