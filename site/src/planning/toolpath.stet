@@ -6,7 +6,7 @@ import ./access { Access, skin, standoff }
 import ./fence { Pass }
 
 // After a larger cutter, this keeps only the parts of the rings that touch what that one left.
-pub fn propose_passes(floor: Region, own: Access, earlier: Access?) -> List<Pass> {
+pub fn propose_passes(floor: Region, own: Access, earlier: read Access?) -> List<Pass> {
   (radius, stepover) = (own.cutter.radius(), own.cutter.stepover())
 
   // Nothing that a cutter leaves is farther from a wall than its radius.

@@ -2,7 +2,8 @@ import test_tabs { BrowserTab, css, open_tab }
 import ../planning/fixtures { job_on_random_block, random_job }
 import ../shop/timing { Metal }
 import ../views/screen {
-  allowance_in, block_in, choose_example, enter, open_with, price_in, refusal_in, saved_job_in, type_radius,
+  allowance_in, block_in, choose_example, enter, open_with, price_in, refusal_in, saved_job_in,
+  type_radius,
 }
 
 with test_tabs

@@ -90,7 +90,14 @@ pub fn rings(tab: BrowserTab, kind: Str) -> List<Vec> {
 }
 
 pub data Stroke { line: Figure, width: F64, color: Text }
-pub data Picture { walls: Figure, uncut: Figure, skips: List<Stroke>, sweeps: List<Stroke>, missed: Figure }
+
+pub data Picture {
+  walls: Figure,
+  uncut: Figure,
+  skips: List<Stroke>,
+  sweeps: List<Stroke>,
+  missed: Figure,
+}
 
 fn stroke_of(tab: BrowserTab, selector: Str) -> Stroke {
   Stroke {
