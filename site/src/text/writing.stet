@@ -1,5 +1,6 @@
-// Writes a part as text. Rounding its numbers can make two arcs outgrow their side, or tip the time
-// into another second, so each text is loaded and priced before it's given out.
+// Writes a part as text. Rounding its numbers can make two arcs outgrow their side, tip the time
+// into another second or tip the metal over the allowance, so each text is loaded and priced before
+// it's given out.
 import ../geometry/units { to_mm }
 import ../part/pocket { Pocket }
 import ../planning/estimate { Estimate }
@@ -22,7 +23,9 @@ pub fn text_of(order: Job) -> Text {
 }
 
 fn is_same_price(a: Estimate, b: Estimate) -> Bool {
-  a.seconds() == b.seconds() and a.missed().is_empty() == b.missed().is_empty()
+  a.seconds() == b.seconds()
+    and a.missed().is_empty() == b.missed().is_empty()
+    and a.unfinished().is_empty() == b.unfinished().is_empty()
 }
 
 // The blocks, each corner and each radius as it's drawn are the same to 0.001 mm.

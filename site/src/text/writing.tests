@@ -2,7 +2,7 @@ import ../geometry/vec { Vec }
 import ../part/edits { Grip, dragged }
 import ../part/outline { Outline }
 import ../part/pocket { Place }
-import ../planning/fixtures { job_for, job_on_random_block, mill, random_job, tray }
+import ../planning/fixtures { allowing, job_for, job_on_random_block, mill, random_job, tray }
 import ../samples { Sample }
 import ./texts { bracket }
 
@@ -59,6 +59,25 @@ test "there are more decimals where six would change the price" {
   expect texts.map(text => Estimate(loaded(job_reaching(110), text)).seconds())
     == [seconds_at(110), seconds_at(110) + 1]
 }
+
+test "there are more decimals where six would put the metal over the allowance, or under it" {
+  // Halving finds the radius at which the one cutter leaves 5 mm².
+  var over = 0.0, within = 6.0
+  for _ in 0..30 {
+    middle = (over + within) / 2.0
+    if is_finished(job_with_corner(middle)) { within = middle } else { over = middle }
+  }
+
+  texts = [over, within].map(radius => text_of(job_with_corner(radius)))
+  expect texts.count(text => most_decimals(text) > 6) == 1
+  expect texts.map(text => is_finished(loaded(job_with_corner(6), text))) == [false, true]
+}
+
+fn job_with_corner(radius: F64) -> Job {
+  allowing(job_for(tray(radius, 6, 6, 6), cutters: [mill(12)]), 5)
+}
+
+fn is_finished(order: Job) -> Bool { Estimate(order).unfinished().is_empty() }
 
 fn job_reaching(right: F64) -> Job {
   job_for(Pocket { outlines: [Outline.box(Vec(10, 10), Vec(right, 70), 8)] })
