@@ -5,7 +5,9 @@ import ./geometry/vec { Vec }
 import ./planning/fixtures { on_random_block }
 import ./samples { Sample }
 import ./text/writing { text_of }
-import ./views/screen { Picture, enter, load_text, open_example, picture_in, text_in, type_radius }
+import ./views/screen {
+  Picture, allow, enter, load_text, open_example, picture_in, text_in, type_radius,
+}
 
 with test_tabs
 
@@ -41,6 +43,28 @@ test "on any block, the page keeps the spec's rules, and its text loads at the s
     check_cutters(tab, drawn)
     check_walls(drawn)
     check_marks(tab, drawn, edit dice)
+  }
+}
+
+test "with an allowance, the page keeps the spec's rules, and a finished job keeps within it" {
+  set_time_limit(5m)
+  seed = each(0..5)
+  var dice = random.new(seed)
+  tab = open_example(Sample.all[seed])
+  for allowance in [2, 20, 400] {
+    take_step(tab, edit dice)
+    allow(tab, "0")
+    strict = picture_in(tab)
+    allow(tab, "{allowance}")
+    drawn = picture_in(tab)
+    check_cutters(tab, drawn)
+    check_walls(drawn)
+    expect drawn.missed.area().is_near(strict.missed.area(), 0.001)
+    if drawn.sweeps.is_empty() or tab.is_visible("unfinished") {
+      expect drawn == strict
+    } else {
+      check_allowed(tab, drawn, allowance, edit dice)
+    }
   }
 }
 
@@ -115,4 +139,27 @@ fn check_marks(tab: BrowserTab, drawn: Picture, edit dice: random.Rng) {
   expect tab.is_visible(css(".ring.out-of-reach"))
   reported = warnings[0].replace("under ", "").words().list()[3]
   expect number_in(reported).is_near(drawn.missed.area(), 0.2)
+}
+
+// No paint hides what no cutter reaches, and the rest of the floor is either cut or bare.
+fn check_allowed(tab: BrowserTab, drawn: Picture, allowance: Int, edit dice: random.Rng) {
+  (near, strokes) = (drawn.walls.points() + drawn.missed.points(), drawn.skips + drawn.sweeps)
+  for _ in 0..60 {
+    point = near[dice.below(near.size)] + Vec.toward(dice.float() * 7.0) * dice.float()
+    if drawn.walls.distance(point) < 0.003 { continue }
+    if drawn.walls.fills(point) and not drawn.missed.fills(point) {
+      expect strokes.any(stroke => stroke.covers(point, slack: 0.03))
+    } else {
+      expect not strokes.any(stroke => stroke.covers(point))
+    }
+  }
+
+  has_red = not drawn.missed.chains.is_empty()
+  expect tab.is_visible(css(".ring.out-of-reach")) == has_red
+  expect not tab.is_visible(css(".finding.out-of-reach"))
+  remarks = tab.texts(css(".finding")).filter(text => text.ends_with("within the allowance."))
+  expect remarks.size == if has_red or not drawn.skips.is_empty() { 1 } else { 0 }
+  for remark in remarks {
+    expect number_in(remark.replace("Under ", "").words().list()[0]) <= F64(allowance)
+  }
 }
