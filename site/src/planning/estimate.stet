@@ -38,8 +38,8 @@ pub fn Estimate.new(order: Job) -> Estimate {
   }
 
   // Some cutter is selected, unless the smallest that's long enough fits nowhere.
-  claim if result.steps.is_empty() and usable(order.cutters, order.depth).last() is some(smallest) {
-    not Access(result.floor, smallest).fits()
+  claim if usable(order.cutters, order.depth).last() is some(smallest) {
+    result.steps.is_empty() == not Access(result.floor, smallest).fits()
   }
 
   // No more metal stays than is allowed, or than the smallest cutter that's long enough would miss.
@@ -65,6 +65,15 @@ pub fn Estimate.new(order: Job) -> Estimate {
     }
   }
 
+  // The plan is one of those sequences.
+  claim result.steps.is_empty() or any goal, last in result.survey {
+    stops = result.routes[goal].stops
+    can_finish(last, result.survey[result.survey.size - 1], order.allowance)
+      and is_route_to(stops, goal)
+      and result.steps.sum(step => step.seconds)
+        == time_of(stops, choices_among(order, result.floor, result.survey))
+  }
+
   claim result.survey.size == usable(order.cutters, order.depth).size
   claim every i, tool in usable(order.cutters, order.depth) {
     identical(result.survey[i], Access(result.floor, tool))
@@ -81,6 +90,24 @@ pub fn Estimate.new(order: Job) -> Estimate {
   }
 
   Estimate { floor, allowance: order.allowance, survey, routes, steps }
+}
+
+// Raising the allowance never makes a job take longer.
+pub proof fn allowing_more_is_no_slower(strict: Job, loose: Job) {
+  require identical(loose.pocket, strict.pocket) and identical(loose.cutters, strict.cutters)
+  require loose.depth == strict.depth and loose.metal == strict.metal
+  require loose.allowance >= strict.allowance
+  claim if Estimate(strict) returns before and Estimate(loose) returns after {
+    after.steps.sum(step => step.seconds) <= before.steps.sum(step => step.seconds)
+  }
+
+  if Estimate(strict) returns before and Estimate(loose) returns after {
+    prove identical(after.floor, before.floor) and identical(after.survey, before.survey)
+    if choices_among(strict, before.floor, before.survey) returns earlier
+        and choices_among(loose, after.floor, after.survey) returns later {
+      prove identical(earlier, later)
+    }
+  }
 }
 
 pub fn Estimate.seconds(self) -> Int { @steps.sum(step => step.seconds) }
@@ -107,6 +134,10 @@ pub fn Estimate.unfinished(self) -> Region {
 // The smaller cutters that could go on to clear what the allowance lets the plan skip, largest
 // first.
 pub fn Estimate.spares(self) -> List<Access> {
+  claim every spare in result {
+    any found in @survey { identical(spare, found) }
+  }
+
   last = @steps.last() else return []
   var spares = List<Access>()
   for found in @survey {
@@ -124,7 +155,16 @@ pub fn Estimate.finest(self) -> Access? {
 }
 
 // The part of the missed metal that no cutter on hand could clear, whatever the allowance.
-pub fn Estimate.unreachable(self) -> Region { @finest()?.leftover else @floor }
+pub fn Estimate.unreachable(self) -> Region {
+  // It's all of the missed metal if the plan leaves no more than the smallest cutter would.
+  claim if @steps.is_empty() { identical(result, @floor) }
+  claim if @steps.last() is some(last) and @survey.last() is some(smallest) {
+    left = last.access.leftover
+    if left.area() < smallest.leftover.area() + same_area { identical(result, left) }
+  }
+
+  @finest()?.leftover else @floor
+}
 
 // An allowance of 0 plays no part, even where rounding has given a sliver no area.
 fn is_allowed(left: Region, allowance: Allowance) -> Bool {

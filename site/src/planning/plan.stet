@@ -21,6 +21,10 @@ pub type Plan {
   claim is_sequence_for(@estimate.steps, @job)
   claim identical(@estimate, Estimate(@job))
   claim identical(@estimate.floor, @job.pocket.floor())
+  claim @estimate.allowance == @job.allowance
+  claim every found in @estimate.survey {
+    @job.cutters.has(found.cutter) and found.cutter.reach >= @job.depth
+  }
   claim identical(@fence, Fence.around(@job.pocket.floor()))
   claim @toolpaths.size == @estimate.steps.size
   claim every i, path in @toolpaths {
@@ -63,7 +67,17 @@ pub fn Plan.new(order: Job) -> Plan {
 pub fn Plan.has_withheld(self) -> Bool { @toolpaths.any(path => path.withheld > 0) }
 
 // A price is marked "unfinished" unless this is true.
-pub fn Plan.is_finished(self) -> Bool { not @has_withheld() and @estimate.unfinished().is_empty() }
+pub fn Plan.is_finished(self) -> Bool {
+  spec left = @estimate.missed()
+  claim if result { left.area() <= F64(@job.allowance) and not @has_withheld() }
+
+  // Calling every job unfinished would keep that rule too.
+  claim if not @has_withheld() and not @estimate.steps.is_empty() {
+    result == (left.is_empty() or (@job.allowance > 0 and left.area() <= F64(@job.allowance)))
+  }
+
+  not @has_withheld() and @estimate.unfinished().is_empty()
+}
 
 pub fn screened(proposed: [Pass], tool: Cutter, walls: Fence) -> Toolpath {
   claim every pass in result.passes { is_safe(pass, tool, walls) }

@@ -53,6 +53,14 @@ pub fn Shading.new(made: Plan) -> Shading {
 }
 
 fn skips_of(made: Plan) -> List<Skip> {
+  claim every skip in result {
+    any tool in made.job.cutters {
+      tool.reach >= made.job.depth
+        and tool.diameter == skip.width
+        and every pass in skip.passes { is_safe(pass, tool, made.fence) }
+    }
+  }
+
   last = made.estimate.steps.last() else return []
   spares = made.estimate.spares()
   var skips = List<Skip>()
