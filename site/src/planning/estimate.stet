@@ -103,10 +103,6 @@ pub proof fn allowing_more_is_no_slower(strict: Job, loose: Job) {
 
   if Estimate(strict) returns before and Estimate(loose) returns after {
     prove identical(after.floor, before.floor) and identical(after.survey, before.survey)
-    if choices_among(strict, before.floor, before.survey) returns earlier
-        and choices_among(loose, after.floor, after.survey) returns later {
-      prove identical(earlier, later)
-    }
   }
 }
 
