@@ -113,28 +113,38 @@ Undo starts afresh after a reload, or a change in another tab.
 
 ## The rules
 
-For the proofs, each wall is a chain of short straight segments, in whole microns.
+The proofs take three things as the page works them out. These are only tested, whichever rule
+depends on them:
+
+- **The walls.** For the proofs, each wall is a chain of short straight segments, in whole microns.
+  Tests check the lines and arcs, that the segments follow them to within 3 microns, and which side
+  of them is the floor.
+- **Where a cutter fits, and what it leaves.** Every area below leaves out the metal within 0.025 mm
+  of a cutter's edge, so a little more than the allowance may really stay.
+- **Each cutter's time, and the price of that time.** "Quickest" means by the page's rough model. That
+  overcharges for metal that a cutter can't get into (see REVIEWS.md).
 
 | Rule | Proved | Only tested |
 |-|-|-|
-| No path crosses a wall or an island | Each pass of a plan is unbroken, and all along each move it keeps its cutter's radius from the outline and from every island of the job's own pocket. Each of those is a closed chain that skips no line or arc. This is checked on every call by a proved check, and a pass that fails is withheld. | That the lines and arcs are worked out rightly from the corners, that the segments follow them to within 3 microns, that the check's test of being on the floor is right, and that no pass is withheld |
-| A tool that's too short is never selected | Every cutter in a plan is on hand and reaches the depth. Some cutter is selected if the smallest long enough one was found to fit. | Finding whether a cutter fits |
-| The plan is the quickest | Take the shortest long enough cutter of each size. No decreasing sequence of those that leaves as little metal as the smallest would, or no more than an allowance above 0, is quicker than the plan. The plan is one of them, and its last cutter was found to fit. | Each step's time, that the earlier cutters fit, that a longer cutter of the same size is no quicker, how ties are broken, and that another cutter never raises the price. Random jobs are compared with every set of their cutters, with and without an allowance. |
-| Raising the allowance never raises the price | Of two jobs with the same pocket, depth, metal and cutters, the one with the larger allowance takes no more seconds. | That more seconds never cost less |
-| A price without "unfinished" is within the allowance | A plan that counts as finished has no pass withheld, and the area that's found to be left is no more than the allowance. Any plan with a cutter and no pass withheld counts as finished if it leaves nothing, or is within an allowance above 0. | Finding that area, that the price's mark follows this, and all of it for suggestions |
-| An allowance of 0 changes nothing | The plan is then the quickest of those that leave as little as the smallest cutter would. | Ties, blame, suggestions and the drawing, whose tests from before there were allowances still stand |
+| No path crosses a wall or an island | Each pass is unbroken, and stays at least its cutter's radius from the pocket's outline and from every island. This is checked on every call, and a pass that fails is withheld. | That no pass is withheld |
+| A tool that's too short is never selected | Every cutter in a plan is on hand and reaches the depth. Some cutter is selected if the smallest long enough one fits. | |
 | Tools appear once each, in decreasing size | Each is smaller than all those before it. | |
-| Unreachable metal stays visibly marked | The shading marks the job's whole floor as uncut, and paints the plan's passes over that, each at its own cutter's width. Bare metal is painted only by checked passes of cutters on hand. So whatever is allowed, a point is never painted over unless a long enough cutter on hand can safely pass over it. The metal that's reported as missed is what the last cutter leaves of that floor, or all of it if there's no cutter. The last cutter leaves no more area than the smallest long enough one would, give or take a millionth of a mm², or else no more than the allowance. In the first case, all that it leaves is marked again on top. | Finding what a cutter leaves, and so the missed metal's outline, area and rings. That all skipped metal is bare, and which metal is marked on top and ringed when some is skipped. On random jobs, sampled points are either cut by a pass or reported as missed, and none is reported that a cutter could get at. |
-| A flawed pocket is never planned | Every job has passed the check for flaws, which runs whenever a job gets a pocket. That covers a drag's preview, a suggestion, each step of Undo and a job that's read back from the browser, and a job takes any pocket that passes. Such a pocket's block is from 10 to 500 mm each way, it has up to six islands, each outline has 3 to 26 corners, and each corner is on the block with a radius of 0 to 100 mm. | That the check finds walls that touch or cross, stray islands, short sides and spikes, and that it passes a sound pocket |
-| Typing a radius changes no other | A radius that's accepted is drawn as typed, and every other corner's stays as it was. This is checked on every call. | That a radius which fits is accepted, the most that's said to fit, and that the field goes through this check |
-| A typed move or a resize changes nothing else | After a move that's accepted, the corner is where it was typed, or all the island's corners have moved by one step. Every other corner and the block are as they were, and every radius is as it was drawn. A resize leaves every corner and radius as it was. | Finding an island's middle, that a move which fits is accepted, that the fields do these things, and that a refusal changes nothing |
-| A load squeezes no radius, and keeps your shop | In a text that loads, each corner is drawn with just the radius that was read for it. The cutters, metal, rate and allowance are as they were. | Reading the lines and numbers, that a sound text loads, which line is named, and that a refusal changes nothing |
-| The page's text loads as the same part | The text that's written for a job loads into that job with the same depth, with its block, corners and radii within 0.001 mm, and with the same time in seconds. This is checked on every call. | That some text always passes the check, that it loads on the same side of the allowance, and how its numbers are spelled |
-| An example keeps your shop | A job that's given an example takes its block, pocket and depth, and keeps its own cutters, metal, rate and allowance. | That the menu does this to the job on the screen |
+| The plan is the quickest | The plan leaves no more metal than you allow, or than the smallest long enough cutter would, and no other such sequence is quicker. Of several long enough cutters of one size, only the shortest is considered. The plan's last cutter fits. | That its earlier cutters fit, that a longer cutter of the same size is no quicker, how ties are broken, and that another cutter never raises the price. Random jobs are compared with every set of their cutters. |
+| Raising the allowance never raises the price | With nothing else changed, a larger allowance never takes more seconds. | That more seconds never cost less |
+| A price without "unfinished" is within the allowance | A finished plan leaves no more than the allowance, and has no pass withheld. A plan that has a cutter and no pass withheld is finished if it leaves nothing, or is within an allowance above 0. | That the price's mark follows this, and all of it for suggestions |
+| An allowance of 0 changes nothing | The plan is then the quickest of those that leave as little as the smallest long enough cutter would. | That ties, blame, suggestions and the drawing are as they were before there were allowances |
+| Unreachable metal stays visibly marked | The whole floor starts out marked as uncut. Whatever you allow, a point is only shaded as cut or bare if a long enough cutter on hand can safely pass over it. Every pass of the plan is shaded, at its cutter's width. The metal that's reported as left is what the last cutter leaves, or the whole floor if there's no cutter. | That all skipped metal is bare, and where the red outlines and rings go. On random jobs, sampled points are either cut or reported as missed, and with no allowance, none is reported that a cutter could get at. |
+| A flawed pocket is never planned | Every job has passed the check for flaws, including a drag's preview, a suggestion, a step of Undo and a saved job. A job takes any pocket that passes. So its block is from 10 to 500 mm each way, and it has up to six islands. Each outline has 3 to 26 corners, all on the block, with radii of 0 to 100 mm. | That the check finds walls that touch or cross, stray islands, short sides and spikes, and that it passes a sound pocket |
+| Typing a radius changes no other | A radius that's accepted is drawn as typed, and every other stays as it was. This is checked on every call. | That a radius which fits is accepted, the most that's said to fit, and that the field goes through this check |
+| A typed move or a resize changes nothing else | A move that's accepted puts the corner where it was typed, or shifts the whole island. The other corners and the block stay as they were. So does every radius as it's drawn, which is checked on every call. A resize changes no corner or radius. | Finding an island's middle, that a move which fits is accepted, that the fields do these things, and that a refusal changes nothing |
+| A load squeezes no radius, and keeps your shop | The cutters, metal, rate and allowance are as they were. The loaded part's arcs all fit on their sides, which is checked on every call. | That the part has the text's own numbers, with no radius made smaller to fit. Also that a sound text loads, which line is named, and that a refusal changes nothing. |
+| The page's text loads as the same part | With the same cutters, metal and allowance, the text loads with the same depth and the same time in seconds. Its block, corners and radii are within 0.001 mm. This is checked on every call. | That the page can always write such a text, that it's still finished or unfinished when it's loaded, and how its numbers are spelled |
+| An example keeps your shop | An example sets the block, pocket and depth, and keeps your cutters, metal, rate and allowance. | That the menu does this to the job on the screen |
 | A reload keeps the job | The record that's saved gives back the very same job. | That each change is saved, that the record survives being written as JSON, that one with no block opens on 160 by 100, and that one with no allowance opens with 0 |
 
 The proofs are about calls that return, so they don't rule out a panic or a plan that never ends.
-They stop at a job, its plan and its shading. Getting those onto the screen is only tested:
+They stop at a job, its plan and its shading. Blame, suggestions and what's on the screen are only
+tested:
 
 - **The drawing.** Tests read its paths back by SVG's rules, and compare the walls, shading, marks
   and rings with answers worked out by hand. Random sessions check the spec's rules against what
