@@ -3,7 +3,9 @@ import ../geometry/vec { Vec }
 import ../part/pocket { Place }
 import ../planning/fixtures { job_for, mill, tray_with_point }
 import ../samples { Sample }
-import ./screen { choose_example, enter, labels, open_example, open_with, rings, type_radius }
+import ./screen {
+  choose_example, enter, labels, open_example, open_part, open_with, rings, type_radius,
+}
 
 with test_tabs
 
@@ -123,6 +125,23 @@ test "a suggestion that reaches more metal may add to the price, or leave it the
     each((4.0, "$24.57", "$24.90 adds $0.33"), (9.0, "$24.77", "$24.77 same price"))
   tab = open_with(job_for(tray_with_point(gap), cutters: [mill(12)]))
   expect tab.texts(css(".price strong")) == [price] and offers_in(tab) == [offer]
+}
+
+test "a job that leaves no metal is only offered changes that drop a cutter and save money" {
+  tab = open_part(
+    "block 160 100; depth 3; pocket; 10 10 2; 40 10 8; 40 22 0; 60 22 2; 60 26 2; 40 26 0; "
+      + "40 40 8; 10 40 8"
+  )
+  expect not tab.is_visible("unfinished") and tab.count(css(".missed")) == 0
+  used = tab.texts(css(".sequence strong"))
+  for gain in tab.texts(css(".suggestions small")) {
+    expect used.any(name => gain.starts_with("Drops {name}."))
+  }
+
+  expect offers_in(tab).all(offer => offer.contains("saves"))
+  choose_example(tab, :sharp_corners)
+  expect tab.texts(css(".suggestions strong"))[0] == "Round A, B, C, D and D1 to R1.5"
+  expect tab.texts(css(".suggestions small"))[0].starts_with("Reaches more metal.")
 }
 
 fn cents_in(price: Str) -> Int {

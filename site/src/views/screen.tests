@@ -50,6 +50,14 @@ pub fn load_text(tab: BrowserTab, text: Str) {
   tab.click("Load")
 }
 
+// A first visit, on which this text is loaded. A semicolon stands for a new line.
+pub fn open_part(text: Str) -> BrowserTab {
+  tab = open_tab("/")
+  load_text(tab, text.replace(";", "\n"))
+  expect not tab.is_visible("Load")
+  tab
+}
+
 pub fn text_in(tab: BrowserTab) -> Text {
   tab.click("Part as text")
   text = tab.value("Text of the part")
