@@ -40,6 +40,20 @@ pub data Suggestion {
 
 // Radius changes that eliminate a cutter or bring missed metal within reach, the mildest first.
 pub fn suggestions(order: Job) -> List<Suggestion> {
+  // One that drops no cutter is shown as "Reaches more metal", so it has to.
+  claim every idea in result {
+    not idea.dropped.is_empty() or idea.missed_patches < Estimate(order).unfinished().patch_count()
+  }
+
+  // A finished job stays finished, does without one of its cutters, and takes less time.
+  claim every idea in result {
+    if Estimate(order).unfinished().is_empty() {
+      idea.missed_patches == 0
+        and idea.seconds < Estimate(order).seconds()
+        and any tool in Estimate(order).cutters() { not idea.cutters.has(tool) }
+    }
+  }
+
   now = Estimate(order)
   finest = now.finest() else return []
   var found = List<Suggestion>(), best = outcome(now, now, [])
