@@ -56,14 +56,23 @@ pub fn suggestions(order: Job) -> List<Suggestion> {
 
   now = Estimate(order)
   finest = now.finest() else return []
-  var found = List<Suggestion>(), best = outcome(now, now, [])
+  unchanged = outcome(now, now, [])
+  prove if now.unfinished().is_empty() { unchanged.missed_patches == 0 }
+  var found = List<Suggestion>(), best = unchanged
   for target in reverse now.survey {
+    invariant every idea in found { is_a_gain(unchanged, idea) and idea.missed_patches >= 0 }
+    invariant every idea in found {
+      if idea.dropped.first() is some(tool) {
+        now.cutters().has(tool) and not idea.cutters.has(tool)
+      }
+    }
+
     if target.cutter.diameter < finest.cutter.diameter or not target.fits() { continue }
     changes = changes_for(order.pocket, target)
     if changes.is_empty() { continue }
     changed = order.with_pocket(rounded(order.pocket, changes)) catch _ { continue }
     next = outcome(now, Estimate(changed), changes)
-    if improves_on(best, next) {
+    if is_a_gain(unchanged, next) and improves_on(best, next) {
       found.push(next)
       best = next
     }
@@ -79,6 +88,10 @@ fn changes_for(drawn: Pocket, target: Access) -> List<Rounding> {
 }
 
 fn outcome(now: Estimate, then: Estimate, changes: [Rounding]) -> Suggestion {
+  claim if result.dropped.first() is some(tool) {
+    now.cutters().has(tool) and not result.cutters.has(tool)
+  }
+
   cutters = then.cutters()
   dropped = now.cutters().filter(tool => not cutters.has(tool))
   Suggestion {
@@ -89,6 +102,14 @@ fn outcome(now: Estimate, then: Estimate, changes: [Rounding]) -> Suggestion {
     missed_area: then.unfinished().area(),
     missed_patches: then.unfinished().patch_count(),
   }
+}
+
+// A change has to reach more metal than the plan, or drop one of its cutters and save time. It
+// never makes a finished job unfinished, even by a sliver.
+fn is_a_gain(unchanged: Suggestion, idea: Suggestion) -> Bool {
+  if idea.missed_patches < unchanged.missed_patches { return true }
+  if unchanged.missed_patches == 0 and idea.missed_patches > 0 { return false }
+  not idea.dropped.is_empty() and idea.seconds < unchanged.seconds
 }
 
 // A bolder change has to offer more than a milder one did, and may leave no more missed metal.
