@@ -4,7 +4,7 @@ import ../part/pocket { Place }
 import ../planning/fixtures { job_for, mill, tray_with_point }
 import ../samples { Sample }
 import ./screen {
-  choose_example, enter, labels, open_example, open_part, open_with, rings, type_radius,
+  allow, choose_example, enter, labels, open_example, open_part, open_with, rings, type_radius,
 }
 
 with test_tabs
@@ -118,6 +118,18 @@ test "a price with metal left is unfinished, and so is a suggestion that still l
   type_radius(tab, "C", "0")
   expect tab.texts(css(".price")) == ["$44.43 for 22.2 min, unfinished"]
   expect offers_in(tab) == ["$44.33 saves $0.10 unfinished"]
+}
+
+// With B at Y 16, the Ø10 leaves under a millionth of a mm² there, and the Ø6 leaves nothing.
+test "a shallow bend that a cutter on hand can clear is finished" {
+  y = each("15.5", "16", "16.5")
+  tab = open_part(
+    "block 160 100; depth 18; pocket; 20 20 10; 50 {y} 0; 140 20 10; 140 80 10; 20 80 10"
+  )
+  expect not tab.is_visible("unfinished")
+  expect tab.count(css(".missed, .ring.out-of-reach, .finding.out-of-reach")) == 0
+  allow(tab, "1")
+  expect tab.count(css(".missed, .ring.out-of-reach, .finding.out-of-reach")) == 0
 }
 
 test "a suggestion that reaches more metal may add to the price, or leave it the same" {
