@@ -20,3 +20,5 @@ pub fn Access.new(floor: Region, cutter: Cutter) -> Access {
 }
 
 pub fn Access.fits(self) -> Bool { not @travel.is_empty() }
+
+pub fn Access.clears_all(self) -> Bool { @fits() and @leftover.is_empty() }

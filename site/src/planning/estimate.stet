@@ -51,6 +51,11 @@ pub fn Estimate.new(order: Job) -> Estimate {
         or (order.allowance > 0 and left <= F64(order.allowance)))
   }
 
+  // If some cutter could clear the whole floor, the job is finished.
+  claim if not result.steps.is_empty() and any found in result.survey { found.clears_all() } {
+    result.unfinished().is_empty()
+  }
+
   // No other sequence that leaves so little is quicker, and every size of cutter was considered.
   claim every goal, last in result.survey {
     least = result.survey[result.survey.size - 1].leftover.area()
@@ -103,6 +108,17 @@ pub proof fn allowing_more_is_no_slower(strict: Job, loose: Job) {
 
   if Estimate(strict) returns before and Estimate(loose) returns after {
     prove identical(after.floor, before.floor) and identical(after.survey, before.survey)
+  }
+}
+
+// With no allowance, a job that some of the cutters would finish is finished with all of them.
+pub proof fn more_cutters_still_finish(few: Job, all: Job) {
+  require identical(all.pocket, few.pocket) and all.depth == few.depth and few.allowance == 0
+  require every tool in few.cutters { all.cutters.has(tool) }
+  claim if Estimate(few) returns before and Estimate(all) returns after {
+    if not before.steps.is_empty() and before.unfinished().is_empty() {
+      after.steps.is_empty() or after.unfinished().is_empty()
+    }
   }
 }
 

@@ -2,8 +2,8 @@ import ../geometry/vec { Vec }
 import ../part/outline { Outline }
 import ../part/pocket { Pocket }
 import ./fixtures {
-  allowing, job_for, job_with_slow_cutters, mill, points_near_walls, random_job, tray,
-  tray_with_gap, with_random_allowance,
+  allowing, job_for, job_with_a_speck, job_with_slow_cutters, mill, points_near_walls, random_job,
+  tray, tray_with_gap, with_random_allowance,
 }
 
 fn tools(order: Job) -> Text { Estimate(order).cutters().map(tool => tool.name()).join(" ") }
@@ -175,5 +175,20 @@ test "another cutter never raises the price, unless it reaches more metal" (seed
     without_it = Estimate(fewer)
     reaches_more = with_all.missed().area() < without_it.missed().area() - 1e-9
     expect reaches_more or with_all.seconds() <= without_it.seconds()
+  }
+}
+
+test "a job that one cutter would finish is finished with them all, and has no red" (seed: u32) {
+  set_time_limit(120s)
+  order = each(job_with_a_speck(seed), job_with_slow_cutters(seed))
+  for tool in order.cutters {
+    if not Estimate(job_for(order.pocket, depth: order.depth, cutters: [tool]))
+        .missed()
+        .is_empty() {
+      continue
+    }
+
+    expect Estimate(order).missed().is_empty()
+    expect Estimate(allowing(order, 1)).unreachable().is_empty()
   }
 }

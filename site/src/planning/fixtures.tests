@@ -8,6 +8,7 @@ import ../part/outline { Corner, Outline }
 import ../part/pocket { Pocket }
 import ../samples { Sample }
 import ../shop/cutter { Cutter, Depth }
+import ./access { Access }
 import ./blame { Rounding, rounded }
 import ./job { Allowance, Job }
 
@@ -158,6 +159,32 @@ pub fn job_with_slow_cutters(seed: u32) -> Job {
   (a, b) = (1.0 + 8.0 * dice.float(), 1.0 + 8.0 * dice.float())
   drawn = if dice.below(4) == 0 { edited_pocket(seed) } else { tray(a, b, 8, 8) }
   job_for(drawn, depth: [100, 2000, 18_000][dice.below(3)], cutters: cutters)
+}
+
+// A job in which one cutter leaves about the least metal that counts as any, in a corner or a bend.
+pub fn job_with_a_speck(seed: u32) -> Job {
+  var dice = random.new(Int(seed) + 5)
+  cutters = [16, 12, 10, 6, 3].map(size => mill(size, reach: 20 + dice.below(30)))
+  (tool, bend) = (cutters[dice.below(4)], [0.0, 20.0 + 80.0 * dice.float()][dice.below(2)])
+  var clean = 0.0, missed = 8.0
+  for _ in 0..40 {
+    middle = (clean + missed) / 2.0
+    if Access(tightened(middle, bend).floor(), tool).leftover.is_empty() {
+      clean = middle
+    } else {
+      missed = middle
+    }
+  }
+
+  job_for(tightened(missed, bend), depth: [500, 18_000][dice.below(2)], cutters: cutters)
+}
+
+// A roomy tray whose bottom wall is pushed out at x = `bend`, or else whose corner A is tighter.
+fn tightened(mm: F64, bend: F64) -> Pocket {
+  if bend == 0.0 { return tray(8.0 - mm, 9, 9, 9) }
+  var drawn = tray(9, 9, 9, 9)
+  drawn.outlines[0].corners.insert(1, Corner { at: Vec(bend, 10.0 - mm), radius: 0 })
+  drawn
 }
 
 // Mistakes gather where walls meet, so most of these are close to there, on either side.
