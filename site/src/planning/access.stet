@@ -22,3 +22,10 @@ pub fn Access.new(floor: Region, cutter: Cutter) -> Access {
 pub fn Access.fits(self) -> Bool { not @travel.is_empty() }
 
 pub fn Access.clears_all(self) -> Bool { @fits() and @leftover.is_empty() }
+
+pub proof fn reach_plays_no_part(floor: Region, a: Access, b: Access) {
+  require identical(a, Access(floor, a.cutter)) and identical(b, Access(floor, b.cutter))
+  claim if a.cutter.diameter == b.cutter.diameter {
+    identical(a.travel, b.travel) and identical(a.leftover, b.leftover)
+  }
+}

@@ -2,7 +2,7 @@
 import ../geometry/region { Region }
 import ../shop/cutter { Cutter, is_decreasing, usable }
 import ../shop/timing { Work, layer_count, seconds_for }
-import ./access { Access }
+import ./access { Access, reach_plays_no_part }
 import ./job { Allowance, Job }
 import ./route { Choice, Route, best_routes, is_route_to, time_of }
 
@@ -30,11 +30,22 @@ pub spec fn is_sequence_for(steps: [Step], order: Job) -> Bool {
   }
 }
 
+// It's nothing at all if some cutter leaves nothing, and otherwise as little as the smallest
+// leaves.
+pub spec fn is_least_left(left: Region, survey: [Access]) -> Bool {
+  if any found in survey { found.fits() and found.leftover.is_empty() } {
+    left.is_empty()
+  } else {
+    survey.last() is some(smallest) and left.area() < smallest.leftover.area() + same_area
+  }
+}
+
 pub fn Estimate.new(order: Job) -> Estimate {
   claim is_sequence_for(result.steps, order)
   claim identical(result.floor, order.pocket.floor()) and result.allowance == order.allowance
   claim every step in result.steps {
-    identical(step.access, Access(result.floor, step.access.cutter))
+    Access(result.floor, step.access.cutter) returns _
+      and identical(step.access, Access(result.floor, step.access.cutter))
   }
 
   // Some cutter is selected, unless the smallest that's long enough fits nowhere.
@@ -47,7 +58,8 @@ pub fn Estimate.new(order: Job) -> Estimate {
     left = last.access.leftover.area()
     last.access.fits()
       and usable(order.cutters, order.depth).last() is some(smallest)
-      and (left < Access(result.floor, smallest).leftover.area() + same_area
+      and (last.access.leftover.is_empty()
+        or left < Access(result.floor, smallest).leftover.area() + same_area
         or (order.allowance > 0 and left <= F64(order.allowance)))
   }
 
@@ -58,9 +70,9 @@ pub fn Estimate.new(order: Job) -> Estimate {
 
   // No other sequence that leaves so little is quicker, and every size of cutter was considered.
   claim every goal, last in result.survey {
-    least = result.survey[result.survey.size - 1].leftover.area()
     left = last.leftover.area()
-    is_enough = left < least + same_area or (order.allowance > 0 and left <= F64(order.allowance))
+    is_enough = is_least_left(last.leftover, result.survey)
+      or (order.allowance > 0 and left <= F64(order.allowance))
     if not result.steps.is_empty() and last.fits() and is_enough {
       every other: [Int] {
         not is_route_to(other, goal)
@@ -73,7 +85,7 @@ pub fn Estimate.new(order: Job) -> Estimate {
   // The plan is one of those sequences.
   claim result.steps.is_empty() or any goal, last in result.survey {
     stops = result.routes[goal].stops
-    can_finish(last, result.survey[result.survey.size - 1], order.allowance)
+    can_finish(last, result.survey, order.allowance)
       and is_route_to(stops, goal)
       and result.steps.sum(step => step.seconds)
         == time_of(stops, choices_among(order, result.floor, result.survey))
@@ -81,7 +93,7 @@ pub fn Estimate.new(order: Job) -> Estimate {
 
   claim result.survey.size == usable(order.cutters, order.depth).size
   claim every i, tool in usable(order.cutters, order.depth) {
-    identical(result.survey[i], Access(result.floor, tool))
+    Access(result.floor, tool) returns _ and identical(result.survey[i], Access(result.floor, tool))
   }
 
   floor = order.pocket.floor()
@@ -120,6 +132,25 @@ pub proof fn more_cutters_still_finish(few: Job, all: Job) {
       after.steps.is_empty() or after.unfinished().is_empty()
     }
   }
+
+  if Estimate(few) returns before and Estimate(all) returns after {
+    if before.steps.last() is some(last) and before.unfinished().is_empty() {
+      prove identical(after.floor, before.floor)
+      prove last.access.clears_all()
+      prove all.cutters.has(last.access.cutter) and last.access.cutter.reach >= all.depth
+      prove any found in after.survey { found.cutter.diameter == last.access.cutter.diameter }
+      prove every found in after.survey {
+        if found.cutter.diameter == last.access.cutter.diameter {
+          identical(found.travel, last.access.travel)
+            and identical(found.leftover, last.access.leftover)
+        }
+      } by {
+        reach_plays_no_part(after.floor, found, last.access)
+      }
+
+      prove any found in after.survey { found.clears_all() }
+    }
+  }
 }
 
 pub fn Estimate.seconds(self) -> Int { @steps.sum(step => step.seconds) }
@@ -154,7 +185,7 @@ pub fn Estimate.spares(self) -> List<Access> {
   var spares = List<Access>()
   for found in @survey {
     if found.cutter.diameter >= last.access.cutter.diameter { continue }
-    if leaves_least(spares.last() else last.access, @survey[@survey.size - 1]) { break }
+    if leaves_least(spares.last() else last.access, @survey) { break }
     spares.push(found)
   }
 
@@ -168,11 +199,10 @@ pub fn Estimate.finest(self) -> Access? {
 
 // The part of the missed metal that no cutter on hand could clear, whatever the allowance.
 pub fn Estimate.unreachable(self) -> Region {
-  // It's all of the missed metal if the plan leaves no more than the smallest cutter would.
+  // It's all of the missed metal if the plan leaves as little as any cutter would.
   claim if @steps.is_empty() { identical(result, @floor) }
-  claim if @steps.last() is some(last) and @survey.last() is some(smallest) {
-    left = last.access.leftover
-    if left.area() < smallest.leftover.area() + same_area { identical(result, left) }
+  claim if @steps.last() is some(last) and is_least_left(last.access.leftover, @survey) {
+    identical(result, last.access.leftover)
   }
 
   @finest()?.leftover else @floor
@@ -186,6 +216,7 @@ fn is_allowed(left: Region, allowance: Allowance) -> Bool {
 fn survey_of(floor: Region, cutters: [Cutter]) -> List<Access> {
   claim result.size == cutters.size and every i, found in result { found.cutter == cutters[i] }
   claim every i, found in result { identical(found, Access(floor, cutters[i])) }
+  claim every tool in cutters { Access(floor, tool) returns _ }
 
   var survey = List<Access>()
   for tool in cutters { survey.push(Access(floor, tool)) }
@@ -195,14 +226,16 @@ fn survey_of(floor: Region, cutters: [Cutter]) -> List<Access> {
 // Two areas that differ by less than this many square millimeters are the same.
 pub const same_area = 1e-6
 
-fn leaves_least(found: Access, smallest: Access) -> Bool {
-  found.leftover.area() < smallest.leftover.area() + same_area
+// A speck is never the same as nothing, since it makes a job unfinished.
+fn leaves_least(found: Access, survey: [Access]) -> Bool {
+  if survey.any(other => other.clears_all()) { return found.leftover.is_empty() }
+  found.leftover.area() < survey[survey.size - 1].leftover.area() + same_area
 }
 
 // It fits the pocket, and leaves no more metal than the smallest cutter does or than is allowed. So
 // a larger allowance only ever adds to the cutters that can finish.
-fn can_finish(found: Access, smallest: Access, allowance: Allowance) -> Bool {
-  found.fits() and (leaves_least(found, smallest) or is_allowed(found.leftover, allowance))
+fn can_finish(found: Access, survey: [Access], allowance: Allowance) -> Bool {
+  found.fits() and (leaves_least(found, survey) or is_allowed(found.leftover, allowance))
 }
 
 // The best of the routes to a cutter that can finish.
@@ -213,21 +246,19 @@ fn best_to_finish(survey: [Access], routes: [Route], allowance: Allowance) -> Li
   if not smallest.fits() { return [] }
   var best: Int? = none
   for goal, found in survey {
-    invariant if best is some(at) {
-      0 <= at < goal and can_finish(survey[at], smallest, allowance)
-    }
+    invariant if best is some(at) { 0 <= at < goal and can_finish(survey[at], survey, allowance) }
 
     invariant every other in 0..goal {
-      not can_finish(survey[other], smallest, allowance)
+      not can_finish(survey[other], survey, allowance)
         or best is some(at) and routes[at].seconds <= routes[other].seconds
     }
 
-    if not can_finish(found, smallest, allowance) { continue }
+    if not can_finish(found, survey, allowance) { continue }
     if best is some(rival) and routes[rival].beats(routes[goal]) { continue }
     best = goal
   }
 
-  routes[best else panic("the smallest cutter leaves no more than itself")].stops
+  routes[best else panic("some cutter leaves the least")].stops
 }
 
 fn sequence(order: Job, floor: Region, survey: [Access], chosen: [Int]) -> List<Step> {

@@ -108,6 +108,7 @@ fn best_of_all_sequences(order: Job) -> (F64, List<Int>) {
     .map(tool => Access(floor, tool))
     .filter(found => found.fits())
   least = lineup.last()?.leftover.area() else return (0.0, [])
+  can_clear = lineup.any(found => found.leftover.is_empty())
   var allowed = List<(F64, List<Int>)>(), finished = List<(F64, List<Int>)>()
   for set in 1..(1 << lineup.size) {
     var standing = floor, seconds = 0.0, sizes = List<Int>()
@@ -120,7 +121,8 @@ fn best_of_all_sequences(order: Job) -> (F64, List<Int>) {
       standing = own.leftover
     }
 
-    if standing.area() < least + 1e-6 { finished.push((seconds, sizes)) }
+    is_least = if can_clear { standing.is_empty() } else { standing.area() < least + 1e-6 }
+    if is_least { finished.push((seconds, sizes)) }
     if standing.area() <= F64(order.allowance) { allowed.push((seconds, sizes)) }
   }
 
@@ -131,7 +133,7 @@ fn best_of_all_sequences(order: Job) -> (F64, List<Int>) {
 
 test "the plan is the quickest sequence that finishes, then the shortest and largest" (seed: u32) {
   set_time_limit(120s)
-  order = job_with_slow_cutters(seed)
+  order = each(job_with_slow_cutters(seed), job_with_a_speck(seed))
   found = Estimate(order)
   expect (F64(found.seconds()), found.cutters().map(tool => tool.diameter))
     == best_of_all_sequences(order)
