@@ -1,9 +1,11 @@
+import random
 import ../geometry/vec { Vec }
 import ../part/outline { Outline }
 import ../part/pocket { Pocket }
+import ./access { skin }
 import ./fixtures {
-  allowing, job_for, job_with_a_speck, job_with_slow_cutters, mill, points_near_walls, random_job,
-  tray, tray_with_gap, with_random_allowance,
+  allowing, job_for, job_on_random_block, job_with_a_speck, job_with_slow_cutters, mill,
+  points_near_walls, random_job, random_pocket, tray, tray_with_gap, with_random_allowance,
 }
 
 fn tools(order: Job) -> Text { Estimate(order).cutters().map(tool => tool.name()).join(" ") }
@@ -99,6 +101,46 @@ test "metal isn't called missed if a cutter on hand could get at it" (seed: u32)
   }
 }
 
+// The time for the part of the standing metal that the cutter passes over.
+fn seconds_to_cut(order: Job, own: Access, standing: Region) -> F64 {
+  sheet = Pocket { outlines: [Outline.box(Vec(-9, -9), Vec(509, 509), 0)] }.floor()
+  cut = standing.without(sheet.without(own.travel.grown(own.cutter.radius() + skin)))
+  work = Work { area: cut.area(), perimeter: cut.perimeter(), patches: cut.patch_count() }
+  seconds_for(own.cutter, work, order.depth, order.metal).round()
+}
+
+test "each cutter's time is that of the metal which it's the first to pass over" (seed: u32) {
+  set_time_limit(120s)
+  order = each(random_job(seed), job_on_random_block(seed), job_for(random_pocket(seed)))
+  var standing = order.pocket.floor()
+  for step in Estimate(order).steps {
+    expect F64(step.seconds) == seconds_to_cut(order, step.access, standing)
+    standing = step.access.leftover
+  }
+}
+
+// A tray with a slot in its right wall, which opens into a chamber that's 1 mm wider.
+fn slotted(width: F64, neck: F64, chamber: F64) -> Pocket {
+  (low, high, x, end) = (40.0 - width / 2.0, 40.0 + width / 2.0, 60.0 + neck, 60.0 + neck + chamber)
+  outline = Outline([
+    (10, 10, 8), (60, 10, 8), (60, low, 0), (x, low, 0), (x, low - 1.0, 0), (end, low - 1.0, 0),
+    (end, high, 0), (60, high, 0), (60, 70, 8), (10, 70, 2),
+  ])
+  Pocket { outlines: [outline] }
+}
+
+test "a cutter's time is the same whatever lies beyond its reach" (seed: u32) {
+  var dice = random.new(seed)
+  (width, allowance) = (0.5 + 10.0 * dice.float(), [0, 1000][dice.below(2)])
+  cutters = [mill(16), mill(12), mill(6), mill(3)].filter(tool => tool.radius() * 2.0 > width + 1.0)
+  times = List.filled_by(3, _ => {
+    drawn = slotted(width, 8.0 + 30.0 * dice.float(), 1.0 + 40.0 * dice.float())
+    Estimate(allowing(job_for(drawn, cutters: cutters), allowance)).steps.map(step => step.seconds)
+  })
+
+  expect times[1] == times[0] and times[2] == times[0]
+}
+
 // Tries every set of the cutters on hand, and gives the time and the diameters of the best.
 fn best_of_all_sequences(order: Job) -> (F64, List<Int>) {
   floor = order.pocket.floor()
@@ -114,9 +156,7 @@ fn best_of_all_sequences(order: Job) -> (F64, List<Int>) {
     var standing = floor, seconds = 0.0, sizes = List<Int>()
     for i, own in lineup {
       if ((set >> i) & 1) == 0 or sizes.has(own.cutter.diameter) { continue }
-      area = standing.area() - own.leftover.area()
-      work = Work { area, perimeter: standing.perimeter(), patches: standing.patch_count() }
-      seconds += seconds_for(own.cutter, work, order.depth, order.metal).round()
+      seconds += seconds_to_cut(order, own, standing)
       sizes.push(own.cutter.diameter)
       standing = own.leftover
     }
