@@ -12,7 +12,7 @@ test "each cutter's passes are painted at its width, the smallest underneath" {
 test "the tight corner is blamed, and rounding it eliminates two cutters" {
   tab = open_tab("/")
   expect tab.texts(css(".sequence strong")) == ["Ø16", "Ø6", "Ø3"]
-  expect tab.texts(css(".verdict strong")) == ["$54.03", "The Ø3 cutter is forced by corner C."]
+  expect tab.texts(css(".verdict strong")) == ["$53.97", "The Ø3 cutter is forced by corner C."]
   expect tab.texts(css(".suggestions strong"))
     == ["Round C to R3", "Round C to R5", "Round C to R8"]
   promised = tab.texts(css(".suggestions span"))[2]

@@ -54,6 +54,28 @@ pub fn Region.without(self, other: Region) -> Region {
   join(kept + bites)
 }
 
+// What's left when a part of the region itself is taken away. Where an edge of `part` runs along
+// one of the region's, both go. Any other bounds what's left. Nothing crosses, so this is quick.
+pub fn Region.without_part(self, part: Region) -> Region {
+  var kept = @edges(), bites = List<Curve>()
+  for edge in part.edges() {
+    middle = edge.middle()
+    at = kept.find_where(own => own.is_within(speck, middle)) else {
+      bites.push(edge.reversed())
+      continue
+    }
+
+    // If `edge` is the one that runs on past an end, that stretch is kept in reverse, as a bite.
+    shared = kept.swap_remove(at)
+    least = speck / shared.length()
+    for (from, to) in [(0.0, shared.share_at(edge.start)), (shared.share_at(edge.end), 1.0)] {
+      if (to - from).abs() > least { kept.push(shared.between(from, to)) }
+    }
+  }
+
+  join(kept + bites)
+}
+
 fn Region.inverted(self) -> Region {
   Region { loops: @loops.map(edges => edges.reversed().map(edge => edge.reversed())) }
 }

@@ -30,6 +30,21 @@ test "taking a box away leaves a notch or a hole" {
   expect frame.shrunk(1).area().is_near(38.0 * 18.0 - (16.0 + 16.0 + pi), 1e-6)
 }
 
+test "taking away a part that shares its edges leaves just the rest" {
+  whole = box(0, 0, 40, 20)
+  (part, patches, perimeter) = each(
+    (Region {}, 1, 120.0),
+    (box(30, 0, 10, 20), 1, 100.0),
+    (box(10, 0, 10, 20), 2, 140.0),
+    (box(10, 0, 10, 5), 1, 130.0),
+    (box(10, 8, 4, 4), 1, 136.0),
+    (box(0, 0, 40, 20), 0, 0.0),
+  )
+  rest = whole.without_part(part)
+  expect rest.patch_count() == patches and rest.perimeter().is_near(perimeter, 1e-6)
+  expect rest.area().is_near(800.0 - part.area(), 1e-6)
+}
+
 test "a narrow waist parts a region in two" {
   hourglass = polygon([(0, 0), (20, 8), (40, 0), (40, 20), (20, 12), (0, 20)])
   expect hourglass.shrunk(1.9).patch_count() == 1

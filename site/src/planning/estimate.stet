@@ -297,10 +297,11 @@ fn choices_among(order: Job, floor: Region, survey: [Access]) -> List<Choice> {
   choices
 }
 
-// What it takes one cutter to clear as much of `before` as it can.
+// What it takes one cutter to clear as much of `before` as it can. What it leaves costs it nothing.
 fn step_for(order: Job, own: Access, before: Region) -> Step {
   area = before.area() - own.leftover.area()
-  work = Work { area, perimeter: before.perimeter(), patches: before.patch_count() }
+  cut = before.without_part(own.leftover)
+  work = Work { area, perimeter: cut.perimeter(), patches: cut.patch_count() }
   layers = layer_count(own.cutter, order.depth, order.metal)
   seconds = seconds_for(own.cutter, work, order.depth, order.metal).round().to_int()
     else panic("a time isn't finite")

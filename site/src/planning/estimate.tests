@@ -101,12 +101,11 @@ test "metal isn't called missed if a cutter on hand could get at it" (seed: u32)
   }
 }
 
-// The time for the part of the standing metal that the cutter passes over.
-fn seconds_to_cut(order: Job, own: Access, standing: Region) -> F64 {
+// The part of the standing metal that the cutter passes over. Round a sharp tip, two cutters'
+// sweeps have the very same edge, which `without` can't take. So this one is a hair narrower.
+fn cut_by(own: Access, standing: Region) -> Region {
   sheet = Pocket { outlines: [Outline.box(Vec(-9, -9), Vec(509, 509), 0)] }.floor()
-  cut = standing.without(sheet.without(own.travel.grown(own.cutter.radius() + skin)))
-  work = Work { area: cut.area(), perimeter: cut.perimeter(), patches: cut.patch_count() }
-  seconds_for(own.cutter, work, order.depth, order.metal).round()
+  standing.without(sheet.without(own.travel.grown(own.cutter.radius() + skin - 1e-6)))
 }
 
 test "each cutter's time is that of the metal which it's the first to pass over" (seed: u32) {
@@ -114,7 +113,20 @@ test "each cutter's time is that of the metal which it's the first to pass over"
   order = each(random_job(seed), job_on_random_block(seed), job_for(random_pocket(seed)))
   var standing = order.pocket.floor()
   for step in Estimate(order).steps {
-    expect F64(step.seconds) == seconds_to_cut(order, step.access, standing)
+    cut = cut_by(step.access, standing)
+
+    // The two ways of finding it may differ by a few hundredths of a millimeter at such a tip.
+    bounds = [-0.1, 0.1].map(slack => {
+      work = Work {
+        area: cut.area(),
+        perimeter: cut.perimeter() + slack,
+        patches: cut.patch_count(),
+      }
+
+      seconds_for(step.access.cutter, work, order.depth, order.metal).round()
+    })
+
+    expect bounds[0] <= F64(step.seconds) <= bounds[1]
     standing = step.access.leftover
   }
 }
@@ -156,7 +168,9 @@ fn best_of_all_sequences(order: Job) -> (F64, List<Int>) {
     var standing = floor, seconds = 0.0, sizes = List<Int>()
     for i, own in lineup {
       if ((set >> i) & 1) == 0 or sizes.has(own.cutter.diameter) { continue }
-      seconds += seconds_to_cut(order, own, standing)
+      (area, cut) = (standing.area() - own.leftover.area(), standing.without_part(own.leftover))
+      work = Work { area, perimeter: cut.perimeter(), patches: cut.patch_count() }
+      seconds += seconds_for(own.cutter, work, order.depth, order.metal).round()
       sizes.push(own.cutter.diameter)
       standing = own.leftover
     }

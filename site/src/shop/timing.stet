@@ -19,7 +19,7 @@ const change_seconds = 90.0
 // To lift out of one patch and go down into the next.
 const hop_seconds = 2.0
 
-// The metal that a cutter is given. It clears `area`, and goes once round each patch.
+// The metal that a cutter cuts. It clears `area`, and goes once round each patch of that.
 pub data Work { area: F64, perimeter: F64, patches: Int }
 
 // A cutter that's over three diameters long bends, so it has to take thinner layers.

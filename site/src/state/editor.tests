@@ -73,7 +73,7 @@ test "a block is resized as far as its corners allow, and an example sets it bac
   enter(tab, "Block height", "500")
   expect refusal_in(tab) == ""
   tab.reload()
-  expect block_in(tab) == "148 by 500" and price_in(tab) == "$54.03" and walls(tab) == before
+  expect block_in(tab) == "148 by 500" and price_in(tab) == "$53.97" and walls(tab) == before
   choose_example(tab, :plain)
   expect block_in(tab) == "160 by 100"
 }
@@ -110,7 +110,7 @@ test "an example is priced with my cutters and rate, which outlast a reload" {
   enter(tab, "$ an hour", "60")
   choose_example(tab, :too_deep)
   expect tab.value("Depth, mm") == "30" and tab.value("$ an hour") == "60"
-  expect tab.count(css(".crib .badge")) == 4 and tab.texts(css(".price strong")) == ["$55.42"]
+  expect tab.count(css(".crib .badge")) == 4 and tab.texts(css(".price strong")) == ["$55.25"]
   choose_example(tab, :plain)
   tab.reload()
   expect tab.value("Depth, mm") == "18"
@@ -223,14 +223,14 @@ test "a job that was saved before a block had a size opens as it was, on 160 by 
   expect saved_job_in(tab).pocket == Sample.plain.job().pocket and block_in(tab) == "160 by 100"
 }
 
-test "a job that was saved before there were allowances opens with 0, at its old price" {
+test "a job that was saved before there were allowances opens with 0, at the same price" {
   tab = open_tab("/")
   enter(tab, "$ an hour", "60")
   text = tab.stored(:local, "job") else panic("the job was saved")
   expect text.contains(`,"allowance":0`)
   tab.store(:local, "job", text.replace(`,"allowance":0`, ""))
   tab.reload()
-  expect allowance_in(tab) == "0" and price_in(tab) == "$27.02"
+  expect allowance_in(tab) == "0" and price_in(tab) == "$26.98"
 }
 
 test "the page goes on working when nothing can be saved" {

@@ -16,9 +16,9 @@ test "an allowance drops the Ø3 once it covers what the Ø6 leaves" {
   tab = open_tab("/")
   expect allowance_in(tab) == "0"
   allow(tab, "1")
-  expect outcome_in(tab) == "$54.03 Ø16 Ø6 Ø3"
+  expect outcome_in(tab) == "$53.97 Ø16 Ø6 Ø3"
   allow(tab, "2")
-  expect outcome_in(tab) == "$25.77 1.4 mm² stays, within the allowance. Ø16 Ø6"
+  expect outcome_in(tab) == "$25.70 1.4 mm² stays, within the allowance. Ø16 Ø6"
   expect tab.texts(css(".finding.forced strong")) == ["The Ø6 cutter is forced by corner C."]
   expect tab.texts(css(".crib .badge")) == ["Used", "Not needed", "Used", "Not needed", "Too short"]
 }
@@ -27,7 +27,7 @@ test "metal that's shown as 13.0 mm² is still over an allowance of 13" {
   tab = open_tab("/")
   for allowance in ["5", "13"] {
     allow(tab, allowance)
-    expect outcome_in(tab) == "$22.93 4.8 mm² stays, within the allowance. Ø16 Ø10"
+    expect outcome_in(tab) == "$22.90 4.8 mm² stays, within the allowance. Ø16 Ø10"
   }
 
   allow(tab, "14")
@@ -38,7 +38,7 @@ test "suggestions are priced with the allowance" {
   tab = open_tab("/")
   allow(tab, "2")
   expect tab.texts(css(".suggestions strong, .offer"))
-    == ["Round C to R5", "$22.90 saves $2.87", "Round C to R8", "$18.50 saves $7.27"]
+    == ["Round C to R5", "$22.90 saves $2.80", "Round C to R8", "$18.50 saves $7.20"]
   tab.click("Apply suggestion 2")
   expect outcome_in(tab) == "$18.50 One cutter clears the whole pocket. Ø16"
 }
@@ -50,21 +50,21 @@ test "a suggestion is unfinished only if it would leave more than the allowance"
 
   // The Ø10 leaves 304.4 mm² in the gap, and 5.2 at C.
   allow(tab, "304")
-  expect tab.texts(css(".offer")) == ["$44.33 saves $0.10 unfinished"]
+  expect tab.texts(css(".offer")) == ["$41.30 same price unfinished"]
   allow(tab, "305")
-  expect tab.texts(css(".price")) == ["$44.43 for 22.2 min, unfinished"]
-  expect tab.texts(css(".offer")) == ["$44.33 saves $0.10"]
+  expect tab.texts(css(".price")) == ["$41.30 for 20.6 min, unfinished"]
+  expect tab.texts(css(".offer")) == ["$41.30 same price"]
   tab.click("Apply suggestion 1")
-  expect outcome_in(tab) == "$44.33 304.4 mm² stays, within the allowance. Ø16 Ø10"
+  expect outcome_in(tab) == "$41.30 304.4 mm² stays, within the allowance. Ø16 Ø10"
 }
 
 test "the allowance has to cover all four corners together" {
   tab = open_example(:plain)
   for corner in ["A", "B", "C", "D"] { type_radius(tab, corner, "2") }
   allow(tab, "3")
-  expect outcome_in(tab) == "$136.17 Ø16 Ø6 Ø3"
+  expect outcome_in(tab) == "$135.93 Ø16 Ø6 Ø3"
   allow(tab, "5")
-  expect outcome_in(tab) == "$35.50 4.0 mm² stays, within the allowance. Ø16 Ø6"
+  expect outcome_in(tab) == "$35.27 4.0 mm² stays, within the allowance. Ø16 Ø6"
 }
 
 test "an example keeps the allowance, which may cover a whole gap" {
@@ -72,11 +72,11 @@ test "an example keeps the allowance, which may cover a whole gap" {
   allow(tab, "358")
   choose_example(tab, :crowded_island)
   expect allowance_in(tab) == "358"
-  expect outcome_in(tab) == "$19.37 357.7 mm² stays, within the allowance. Ø16"
+  expect outcome_in(tab) == "$18.77 357.7 mm² stays, within the allowance. Ø16"
   allow(tab, "357")
-  expect outcome_in(tab) == "$27.17 304.4 mm² stays, within the allowance. Ø16 Ø10"
+  expect outcome_in(tab) == "$25.30 304.4 mm² stays, within the allowance. Ø16 Ø10"
   allow(tab, "304")
-  expect outcome_in(tab) == "$51.17 Ø16 Ø6"
+  expect outcome_in(tab) == "$50.57 Ø16 Ø6"
 }
 
 test "a load keeps the allowance, and a floor that's smaller than it is still cut" {
@@ -115,7 +115,7 @@ test "a bad allowance is refused, and changes nothing" {
   for text in ["-1", "1001", "1.5", "", "two"] {
     allow(tab, text)
     tab.focus("$ an hour")
-    expect price_in(tab) == "$25.77" and allowance_in(tab) == "2"
+    expect price_in(tab) == "$25.70" and allowance_in(tab) == "2"
   }
 
   expect tab.screen().contains("Leave up to, mm²: This isn't valid.")
@@ -127,8 +127,8 @@ test "an allowance survives a reload, and a change to it is one step of Undo" {
   tab = open_tab("/")
   allow(tab, "2")
   tab.reload()
-  expect allowance_in(tab) == "2" and price_in(tab) == "$25.77"
+  expect allowance_in(tab) == "2" and price_in(tab) == "$25.70"
   allow(tab, "5")
   tab.click("Undo")
-  expect allowance_in(tab) == "2" and price_in(tab) == "$25.77" and tab.is_disabled("Undo")
+  expect allowance_in(tab) == "2" and price_in(tab) == "$25.70" and tab.is_disabled("Undo")
 }

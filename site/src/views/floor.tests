@@ -52,7 +52,7 @@ test "metal that no cutter reaches stays red and ringed, even within the allowan
   unreachable = picture_in(tab).missed
   allow(tab, "14")
   expect tab.texts(css(".verdict p"))
-    == ["$18.53 for 9.3 min", "13.5 mm² stays, within the allowance."]
+    == ["$18.50 for 9.3 min", "13.5 mm² stays, within the allowance."]
   expect paints_toward_c(tab) == [blue, "bare", "bare", "bare", "bare", "missed"]
   expect picture_in(tab).missed == unreachable and rings(tab, "out-of-reach") == [Vec(148, 88)]
 }

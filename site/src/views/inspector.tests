@@ -99,7 +99,7 @@ test "an island's middle goes where it's typed, but not into a wall" {
   enter(tab, "Y of island 1", "30")
   expect refusal_in(tab) == "Walls can't touch or cross." and tab.value("Y of island 1") == "41"
   enter(tab, "Y of island 1", "43.1")
-  expect tab.texts(css(".price strong, .sequence strong")) == ["$29.90", "Ø16", "Ø10"]
+  expect tab.texts(css(".price strong, .sequence strong")) == ["$29.37", "Ø16", "Ø10"]
   enter(tab, "Y of island 1", "49.1")
   expect tab.texts(css(".price strong, .sequence strong")) == ["$19.83", "Ø16"]
   tab.focus("corner A1")

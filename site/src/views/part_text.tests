@@ -17,7 +17,7 @@ fn plan_in(tab: BrowserTab) -> List<Text> {
 test "a part is loaded, changed as suggested, and sent back" {
   tab = open_tab("/")
   load_text(tab, bracket)
-  expect not tab.is_visible("Load") and plan_in(tab) == ["$57.90", "Ø16", "Ø6"]
+  expect not tab.is_visible("Load") and plan_in(tab) == ["$57.87", "Ø16", "Ø6"]
   expect tab.texts(css(".finding strong")) == ["The Ø6 cutter is forced by corner C."]
   expect tab.texts(css(".suggestions strong, .suggestions span"))
     == ["Round C to R5", "$54.73", "Round C to R8", "$50.20"]
@@ -32,7 +32,7 @@ test "a load keeps my rate, and is one step of Undo" {
   enter(tab, "$ an hour", "60")
   before = saved_job_in(tab)
   load_text(tab, with_line(bracket.replace(" ", "\t"), 3, "POCKET # rev B") + "\n\n")
-  expect tab.value("$ an hour") == "60" and price_in(tab) == "$28.95"
+  expect tab.value("$ an hour") == "60" and price_in(tab) == "$28.93"
   expect tab.value("Depth, mm") == "20" and block_in(tab) == "240 by 150"
   tab.click("Undo")
   expect saved_job_in(tab) == before and before.pocket == Sample.tight_corner.job().pocket
@@ -74,7 +74,7 @@ test "a refused text stays in the box, and changes nothing" {
   load_text(tab, text)
   expect tab.texts(css(".part-text .danger")) == [message] and tab.value("Text of the part") == text
   tab.click("Close")
-  expect price_in(tab) == "$54.03" and tab.is_disabled("Undo")
+  expect price_in(tab) == "$53.97" and tab.is_disabled("Undo")
 }
 
 test "a refused text can be mended and loaded without a mouse" {
@@ -103,10 +103,10 @@ test "the box opens afresh on the current part" {
 test "a part with a slanted side that's been moved loads elsewhere at the same price" {
   tab = open_tab("/")
   tab.press_in("side D", "up")
-  expect price_in(tab) == "$53.97"
+  expect price_in(tab) == "$53.87"
   other = open_tab("/", browser: "the designer's")
   load_text(other, text_in(tab))
-  expect price_in(other) == "$53.97" and text_in(other) == text_in(tab)
+  expect price_in(other) == "$53.87" and text_in(other) == text_in(tab)
 }
 
 test "arcs that a drag has squeezed are written as they're drawn" {
@@ -127,7 +127,7 @@ test "the largest block and the smallest are planned, marked and given islands" 
   ring = css(".ring.out-of-reach")
   usual = tab.bounding_boxes(ring)[0]
   load_text(tab, "block 500 500\ndepth 18\npocket\n10 10 20\n490 10 20\n490 490 0\n10 490 20")
-  expect plan_in(tab) == ["$355.37", "unfinished", "Ø16", "Ø6", "Ø3"]
+  expect plan_in(tab) == ["$354.20", "unfinished", "Ø16", "Ø6", "Ø3"]
   expect rings(tab, "out-of-reach") == [Vec(490, 490)]
   expect tab.bounding_box(ring).width.is_near(usual.width, 0.01)
   expect tab.bounding_boxes(css("#drawing text")).count(box => box.height >= 10.0) == 4

@@ -28,7 +28,7 @@ test "a long, slow cutter is passed over for a smaller one, and the corner is st
   tab = open_tab("/")
   enter(tab, "Reach of cutter 4", "60")
   enter(tab, "Reach of cutter 5", "18")
-  expect tab.texts(css(".price")) == ["$93.87 for 46.9 min"]
+  expect tab.texts(css(".price")) == ["$93.80 for 46.9 min"]
   expect tab.texts(css(".sequence strong")) == ["Ø16", "Ø6", "Ø2"]
   expect tab.texts(css(".crib .badge")) == ["Used", "Not needed", "Used", "Not needed", "Used"]
   expect tab.texts(css(".finding strong")) == ["The Ø2 cutter is forced by corner C."]
@@ -37,7 +37,7 @@ test "a long, slow cutter is passed over for a smaller one, and the corner is st
     == ["Round C to R3", "Round C to R5", "Round C to R8"]
   expect tab.texts(css(".suggestions span")) == ["$25.70", "$22.90", "$18.50"]
   tab.click("Remove cutter 4")
-  expect tab.texts(css(".price")) == ["$93.87 for 46.9 min"]
+  expect tab.texts(css(".price")) == ["$93.80 for 46.9 min"]
 }
 
 test "the largest cutter does a plain pocket only for as long as it's the quickest" {
@@ -103,21 +103,21 @@ test "each suggestion says what it saves" {
   tab = open_tab("/")
   enter(tab, "Reach of cutter 5", "18")
   expect tab.texts(css(".sequence strong")) == ["Ø16", "Ø6", "Ø3"]
-  expect tab.texts(css(".price")) == ["$54.03 for 27.0 min"]
-  expect offers_in(tab) == ["$25.70 saves $28.33", "$22.90 saves $31.13", "$18.50 saves $35.53"]
+  expect tab.texts(css(".price")) == ["$53.97 for 27.0 min"]
+  expect offers_in(tab) == ["$25.70 saves $28.27", "$22.90 saves $31.07", "$18.50 saves $35.47"]
 }
 
 test "a price with metal left is unfinished, and so is a suggestion that still leaves some" {
   tab = open_example(:too_deep)
-  expect tab.texts(css(".price")) == ["$39.53 for 19.8 min, unfinished"]
-  expect offers_in(tab) == ["$39.10 saves $0.43", "$26.60 saves $12.93"]
+  expect tab.texts(css(".price")) == ["$38.97 for 19.5 min, unfinished"]
+  expect offers_in(tab) == ["$38.97 same price", "$26.60 saves $12.37"]
 
   // Rounding C again does nothing for the gap beside the island.
   choose_example(tab, :crowded_island)
   enter(tab, "Depth, mm", "30")
   type_radius(tab, "C", "0")
-  expect tab.texts(css(".price")) == ["$44.43 for 22.2 min, unfinished"]
-  expect offers_in(tab) == ["$44.33 saves $0.10 unfinished"]
+  expect tab.texts(css(".price")) == ["$41.30 for 20.6 min, unfinished"]
+  expect offers_in(tab) == ["$41.30 same price unfinished"]
 }
 
 // With B at Y 16, the Ø10 leaves under a millionth of a mm² there, and the Ø6 leaves nothing.
@@ -134,7 +134,7 @@ test "a shallow bend that a cutter on hand can clear is finished" {
 
 test "a suggestion that reaches more metal may add to the price, or leave it the same" {
   (gap, price, offer) =
-    each((4.0, "$24.57", "$24.90 adds $0.33"), (9.0, "$24.77", "$24.77 same price"))
+    each((4.0, "$24.43", "$24.90 adds $0.47"), (10.0, "$24.77", "$24.77 same price"))
   tab = open_with(job_for(tray_with_point(gap), cutters: [mill(12)]))
   expect tab.texts(css(".price strong")) == [price] and offers_in(tab) == [offer]
 }
@@ -147,7 +147,7 @@ test "a job that leaves no metal is only offered changes that drop a cutter and 
   expect not tab.is_visible("unfinished") and tab.count(css(".missed")) == 0
   used = tab.texts(css(".sequence strong"))
   for gain in tab.texts(css(".suggestions small")) {
-    expect used.any(name => gain.starts_with("Drops {name}."))
+    expect used.any(name => [".", ","].any(end => gain.starts_with("Drops {name}{end}")))
   }
 
   expect offers_in(tab).all(offer => offer.contains("saves"))
