@@ -1,6 +1,9 @@
 // A button acts on what was beside it when it was pressed, or changes nothing.
-import test_tabs { css, open_tab }
-import ./screen { labels }
+import json
+import test_tabs { BrowserTab, css, open_tab }
+import ../samples { Sample }
+import ../state/saved_job { SavedJob }
+import ./screen { enter, labels, open_with, saved_job_in }
 
 with test_tabs
 
@@ -25,4 +28,82 @@ test "Apply makes its own change when what I'd typed has moved its offer up the 
   expect tab.is_visible("C R5") and tab.value("Leave up to, mm²") == "2"
   tab.click("Undo")
   expect tab.is_visible("C R1.5") and tab.value("Leave up to, mm²") == "2"
+}
+
+fn open_at_corner_c(browser: Str) -> BrowserTab {
+  tab = open_tab("/", browser: browser)
+  tab.focus("corner C")
+  tab
+}
+
+// Each of these reorders the suggestions, withdraws some, or moves the lists up or down the page.
+fn any_entry() -> (Str, Str) {
+  each(
+    ("Leave up to, mm²", "5"),
+    ("Depth, mm", "36"),
+    ("Radius of C", "0"),
+    ("Diameter of cutter 3", "7"),
+  )
+}
+
+test "whatever has been typed, Apply does what it would after Enter, or says that it can't" {
+  set_time_limit(120s)
+  ((field, text), number) = (any_entry(), each(1..=3))
+  (tab, careful) = (open_at_corner_c("hasty"), open_at_corner_c("careful"))
+  offer = tab.texts(css(".suggestions strong"))[number - 1]
+  tab.type(field, text)
+  button = "Apply suggestion {number}"
+  if number == 2 { tab.tap(button) } else { tab.click(button) }
+
+  enter(careful, field, text)
+  row = careful.texts(css(".suggestions strong")).find(offer)
+  if row is some(at) { careful.click("Apply suggestion {at + 1}") }
+  expect saved_job_in(tab) == saved_job_in(careful)
+  expect tab.screen().contains("“{offer}” is no longer suggested") == (row is none)
+}
+
+test "whatever has been typed, no cutter is removed but the one that was pressed" {
+  set_time_limit(120s)
+  (field, text) = any_entry()
+  tab = open_at_corner_c("hasty")
+  tab.type(field, text)
+  tab.hover("Remove cutter 2")
+  tab.pointer_down()
+  tab.pointer_up()
+  reaches = saved_job_in(tab).cutters.map(tool => tool.reach / 1000)
+  expect reaches == [48, 24, 24, 10] or reaches == [48, 35, 24, 24, 10]
+}
+
+// The other tab's change gives each of these buttons' rows to something else.
+test "a press that's held while another tab changes the job does nothing" {
+  set_time_limit(120s)
+  (handle, button) = each(
+    ("corner C", "Apply suggestion 1"),
+    ("corner C", "Remove cutter 3"),
+    ("corner C", "Remove corner"),
+    ("side C", "Add a corner"),
+    ("island A1", "Remove island"),
+  )
+  first = Sample.tight_corner.job()
+  var theirs = copy first
+  match button {
+    "Apply suggestion 1" => theirs.cutters[2].diameter = 7000
+    "Remove cutter 3" => theirs.cutters.swap(2, 3)
+    else => {
+      var drawn = copy first.pocket
+      drawn.outlines.swap(1, 2)
+      drawn.outlines[0].corners.reverse()
+      theirs = first.with_pocket(drawn)
+    }
+  }
+
+  tab = open_with(first)
+  tab.focus(handle)
+  tab.hover(button)
+  tab.pointer_down()
+  tab.store(:local, "job", json.encode(SavedJob(theirs)))
+  tab.pointer_up()
+  expect saved_job_in(tab) == theirs
+  tab.click(button)
+  expect saved_job_in(tab) != theirs
 }
