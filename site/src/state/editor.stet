@@ -24,6 +24,10 @@ pub var refusal = ""
 var picked: Grip? = none
 var drag: Drag? = none
 
+// Another tab may give a row or a corner's name to something else. So a button that acts on one has
+// this as its key, and a press that began before the change comes to nothing.
+pub var outside_changes = 0
+
 pub live shown = @drag?.preview else @current
 
 // What was picked may have gone since, as after an Undo.
@@ -88,6 +92,7 @@ pub fn step_forward() {
 fn start_afresh() {
   cancel_drag()
   @history.clear()
+  @outside_changes += 1
 }
 
 pub fn select(grip: Grip?) { @picked = grip }

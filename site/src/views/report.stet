@@ -1,4 +1,6 @@
 // The cost, the tool sequence, and the radius changes that would shorten it.
+import browser
+import widgets/toasts
 import ../geometry/units { mm_text }
 import ../planning/advice { Suggestion }
 import ../planning/blame { Cause, Rounding, Spot, rounded }
@@ -138,8 +140,12 @@ pub view Sequence() {
 pub view Suggestions() {
   <h2>"Ask the designer"</h2>
   if results.suggestions.is_empty() { <p class="muted">"There's no radius change to suggest."</p> }
-  <ul class="suggestions" tabindex="-1">
-    for i, idea in results.suggestions key i { <Idea idea={idea} number={i + 1}/> }
+
+  // A row's button is never handed on to another change, so a press that's under way can't be.
+  <ul id="suggestions" class="suggestions" tabindex="-1">
+    for i, idea in results.suggestions key changes_text(idea.changes) {
+      <Idea idea={idea} number={i + 1}/>
+    }
   </ul>
 }
 
@@ -167,10 +173,23 @@ view Idea(idea: Suggestion, number: Int) {
       }
       if idea.missed_patches > 0 { <b class="danger">"unfinished"</b> }
     </div>
-    <button class="small" aria-label="Apply suggestion {number}" on.click={apply(idea)}>
+
+    // A press would otherwise enter what's been typed, and move the rows before it was let go.
+    <button class="small" aria-label="Apply suggestion {number}" on.mousedown.prevent={} on.click={apply(changes_text(idea.changes))}>
       "Apply"
     </button>
   </li>
 }
 
-fn apply(idea: Suggestion) { editor.reshape(rounded(editor.current.pocket, idea.changes)) }
+// Moving the focus enters what's been typed, which may withdraw the offer.
+action apply(offer: Text) {
+  queue if running
+
+  document.element("ul#suggestions").focus(prevent_scroll: true)
+  await next_draw()
+  if results.suggestions.first_where(idea => changes_text(idea.changes) == offer) is some(idea) {
+    editor.reshape(rounded(editor.current.pocket, idea.changes))
+  } else {
+    toasts.show("“Round {offer}” is no longer suggested, so it wasn't applied.")
+  }
+}
