@@ -22,7 +22,7 @@
 .bench .zoomable { padding-bottom: 2.5rem; }
 .bench .zoomable-buttons { inset-block-end: 0; inset-inline-end: 0; }
 
-/* views/names.stet sizes the corners' names by the width that these rules leave the drawing. */
+/* views/frame.stet sizes the corners' names and a slim island's handles by the width that these rules leave the drawing. */
 @media (max-width: 60rem) {
   .app { padding-inline: 0.75rem; }
   .app main { grid-template-columns: minmax(0, 1fr); }
@@ -48,6 +48,8 @@
 .grab { fill: none; stroke: transparent; stroke-width: calc(2.6px * var(--scale)); cursor: grab; outline: none; }
 .grab:hover, .grab.picked { stroke: color-mix(in srgb, var(--picked) 25%, transparent); }
 .grab-island { fill: transparent; cursor: move; }
+.aside .grab:hover, .aside .grab.picked { stroke: color-mix(in srgb, var(--picked) 35%, rgb(255 255 255 / 60%)); }
+.core .grab:hover, .core .grab.picked { fill: color-mix(in srgb, var(--picked) 25%, transparent); }
 .grab-corner { fill: #fff; stroke: var(--ink); stroke-width: calc(0.25px * var(--scale)); }
 .grab-corner:hover, .grab-corner.picked { fill: var(--picked); }
 .inspector:focus-visible { outline: 2px solid var(--picked); outline-offset: 3px; border-radius: var(--radius); }

@@ -1,4 +1,4 @@
-import extra/zoomable { Zoomable }
+import extra/zoomable { Zoom, Zoomable }
 import widgets/menus
 import widgets/toasts
 import ./samples { Sample }
@@ -12,6 +12,8 @@ import ./views/part_text { PartText }
 import ./views/report { Sequence, Suggestions, Verdict }
 
 view Page() {
+  var zoom = Zoom()
+
   // The handle that's held keeps the pointer, wherever it goes, and its events bubble up to here.
   <div
     class="app"
@@ -29,7 +31,10 @@ view Page() {
     </header>
     <main>
       <section class="bench" aria-label="Drawing">
-        <Zoomable label="The block"><Drawing/></Zoomable><Key/><Inspector/><div><Settings/></div>
+        <Zoomable label="The block" zoom={edit @zoom}><Drawing zoom={@zoom.scale}/></Zoomable>
+        <Key/>
+        <Inspector/>
+        <div><Settings/></div>
       </section>
       <section class="report" aria-label="Plan"><Verdict/><Sequence/><Suggestions/><Crib/></section>
     </main>

@@ -76,7 +76,7 @@ pub fn Region.without_part(self, part: Region) -> Region {
   join(kept + bites)
 }
 
-fn Region.inverted(self) -> Region {
+pub fn Region.inverted(self) -> Region {
   Region { loops: @loops.map(edges => edges.reversed().map(edge => edge.reversed())) }
 }
 

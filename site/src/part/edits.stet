@@ -84,8 +84,7 @@ pub fn most_that_fits(drawn: Pocket, place: Place) -> F64 {
 // An island is at the middle of the box around its corners.
 pub fn position_of(drawn: Pocket, grip: Grip) -> Vec {
   if grip.handle != :island { return drawn.point(grip.place) }
-  (low, high) = drawn.outlines[grip.place.outline].bounds()
-  (low + high) / 2.0
+  drawn.outlines[grip.place.outline].middle()
 }
 
 // Moves a corner or an island, and keeps every radius as it's drawn. This fails with a Misfit.

@@ -39,6 +39,11 @@ pub fn Outline.bounds(self) -> (Vec, Vec) {
   (low, high)
 }
 
+pub fn Outline.middle(self) -> Vec {
+  (low, high) = @bounds()
+  (low + high) / 2.0
+}
+
 // How far the outline turns to the left at a corner.
 pub fn Outline.turn(self, i: Int) -> F64 { @side(i - 1).turn_to(@side(i)) }
 

@@ -7,7 +7,7 @@ import ./handles { Handles }
 import ./names { Names }
 import ./paths { region_path }
 
-pub view Drawing() {
+pub view Drawing(zoom: F64) {
   live block = editor.current.pocket.block
   (low, size) = (frame.picture.low, frame.picture.size)
 
@@ -26,7 +26,7 @@ pub view Drawing() {
     <Missed/>
     <Names/>
     <Rings/>
-    <Handles/>
+    <Handles zoom={zoom}/>
   </svg>
 }
 

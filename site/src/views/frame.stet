@@ -16,7 +16,27 @@ pub fn Frame.around(block: Vec) -> Frame {
   Frame { scale, low: (block - size) / 2.0, size }
 }
 
+pub fn Frame.shows(self, point: Vec) -> Bool {
+  @low.x < point.x < @low.x + @size.x and @low.y < point.y < @low.y + @size.y
+}
+
 pub live picture = Frame.around(editor.current.pocket.block)
+
+pub var window_width = Window.size().0
+
+task follow_window {
+  loop {
+    await Window.wait_for(["resize"])
+    @window_width = Window.size().0
+  }
+}
+
+// A pixel's size in millimeters of the usual block. By style.css, the drawing has the window less
+// its padding and a scroll bar, and less the report if that's beside it.
+pub fn pixel_size(window: Int) -> F64 {
+  pixels = max(window - if window > 960 { 480 } else { 40 }, 200)
+  Frame.around(usual_block).size.x / F64(pixels)
+}
 
 expect Frame.around(Vec(160, 100)) == Frame { scale: 1, low: Vec(-6, -6), size: Vec(172, 112) }
 expect Frame.around(Vec(10, 500)) == Frame { scale: 5, low: Vec(-425, -30), size: Vec(860, 560) }

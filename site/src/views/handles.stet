@@ -1,13 +1,13 @@
 // The parts of the drawing that can be dragged, or moved with the arrow keys.
 import browser
 import page
-import ../geometry/curve { Curve, line }
 import ../geometry/vec { Vec }
 import ../part/edits { Grip, Handle, nudged }
-import ../part/pocket { Place, Pocket }
+import ../part/pocket { Place }
 import ../state/editor
-import ./frame { Frame }
-import ./paths { curves_path, diamond_path }
+import ./frame { pixel_size }
+import ./grips { fits_of, knobs_of, usual_reach }
+import ./paths { curves_path, diamond_path, region_path }
 
 pub fn pointer_at(event: PointerEvent) -> Vec {
   box = page.rect("#drawing .block") else panic("the block is always there")
@@ -41,52 +41,52 @@ fn leave_field() {
   await next_draw()
 }
 
-fn dot(at: Vec) -> Curve { line(at, at) }
-
-// On a large block, handles of the usual width would bury a small island. So they're narrower.
-fn handle_scale(drawn: Pocket, number: Int) -> F64 {
-  scale = Frame.around(drawn.block).scale
-  if number == 0 { return scale }
-  (low, high) = drawn.outlines[number].bounds()
-  min(scale, max(max(high.x - low.x, high.y - low.y) / 10.0, 1.0))
+// The browser may give a finger's press to a handle that's only near it, and a slim island has
+// those all round it.
+fn core_under_finger(event: PointerEvent) -> Grip? {
+  if not (event.touch or event.pen) { return none }
+  core = try document.element_from_point(event.client_x, event.client_y)?.closest(".core")
+  outline = try core.get_attribute("data-outline")?.to_int()
+  Grip { handle: :island, place: Place { outline, index: 0 } }
 }
 
-// A corner's knob stands back in the wall, so that it never hides the metal in the corner. A small
-// island has no room for that, so its outside corners' knobs stand on the floor.
-pub fn toward_knob(drawn: Pocket, place: Place) -> Vec {
-  is_small = handle_scale(drawn, place.outline) < Frame.around(drawn.block).scale
-  if is_small and not drawn.is_inside_corner(place) {
-    -drawn.into_wall(place)
-  } else {
-    drawn.into_wall(place)
-  }
-}
-
-pub fn knob_of(drawn: Pocket, place: Place) -> Vec {
-  drawn.apex(place) + toward_knob(drawn, place) * (3.2 * Frame.around(drawn.block).scale)
-}
-
-pub view Handles() {
+// `zoom` is 1 when the whole picture shows.
+pub view Handles(zoom: F64) {
   live drawn = editor.shown.pocket
+  live least_reach =
+    max(usual_reach, 6.0 * pixel_size(frame.window_width)) * frame.picture.scale / zoom
+  live fits = fits_of(@drawn, @least_reach)
 
   for place in @drawn.places() key place.name() {
     shape = @drawn.outlines.get(place.outline) else continue
-    scale = handle_scale(@drawn, place.outline)
-    if place.outline > 0 and place.index == 0 {
+    fit = @fits[place.outline]
+    scale = fit.reach / usual_reach
+    if place.outline > 0 and place.index == 0 and fit.core is none {
       <Grab handle={:island} place={place} path={curves_path(shape.curves())} scale={scale}/>
     }
 
-    // A line or an arc that has no length keeps a dot, or a drag would lose its pointer.
-    side = shape.straight(place.index) else dot(shape.side_start(place.index))
-    arc = shape.arc(place.index) else dot(shape.point(place.index))
-    <Grab handle={:side} place={place} path={curves_path([side])} scale={scale}/>
-    <Grab handle={:arc} place={place} path={curves_path([arc])} scale={scale}/>
+    (side, arc) = (fit.side(shape, place.index), fit.arc(shape, place.index))
+    <g class.aside={fit.core is not none}>
+      <Grab handle={:side} place={place} path={curves_path([side])} scale={scale}/>
+      <Grab handle={:arc} place={place} path={curves_path([arc])} scale={scale}/>
+    </g>
   }
 
-  for place in @drawn.places() key place.name() {
-    if place.outline >= @drawn.outlines.size { continue }
-    path = diamond_path(knob_of(@drawn, place), 1.3 * frame.picture.scale)
-    <Grab handle={:corner} place={place} path={path} scale={frame.picture.scale}/>
+  for outline, fit in @fits key outline {
+    core = fit.core else continue
+    <g class="core" data-outline={outline}>
+      <Grab
+        handle={:island}
+        place={Place { outline, index: 0 }}
+        path={region_path(core)}
+        scale={0.0}
+      />
+    </g>
+  }
+
+  for knob in knobs_of(@drawn) key knob.place.name() {
+    path = diamond_path(knob.at, 1.3 * frame.picture.scale)
+    <Grab handle={:corner} place={knob.place} path={path} scale={frame.picture.scale}/>
   }
 }
 
@@ -106,9 +106,12 @@ view Grab(handle: Handle, place: Place, path: Str, scale: F64) {
     on.pointerdown={
       event.stop_propagation()
       if event.button != 0 { return }
-      from = pointer_at(event)
+      (from, held) = (pointer_at(event), core_under_finger(event) else @grip)
+
+      // This handle would otherwise get the focus after a tap, and be picked.
+      if held != @grip { event.prevent_default() }
       if event.touch or event.pen { await leave_field() }
-      editor.begin_drag(@grip, event.id, from)
+      editor.begin_drag(held, event.id, from)
     }
     on.pointermove={}
   />

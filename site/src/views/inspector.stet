@@ -7,7 +7,10 @@ pub view Inspector() {
   <div id="inspector" class="row inspector" role="group" aria-label="What's picked" tabindex="-1">
     if editor.selected is some(grip) {
       if grip.handle == :side {
-        <button key={editor.outside_changes} on.click={editor.reshape(with_corner_after(editor.current.pocket, grip.place))}>
+        <button
+          key={editor.outside_changes}
+          on.click={editor.reshape(with_corner_after(editor.current.pocket, grip.place))}
+        >
           "Add a corner"
         </button>
       } else {

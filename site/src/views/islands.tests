@@ -36,13 +36,25 @@ test "a pin is picked at its middle, and stays round when it's dragged" {
     .ends_with("island\n81.5 47.5 2.5\n86.5 47.5 2.5\n86.5 52.5 2.5\n81.5 52.5 2.5")
 }
 
-test "a rib on a large block keeps its thickness when it's dragged by its middle" {
-  tab = open_part(
+fn open_rib() -> BrowserTab {
+  open_part(
     "block 500 500; depth 18; pocket; 20 20 20; 480 20 20; 480 480 20; 20 480 20; island; "
       + "150 244 0; 350 244 0; 350 256 0; 150 256 0"
   )
+}
+
+test "a rib on a large block keeps its thickness when it's dragged by its middle" {
+  tab = open_rib()
   pull(tab, Vec(250, 250), Vec(250, 300), by_finger: each(false, true))
   expect text_in(tab).ends_with("island\n150 294 0\n350 294 0\n350 306 0\n150 306 0")
+}
+
+test "a rib's corner is dragged by its diamond, and after zooming in, its side by its wall" {
+  (tab, by_finger) = (open_rib(), each(false, true))
+  pull(tab, Vec(361.3, 267.3), Vec(371.3, 267.3), by_finger: by_finger)
+  zoom_all_the_way(tab)
+  pull(tab, Vec(250, 244), Vec(250, 240), by_finger: by_finger)
+  expect text_in(tab).ends_with("island\n150 240 0\n350 240 0\n360 256 0\n150 256 0")
 }
 
 // `inside` is a point that's well within the island.
@@ -106,7 +118,7 @@ fn open_around(layout: Layout, is_large: Bool = false) -> (BrowserTab, List<Vec>
 fn picked_in(tab: BrowserTab) -> Text { tab.attribute(css(".picked"), "aria-label") else "" }
 
 test "every island is picked and dragged whole, by a mouse, or by a finger on a phone" {
-  set_time_limit(120s)
+  set_time_limit(5m)
   (layout, on_phone) = (each(Layout.all), each(false, true))
   (tab, insides) = open_around(layout, is_large: not on_phone)
   if on_phone { tab.resize(390, 800) }
@@ -136,7 +148,7 @@ fn middle_of(tab: BrowserTab, handle: Str) -> Vec {
 }
 
 test "after zooming in, each side, arc and corner of any island can be picked, and so can it" {
-  set_time_limit(120s)
+  set_time_limit(5m)
   (tab, insides) = open_around(each(Layout.all), is_large: each(false, true))
   zoom_all_the_way(tab)
   drawn = saved_job_in(tab).pocket

@@ -2,28 +2,14 @@
 import page { Rect }
 import ../geometry/units { mm_text }
 import ../geometry/vec { Vec }
-import ../part/pocket { Place, Pocket, usual_block }
+import ../part/pocket { Place, Pocket }
 import ../state/editor
 import ../state/results
-import ./frame { Frame }
-import ./handles { knob_of, toward_knob }
-
-var window_width = Window.size().0
-
-task follow_window {
-  loop {
-    await Window.wait_for(["resize"])
-    @window_width = Window.size().0
-  }
-}
+import ./frame { Frame, pixel_size }
+import ./grips { Knob, knobs_of }
 
 // The font's size in millimeters of the usual block, which grows so that it's at least 10 pixels.
-// By style.css, the drawing has the window less its padding and a scroll bar, and less the report
-// if that's beside it.
-fn font_size(window: Int) -> F64 {
-  pixels = max(window - if window > 960 { 480 } else { 40 }, 200)
-  max(10.0 * Frame.around(usual_block).size.x / F64(pixels), 2.4)
-}
+fn font_size(window: Int) -> F64 { max(10.0 * pixel_size(window), 2.4) }
 
 data Label { place: Place, text: Text, at: Vec }
 
@@ -44,14 +30,14 @@ fn step_clear(way: Vec, half: Vec, gap: F64) -> Vec {
 
 // A name can go behind its diamond, or else to one side of where its ring would be. Either is then
 // moved into the picture.
-fn points_for(drawn: Pocket, place: Place, half: Vec) -> List<Vec> {
+fn points_for(drawn: Pocket, knob: Knob, half: Vec) -> List<Vec> {
   picture = Frame.around(drawn.block)
-  behind = toward_knob(drawn, place)
+  behind = knob.way
   up = Vec(0, if behind.y < 0.0 { -1.0 } else { 1.0 })
   across = Vec(if behind.x < 0.0 { -1.0 } else { 1.0 }, 0)
-  var points: List<Vec> = [knob_of(drawn, place) + step_clear(behind, half, 2.2 * picture.scale)]
+  var points: List<Vec> = [knob.at + step_clear(behind, half, 2.2 * picture.scale)]
   for way in [up, across, -across, -up] {
-    points.push(drawn.apex(place) + step_clear(way, half, 5.4 * picture.scale))
+    points.push(drawn.apex(knob.place) + step_clear(way, half, 5.4 * picture.scale))
   }
 
   (low, high) = (picture.low + half, picture.low + picture.size - half)
@@ -61,14 +47,16 @@ fn points_for(drawn: Pocket, place: Place, half: Vec) -> List<Vec> {
 // Each name takes the first point that meets the fewest diamonds, named corners and earlier names.
 fn labels_for(drawn: Pocket, named: [Place], size: F64) -> List<Label> {
   scale = Frame.around(drawn.block).scale
-  var taken = drawn.places().map(place => box_around(knob_of(drawn, place), Vec(1.3, 1.3) * scale))
+  knobs = knobs_of(drawn)
+  var taken = knobs.map(knob => box_around(knob.at, Vec(1.3, 1.3) * scale))
   var labels = List<Label>()
-  for place in drawn.places() {
+  for knob in knobs {
+    place = knob.place
     if not (place.outline == 0 or drawn.is_inside_corner(place) or named.has(place)) { continue }
     text = "{place.name()} R{mm_text(drawn.radius(place).round_to(2))}"
     half = half_extent(text, size)
     taken.push(box_around(drawn.apex(place), Vec(3.9, 3.9) * scale))
-    at = points_for(drawn, place, half)
+    at = points_for(drawn, knob, half)
         .min_by(point => taken.count(other => other.overlaps(box_around(point, half))))
       else panic("there are five points")
     taken.push(box_around(at, half))
@@ -80,7 +68,7 @@ fn labels_for(drawn: Pocket, named: [Place], size: F64) -> List<Label> {
 
 // The group is scaled and not the font, since a browser mismeasures a font that's under one unit.
 pub view Names() {
-  live size = font_size(@window_width)
+  live size = font_size(frame.window_width)
   live scale = frame.picture.scale
 
   <g transform="scale({@scale})" font-size={@size} stroke-width={@size / 4.0}>

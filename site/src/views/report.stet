@@ -175,7 +175,12 @@ view Idea(idea: Suggestion, number: Int) {
     </div>
 
     // A press would otherwise enter what's been typed, and move the rows before it was let go.
-    <button class="small" aria-label="Apply suggestion {number}" on.mousedown.prevent={} on.click={apply(changes_text(idea.changes))}>
+    <button
+      class="small"
+      aria-label="Apply suggestion {number}"
+      on.mousedown.prevent={}
+      on.click={apply(changes_text(idea.changes))}
+    >
       "Apply"
     </button>
   </li>
