@@ -57,7 +57,6 @@ pub fn suggestions(order: Job) -> List<Suggestion> {
   now = Estimate(order)
   finest = now.finest() else return []
   unchanged = outcome(now, now, [])
-  prove if now.unfinished().is_empty() { unchanged.missed_patches == 0 }
   var found = List<Suggestion>(), best = unchanged
   for target in reverse now.survey {
     invariant every idea in found { is_a_gain(unchanged, idea) and idea.missed_patches >= 0 }

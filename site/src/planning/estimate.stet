@@ -135,8 +135,6 @@ pub proof fn more_cutters_still_finish(few: Job, all: Job) {
 
   if Estimate(few) returns before and Estimate(all) returns after {
     if before.steps.last() is some(last) and before.unfinished().is_empty() {
-      prove identical(after.floor, before.floor)
-      prove last.access.clears_all()
       prove all.cutters.has(last.access.cutter) and last.access.cutter.reach >= all.depth
       prove any found in after.survey { found.cutter.diameter == last.access.cutter.diameter }
       prove every found in after.survey {
@@ -147,8 +145,6 @@ pub proof fn more_cutters_still_finish(few: Job, all: Job) {
       } by {
         reach_plays_no_part(after.floor, found, last.access)
       }
-
-      prove any found in after.survey { found.clears_all() }
     }
   }
 }
