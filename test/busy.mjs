@@ -1,0 +1,81 @@
+#!/usr/bin/env node
+// A press that's made while the page is planning is heard after the redraw, when another row may be
+// under it. A page test's clock stands still during a step, so this dates presses through Chromium.
+import { spawn } from "node:child_process";
+import { once } from "node:events";
+import { mkdtempSync, readFile, rmSync } from "node:fs";
+import { createServer } from "node:http";
+import { tmpdir } from "node:os";
+import { extname, join } from "node:path";
+import { setTimeout as sleep } from "node:timers/promises";
+
+const types = { ".html": "text/html", ".js": "text/javascript", ".css": "text/css" };
+const server = createServer((request, reply) => {
+  const file = join(process.env.SITE, request.url === "/" ? "index.html" : request.url);
+  readFile(file, (error, body) => {
+    reply.writeHead(error ? 404 : 200, { "content-type": types[extname(file)] ?? "text/plain" }).end(body);
+  });
+}).listen(0, "127.0.0.1");
+await once(server, "listening");
+
+// A container may have no way to sandbox Chromium, and it only opens this page.
+const profile = mkdtempSync(join(tmpdir(), "busy-"));
+const flags = ["--headless", "--no-sandbox", "--remote-debugging-pipe", `--user-data-dir=${profile}`];
+const chromium = spawn(process.env.CHROME_PATH ?? "chromium", flags, {
+  stdio: ["ignore", "ignore", "ignore", "pipe", "pipe"],
+});
+process.on("exit", () => chromium.kill());
+setTimeout(() => {
+  throw new Error("Chromium took over five minutes.");
+}, 300_000).unref();
+
+const waiting = [];
+let unread = "";
+chromium.stdio[4].setEncoding("utf8").on("data", (text) => {
+  const messages = (unread + text).split("\0");
+  unread = messages.pop();
+  for (const { id, result } of messages.map((message) => JSON.parse(message))) waiting[id]?.(result);
+});
+
+let sessionId;
+const send = (method, params) =>
+  new Promise((resolve) => {
+    const id = waiting.push(resolve) - 1;
+    chromium.stdio[3].write(`${JSON.stringify({ id, method, params, sessionId })}\0`);
+  });
+const evaluate = async (expression) =>
+  (await send("Runtime.evaluate", { expression, returnByValue: true }))?.result.value;
+
+const { targetId } = await send("Target.createTarget", { url: `http://127.0.0.1:${server.address().port}/` });
+({ sessionId } = await send("Target.attachToTarget", { targetId, flatten: true }));
+await send("Emulation.setDeviceMetricsOverride", { width: 1280, height: 1100, deviceScaleFactor: 1, mobile: false });
+while (!(await evaluate(`document.querySelector(".suggestions button") !== null`))) await sleep(100);
+
+// Clicks a button as if at this time, and says whether that changed the job.
+async function isChangedBy(label, milliseconds) {
+  const before = await evaluate("localStorage.job");
+  const box = await evaluate(`document.querySelector('[aria-label="${label}"]').getBoundingClientRect().toJSON()`);
+  const click = { x: box.x + box.width / 2, y: box.y + box.height / 2, button: "left", clickCount: 1 };
+  for (const type of ["mousePressed", "mouseReleased"]) {
+    await send("Input.dispatchMouseEvent", { ...click, type, timestamp: milliseconds / 1000 });
+  }
+  await sleep(500);
+  return (await evaluate("localStorage.job")) !== before;
+}
+
+function fail(message) {
+  console.log(message);
+  process.exitCode = 1;
+}
+
+await sleep(500);
+for (const label of ["Apply suggestion 1", "Remove cutter 2"]) {
+  const start = Date.now();
+  if (!(await isChangedBy(label, start))) fail(`"${label}" did nothing.`);
+  if (await isChangedBy(label, start - 100)) fail(`"${label}" took a press that was made before it was drawn.`);
+}
+
+chromium.kill();
+await once(chromium, "exit");
+server.close();
+rmSync(profile, { recursive: true, force: true, maxRetries: 10 });
