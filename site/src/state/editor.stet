@@ -1,4 +1,5 @@
 // The job that's being edited, its history, and the drag that's under way.
+import browser
 import storage
 import extra/undo
 import ../geometry/units { mm_text }
@@ -24,9 +25,22 @@ pub var refusal = ""
 var picked: Grip? = none
 var drag: Drag? = none
 
-// Another tab may give a row or a corner's name to something else. So a button that acts on one has
-// this as its key, and a press that began before the change comes to nothing.
-pub var outside_changes = 0
+// A change may give a row or a corner's name to something else. So a button that acts on one has
+// this as its key, and raising it drops a press that was aimed at the page as it was before.
+pub var button_key = 0
+var drawn_at = 0.0
+
+task note_redraw {
+  restart on @current
+
+  await next_draw()
+  @drawn_at = window.performance.now()
+}
+
+// A press that's made while the page is planning is only heard after it's been redrawn.
+pub fn note_press(made_at: F64) {
+  if made_at < @drawn_at { @button_key += 1 }
+}
 
 pub live shown = @drag?.preview else @current
 
@@ -88,11 +102,11 @@ pub fn step_forward() {
   if @history.redo(edit later) { @saved.set(SavedJob(later)) }
 }
 
-// Another tab has changed the job, and neither a drag nor Undo may erase that.
+// Another tab has changed the job, and no drag, press or Undo may erase that.
 fn start_afresh() {
   cancel_drag()
   @history.clear()
-  @outside_changes += 1
+  @button_key += 1
 }
 
 pub fn select(grip: Grip?) { @picked = grip }

@@ -121,7 +121,7 @@ pub view Crib() {
         />
         "status" => <span class="badge" class.success={row.status == "Used"}>{row.status}</span>
         else => <button
-          key={editor.outside_changes}
+          key={editor.button_key}
           class="ghost small"
           aria-label="Remove cutter {row.number}"
           on.click={change((edit it) => { _ = it.cutters.remove(at) })}

@@ -8,7 +8,7 @@ pub view Inspector() {
     if editor.selected is some(grip) {
       if grip.handle == :side {
         <button
-          key={editor.outside_changes}
+          key={editor.button_key}
           on.click={editor.reshape(with_corner_after(editor.current.pocket, grip.place))}
         >
           "Add a corner"
@@ -26,7 +26,7 @@ pub view Inspector() {
         }
         <Position grip={grip}/>
         <button
-          key={editor.outside_changes}
+          key={editor.button_key}
           on.click={
             editor.reshape(without(editor.current.pocket, grip))
             editor.select(none)

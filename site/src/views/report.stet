@@ -176,6 +176,7 @@ view Idea(idea: Suggestion, number: Int) {
 
     // A press would otherwise enter what's been typed, and move the rows before it was let go.
     <button
+      key={editor.button_key}
       class="small"
       aria-label="Apply suggestion {number}"
       on.mousedown.prevent={}
