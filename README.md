@@ -13,12 +13,27 @@ a suggested radius to see a tool drop out.
 Of all the sequences that leave no more metal than you allow, or than the smallest long enough cutter
 would, the plan is the quickest, in whole seconds. On a tie it has the fewest cutters, and then the
 largest, compared from the first. So another cutter on hand never raises the price, unless it reaches
-metal that the others can't. The corners and gaps that are blamed are those that keep out the next
-size up that would end the job sooner, and a slower size in between is passed over.
+metal that the others can't. With no allowance, a job that some of your cutters would finish is
+finished with all of them on hand. The corners and gaps that are blamed are those that keep out the
+next size up that would end the job sooner, and a slower size in between is passed over.
+
+A cutter's time comes only from the metal that it cuts. After a tool change, on each layer it clears
+that metal, goes once round each patch of it, and hops to the next. What it can't get into adds
+nothing, whether that stays or a later cutter clears it.
 
 A suggestion rounds the corners that are too tight, shrinks a neighbor's arc if that's in the way,
 and opens a gap if one corner's radius can. It doesn't try every mix of radii. A corner whose sides
-are too short for the cutter's radius, as in a small chamfer, is called a gap.
+are too short for the cutter's radius, as in a small chamfer, is called a gap. Each suggestion either
+reaches more metal than the plan, or drops one of its cutters and saves time.
+
+A button acts on what was beside it when you pressed, or changes nothing. Apply first enters anything
+that you'd typed. If that withdraws its offer, it leaves the part alone and says so. A press on Apply,
+"Add a corner" or a button that removes something does nothing if it was made while the page was still
+planning, or if another tab changed the job before you let go.
+
+Any island is picked and dragged whole from inside it. On a small or thin one, the diamonds stand
+outside, and its sides and arcs are dragged from just beside it, or by the wall itself once you've
+zoomed in far enough.
 
 A price is marked "unfinished" whenever more metal is left than you allow, and so is a suggestion that
 would leave more. A suggestion saves or adds the difference between the two prices as they're shown.
@@ -51,15 +66,14 @@ Undo, and survives a reload. An example or a load keeps it.
   gets those that drop a cutter and save time, and they may leave more metal, up to the allowance.
 - Raising the allowance never raises the price. Two areas within a millionth of a mm² count as the
   same when a plan is chosen, so if the allowance falls between two such, the quicker plan is kept,
-  and is marked "unfinished" if it's over.
+  and is marked "unfinished" if it's over. But a speck never counts as the same as no metal at all.
 
 ## Exact numbers
 
 The block is from 10 to 500 mm each way. X runs right and Y runs up from its lower left corner.
 Resizing moves nothing, and is refused if a corner would be off the block. The picture keeps its
 shape, and the block is drawn as large as fits in it. Names, diamonds and rings keep their size on
-the screen. On a large block, an island that's too small to hold its diamonds has them outside it.
-"Add an island" looks all over the block for room for a 12 mm one.
+the screen. "Add an island" looks all over the block for room for a 12 mm one.
 
 A picked corner has an X and a Y, for the point where its sides meet. A picked island has them for
 the middle of the box around its corners. Typing one moves it, and every radius stays as drawn. A
@@ -102,10 +116,15 @@ refused changes nothing.
 A cutter doesn't enter a slot of exactly its own width. A gap has to be 0.012 mm wider, so a 12 mm
 slot takes something smaller than a Ø12.
 
-Where many corners crowd together, their names may overlap.
+Where many corners crowd together, their names and handles may overlap.
 
 The page doesn't respond while it plans. That takes some 20 seconds for a part with 182 corners, and
-over 10 to clear a whole 500 mm block with a Ø0.5.
+over 10 to clear a whole 500 mm block with a Ø0.5. The largest part with only a Ø0.5 takes about a
+minute.
+
+"Add a corner" may shrink a neighbor's radius. "Add an island" can miss room in a narrow pocket. A
+click outside "Part as text" discards what was typed there. A finger's drag can jump after a block
+size is typed but not entered.
 
 Times and costs come from a rough model (site/src/shop/timing.stet), and aren't a quote. Metal
 within 0.025 mm of a cutter's edge counts as cut. The browser keeps one job, which every tab shows.
@@ -122,14 +141,17 @@ depends on them:
 - **Where a cutter fits, and what it leaves.** Every area below leaves out the metal within 0.025 mm
   of a cutter's edge, so a little more than the allowance may really stay.
 - **Each cutter's time, and the price of that time.** "Quickest" means by the page's rough model. That
-  overcharges for metal that a cutter can't get into (see REVIEWS.md).
+  no cutter is charged for metal that it doesn't cut is tested on random jobs, against a plain way of
+  finding what it cuts, and by changing only what it can't reach.
 
 | Rule | Proved | Only tested |
 |-|-|-|
 | No path crosses a wall or an island | Each pass is unbroken, and stays at least its cutter's radius from the pocket's outline and from every island. This is checked on every call, and a pass that fails is withheld. | That no pass is withheld |
 | A tool that's too short is never selected | Every cutter in a plan is on hand and reaches the depth. Some cutter is selected if the smallest long enough one fits. | |
 | Tools appear once each, in decreasing size | Each is smaller than all those before it. | |
-| The plan is the quickest | The plan leaves no more metal than you allow, or than the smallest long enough cutter would, and no other such sequence is quicker. Of several long enough cutters of one size, only the shortest is considered. The plan's last cutter fits. | That its earlier cutters fit, that a longer cutter of the same size is no quicker, how ties are broken, and that another cutter never raises the price. Random jobs are compared with every set of their cutters. |
+| The plan is the quickest | The plan leaves no more metal than you allow, or than the smallest long enough cutter would, and no other such sequence is quicker. If some cutter leaves nothing, a sequence that leaves a speck isn't one of those, unless you allow it. Of several long enough cutters of one size, only the shortest is considered. The plan's last cutter fits. | That its earlier cutters fit, that a longer cutter of the same size is no quicker, how ties are broken, and that another cutter never raises the price. Random jobs are compared with every set of their cutters. |
+| More cutters never make a job unfinished | If some of your cutters would leave no metal with no allowance, a plan with all of them leaves none but what you allow, provided that it has a cutter. | That it has one, that no pass is withheld, and that no metal is then red |
+| A suggestion gains what it says | One that drops no cutter leaves fewer patches of metal beyond the allowance than the plan does. If the plan leaves none, nor does a suggestion, and it does without one of the plan's cutters and takes fewer seconds. | That any is offered, that its figures are those of the changed part, and its wording |
 | Raising the allowance never raises the price | With nothing else changed, a larger allowance never takes more seconds. | That more seconds never cost less |
 | A price without "unfinished" is within the allowance | A finished plan leaves no more than the allowance, and has no pass withheld. A plan that has a cutter and no pass withheld is finished if it leaves nothing, or is within an allowance above 0. | That the price's mark follows this, and all of it for suggestions |
 | An allowance of 0 changes nothing | The plan is then the quickest of those that leave as little as the smallest long enough cutter would. | That ties, blame, suggestions and the drawing are as they were before there were allowances |
@@ -143,15 +165,18 @@ depends on them:
 | A reload keeps the job | The record that's saved gives back the very same job. | That each change is saved, that the record survives being written as JSON, that one with no block opens on 160 by 100, and that one with no allowance opens with 0 |
 
 The proofs are about calls that return, so they don't rule out a panic or a plan that never ends.
-They stop at a job, its plan and its shading. Blame, suggestions and what's on the screen are only
-tested:
+They stop at a job, its plan, its shading and its suggestions' gains. Blame, the rest of a suggestion
+and what's on the screen are only tested:
 
 - **The drawing.** Tests read its paths back by SVG's rules, and compare the walls, shading, marks
   and rings with answers worked out by hand. Random sessions check the spec's rules against what
   the page shows after each step, fifteen on the usual block, six on others and five with
   allowances. Marks are measured on blocks of 10 and 500 mm each way.
 - **Editing.** Each kind of drag, the arrow keys, the fields, the text's box, adding and removing
-  corners and islands, refusals, zoom, touch and two tabs at once have page tests.
+  corners and islands, refusals, zoom, touch and two tabs at once have page tests. Small, thin and
+  crowded islands are picked and dragged by mouse and by finger.
+- **Buttons.** Page tests press them with a number typed but not entered, and while another tab
+  changes the job. test/busy.mjs makes a press from before the page was redrawn.
 - **Areas, times, blame and suggestions.** On random pockets, each patch that a cutter leaves has a
   ring's center on it. For one tight corner or one gap, suggestions are compared with trying a range
   of radii on every corner.

@@ -1,5 +1,8 @@
 # Reviews
 
+The ticket "Charge only for what's cut, and do what I clicked" settled all that's below. What it didn't
+have fixed is in README.md, as a rule or a limit.
+
 ## 2027-01-09, after "Let a little metal stay" (1ff8a2f)
 
 I used the built page in Chromium: allowances on the examples, odd numbers in the fields, odd and
