@@ -100,6 +100,11 @@ test "no radius is suggested for a corner that the cutter still couldn't get to"
     == []
 }
 
+test "no radius is suggested that would leave the only cutter no room at all" {
+  order = job_for(random_job(839206242).pocket, cutters: [mill(30)])
+  expect Estimate(order).cutters() == [mill(30)] and suggestions(order).is_empty()
+}
+
 test "taking a suggestion does what it said, and no harm" (seed: u32) {
   set_time_limit(120s)
   order = job_for(random_pocket(seed))
