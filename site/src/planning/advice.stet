@@ -40,6 +40,9 @@ pub data Suggestion {
 
 // Radius changes that eliminate a cutter or bring missed metal within reach, the mildest first.
 pub fn suggestions(order: Job) -> List<Suggestion> {
+  // A pocket that no cutter fits would cost nothing, but it's no gain.
+  claim every idea in result { not idea.cutters.is_empty() }
+
   // One that drops no cutter is shown as "Reaches more metal", so it has to.
   claim every idea in result {
     not idea.dropped.is_empty() or idea.missed_patches < Estimate(order).unfinished().patch_count()
