@@ -151,7 +151,7 @@ depends on them:
 | Tools appear once each, in decreasing size | Each is smaller than all those before it. | |
 | The plan is the quickest | The plan leaves no more metal than you allow, or than the smallest long enough cutter would, and no other such sequence is quicker. If some cutter leaves nothing, a sequence that leaves a speck isn't one of those, unless you allow it. Of several long enough cutters of one size, only the shortest is considered. The plan's last cutter fits. | That its earlier cutters fit, that a longer cutter of the same size is no quicker, how ties are broken, and that another cutter never raises the price. Random jobs are compared with every set of their cutters. |
 | More cutters never make a job unfinished | If some of your cutters would leave no metal with no allowance, a plan with all of them leaves none but what you allow, provided that it has a cutter. | That it has one, that no pass is withheld, and that no metal is then red |
-| A suggestion gains what it says | One that drops no cutter leaves fewer patches of metal beyond the allowance than the plan does. If the plan leaves none, nor does a suggestion, and it does without one of the plan's cutters and takes fewer seconds. | That any is offered, that its figures are those of the changed part, and its wording |
+| A suggestion gains what it says | Each uses some cutter. One that drops no cutter leaves fewer patches of metal beyond the allowance than the plan does. If the plan leaves none, nor does a suggestion, and it does without one of the plan's cutters and takes fewer seconds. | That any is offered, that its figures are those of the changed part, and its wording |
 | Raising the allowance never raises the price | With nothing else changed, a larger allowance never takes more seconds. | That more seconds never cost less |
 | A price without "unfinished" is within the allowance | A finished plan leaves no more than the allowance, and has no pass withheld. A plan that has a cutter and no pass withheld is finished if it leaves nothing, or is within an allowance above 0. | That the price's mark follows this, and all of it for suggestions |
 | An allowance of 0 changes nothing | The plan is then the quickest of those that leave as little as the smallest long enough cutter would. | That ties, blame, suggestions and the drawing are as they were before there were allowances |

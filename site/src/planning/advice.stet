@@ -109,6 +109,7 @@ fn outcome(now: Estimate, then: Estimate, changes: [Rounding]) -> Suggestion {
 // A change has to reach more metal than the plan, or drop one of its cutters and save time. It
 // never makes a finished job unfinished, even by a sliver.
 fn is_a_gain(unchanged: Suggestion, idea: Suggestion) -> Bool {
+  if idea.cutters.is_empty() { return false }
   if idea.missed_patches < unchanged.missed_patches { return true }
   if unchanged.missed_patches == 0 and idea.missed_patches > 0 { return false }
   not idea.dropped.is_empty() and idea.seconds < unchanged.seconds
