@@ -27,9 +27,9 @@ are too short for the cutter's radius, as in a small chamfer, is called a gap. E
 reaches more metal than the plan, or drops one of its cutters and saves time.
 
 A button acts on what was beside it when you pressed, or changes nothing. Apply first enters anything
-that you'd typed. If that withdraws its offer, it leaves the part alone and says so. A press on Apply,
-"Add a corner" or a button that removes something does nothing if it was made while the page was still
-planning, or if another tab changed the job before you let go.
+that you'd typed. If that withdraws its offer, it leaves the part alone and says so. A click or tap on
+Apply, "Add a corner" or a button that removes something does nothing if it was made while the page
+was still planning, or if another tab changed the job before you let go.
 
 Any island is picked and dragged whole from inside it. On a small or thin one, the diamonds stand
 outside, and its sides and arcs are dragged from just beside it, or by the wall itself once you've

@@ -22,7 +22,8 @@
 .bench .zoomable { padding-bottom: 2.5rem; }
 .bench .zoomable-buttons { inset-block-end: 0; inset-inline-end: 0; }
 
-/* views/frame.stet sizes the corners' names and a slim island's handles by the width that these rules leave the drawing. */
+/* views/frame.stet sizes the corners' names and a slim island's handles by the width that these
+   rules leave the drawing. */
 @media (max-width: 60rem) {
   .app { padding-inline: 0.75rem; }
   .app main { grid-template-columns: minmax(0, 1fr); }
