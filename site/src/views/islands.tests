@@ -1,27 +1,12 @@
 // Any island can be picked and dragged whole, however small or thin it is.
-import test_tabs { BrowserTab, css, wait }
+import test_tabs { BrowserTab }
 import ../geometry/vec { Vec }
 import ../part/outline { Corner, Outline }
 import ../part/pocket { Pocket }
 import ../planning/fixtures { job_for, mill }
-import ./screen { figure_of, open_part, open_with, saved_job_in, text_in }
+import ./screen { figure_of, open_part, open_with, picked_in, pull, saved_job_in, text_in, zoom_all_the_way }
 
 with test_tabs
-
-const drawing = css("#drawing")
-
-fn pull(tab: BrowserTab, from: Vec, to: Vec, by_finger: Bool = false) {
-  if by_finger {
-    tab.finger_down(drawing, from.x, -from.y)
-    tab.finger_move(drawing, to.x, -to.y)
-    tab.finger_up()
-  } else {
-    tab.point_at(drawing, from.x, -from.y)
-    tab.pointer_down()
-    tab.point_at(drawing, to.x, -to.y)
-    tab.pointer_up()
-  }
-}
 
 test "a pin is picked at its middle, and stays round when it's dragged" {
   tab = open_part(
@@ -115,8 +100,6 @@ fn open_around(layout: Layout, is_large: Bool = false) -> (BrowserTab, List<Vec>
   (tab, layout.islands().map(island => island.inside * size + block / 2.0))
 }
 
-fn picked_in(tab: BrowserTab) -> Text { tab.attribute(css(".picked"), "aria-label") else "" }
-
 test "every island is picked and dragged whole, by a mouse, or by a finger on a phone" {
   set_time_limit(5m)
   (layout, on_phone) = (each(Layout.all), each(false, true))
@@ -131,13 +114,6 @@ test "every island is picked and dragged whole, by a mouse, or by a finger on a 
   for edit corner in moved.outlines[1].corners { corner.at += Vec(0, -20) }
   pull(tab, insides[0], insides[0] + Vec(0, -20), by_finger: on_phone)
   expect saved_job_in(tab).pocket == moved
-}
-
-fn zoom_all_the_way(tab: BrowserTab) {
-  for _ in 0..3 {
-    tab.click("Zoom in")
-    wait(1s)
-  }
 }
 
 // The middle of a side's or an arc's handle, or of a diamond.

@@ -1,6 +1,6 @@
 // What the page tests share: ways to set a job up, and to see what's drawn.
 import json
-import test_tabs { BrowserTab, css, open_blank_tab, open_tab }
+import test_tabs { BrowserTab, css, open_blank_tab, open_tab, wait }
 import ../geometry/vec { Vec }
 import ../planning/job { Job }
 import ../samples { Sample }
@@ -72,6 +72,31 @@ pub fn block_in(tab: BrowserTab) -> Text {
 pub fn price_in(tab: BrowserTab) -> Text { tab.texts(css(".price strong")).join("") }
 
 pub fn refusal_in(tab: BrowserTab) -> Text { tab.texts(css(".inspector .danger")).join("") }
+
+const drawing = css("#drawing")
+
+// Places are in the block's millimeters, with y pointing up.
+pub fn pull(tab: BrowserTab, from: Vec, to: Vec, by_finger: Bool = false) {
+  if by_finger {
+    tab.finger_down(drawing, from.x, -from.y)
+    tab.finger_move(drawing, to.x, -to.y)
+    tab.finger_up()
+  } else {
+    tab.point_at(drawing, from.x, -from.y)
+    tab.pointer_down()
+    tab.point_at(drawing, to.x, -to.y)
+    tab.pointer_up()
+  }
+}
+
+pub fn picked_in(tab: BrowserTab) -> Text { tab.attribute(css(".picked"), "aria-label") else "" }
+
+pub fn zoom_all_the_way(tab: BrowserTab) {
+  for _ in 0..3 {
+    tab.click("Zoom in")
+    wait(1s)
+  }
+}
 
 pub fn figure_of(tab: BrowserTab, selector: Str) -> Figure {
   if not tab.is_visible(css(selector)) { return Figure { chains: [] } }
