@@ -1,9 +1,13 @@
 // A corner is rounded by dragging its point or its arc, wherever its outline begins.
-import test_tabs
+import math { tau }
+import random
+import test_tabs { BrowserTab }
 import ../geometry/vec { Vec }
-import ../part/pocket { Place }
+import ../part/outline { Outline }
+import ../part/pocket { Place, Pocket }
+import ../planning/fixtures { job_for, mill }
 import ../samples { Sample }
-import ./screen { open_example, open_part, pull, saved_job_in, text_in }
+import ./screen { open_example, open_part, open_with, pull, saved_job_in, text_in }
 
 with test_tabs
 
@@ -28,4 +32,84 @@ test "the last side is still dragged by its middle" {
   tab = open_example(:sharp_corners)
   pull(tab, Vec(12, 50), Vec(14, 50), by_finger: each(false, true))
   expect text_in(tab).contains("pocket\n14 12 0\n120 12 0\n150 88 0\n14 88 0\n")
+}
+
+// This has sharp corners, small and large arcs, a chamfer, and a slot whose handles overlap. Its
+// first island is plain, and its second is slim, with diamonds that would cover each other.
+const crowded = Pocket {
+  outlines: [
+    Outline([
+      (20, 20, 0), (140, 20, 1.5), (140, 79.5, 0), (139.5, 80, 0), (81.5, 80, 0), (81.5, 92, 0),
+      (80, 92, 0), (80, 80, 0), (20, 80, 20),
+    ]),
+    Outline([(40, 32, 0), (40, 56, 0.5), (70, 56, 8), (70, 32, 0)]),
+    Outline([
+      (106, 48.5, 0), (114, 48.5, 0), (114, 49, 0), (107, 49, 0), (107, 51, 0), (114, 51, 0),
+      (114, 51.5, 0), (106, 51.5, 0),
+    ]),
+  ],
+}
+
+// The same part, with each outline beginning this many corners later.
+fn begun_later(drawn: Pocket, steps: Int) -> Pocket {
+  outlines = drawn.outlines.map(shape => {
+    size = shape.corners.size
+    Outline { corners: List.filled_by(size, i => shape.corners[(i + steps).floor_mod(size)]) }
+  })
+
+  Pocket { ..drawn, outlines }
+}
+
+type Hand = mouse | finger | finger_on_a_phone
+
+fn Hand.open(self, drawn: Pocket) -> BrowserTab {
+  tab = open_with(job_for(drawn, cutters: [mill(16)]))
+  if self == :finger_on_a_phone { tab.resize(390, 800) }
+  tab
+}
+
+// The part after a drag, which is then undone.
+fn Hand.try_drag(self, tab: BrowserTab, from: Vec, to: Vec) -> Pocket {
+  pull(tab, from, to, by_finger: self != :mouse)
+  changed = saved_job_in(tab).pocket
+  if tab.is_enabled("Undo") { tab.click("Undo") }
+  changed
+}
+
+test "dragging any corner's point, or the middle of its arc, changes its radius and nothing else" {
+  set_time_limit(5m)
+  (hand, drawn) = (each(Hand.all), begun_later(crowded, each(0, 3)))
+  tab = hand.open(drawn)
+
+  // A slim island is dragged whole from its corners.
+  for place in drawn.places().filter(place => place.outline < 2) {
+    shape = drawn.outlines[place.outline]
+    inward = shape.normal(place.index) * shape.turn(place.index).sign()
+    changed = hand.try_drag(tab, drawn.apex(place), drawn.apex(place) + inward * 3.0)
+    var rounded = copy drawn
+    rounded.set_radius(place, changed.radius(place))
+    expect changed.radius(place) > drawn.radius(place)
+    expect changed == rounded
+  }
+}
+
+test "a drag from anywhere near a corner does the same, whichever corner its outline begins with" {
+  set_time_limit(5m)
+  hand = each(Hand.all)
+  var dice = random.new(Int(hand))
+  drags = List.filled_by(30, _ => {
+    place = crowded.places()[dice.below(crowded.places().size)]
+    from = crowded.apex(place) + Vec.toward(dice.float() * tau) * (dice.float() * 4.0)
+    (from, from + Vec.toward(dice.float() * tau) * 4.0)
+  })
+
+  var outcomes = List<List<Pocket>>()
+  for steps in [0, 3, 6] {
+    tab = hand.open(begun_later(crowded, steps))
+    outcomes.push(drags.map(((from, to)) => begun_later(hand.try_drag(tab, from, to), -steps)))
+    tab.close()
+  }
+
+  expect outcomes[0].count(changed => changed != crowded) >= 10
+  expect outcomes[1] == outcomes[0] and outcomes[2] == outcomes[0]
 }
