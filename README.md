@@ -31,6 +31,11 @@ that you'd typed. If that withdraws its offer, it leaves the part alone and says
 Apply, "Add a corner" or a button that removes something does nothing if it was made while the page
 was still planning, or if another tab changed the job before you let go.
 
+Dragging a sharp corner's point, or the middle of an arc, changes that radius and moves no corner. A
+finger only has to be within about 8 pixels. Where an outline's handles overlap, a side gives way to
+the arcs at its ends, and otherwise the nearest is dragged, whichever corner the outline begins with.
+A diamond lies over the sides and arcs.
+
 Any island is picked and dragged whole from inside it. On a small or thin one, the diamonds stand
 outside, and its sides and arcs are dragged from just beside it, or by the wall itself once you've
 zoomed in far enough.
@@ -174,7 +179,8 @@ and what's on the screen are only tested:
   allowances. Marks are measured on blocks of 10 and 500 mm each way.
 - **Editing.** Each kind of drag, the arrow keys, the fields, the text's box, adding and removing
   corners and islands, refusals, zoom, touch and two tabs at once have page tests. Small, thin and
-  crowded islands are picked and dragged by mouse and by finger.
+  crowded islands are picked and dragged by mouse and by finger. So is each corner of a crowded part,
+  and random drags and presses are repeated with each outline beginning at another corner.
 - **Buttons.** Page tests press them with a number typed but not entered, and while another tab
   changes the job. test/busy.mjs makes a press from before the page was redrawn.
 - **Areas, times, blame and suggestions.** On random pockets, each patch that a cutter leaves has a

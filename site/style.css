@@ -47,12 +47,12 @@
 .halo { fill: none; stroke: #fff; stroke-width: calc(1.3px * var(--scale)); }
 #drawing text { fill: var(--ink); font-weight: 600; text-anchor: middle; dominant-baseline: middle; pointer-events: none; stroke: #d6dce2; stroke-linejoin: round; paint-order: stroke; }
 .grab { fill: none; stroke: transparent; stroke-width: calc(2.6px * var(--scale)); cursor: grab; outline: none; }
-.grab:hover, .grab.picked { stroke: color-mix(in srgb, var(--picked) 25%, transparent); }
+:where(.handles:hover) .grab.hovered, .grab.picked { stroke: color-mix(in srgb, var(--picked) 25%, transparent); }
 .grab-island { fill: transparent; cursor: move; }
-.aside .grab:hover, .aside .grab.picked { stroke: color-mix(in srgb, var(--picked) 35%, rgb(255 255 255 / 60%)); }
-.core .grab:hover, .core .grab.picked { fill: color-mix(in srgb, var(--picked) 25%, transparent); }
+:where(.handles:hover) .aside .grab.hovered, .aside .grab.picked { stroke: color-mix(in srgb, var(--picked) 35%, rgb(255 255 255 / 60%)); }
+:where(.handles:hover) .core .grab.hovered, .core .grab.picked { fill: color-mix(in srgb, var(--picked) 25%, transparent); }
 .grab-corner { fill: #fff; stroke: var(--ink); stroke-width: calc(0.25px * var(--scale)); }
-.grab-corner:hover, .grab-corner.picked { fill: var(--picked); }
+:where(.handles:hover) .grab-corner.hovered, .grab-corner.picked { fill: var(--picked); }
 .inspector:focus-visible { outline: 2px solid var(--picked); outline-offset: 3px; border-radius: var(--radius); }
 .inspector label { display: flex; gap: 0.5rem; align-items: center; white-space: nowrap; }
 .inspector input { width: 5rem; }

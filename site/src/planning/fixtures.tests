@@ -123,6 +123,16 @@ pub fn job_on_random_block(seed: u32) -> Job {
   job_for(on_random_block(order.pocket, seed), cutters: order.cutters)
 }
 
+// The same part, with each outline beginning this many corners later.
+pub fn begun_later(drawn: Pocket, steps: Int) -> Pocket {
+  outlines = drawn.outlines.map(shape => {
+    size = shape.corners.size
+    Outline { corners: List.filled_by(size, i => shape.corners[(i + steps).floor_mod(size)]) }
+  })
+
+  Pocket { ..drawn, outlines }
+}
+
 // Each radius is a hair smaller, which leaves a sliver of straight wall wherever two arcs met.
 pub fn with_slivers(drawn: Pocket, seed: u32) -> Pocket {
   hair = [1e-7, 3e-7, 1e-6, 1e-5][Int(seed) / 2 % 4]

@@ -42,6 +42,7 @@ pub fn note_press(made_at: F64) {
   if made_at < @drawn_at { @button_key += 1 }
 }
 
+pub live is_dragging = @drag is not none
 pub live shown = @drag?.preview else @current
 
 // What was picked may have gone since, as after an Undo.

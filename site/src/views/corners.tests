@@ -1,13 +1,15 @@
 // A corner is rounded by dragging its point or its arc, wherever its outline begins.
 import math { tau }
 import random
-import test_tabs { BrowserTab }
+import test_tabs { BrowserTab, css, wait }
 import ../geometry/vec { Vec }
 import ../part/outline { Outline }
 import ../part/pocket { Place, Pocket }
-import ../planning/fixtures { job_for, mill }
+import ../planning/fixtures { begun_later, job_for }
 import ../samples { Sample }
-import ./screen { open_example, open_part, open_with, pull, saved_job_in, text_in }
+import ./screen {
+  labels, open_example, open_part, open_with, picked_in, pull, saved_job_in, text_in,
+}
 
 with test_tabs
 
@@ -34,6 +36,37 @@ test "the last side is still dragged by its middle" {
   expect text_in(tab).contains("pocket\n14 12 0\n120 12 0\n150 88 0\n14 88 0\n")
 }
 
+test "the first corner's arc lights up under the mouse, and takes the keys once it's pressed" {
+  tab = open_example(:sharp_corners)
+  tab.point_at(css("#drawing"), 12, -12)
+  expect tab.attribute(css(".hovered"), "aria-label") == "arc A"
+  tab.pointer_down()
+  tab.pointer_up()
+  expect picked_in(tab) == "arc A" and tab.is_focused("arc A")
+  tab.press("right")
+  expect labels(tab).starts_with("A R1, B R0, C R0, D R0")
+  tab.press("tab")
+  expect tab.is_focused("side B")
+}
+
+test "what's been typed is entered when the first corner's point is dragged" {
+  tab = open_example(:sharp_corners)
+  tab.focus("corner C")
+  tab.type("Radius of C", "5")
+  pull(tab, Vec(12, 12), Vec(14, 14), by_finger: each(false, true))
+  expect labels(tab).starts_with("A R7, B R0, C R5, D R0")
+}
+
+test "while zoomed in, the view stays put when the end of the first corner's arc is dragged" {
+  tab = open_part("block 160 100; depth 18; pocket; 50 2 60; 158 2 0; 158 98 0; 50 98 0")
+  tab.click("Zoom in")
+  wait(1s)
+  frame = tab.bounding_box(css("#drawing"))
+  pull(tab, Vec(50, 62), Vec(52, 64), by_finger: each(false, true))
+  wait(1s)
+  expect labels(tab).starts_with("A R67, B R0") and tab.bounding_box(css("#drawing")) == frame
+}
+
 // This has sharp corners, small and large arcs, a chamfer, and a slot whose handles overlap. Its
 // first island is plain, and its second is slim, with diamonds that would cover each other.
 const crowded = Pocket {
@@ -50,20 +83,11 @@ const crowded = Pocket {
   ],
 }
 
-// The same part, with each outline beginning this many corners later.
-fn begun_later(drawn: Pocket, steps: Int) -> Pocket {
-  outlines = drawn.outlines.map(shape => {
-    size = shape.corners.size
-    Outline { corners: List.filled_by(size, i => shape.corners[(i + steps).floor_mod(size)]) }
-  })
-
-  Pocket { ..drawn, outlines }
-}
-
 type Hand = mouse | finger | finger_on_a_phone
 
+// With no cutter, there's nothing to plan at each move.
 fn Hand.open(self, drawn: Pocket) -> BrowserTab {
-  tab = open_with(job_for(drawn, cutters: [mill(16)]))
+  tab = open_with(job_for(drawn, cutters: []))
   if self == :finger_on_a_phone { tab.resize(390, 800) }
   tab
 }

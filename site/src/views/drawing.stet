@@ -26,7 +26,7 @@ pub view Drawing(zoom: F64) {
     <Missed/>
     <Names/>
     <Rings/>
-    <Handles zoom={zoom}/>
+    <g class="handles"><Handles zoom={zoom}/></g>
   </svg>
 }
 

@@ -6,7 +6,7 @@ import ../part/edits { Grip, Handle, nudged }
 import ../part/pocket { Place }
 import ../state/editor
 import ./frame { pixel_size }
-import ./grips { fits_of, knobs_of, usual_reach }
+import ./grips { Targets, fits_of, knobs_of, usual_reach }
 import ./paths { curves_path, diamond_path, region_path }
 
 pub fn pointer_at(event: PointerEvent) -> Vec {
@@ -41,14 +41,30 @@ fn leave_field() {
   await next_draw()
 }
 
-// The browser may give a finger's press to a handle that's only near it, and a slim island has
-// those all round it.
-fn core_under_finger(event: PointerEvent) -> Grip? {
-  if not (event.touch or event.pen) { return none }
-  core = try document.element_from_point(event.client_x, event.client_y)?.closest(".core")
-  outline = try core.get_attribute("data-outline")?.to_int()
+// `pressed` is the handle that the browser chose.
+fn aimed_at(targets: Targets, pressed: Grip, event: PointerEvent) -> Grip {
+  by_finger = event.touch or event.pen
+  if by_finger and under_finger(targets, event) is some(grip) { return grip }
+  targets.meant(pressed, pointer_at(event), by_finger)
+}
+
+// The browser may give a finger's press to a handle that's only near it. A slim island has those
+// all round it, and a corner has its diamond.
+fn under_finger(targets: Targets, event: PointerEvent) -> Grip? {
+  under = try document.element_from_point(event.client_x, event.client_y)
+  if under.matches(".grab-side, .grab-arc") { return targets.apex_near(pointer_at(event)) }
+  outline = try under.closest(".core")?.get_attribute("data-outline")?.to_int()
   Grip { handle: :island, place: Place { outline, index: 0 } }
 }
+
+fn label_of(grip: Grip) -> Text { "{grip.handle.name} {grip.place.name()}" }
+
+fn focus(grip: Grip) {
+  document.query_selector("[aria-label='{label_of(grip)}']")?.focus(prevent_scroll: true)
+}
+
+// The handle that a press would get, for as long as the mouse is over any of them.
+var hovered: Grip? = none
 
 // `zoom` is 1 when the whole picture shows.
 pub view Handles(zoom: F64) {
@@ -56,19 +72,31 @@ pub view Handles(zoom: F64) {
   live least_reach =
     max(usual_reach, 6.0 * pixel_size(frame.window_width)) * frame.picture.scale / zoom
   live fits = fits_of(@drawn, @least_reach)
+  live targets = Targets {
+    drawn: @drawn,
+    fits: @fits,
+    knobs: knobs_of(@drawn),
+    finger_reach: 8.0 * pixel_size(frame.window_width) * frame.picture.scale / zoom,
+  }
 
   for place in @drawn.places() key place.name() {
     shape = @drawn.outlines.get(place.outline) else continue
     fit = @fits[place.outline]
     scale = fit.reach / usual_reach
     if place.outline > 0 and place.index == 0 and fit.core is none {
-      <Grab handle={:island} place={place} path={curves_path(shape.curves())} scale={scale}/>
+      <Grab
+        handle={:island}
+        place={place}
+        path={curves_path(shape.curves())}
+        scale={scale}
+        among={@targets}
+      />
     }
 
     (side, arc) = (fit.side(shape, place.index), fit.arc(shape, place.index))
     <g class.aside={fit.core is not none}>
-      <Grab handle={:side} place={place} path={curves_path([side])} scale={scale}/>
-      <Grab handle={:arc} place={place} path={curves_path([arc])} scale={scale}/>
+      <Grab handle={:side} place={place} path={curves_path([side])} scale={scale} among={@targets}/>
+      <Grab handle={:arc} place={place} path={curves_path([arc])} scale={scale} among={@targets}/>
     </g>
   }
 
@@ -80,39 +108,48 @@ pub view Handles(zoom: F64) {
         place={Place { outline, index: 0 }}
         path={region_path(core)}
         scale={0.0}
+        among={@targets}
       />
     </g>
   }
 
-  for knob in knobs_of(@drawn) key knob.place.name() {
+  for knob in @targets.knobs key knob.place.name() {
     path = diamond_path(knob.at, 1.3 * frame.picture.scale)
-    <Grab handle={:corner} place={knob.place} path={path} scale={frame.picture.scale}/>
+    <Grab
+      handle={:corner}
+      place={knob.place}
+      path={path}
+      scale={frame.picture.scale}
+      among={@targets}
+    />
   }
 }
 
-view Grab(handle: Handle, place: Place, path: Str, scale: F64) {
+view Grab(handle: Handle, place: Place, path: Str, scale: F64, among: Targets) {
   live grip = Grip { handle, place }
 
   <path
     class="grab grab-{handle.name}"
     class.picked={editor.selected == @grip}
+    class.hovered={@hovered == @grip}
     d={path}
     style.--scale={scale}
     role="button"
     tabindex="0"
-    aria-label="{handle.name} {place.name()}"
+    aria-label={label_of(@grip)}
     on.focus={editor.select(@grip)}
     on.keydown={press(@grip, event)}
     on.pointerdown={
       event.stop_propagation()
       if event.button != 0 { return }
-      (from, held) = (pointer_at(event), core_under_finger(event) else @grip)
+      (from, held) = (pointer_at(event), aimed_at(among, @grip, event))
 
-      // This handle would otherwise get the focus after a tap, and be picked.
+      // This handle would otherwise get the focus, and be picked.
       if held != @grip { event.prevent_default() }
       if event.touch or event.pen { await leave_field() }
       editor.begin_drag(held, event.id, from)
+      if held != @grip and editor.selected == held { focus(held) }
     }
-    on.pointermove={}
+    on.pointermove={if not editor.is_dragging { @hovered = aimed_at(among, @grip, event) }}
   />
 }

@@ -4,7 +4,9 @@ import ../geometry/vec { Vec }
 import ../part/outline { Corner, Outline }
 import ../part/pocket { Pocket }
 import ../planning/fixtures { job_for, mill }
-import ./screen { figure_of, open_part, open_with, picked_in, pull, saved_job_in, text_in, zoom_all_the_way }
+import ./screen {
+  figure_of, open_part, open_with, picked_in, pull, saved_job_in, text_in, zoom_all_the_way,
+}
 
 with test_tabs
 
