@@ -51,6 +51,31 @@ const { targetId } = await send("Target.createTarget", { url: `http://127.0.0.1:
 await send("Emulation.setDeviceMetricsOverride", { width: 1280, height: 1100, deviceScaleFactor: 1, mobile: false });
 while (!(await evaluate(`document.querySelector(".suggestions button") !== null`))) await sleep(100);
 
+const control = (label) =>
+  `[...document.querySelectorAll("button, input, textarea, .grab")]
+    .find((it) => (it.ariaLabel ?? it.textContent) === ${JSON.stringify(label)})`;
+const focus = (label) => evaluate(`${control(label)}.focus()`);
+const focused = () => evaluate("document.activeElement.ariaLabel ?? document.activeElement.textContent");
+const diameters = () => evaluate(`[...document.querySelectorAll("[aria-label^=Diameter]")].map((it) => it.value).join()`);
+
+const keys = {
+  Enter: { key: "Enter", text: "\r", windowsVirtualKeyCode: 13 },
+  Space: { key: " ", text: " ", windowsVirtualKeyCode: 32 },
+};
+const pressKey = (name) =>
+  Promise.all(["keyDown", "keyUp"].map((type) => send("Input.dispatchKeyEvent", { ...keys[name], type })));
+
+async function activate(label) {
+  await evaluate(`${control(label)}.click()`);
+  await sleep(200);
+}
+
+async function type(label, text) {
+  await focus(label);
+  await evaluate("document.activeElement.select()");
+  await send("Input.insertText", { text });
+}
+
 // Clicks a button as if at this time, and says whether that changed the job.
 async function isChangedBy(label, milliseconds) {
   const before = await evaluate("localStorage.job");
@@ -75,7 +100,28 @@ for (const label of ["Apply suggestion 1", "Remove cutter 2"]) {
   if (await isChangedBy(label, start - 100)) fail(`"${label}" took a press that was made before it was drawn.`);
 }
 
-chromium.kill();
+// This part takes some seconds to plan with only a Ø0.5, and the second press is made meanwhile.
+await activate("Part as text");
+await type(
+  "Text of the part",
+  "block 500 500\ndepth 10\npocket\n10 10 100\n490 10 100\n490 490 100\n10 490 100\nisland\ncircle 250 250 200",
+);
+await activate("Load");
+while ((await diameters()).split(",").length > 2) await activate("Remove cutter 2");
+await type("Diameter of cutter 2", "0.5");
+await pressKey("Enter");
+for (const key of Object.keys(keys)) {
+  await sleep(500);
+  await focus("Remove cutter 1");
+  await Promise.all([pressKey(key), sleep(100).then(() => pressKey(key))]);
+  if ((await diameters()) !== "0.5") fail(`A second press of ${key} removed a second cutter.`);
+  if ((await focused()) !== "Remove cutter 1") fail(`A second press of ${key} lost the focus.`);
+  await activate("Undo");
+  if ((await diameters()) !== "16,0.5") fail(`One Undo didn't bring the Ø16 back after ${key}.`);
+}
+
+// Unlike a kill, this has Chromium finish writing its profile first.
+send("Browser.close");
 await once(chromium, "exit");
 server.close();
 rmSync(profile, { recursive: true, force: true, maxRetries: 10 });

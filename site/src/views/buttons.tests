@@ -107,3 +107,15 @@ test "a press that's held while another tab changes the job does nothing" {
   tab.click(button)
   expect saved_job_in(tab) != theirs
 }
+
+fn diameters_in(tab: BrowserTab) -> List<Int> {
+  saved_job_in(tab).cutters.map(tool => tool.diameter / 1000)
+}
+
+test "after a key removes a cutter, the focus is on the next one's button, which takes a key too" {
+  (tab, key) = (open_tab("/"), each("enter", "space"))
+  tab.press_in("Remove cutter 2", key)
+  expect diameters_in(tab) == [16, 6, 3, 2] and tab.is_focused("Remove cutter 2")
+  tab.press(key)
+  expect diameters_in(tab) == [16, 3, 2]
+}
