@@ -51,6 +51,7 @@ const { targetId } = await send("Target.createTarget", { url: `http://127.0.0.1:
 await send("Emulation.setDeviceMetricsOverride", { width: 1280, height: 1100, deviceScaleFactor: 1, mobile: false });
 while (!(await evaluate(`document.querySelector(".suggestions button") !== null`))) await sleep(100);
 
+const now = () => Date.now() / 1000;
 const control = (label) =>
   `[...document.querySelectorAll("button, input, textarea, .grab")]
     .find((it) => (it.ariaLabel ?? it.textContent) === ${JSON.stringify(label)})`;
@@ -62,8 +63,31 @@ const keys = {
   Enter: { key: "Enter", text: "\r", windowsVirtualKeyCode: 13 },
   Space: { key: " ", text: " ", windowsVirtualKeyCode: 32 },
 };
-const pressKey = (name) =>
-  Promise.all(["keyDown", "keyUp"].map((type) => send("Input.dispatchKeyEvent", { ...keys[name], type })));
+const pressKey = (name, down, up) =>
+  Promise.all([
+    send("Input.dispatchKeyEvent", { ...keys[name], type: "keyDown", timestamp: down }),
+    send("Input.dispatchKeyEvent", { ...keys[name], type: "keyUp", timestamp: up }),
+  ]);
+
+// Each of these presses a button as if at the time `down`, and lets it go as if at `up`.
+const ways = {
+  async mouse(label, down, up) {
+    const click = { ...(await middleOf(label)), button: "left", clickCount: 1 };
+    await send("Input.dispatchMouseEvent", { ...click, type: "mousePressed", timestamp: down });
+    await send("Input.dispatchMouseEvent", { ...click, type: "mouseReleased", timestamp: up });
+  },
+  async finger(label, down, up) {
+    await send("Input.dispatchTouchEvent", { type: "touchStart", touchPoints: [await middleOf(label)], timestamp: down });
+    await send("Input.dispatchTouchEvent", { type: "touchEnd", touchPoints: [], timestamp: up });
+  },
+  Enter: (label, down, up) => focus(label).then(() => pressKey("Enter", down, up)),
+  Space: (label, down, up) => focus(label).then(() => pressKey("Space", down, up)),
+};
+
+async function middleOf(label) {
+  const box = await evaluate(`${control(label)}.getBoundingClientRect().toJSON()`);
+  return { x: box.x + box.width / 2, y: box.y + box.height / 2 };
+}
 
 async function activate(label) {
   await evaluate(`${control(label)}.click()`);
@@ -76,15 +100,10 @@ async function type(label, text) {
   await send("Input.insertText", { text });
 }
 
-// Clicks a button as if at this time, and says whether that changed the job.
-async function isChangedBy(label, milliseconds) {
+async function isChangedBy(press) {
   const before = await evaluate("localStorage.job");
-  const box = await evaluate(`document.querySelector('[aria-label="${label}"]').getBoundingClientRect().toJSON()`);
-  const click = { x: box.x + box.width / 2, y: box.y + box.height / 2, button: "left", clickCount: 1 };
-  for (const type of ["mousePressed", "mouseReleased"]) {
-    await send("Input.dispatchMouseEvent", { ...click, type, timestamp: milliseconds / 1000 });
-  }
-  await sleep(500);
+  await press();
+  await sleep(300);
   return (await evaluate("localStorage.job")) !== before;
 }
 
@@ -93,12 +112,44 @@ function fail(message) {
   process.exitCode = 1;
 }
 
-await sleep(500);
-for (const label of ["Apply suggestion 1", "Remove cutter 2"]) {
-  const start = Date.now();
-  if (!(await isChangedBy(label, start))) fail(`"${label}" did nothing.`);
-  if (await isChangedBy(label, start - 100)) fail(`"${label}" took a press that was made before it was drawn.`);
+// Has the page plan again, and returns a time from just before that.
+async function replan() {
+  await type("Depth, mm", (await evaluate(`${control("Depth, mm")}.value`)) === "18" ? "17" : "18");
+  const start = now();
+  await pressKey("Enter");
+  return start;
 }
+
+const buttons = [
+  ["corner C", "Apply suggestion 1"],
+  ["corner C", "Remove cutter 2"],
+  ["corner E", "Remove corner"],
+  ["side A", "Add a corner"],
+  ["island A1", "Remove island"],
+];
+await sleep(500);
+for (const [handle, label] of buttons) {
+  for (const [way, press] of Object.entries(ways)) {
+    await focus(handle);
+    for (const isHeld of [false, true]) {
+      const start = await replan();
+      if (await isChangedBy(() => press(label, start, isHeld ? now() : start))) {
+        fail(`"${label}" took a press by ${way} that ${isHeld ? "began" : "was made"} before it was drawn.`);
+        await activate("Undo");
+        await focus(handle);
+      } else if (way in keys && (await focused()) !== label) {
+        fail(`"${label}" lost the focus when it dropped ${way}.`);
+      }
+    }
+
+    if (await isChangedBy(() => press(label, now(), now()))) await activate("Undo");
+    else fail(`"${label}" did nothing when pressed by ${way}.`);
+  }
+}
+
+// A button that's beside nothing still takes a late key.
+const start = await replan();
+if (!(await isChangedBy(() => ways.Enter("Undo", start, start)))) fail(`"Undo" dropped a late Enter.`);
 
 // This part takes some seconds to plan with only a Ø0.5, and the second press is made meanwhile.
 await activate("Part as text");

@@ -1,6 +1,6 @@
 // A button acts on what was beside it when it was pressed, or changes nothing.
 import json
-import test_tabs { BrowserTab, css, open_tab }
+import test_tabs { BrowserTab, css, open_tab, wait }
 import ../samples { Sample }
 import ../state/saved_job { SavedJob }
 import ./screen { enter, labels, open_with, saved_job_in }
@@ -74,6 +74,8 @@ test "whatever has been typed, no cutter is removed but the one that was pressed
   expect reaches == [48, 24, 24, 10] or reaches == [48, 35, 24, 24, 10]
 }
 
+type Way = mouse | finger | space
+
 // The other tab's change gives each of these buttons' rows to something else.
 test "a press that's held while another tab changes the job does nothing" {
   set_time_limit(120s)
@@ -99,10 +101,26 @@ test "a press that's held while another tab changes the job does nothing" {
 
   tab = open_with(first)
   tab.focus(handle)
-  tab.hover(button)
-  tab.pointer_down()
+  way = each(Way.all)
+  match way {
+    :mouse => {
+      tab.hover(button)
+      tab.pointer_down()
+    }
+    :finger => tab.finger_down(button, 10, 10)
+    :space => {
+      tab.focus(button)
+      tab.key_down("space")
+    }
+  }
+
   tab.store(:local, "job", json.encode(SavedJob(theirs)))
-  tab.pointer_up()
+  match way {
+    :mouse => tab.pointer_up()
+    :finger => tab.finger_up()
+    :space => tab.key_up("space")
+  }
+
   expect saved_job_in(tab) == theirs
   tab.click(button)
   expect saved_job_in(tab) != theirs
@@ -118,4 +136,18 @@ test "after a key removes a cutter, the focus is on the next one's button, which
   expect diameters_in(tab) == [16, 6, 3, 2] and tab.is_focused("Remove cutter 2")
   tab.press(key)
   expect diameters_in(tab) == [16, 3, 2]
+}
+
+// Its repeats would otherwise reach the cutter that moves up into the row.
+test "a key that's held down removes one cutter" {
+  (tab, key) = (open_tab("/"), each("enter", "space"))
+  tab.focus("Remove cutter 2")
+  tab.key_down(key)
+  for _ in 0..2 {
+    wait(1s)
+    tab.key_repeat(key)
+  }
+
+  tab.key_up(key)
+  expect diameters_in(tab) == [16, 6, 3, 2] and tab.is_focused("Remove cutter 2")
 }
