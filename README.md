@@ -27,9 +27,10 @@ are too short for the cutter's radius, as in a small chamfer, is called a gap. E
 reaches more metal than the plan, or drops one of its cutters and saves time.
 
 A button acts on what was beside it when you pressed, or changes nothing. Apply first enters anything
-that you'd typed. If that withdraws its offer, it leaves the part alone and says so. A click or tap on
-Apply, "Add a corner" or a button that removes something does nothing if it was made while the page
-was still planning, or if another tab changed the job before you let go.
+that you'd typed. If that withdraws its offer, it leaves the part alone and says so. A click, a tap,
+Enter or Space on Apply, "Add a corner" or a button that removes something does nothing if it began
+while the page was still planning, or if another tab changed the job before you let go. A key that's
+pressed during planning leaves the focus where it was.
 
 Dragging a sharp corner's point, or the middle of an arc, changes that radius and moves no corner. A
 finger only has to be within about 8 pixels. Where an outline's handles overlap, a side gives way to
@@ -182,7 +183,8 @@ and what's on the screen are only tested:
   crowded islands are picked and dragged by mouse and by finger. So is each corner of a crowded part,
   and random drags and presses are repeated with each outline beginning at another corner.
 - **Buttons.** Page tests press them with a number typed but not entered, and while another tab
-  changes the job. test/busy.mjs makes a press from before the page was redrawn.
+  changes the job. test/busy.mjs presses each from before the page was redrawn, by mouse, finger, Enter
+  and Space, and presses a key twice during a slow plan.
 - **Areas, times, blame and suggestions.** On random pockets, each patch that a cutter leaves has a
   ring's center on it. For one tight corner or one gap, suggestions are compared with trying a range
   of radii on every corner.

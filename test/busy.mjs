@@ -63,9 +63,12 @@ const keys = {
   Enter: { key: "Enter", text: "\r", windowsVirtualKeyCode: 13 },
   Space: { key: " ", text: " ", windowsVirtualKeyCode: 32 },
 };
+
+// A key that's held repeats once before it's let go.
 const pressKey = (name, down, up) =>
   Promise.all([
     send("Input.dispatchKeyEvent", { ...keys[name], type: "keyDown", timestamp: down }),
+    down < up && send("Input.dispatchKeyEvent", { ...keys[name], type: "keyDown", autoRepeat: true, timestamp: up }),
     send("Input.dispatchKeyEvent", { ...keys[name], type: "keyUp", timestamp: up }),
   ]);
 
@@ -103,7 +106,7 @@ async function type(label, text) {
 async function isChangedBy(press) {
   const before = await evaluate("localStorage.job");
   await press();
-  await sleep(300);
+  await sleep(200);
   return (await evaluate("localStorage.job")) !== before;
 }
 
@@ -142,7 +145,7 @@ for (const [handle, label] of buttons) {
       }
     }
 
-    if (await isChangedBy(() => press(label, now(), now()))) await activate("Undo");
+    if (await isChangedBy(() => press(label, now(), now() + 0.01))) await activate("Undo");
     else fail(`"${label}" did nothing when pressed by ${way}.`);
   }
 }

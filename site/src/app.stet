@@ -17,7 +17,8 @@ view Page() {
   // The handle that's held keeps the pointer, wherever it goes, and its events bubble up to here.
   <div
     class="app"
-    on.mousedown={editor.note_press(event.time_stamp)}
+    on.pointerdown={editor.note_pointer_down(event.time_stamp)}
+    on.mousedown={editor.note_mouse_down(event.time_stamp)}
     on.pointermove={editor.drag_to(event.id, pointer_at(event))}
     on.pointerup={editor.end_drag(event.id)}
     on.pointercancel={editor.cancel_drag()}

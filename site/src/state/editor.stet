@@ -25,10 +25,11 @@ pub var refusal = ""
 var picked: Grip? = none
 var drag: Drag? = none
 
-// A change may give a row or a corner's name to something else. So a button that acts on one has
-// this as its key, and raising it drops a press that was aimed at the page as it was before.
+// A change may give a row or a corner's name to something else. So a RowButton has this as its key,
+// and raising it drops a press that was aimed at the page as it was before.
 pub var button_key = 0
 var drawn_at = 0.0
+var pointer_down_at: F64? = none
 
 task note_redraw {
   restart on @current
@@ -38,8 +39,13 @@ task note_redraw {
 }
 
 // A press that's made while the page is planning is only heard after it's been redrawn.
-pub fn note_press(made_at: F64) {
-  if made_at < @drawn_at { @button_key += 1 }
+pub fn is_late(made_at: F64) -> Bool { made_at < @drawn_at }
+
+pub fn note_pointer_down(made_at: F64) { @pointer_down_at = made_at }
+
+// A tap's mousedown only comes as the finger lifts, so it's dated from when the finger landed.
+pub fn note_mouse_down(made_at: F64) {
+  if is_late(@pointer_down_at.take() else made_at) { @button_key += 1 }
 }
 
 pub live is_dragging = @drag is not none

@@ -114,6 +114,7 @@ test "a press that's held while another tab changes the job does nothing" {
     }
   }
 
+  wait(50ms)
   tab.store(:local, "job", json.encode(SavedJob(theirs)))
   match way {
     :mouse => tab.pointer_up()

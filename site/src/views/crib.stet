@@ -10,6 +10,7 @@ import ../shop/cutter { Cutter }
 import ../shop/timing { Metal }
 import ../state/editor
 import ../state/results
+import ./row_button { RowButton }
 
 data Row { number: Int, diameter: Int, reach: Int, status: Text }
 Row is fields.Fields
@@ -120,14 +121,13 @@ pub view Crib() {
           on.set={change((edit it) => it.cutters[at].reach = to_microns(value))}
         />
         "status" => <span class="badge" class.success={row.status == "Used"}>{row.status}</span>
-        else => <button
-          key={editor.button_key}
+        else => <RowButton
           class="ghost small"
           aria-label="Remove cutter {row.number}"
           on.click={change((edit it) => { _ = it.cutters.remove(at) })}
         >
           "✕"
-        </button>
+        </RowButton>
       }
     }
   </data_table.Table>

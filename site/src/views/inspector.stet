@@ -2,17 +2,15 @@
 import ../geometry/vec { Vec }
 import ../part/edits { Grip, position_of, with_corner_after, without }
 import ../state/editor
+import ./row_button { RowButton }
 
 pub view Inspector() {
   <div id="inspector" class="row inspector" role="group" aria-label="What's picked" tabindex="-1">
     if editor.selected is some(grip) {
       if grip.handle == :side {
-        <button
-          key={editor.button_key}
-          on.click={editor.reshape(with_corner_after(editor.current.pocket, grip.place))}
-        >
+        <RowButton on.click={editor.reshape(with_corner_after(editor.current.pocket, grip.place))}>
           "Add a corner"
-        </button>
+        </RowButton>
       } else {
         if grip.handle != :island {
           <label key={grip.place.name()}>
@@ -25,15 +23,14 @@ pub view Inspector() {
           </label>
         }
         <Position grip={grip}/>
-        <button
-          key={editor.button_key}
+        <RowButton
           on.click={
             editor.reshape(without(editor.current.pocket, grip))
             editor.select(none)
           }
         >
           if grip.handle == :island { "Remove island" } else { "Remove corner" }
-        </button>
+        </RowButton>
       }
     } else {
       <span class="muted">

@@ -9,6 +9,7 @@ import ../shop/cutter { Cutter }
 import ../state/editor
 import ../state/results
 import ./colors { step_color }
+import ./row_button { RowButton }
 
 fn cost_text(seconds: Int) -> Text { "${editor.current.cost(seconds)}" }
 
@@ -175,15 +176,14 @@ view Idea(idea: Suggestion, number: Int) {
     </div>
 
     // A press would otherwise enter what's been typed, and move the rows before it was let go.
-    <button
-      key={editor.button_key}
+    <RowButton
       class="small"
       aria-label="Apply suggestion {number}"
       on.mousedown.prevent={}
       on.click={apply(changes_text(idea.changes))}
     >
       "Apply"
-    </button>
+    </RowButton>
   </li>
 }
 
