@@ -33,9 +33,9 @@ while the page was still planning, or if another tab changed the job before you 
 pressed during planning leaves the focus where it was.
 
 Dragging a sharp corner's point, or the middle of an arc, changes that radius and moves no corner. A
-finger only has to be within about 8 pixels. Where an outline's handles overlap, a side gives way to
-the arcs at its ends, and otherwise the nearest is dragged, whichever corner the outline begins with.
-A diamond lies over the sides and arcs.
+finger on a side counts as on that point from 8 pixels away. Where an outline's handles overlap, a
+side gives way to the arcs at its ends, and otherwise the nearest is dragged, whichever corner the
+outline begins with. Diamonds, and the whole of a small or thin island, lie over the sides and arcs.
 
 Any island is picked and dragged whole from inside it. On a small or thin one, the diamonds stand
 outside, and its sides and arcs are dragged from just beside it, or by the wall itself once you've
@@ -183,8 +183,8 @@ and what's on the screen are only tested:
   crowded islands are picked and dragged by mouse and by finger. So is each corner of a crowded part,
   and random drags and presses are repeated with each outline beginning at another corner.
 - **Buttons.** Page tests press them with a number typed but not entered, and while another tab
-  changes the job. test/busy.mjs presses each from before the page was redrawn, by mouse, finger, Enter
-  and Space, and presses a key twice during a slow plan.
+  changes the job. test/busy.mjs presses each from before the page was redrawn, by mouse, finger,
+  Enter and Space, and presses a key twice during a slow plan.
 - **Areas, times, blame and suggestions.** On random pockets, each patch that a cutter leaves has a
   ring's center on it. For one tight corner or one gap, suggestions are compared with trying a range
   of radii on every corner.
