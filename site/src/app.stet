@@ -17,8 +17,6 @@ view Page() {
   // The handle that's held keeps the pointer, wherever it goes, and its events bubble up to here.
   <div
     class="app"
-    on.pointerdown={editor.note_pointer_down(event.time_stamp)}
-    on.mousedown={editor.note_mouse_down(event.time_stamp)}
     on.pointermove={editor.drag_to(event.id, pointer_at(event))}
     on.pointerup={editor.end_drag(event.id)}
     on.pointercancel={editor.cancel_drag()}
@@ -31,7 +29,12 @@ view Page() {
       </hgroup>
       <Toolbar/>
     </header>
-    <main>
+
+    // An on.pointerdown beside the on.pointermove above would take the pointer from the picture.
+    <main
+      on.pointerdown={editor.note_pointer_down(event.time_stamp)}
+      on.mousedown={editor.note_mouse_down(event.time_stamp)}
+    >
       <section class="bench" aria-label="Drawing">
         <Zoomable label="The block" zoom={edit @zoom}><Drawing zoom={@zoom.scale}/></Zoomable>
         <Key/>
