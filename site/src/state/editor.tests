@@ -78,6 +78,16 @@ test "a block is resized as far as its corners allow, and an example sets it bac
   expect block_in(tab) == "160 by 100"
 }
 
+test "a change that's made after Undo leaves nothing to redo" {
+  tab = open_tab("/")
+  tab.click("Apply suggestion 1")
+  expect price_in(tab) == "$25.70"
+  tab.click("Undo")
+  expect price_in(tab) == "$53.97" and tab.is_enabled("Redo")
+  enter(tab, "$ an hour", "60")
+  expect price_in(tab) == "$26.98" and tab.is_disabled("Redo")
+}
+
 test "each resize is one step of Undo" {
   tab = open_tab("/")
   enter(tab, "Block width", "203.2")

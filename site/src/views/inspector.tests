@@ -3,8 +3,8 @@ import test_tabs { BrowserTab, css, open_tab }
 import ../geometry/vec { Vec }
 import ../planning/fixtures { job_for, random_job }
 import ./screen {
-  enter, figure_of, labels, open_example, open_with, picture_in, price_in, refusal_in, saved_job_in,
-  type_radius,
+  enter, figure_of, labels, open_example, open_part, open_with, picture_in, price_in, refusal_in,
+  saved_job_in, type_radius,
 }
 
 with test_tabs
@@ -131,6 +131,15 @@ test "a corner is added in the middle of the picked side" {
   tab.click("Add a corner")
   expect labels(tab) == "A R10, B R10, C R8, D R10, E R10"
   expect figure_of(tab, `[aria-label="side C"]`).points() == [Vec(140, 50), Vec(140, 70)]
+}
+
+test "a twenty-seventh corner is refused" {
+  bottom = List.filled_by(24, i => "{20 + 5 * i} 20 0").join("; ")
+  tab = open_part("block 160 100; depth 18; pocket; {bottom}; 135 80 0; 20 80 0")
+  before = saved_job_in(tab)
+  tab.focus("side Y")
+  tab.click("Add a corner")
+  expect refusal_in(tab) == "An outline can have up to 26 corners." and saved_job_in(tab) == before
 }
 
 test "corners can be removed until three are left" {

@@ -24,6 +24,13 @@ test "a plain pocket's figures are those worked out by hand" {
   expect tab.texts(css(".price")) == ["$3.87 for 3.9 min"]
 }
 
+test "titanium takes more layers than steel, and longer over each" {
+  tab = open_example(:plain)
+  tab.type("Metal", "Titanium")
+  expect tab.texts(css(".sequence strong, .sequence small")) == ["Ø16", "7114.2 mm², 6 layers"]
+  expect tab.texts(css(".price")) == ["$47.03 for 23.5 min"]
+}
+
 test "a long, slow cutter is passed over for a smaller one, and the corner is still blamed" {
   tab = open_tab("/")
   enter(tab, "Reach of cutter 4", "60")
