@@ -31,6 +31,13 @@ pub fn Pocket.places(self) -> List<Place> {
   found
 }
 
+pub fn Pocket.places_in(self, outline: Int) -> List<Place> {
+  List.filled_by(@outlines[outline].corners.size, index => Place { outline, index })
+}
+
+// A key that orders corners from the lowest, and then from the left, wherever their outline begins.
+pub fn Pocket.lowest_first(self, place: Place) -> (F64, F64) { (@point(place).y, @point(place).x) }
+
 pub fn Pocket.after(self, place: Place) -> Place {
   Place { ..place, index: (place.index + 1) % @outlines[place.outline].corners.size }
 }

@@ -1,9 +1,7 @@
-// Where the handles go, so that none buries an island, however small or thin that is, and which of
-// them a press is meant for where they overlap.
+// Where the handles go, so that none buries an island, however small or thin that is.
 import ../geometry/curve { Curve, line }
 import ../geometry/region { Region, enclosed_area }
 import ../geometry/vec { Vec }
-import ../part/edits { Grip }
 import ../part/outline { Outline }
 import ../part/pocket { Place, Pocket }
 import ./frame { Frame }
@@ -115,8 +113,9 @@ pub fn knobs_of(drawn: Pocket) -> List<Knob> {
       drawn.outlines[1..].filter(island => slim or island != shape).map(island => island.middle())
 
     // A diamond gives way to those before it, so they go round from the lowest corner.
-    own = places_in(drawn, outline)
-    first = nearest(drawn, own, _ => 0.0).index
+    own = drawn.places_in(outline)
+    first =
+      own.min_by(place => drawn.lowest_first(place))?.index else panic("an outline has corners")
     for place in own[first..] + own[..first] {
       way = drawn.into_wall(place)
         * if slim and not drawn.is_inside_corner(place) { -1.0 } else { 1.0 }
@@ -135,74 +134,4 @@ fn is_free(at: Vec, picture: Frame, middles: [Vec], knobs: [Knob]) -> Bool {
   picture.shows(at)
     and middles.all(middle => middle.distance(at) > 1.8 * picture.scale)
     and knobs.all(knob => knob.at.distance(at) > 1.3 * picture.scale)
-}
-
-fn places_in(drawn: Pocket, outline: Int) -> List<Place> {
-  drawn.places().filter(place => place.outline == outline)
-}
-
-// A tie goes to the lowest corner, and then to the leftmost, wherever their outline begins.
-fn nearest(drawn: Pocket, places: [Place], distance: fn(Place) -> F64) -> Place {
-  places.min_by(place => (distance(place).round_to(6), drawn.point(place).y, drawn.point(place).x))
-    else panic("an outline has corners")
-}
-
-// All the handles of a part. A finger counts as on a corner from `finger_reach` away.
-pub data Targets { drawn: Pocket, fits: List<Fit>, knobs: List<Knob>, finger_reach: F64 }
-
-// The browser gives a press to the last of the handles that overlap there. This goes by their
-// shapes instead, so that it doesn't matter where an outline begins.
-pub fn Targets.meant(self, pressed: Grip, point: Vec, by_finger: Bool) -> Grip {
-  match pressed.handle {
-    :island => pressed
-    :corner => @diamond_near(pressed.place.outline, point)
-    :side | :arc => @apex_near(point, if by_finger { @finger_reach } else { 0.0 })
-      else @wall_near(pressed.place.outline, point)
-  }
-}
-
-fn Targets.diamond_near(self, outline: Int, point: Vec) -> Grip {
-  knobs = @knobs.filter(knob => knob.place.outline == outline)
-  place = nearest(@drawn, places_in(@drawn, outline), place => {
-    offset = knobs[place.index].at - point
-    offset.x.abs() + offset.y.abs()
-  })
-
-  Grip { handle: :corner, place }
-}
-
-// The nearest arc whose handle has its middle within reach. `least_reach` doesn't apply to a slim
-// island, whose handles are already as large as there's room for.
-pub fn Targets.apex_near(self, point: Vec, least_reach: F64 = 0.0) -> Grip? {
-  near = @drawn.places().filter(place => {
-    fit = @fits[place.outline]
-    reach = if fit.core is none { max(fit.reach, least_reach) } else { fit.reach }
-    @arc(place).middle().distance(point) <= reach
-  })
-
-  if near.is_empty() { return none }
-  Grip { handle: :arc, place: nearest(@drawn, near, place => @arc(place).middle().distance(point)) }
-}
-
-// An outline's nearest side or arc. A side gives way to the handles of the arcs at its ends.
-fn Targets.wall_near(self, outline: Int, point: Vec) -> Grip {
-  places = places_in(@drawn, outline)
-  to_arc = places.map(place => @arc(place).distance(point).round_to(6))
-  to_side = places.map(place => @side(place).distance(point).round_to(6))
-  arc = nearest(@drawn, places, place => to_arc[place.index])
-  side = nearest(@drawn, places, place => to_side[place.index])
-  to_ends = min(to_arc[side.index], to_arc[@drawn.after(side).index])
-  if to_side[side.index] < to_arc[arc.index] and to_ends > @fits[outline].reach {
-    Grip { handle: :side, place: side }
-  } else {
-    Grip { handle: :arc, place: arc }
-  }
-}
-
-fn Targets.side(self, place: Place) -> Curve {
-  @fits[place.outline].side(@drawn.outlines[place.outline], place.index)
-}
-
-fn Targets.arc(self, place: Place) -> Curve {
-  @fits[place.outline].arc(@drawn.outlines[place.outline], place.index)
 }

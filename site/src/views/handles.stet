@@ -3,10 +3,11 @@ import browser
 import page
 import ../geometry/vec { Vec }
 import ../part/edits { Grip, Handle, nudged }
-import ../part/pocket { Place }
+import ../part/pocket { Place, Pocket }
 import ../state/editor
+import ./aim { Pointer, Targets }
 import ./frame { pixel_size }
-import ./grips { Targets, fits_of, knobs_of, usual_reach }
+import ./grips { fits_of, knobs_of, usual_reach }
 import ./paths { curves_path, diamond_path, region_path }
 
 pub fn pointer_at(event: PointerEvent) -> Vec {
@@ -41,23 +42,25 @@ fn leave_field() {
   await next_draw()
 }
 
-// `pressed` is the handle that the browser chose.
-fn aimed_at(targets: Targets, pressed: Grip, event: PointerEvent) -> Grip {
-  by_finger = event.touch or event.pen
-  if by_finger and under_finger(targets, event) is some(grip) { return grip }
-  targets.meant(pressed, pointer_at(event), by_finger)
-}
-
-// The browser may give a finger's press to a handle that's only near it. A slim island has those
-// all round it, and a corner has its diamond.
-fn under_finger(targets: Targets, event: PointerEvent) -> Grip? {
-  under = try document.element_from_point(event.client_x, event.client_y)
-  if under.matches(".grab-side, .grab-arc") { return targets.apex_near(pointer_at(event)) }
-  outline = try under.closest(".core")?.get_attribute("data-outline")?.to_int()
-  Grip { handle: :island, place: Place { outline, index: 0 } }
-}
-
 fn label_of(grip: Grip) -> Text { "{grip.handle.name} {grip.place.name()}" }
+
+// The handle that's topmost at the pointer, if any is.
+fn grip_under(drawn: Pocket, event: PointerEvent) -> Grip? {
+  under = try document.element_from_point(event.client_x, event.client_y)
+  label = try under.get_attribute("aria-label")
+  grips = drawn.places().flat_map(place => Handle.all.map(handle => Grip { handle, place }))
+  grips.first_where(grip => label_of(grip) == label)
+}
+
+fn aimed_at(targets: Targets, chosen: Grip, event: PointerEvent) -> Grip {
+  pointer: Pointer = if event.touch or event.pen {
+    :finger(grip_under(targets.drawn, event))
+  } else {
+    :mouse
+  }
+
+  targets.meant(chosen, pointer_at(event), pointer)
+}
 
 fn focus(grip: Grip) {
   document.query_selector("[aria-label='{label_of(grip)}']")?.focus(prevent_scroll: true)
@@ -76,7 +79,7 @@ pub view Handles(zoom: F64) {
     drawn: @drawn,
     fits: @fits,
     knobs: knobs_of(@drawn),
-    finger_reach: 8.0 * pixel_size(frame.window_width) * frame.picture.scale / zoom,
+    finger_slack: 8.0 * pixel_size(frame.window_width) * frame.picture.scale / zoom,
   }
 
   for place in @drawn.places() key place.name() {
@@ -102,7 +105,7 @@ pub view Handles(zoom: F64) {
 
   for outline, fit in @fits key outline {
     core = fit.core else continue
-    <g class="core" data-outline={outline}>
+    <g class="core">
       <Grab
         handle={:island}
         place={Place { outline, index: 0 }}
