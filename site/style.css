@@ -49,8 +49,8 @@
 .grab { fill: none; stroke: transparent; stroke-width: calc(2.6px * var(--scale)); cursor: grab; outline: none; }
 :where(.handles:hover) .grab.hovered, .grab.picked { stroke: color-mix(in srgb, var(--picked) 25%, transparent); }
 .grab-island { fill: transparent; cursor: move; }
-:where(.handles:hover) .aside .grab.hovered, .aside .grab.picked { stroke: color-mix(in srgb, var(--picked) 35%, rgb(255 255 255 / 60%)); }
-:where(.handles:hover) .core .grab.hovered, .core .grab.picked { fill: color-mix(in srgb, var(--picked) 25%, transparent); }
+:where(.handles:hover) .slim .grab.hovered, .slim .grab.picked { stroke: color-mix(in srgb, var(--picked) 35%, rgb(255 255 255 / 60%)); }
+:where(.handles:hover) .slim .grab-island.hovered, .slim .grab-island.picked { fill: color-mix(in srgb, var(--picked) 25%, transparent); }
 .grab-corner { fill: #fff; stroke: var(--ink); stroke-width: calc(0.25px * var(--scale)); }
 :where(.handles:hover) .grab-corner.hovered, .grab-corner.picked { fill: var(--picked); }
 .inspector:focus-visible { outline: 2px solid var(--picked); outline-offset: 3px; border-radius: var(--radius); }

@@ -2,7 +2,7 @@ import test_tabs { BrowserTab, css }
 import ../part/outline { Outline }
 import ../part/pocket { Pocket }
 import ../planning/fixtures { job_for }
-import ./grips { knobs_of }
+import ./layout { diamonds_of }
 import ./screen { open_example, open_with, saved_job_in }
 
 with test_tabs
@@ -58,7 +58,7 @@ test "an island that's tiny on the screen is picked at its middle, and each corn
 test "on any block, a corner keeps up with the pointer" {
   block = any_block()
   tab = open_on(block)
-  from = knobs_of(saved_job_in(tab).pocket)[2].at
+  from = diamonds_of(saved_job_in(tab).pocket)[2].at
   to = from + block * 0.1
   tab.point_at(css("#drawing"), from.x, -from.y)
   tab.pointer_down()

@@ -1,4 +1,5 @@
-// The parts of the drawing that can be dragged, or moved with the arrow keys.
+// The parts of the drawing that can be dragged, or moved with the arrow keys. layout.stet says
+// where they go, and aim.stet which of them a press is meant for.
 import browser
 import page
 import ../geometry/vec { Vec }
@@ -7,7 +8,7 @@ import ../part/pocket { Place, Pocket }
 import ../state/editor
 import ./aim { Pointer, Targets }
 import ./frame { pixel_size }
-import ./grips { fits_of, knobs_of, usual_reach }
+import ./layout { Layout, diamond_radius, usual_half_width }
 import ./paths { curves_path, diamond_path, region_path }
 
 pub fn pointer_at(event: PointerEvent) -> Vec {
@@ -54,7 +55,7 @@ fn grip_under(drawn: Pocket, event: PointerEvent) -> Grip? {
 
 fn aimed_at(targets: Targets, chosen: Grip, event: PointerEvent) -> Grip {
   pointer: Pointer = if event.touch or event.pen {
-    :finger(grip_under(targets.drawn, event))
+    :finger(grip_under(targets.layout.drawn, event))
   } else {
     :mouse
   }
@@ -69,65 +70,72 @@ fn focus(grip: Grip) {
 // The handle that a press would get, for as long as the mouse is over any of them.
 var hovered: Grip? = none
 
-// `zoom` is 1 when the whole picture shows.
+// However small a slim island is drawn, its bands go this many pixels to either side.
+const slim_band_pixels = 6.0
+
+// A finger counts as on a corner from this many pixels away.
+const finger_slack_pixels = 8.0
+
+// `zoom` is 1 when the whole picture shows. Tab goes through the handles in the order that they're
+// drawn here, and each lies over those before it.
 pub view Handles(zoom: F64) {
-  live drawn = editor.shown.pocket
-  live least_reach =
-    max(usual_reach, 6.0 * pixel_size(frame.window_width)) * frame.picture.scale / zoom
-  live fits = fits_of(@drawn, @least_reach)
+  live pixel = pixel_size(frame.window_width)
+  live slim_half_width =
+    max(usual_half_width, slim_band_pixels * @pixel) * frame.picture.scale / zoom
   live targets = Targets {
-    drawn: @drawn,
-    fits: @fits,
-    knobs: knobs_of(@drawn),
-    finger_slack: 8.0 * pixel_size(frame.window_width) * frame.picture.scale / zoom,
+    layout: Layout(editor.shown.pocket, @slim_half_width),
+    finger_slack: finger_slack_pixels * @pixel * frame.picture.scale / zoom,
   }
 
-  for place in @drawn.places() key place.name() {
-    shape = @drawn.outlines.get(place.outline) else continue
-    fit = @fits[place.outline]
-    scale = fit.reach / usual_reach
-    if place.outline > 0 and place.index == 0 and fit.core is none {
-      <Grab
-        handle={:island}
-        place={place}
-        path={curves_path(shape.curves())}
-        scale={scale}
-        among={@targets}
-      />
+  for outline, handles in @targets.layout.outlines key outline {
+    <g class.slim={handles.is_slim}>
+      if not handles.is_slim { <Island outline={outline} among={@targets}/> }
+      <Walls outline={outline} among={@targets}/>
+    </g>
+  }
+
+  // A slim island's core goes over every band, any of which could bury it.
+  for outline, handles in @targets.layout.outlines key outline {
+    if handles.is_slim {
+      <g class="slim"><Island outline={outline} among={@targets}/></g>
     }
-
-    (side, arc) = (fit.side(shape, place.index), fit.arc(shape, place.index))
-    <g class.aside={fit.core is not none}>
-      <Grab handle={:side} place={place} path={curves_path([side])} scale={scale} among={@targets}/>
-      <Grab handle={:arc} place={place} path={curves_path([arc])} scale={scale} among={@targets}/>
-    </g>
   }
 
-  for outline, fit in @fits key outline {
-    core = fit.core else continue
-    <g class="core">
-      <Grab
-        handle={:island}
-        place={Place { outline, index: 0 }}
-        path={region_path(core)}
-        scale={0.0}
-        among={@targets}
-      />
-    </g>
-  }
-
-  for knob in @targets.knobs key knob.place.name() {
-    path = diamond_path(knob.at, 1.3 * frame.picture.scale)
+  for diamond in @targets.layout.diamonds key diamond.place.name() {
     <Grab
       handle={:corner}
-      place={knob.place}
-      path={path}
+      place={diamond.place}
+      path={diamond_path(diamond.at, diamond_radius * frame.picture.scale)}
       scale={frame.picture.scale}
       among={@targets}
     />
   }
 }
 
+// This draws nothing for the pocket's own outline, which has no core.
+view Island(outline: Int, among: Targets) {
+  core = among.layout.outlines[outline].core else return
+
+  <Grab
+    handle={:island}
+    place={Place { outline, index: 0 }}
+    path={region_path(core.area)}
+    scale={core.border / usual_half_width}
+    among={among}
+  />
+}
+
+view Walls(outline: Int, among: Targets) {
+  scale = among.layout.outlines[outline].half_width / usual_half_width
+
+  for place in among.layout.drawn.places_in(outline) key place.index {
+    (side, arc) = (among.layout.side(place), among.layout.arc(place))
+    <Grab handle={:side} place={place} path={curves_path([side])} scale={scale} among={among}/>
+    <Grab handle={:arc} place={place} path={curves_path([arc])} scale={scale} among={among}/>
+  }
+}
+
+// The width that style.css gives its stroke is multiplied by `scale`.
 view Grab(handle: Handle, place: Place, path: Str, scale: F64, among: Targets) {
   live grip = Grip { handle, place }
 

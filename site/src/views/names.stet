@@ -6,7 +6,7 @@ import ../part/pocket { Place, Pocket }
 import ../state/editor
 import ../state/results
 import ./frame { Frame, pixel_size }
-import ./grips { Knob, knobs_of }
+import ./layout { Diamond, diamond_radius, diamonds_of }
 
 // The font's size in millimeters of the usual block, which grows so that it's at least 10 pixels.
 fn font_size(window: Int) -> F64 { max(10.0 * pixel_size(window), 2.4) }
@@ -30,14 +30,14 @@ fn step_clear(way: Vec, half: Vec, gap: F64) -> Vec {
 
 // A name can go behind its diamond, or else to one side of where its ring would be. Either is then
 // moved into the picture.
-fn points_for(drawn: Pocket, knob: Knob, half: Vec) -> List<Vec> {
+fn points_for(drawn: Pocket, diamond: Diamond, half: Vec) -> List<Vec> {
   picture = Frame.around(drawn.block)
-  behind = knob.way
+  behind = diamond.way
   up = Vec(0, if behind.y < 0.0 { -1.0 } else { 1.0 })
   across = Vec(if behind.x < 0.0 { -1.0 } else { 1.0 }, 0)
-  var points: List<Vec> = [knob.at + step_clear(behind, half, 2.2 * picture.scale)]
+  var points: List<Vec> = [diamond.at + step_clear(behind, half, 2.2 * picture.scale)]
   for way in [up, across, -across, -up] {
-    points.push(drawn.apex(knob.place) + step_clear(way, half, 5.4 * picture.scale))
+    points.push(drawn.apex(diamond.place) + step_clear(way, half, 5.4 * picture.scale))
   }
 
   (low, high) = (picture.low + half, picture.low + picture.size - half)
@@ -47,16 +47,17 @@ fn points_for(drawn: Pocket, knob: Knob, half: Vec) -> List<Vec> {
 // Each name takes the first point that meets the fewest diamonds, named corners and earlier names.
 fn labels_for(drawn: Pocket, named: [Place], size: F64) -> List<Label> {
   scale = Frame.around(drawn.block).scale
-  knobs = knobs_of(drawn)
-  var taken = knobs.map(knob => box_around(knob.at, Vec(1.3, 1.3) * scale))
+  diamonds = diamonds_of(drawn)
+  var taken =
+    diamonds.map(diamond => box_around(diamond.at, Vec(diamond_radius, diamond_radius) * scale))
   var labels = List<Label>()
-  for knob in knobs {
-    place = knob.place
+  for diamond in diamonds {
+    place = diamond.place
     if not (place.outline == 0 or drawn.is_inside_corner(place) or named.has(place)) { continue }
     text = "{place.name()} R{mm_text(drawn.radius(place).round_to(2))}"
     half = half_extent(text, size)
     taken.push(box_around(drawn.apex(place), Vec(3.9, 3.9) * scale))
-    at = points_for(drawn, knob, half)
+    at = points_for(drawn, diamond, half)
         .min_by(point => taken.count(other => other.overlaps(box_around(point, half))))
       else panic("there are five points")
     taken.push(box_around(at, half))

@@ -34,8 +34,8 @@ pub fn passes_path(passes: [Pass]) -> Text {
   path
 }
 
-pub fn diamond_path(middle: Vec, reach: F64) -> Text {
-  tips = [Vec(-1, 0), Vec(0, -1), Vec(1, 0), Vec(0, 1)].map(way => pair(middle + way * reach))
+pub fn diamond_path(middle: Vec, radius: F64) -> Text {
+  tips = [Vec(-1, 0), Vec(0, -1), Vec(1, 0), Vec(0, 1)].map(way => pair(middle + way * radius))
   "M{tips.join("L")}Z"
 }
 
