@@ -23,6 +23,16 @@ pub fn Access.fits(self) -> Bool { not @travel.is_empty() }
 
 pub fn Access.clears_all(self) -> Bool { @fits() and @leftover.is_empty() }
 
+pub fn survey_of(floor: Region, cutters: [Cutter]) -> List<Access> {
+  claim result.size == cutters.size and every i, found in result { found.cutter == cutters[i] }
+  claim every i, found in result { identical(found, Access(floor, cutters[i])) }
+  claim every tool in cutters { Access(floor, tool) returns _ }
+
+  var survey = List<Access>()
+  for tool in cutters { survey.push(Access(floor, tool)) }
+  survey
+}
+
 pub proof fn reach_plays_no_part(floor: Region, a: Access, b: Access) {
   require identical(a, Access(floor, a.cutter)) and identical(b, Access(floor, b.cutter))
   claim if a.cutter.diameter == b.cutter.diameter {

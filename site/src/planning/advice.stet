@@ -3,7 +3,8 @@ import ../part/pocket { Pocket }
 import ../shop/cutter { Cutter }
 import ./access { Access }
 import ./blame { Rounding, Spot, changes_between, rounded, roundings_for, tight_spots }
-import ./estimate { Estimate, same_area }
+import ./estimate { Estimate }
+import ./finishing { same_area }
 import ./job { Job }
 import ./openings { with_gaps_opened }
 

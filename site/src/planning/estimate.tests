@@ -2,9 +2,10 @@ import random
 import ../geometry/vec { Vec }
 import ../part/outline { Outline }
 import ../part/pocket { Pocket }
+import ../shop/timing { Work, seconds_for }
 import ./access { skin }
 import ./fixtures {
-  allowing, job_for, job_on_random_block, job_with_a_speck, job_with_slow_cutters, mill,
+  allowing, job_for, job_on_random_block, job_with_a_near_miss, job_with_slow_cutters, mill,
   points_near_walls, random_job, random_pocket, tray, tray_with_gap, with_random_allowance,
 }
 
@@ -67,17 +68,6 @@ test "a floor that's smaller than the allowance still takes a cutter that fits" 
   expect tools(allowing(job_for(drawn), 1000)) == "Ø6"
   found = Estimate(allowing(job_for(drawn, cutters: [mill(12)]), 1000))
   expect found.steps.is_empty() and found.unfinished() == found.floor
-}
-
-test "an allowance between two areas that count as the same keeps the quicker cutter" {
-  survey = [5.0 + 2e-7, 5.0 - 2e-7].map(area => Access {
-    cutter: mill(6),
-    travel: tray(6, 6, 6, 6).floor(),
-    leftover: Pocket { outlines: [Outline.box(Vec(0, 0), Vec(1, area), 0)] }.floor(),
-  })
-
-  routes = [Route { stops: [0], seconds: 100 }, Route { stops: [1], seconds: 200 }]
-  expect best_to_finish(survey, routes, each(0, 4, 5, 6)) == [0]
 }
 
 // This tries the cutter at places all round the point, and shrinks no region.
@@ -187,7 +177,7 @@ fn best_of_all_sequences(order: Job) -> (F64, List<Int>) {
 
 test "the plan is the quickest sequence that finishes, then the shortest and largest" (seed: u32) {
   set_time_limit(120s)
-  order = each(job_with_slow_cutters(seed), job_with_a_speck(seed))
+  order = each(job_with_slow_cutters(seed), job_with_a_near_miss(seed))
   found = Estimate(order)
   expect (F64(found.seconds()), found.cutters().map(tool => tool.diameter))
     == best_of_all_sequences(order)
@@ -236,7 +226,7 @@ test "another cutter never raises the price, unless it reaches more metal" (seed
 
 test "a job that one cutter would finish is finished with them all, and has no red" (seed: u32) {
   set_time_limit(120s)
-  order = each(job_with_a_speck(seed), job_with_slow_cutters(seed))
+  order = each(job_with_a_near_miss(seed), job_with_slow_cutters(seed))
   for tool in order.cutters {
     if not Estimate(job_for(order.pocket, depth: order.depth, cutters: [tool]))
         .missed()

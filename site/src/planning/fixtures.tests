@@ -172,7 +172,7 @@ pub fn job_with_slow_cutters(seed: u32) -> Job {
 }
 
 // A job in which one cutter leaves about the least metal that counts as any, in a corner or a bend.
-pub fn job_with_a_speck(seed: u32) -> Job {
+pub fn job_with_a_near_miss(seed: u32) -> Job {
   var dice = random.new(Int(seed) + 5)
   cutters = [16, 12, 10, 6, 3].map(size => mill(size, reach: 20 + dice.below(30)))
   (tool, bend) = (cutters[dice.below(4)], [0.0, 20.0 + 80.0 * dice.float()][dice.below(2)])

@@ -1,6 +1,6 @@
 // What the floor is painted with. All of it is first marked as uncut, and each checked pass is
 // painted over that at its cutter's full width. So the mark goes only where a cutter has been, or
-// where a spare one could go to clear metal that the plan skips.
+// where a smaller one could go to clear metal that the plan skips.
 import ../geometry/region { Region }
 import ../shop/cutter { Diameter }
 import ./clearance { Point, Segment, keeps_away }
@@ -12,7 +12,7 @@ import ./toolpath { propose_passes }
 // The passes of one step of the tool sequence.
 pub data Sweep { step: Int, width: Diameter, passes: List<Pass> }
 
-// The passes that a spare cutter would make. They're never made, so they're painted as bare metal.
+// The passes that a skipped cutter would make. They're never made, so they're painted as bare.
 pub data Skip { width: Diameter, passes: List<Pass> }
 
 // The smallest cutter's sweep comes first and goes underneath, so that it shows only where the
@@ -62,12 +62,12 @@ fn skips_of(made: Plan) -> List<Skip> {
   }
 
   last = made.estimate.steps.last() else return []
-  spares = made.estimate.spares()
+  skipped = made.estimate.skipped_cutters()
   var skips = List<Skip>()
-  for i, spare in spares {
-    earlier = if i == 0 { last.access } else { spares[i - 1] }
-    path = screened(propose_passes(made.estimate.floor, spare, earlier), spare.cutter, made.fence)
-    skips.push(Skip { width: spare.cutter.diameter, passes: path.passes })
+  for i, own in skipped {
+    earlier = if i == 0 { last.access } else { skipped[i - 1] }
+    path = screened(propose_passes(made.estimate.floor, own, earlier), own.cutter, made.fence)
+    skips.push(Skip { width: own.cutter.diameter, passes: path.passes })
   }
 
   skips
