@@ -4,12 +4,12 @@
 import ../geometry/region { Region }
 import ../shop/cutter { Cutter, usable }
 import ./access { Access, reach_plays_no_part, survey_of }
-import ./finishing { best_to_finish, can_finish, is_allowed, leaves_least, same_area }
+import ./finishing { best_to_finish, is_allowed, leaves_least, same_area }
 import ./job { Allowance, Job }
 import ./route { Route, best_routes, is_route_to, time_of }
 import ./steps { Step, choices_among, steps_along }
 
-part estimate_leftover, estimate_proof
+part estimate_leftover, estimate_proof, estimate_rules
 
 // `survey` has every size of cutter that's long enough, largest first, whether it's used or not.
 // `routes` has the best way to end with each of those, whatever it leaves.
@@ -21,48 +21,23 @@ pub data Estimate {
   steps: List<Step>,
 }
 
-// Every cutter is on hand and reaches the floor, and each is smaller than all those before it.
-pub spec fn is_sequence_for(steps: [Step], order: Job) -> Bool {
-  every later in 0..steps.size {
-    order.cutters.has(steps[later].access.cutter)
-      and steps[later].access.cutter.reach >= order.depth
-      and every earlier in 0..later {
-        steps[earlier].access.cutter.diameter > steps[later].access.cutter.diameter
-      }
-  }
-}
-
-// It's nothing at all if some cutter leaves nothing, and otherwise as little as the smallest
-// leaves.
-pub spec fn is_least_left(left: Region, survey: [Access]) -> Bool {
-  if any found in survey { found.fits() and found.leftover.is_empty() } {
-    left.is_empty()
-  } else {
-    survey.last() is some(smallest) and left.area() < smallest.leftover.area() + same_area
-  }
-}
-
 pub fn Estimate.new(order: Job) -> Estimate {
-  claim is_sequence_for(result.steps, order)
+  // The estimate is of this job's pocket, with its allowance and every size of its cutters.
   claim identical(result.floor, order.pocket.floor()) and result.allowance == order.allowance
-  claim every step in result.steps {
-    Access(result.floor, step.access.cutter) returns _
-      and identical(step.access, Access(result.floor, step.access.cutter))
-  }
+  claim is_survey_of(result.survey, result.floor, usable(order.cutters, order.depth))
+  claim every step in result.steps { is_access_to(result.floor, step.access, step.access.cutter) }
+
+  // A tool that's too short is never selected, and tools appear once each, in decreasing size.
+  claim is_sequence_for(result.steps, order)
 
   // Some cutter is selected, unless the smallest that's long enough fits nowhere.
   claim if usable(order.cutters, order.depth).last() is some(smallest) {
     result.steps.is_empty() == not Access(result.floor, smallest).fits()
   }
 
-  // No more metal stays than is allowed, or than the smallest cutter that's long enough would miss.
+  // The last cutter fits, and leaves little enough.
   claim if result.steps.last() is some(last) {
-    left = last.access.leftover.area()
-    last.access.fits()
-      and usable(order.cutters, order.depth).last() is some(smallest)
-      and (last.access.leftover.is_empty()
-        or left < Access(result.floor, smallest).leftover.area() + same_area
-        or (order.allowance > 0 and left <= F64(order.allowance)))
+    may_come_last(last.access, result.survey, order.allowance)
   }
 
   // If some cutter could clear the whole floor, the job is finished.
@@ -70,32 +45,23 @@ pub fn Estimate.new(order: Job) -> Estimate {
     result.unfinished().is_empty()
   }
 
-  // No other sequence that leaves so little is quicker, and every size of cutter was considered.
+  // The plan is the quickest. Its time is that of a route to such a cutter, and none takes less.
+  claim result.steps.is_empty() or any goal, last in result.survey {
+    stops = result.routes[goal].stops
+    may_come_last(last, result.survey, order.allowance)
+      and is_route_to(stops, goal)
+      and result.steps.sum(step => step.seconds)
+        == time_of(stops, choices_among(order, result.floor, result.survey))
+  }
+
   claim every goal, last in result.survey {
-    left = last.leftover.area()
-    is_enough = is_least_left(last.leftover, result.survey)
-      or (order.allowance > 0 and left <= F64(order.allowance))
-    if not result.steps.is_empty() and last.fits() and is_enough {
+    if not result.steps.is_empty() and may_come_last(last, result.survey, order.allowance) {
       every other: [Int] {
         not is_route_to(other, goal)
           or result.steps.sum(step => step.seconds)
             <= time_of(other, choices_among(order, result.floor, result.survey))
       }
     }
-  }
-
-  // The plan is one of those sequences.
-  claim result.steps.is_empty() or any goal, last in result.survey {
-    stops = result.routes[goal].stops
-    can_finish(last, result.survey, order.allowance)
-      and is_route_to(stops, goal)
-      and result.steps.sum(step => step.seconds)
-        == time_of(stops, choices_among(order, result.floor, result.survey))
-  }
-
-  claim result.survey.size == usable(order.cutters, order.depth).size
-  claim every i, tool in usable(order.cutters, order.depth) {
-    Access(result.floor, tool) returns _ and identical(result.survey[i], Access(result.floor, tool))
   }
 
   floor = order.pocket.floor()
@@ -106,6 +72,14 @@ pub fn Estimate.new(order: Job) -> Estimate {
   steps = steps_along(order, floor, survey, chosen)
   prove every n in 0..=steps.size {
     steps[..n].sum(step => step.seconds) == time_of(chosen[..n], choices)
+  }
+
+  prove identical(choices, choices_among(order, floor, survey))
+  prove steps.sum(step => step.seconds) == time_of(chosen, choices)
+  prove every goal, last in survey {
+    if not chosen.is_empty() and may_come_last(last, survey, order.allowance) {
+      steps.sum(step => step.seconds) <= routes[goal].seconds
+    }
   }
 
   Estimate { floor, allowance: order.allowance, survey, routes, steps }

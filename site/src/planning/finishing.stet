@@ -20,7 +20,7 @@ pub fn is_allowed(left: Region, allowance: Allowance) -> Bool {
 
 // It fits the pocket, and leaves no more metal than the smallest cutter does or than is allowed. So
 // a larger allowance only ever adds to the cutters that can finish.
-pub fn can_finish(found: Access, survey: [Access], allowance: Allowance) -> Bool {
+fn can_finish(found: Access, survey: [Access], allowance: Allowance) -> Bool {
   found.fits() and (leaves_least(found, survey) or is_allowed(found.leftover, allowance))
 }
 
