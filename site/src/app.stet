@@ -8,6 +8,7 @@ import ./views/drawing { Drawing }
 import ./views/handles { pointer_at }
 import ./views/inspector { Inspector }
 import ./views/key { Key }
+import ./views/late_presses { WatchedMain }
 import ./views/part_text { PartText }
 import ./views/report { Sequence, Suggestions, Verdict }
 
@@ -30,11 +31,7 @@ view Page() {
       <Toolbar/>
     </header>
 
-    // An on.pointerdown beside the on.pointermove above would take the pointer from the picture.
-    <main
-      on.pointerdown={editor.note_pointer_down(event.time_stamp)}
-      on.mousedown={editor.note_mouse_down(event.time_stamp)}
-    >
+    <WatchedMain>
       <section class="bench" aria-label="Drawing">
         <Zoomable label="The block" zoom={edit @zoom}><Drawing zoom={@zoom.scale}/></Zoomable>
         <Key/>
@@ -42,7 +39,7 @@ view Page() {
         <div><Settings/></div>
       </section>
       <section class="report" aria-label="Plan"><Verdict/><Sequence/><Suggestions/><Crib/></section>
-    </main>
+    </WatchedMain>
     <toasts.ToastList/>
   </div>
 }

@@ -1,5 +1,4 @@
 // The job that's being edited, its history, and the drag that's under way.
-import browser
 import storage
 import extra/undo
 import ../geometry/units { mm_text }
@@ -25,28 +24,8 @@ pub var refusal = ""
 var picked: Grip? = none
 var drag: Drag? = none
 
-// A change may give a row or a corner's name to something else. So a RowButton has this as its key,
-// and raising it drops a press that was aimed at the page as it was before.
-pub var button_key = 0
-var drawn_at = 0.0
-var pointer_down_at: F64? = none
-
-task note_redraw {
-  restart on @current
-
-  await next_draw()
-  @drawn_at = window.performance.now()
-}
-
-// A press that's made while the page is planning is only heard after it's been redrawn.
-pub fn is_late(made_at: F64) -> Bool { made_at < @drawn_at }
-
-pub fn note_pointer_down(made_at: F64) { @pointer_down_at = made_at }
-
-// A tap's mousedown only comes as the finger lifts, so it's dated from when the finger landed.
-pub fn note_mouse_down(made_at: F64) {
-  if is_late(@pointer_down_at.take() else made_at) { @button_key += 1 }
-}
+// How many times another tab has changed the job.
+pub var outside_changes = 0
 
 pub live is_dragging = @drag is not none
 pub live shown = @drag?.preview else @current
@@ -113,7 +92,7 @@ pub fn step_forward() {
 fn start_afresh() {
   cancel_drag()
   @history.clear()
-  @button_key += 1
+  @outside_changes += 1
 }
 
 pub fn select(grip: Grip?) { @picked = grip }

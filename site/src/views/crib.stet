@@ -10,7 +10,7 @@ import ../shop/cutter { Cutter }
 import ../shop/timing { Metal }
 import ../state/editor
 import ../state/results
-import ./row_button { RowButton }
+import ./late_presses { RowButton }
 
 data Row { number: Int, diameter: Int, reach: Int, status: Text }
 Row is fields.Fields

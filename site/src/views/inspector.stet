@@ -2,7 +2,7 @@
 import ../geometry/vec { Vec }
 import ../part/edits { Grip, position_of, with_corner_after, without }
 import ../state/editor
-import ./row_button { RowButton }
+import ./late_presses { RowButton }
 
 pub view Inspector() {
   <div id="inspector" class="row inspector" role="group" aria-label="What's picked" tabindex="-1">

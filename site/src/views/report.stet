@@ -9,7 +9,7 @@ import ../shop/cutter { Cutter }
 import ../state/editor
 import ../state/results
 import ./colors { step_color }
-import ./row_button { RowButton }
+import ./late_presses { RowButton }
 
 fn cost_text(seconds: Int) -> Text { "${editor.current.cost(seconds)}" }
 
