@@ -28,45 +28,59 @@ pub fn missed_spots(order: Job, now: Estimate) -> List<Spot> {
   tight_spots(order.pocket, finest)
 }
 
-// The fields from `cutters` on are what the job would have after the changes. Metal that's within
-// the allowance isn't counted as missed.
-pub data Suggestion {
-  changes: List<Rounding>,
-  dropped: List<Cutter>,
+// What a job comes to. Metal that's within the allowance isn't unfinished.
+pub data Outcome {
   cutters: List<Cutter>,
   seconds: Int,
-  missed_area: F64,
-  missed_patches: Int,
+  unfinished_area: F64,
+  unfinished_patches: Int,
 }
+
+fn outcome_of(found: Estimate) -> Outcome {
+  unfinished = found.unfinished()
+  Outcome {
+    cutters: found.cutters(),
+    seconds: found.seconds(),
+    unfinished_area: unfinished.area(),
+    unfinished_patches: unfinished.patch_count(),
+  }
+}
+
+// `outcome` is that of the changed job, and `dropped` has the plan's cutters that it does without.
+pub data Suggestion { changes: List<Rounding>, dropped: List<Cutter>, outcome: Outcome }
 
 // Radius changes that eliminate a cutter or bring missed metal within reach, the mildest first.
 pub fn suggestions(order: Job) -> List<Suggestion> {
   // A pocket that no cutter fits would cost nothing, but it's no gain.
-  claim every idea in result { not idea.cutters.is_empty() }
+  claim every idea in result { not idea.outcome.cutters.is_empty() }
 
   // One that drops no cutter is shown as "Reaches more metal", so it has to.
   claim every idea in result {
-    not idea.dropped.is_empty() or idea.missed_patches < Estimate(order).unfinished().patch_count()
+    not idea.dropped.is_empty()
+      or idea.outcome.unfinished_patches < Estimate(order).unfinished().patch_count()
   }
 
   // A finished job stays finished, does without one of its cutters, and takes less time.
   claim every idea in result {
     if Estimate(order).unfinished().is_empty() {
-      idea.missed_patches == 0
-        and idea.seconds < Estimate(order).seconds()
-        and any tool in Estimate(order).cutters() { not idea.cutters.has(tool) }
+      idea.outcome.unfinished_patches == 0
+        and idea.outcome.seconds < Estimate(order).seconds()
+        and any tool in Estimate(order).cutters() { not idea.outcome.cutters.has(tool) }
     }
   }
 
-  now = Estimate(order)
-  finest = now.finest() else return []
-  unchanged = outcome(now, now, [])
-  var found = List<Suggestion>(), best = unchanged
-  for target in reverse now.survey {
-    invariant every idea in found { is_a_gain(unchanged, idea) and idea.missed_patches >= 0 }
+  planned = Estimate(order)
+  finest = planned.finest() else return []
+  now = outcome_of(planned)
+  var found = List<Suggestion>()
+  for target in reverse planned.survey {
+    invariant every idea in found {
+      is_a_gain(now, idea) and idea.outcome.unfinished_patches >= 0
+    }
+
     invariant every idea in found {
       if idea.dropped.first() is some(tool) {
-        now.cutters().has(tool) and not idea.cutters.has(tool)
+        now.cutters.has(tool) and not idea.outcome.cutters.has(tool)
       }
     }
 
@@ -74,10 +88,10 @@ pub fn suggestions(order: Job) -> List<Suggestion> {
     changes = changes_for(order.pocket, target)
     if changes.is_empty() { continue }
     changed = order.with_pocket(rounded(order.pocket, changes)) catch _ { continue }
-    next = outcome(now, Estimate(changed), changes)
-    if is_a_gain(unchanged, next) and improves_on(best, next) {
-      found.push(next)
-      best = next
+    then = outcome_of(Estimate(changed))
+    idea = Suggestion { changes, dropped: dropped_between(now, then), outcome: then }
+    if is_a_gain(now, idea) and improves_on(found.last()?.outcome else now, idea, now) {
+      found.push(idea)
     }
   }
 
@@ -90,39 +104,31 @@ fn changes_for(drawn: Pocket, target: Access) -> List<Rounding> {
   changes_between(drawn, with_gaps_opened(cornered, target.cutter) else cornered)
 }
 
-fn outcome(now: Estimate, then: Estimate, changes: [Rounding]) -> Suggestion {
-  claim if result.dropped.first() is some(tool) {
-    now.cutters().has(tool) and not result.cutters.has(tool)
-  }
+fn dropped_between(now: Outcome, then: Outcome) -> List<Cutter> {
+  claim if result.first() is some(tool) { now.cutters.has(tool) and not then.cutters.has(tool) }
 
-  cutters = then.cutters()
-  dropped = now.cutters().filter(tool => not cutters.has(tool))
-  Suggestion {
-    changes,
-    dropped,
-    cutters,
-    seconds: then.seconds(),
-    missed_area: then.unfinished().area(),
-    missed_patches: then.unfinished().patch_count(),
-  }
+  now.cutters.filter(tool => not then.cutters.has(tool))
 }
 
 // A change has to reach more metal than the plan, or drop one of its cutters and save time. It
 // never makes a finished job unfinished, even by a sliver.
-fn is_a_gain(unchanged: Suggestion, idea: Suggestion) -> Bool {
-  if idea.cutters.is_empty() { return false }
-  if idea.missed_patches < unchanged.missed_patches { return true }
-  if unchanged.missed_patches == 0 and idea.missed_patches > 0 { return false }
-  not idea.dropped.is_empty() and idea.seconds < unchanged.seconds
+fn is_a_gain(now: Outcome, idea: Suggestion) -> Bool {
+  then = idea.outcome
+  if then.cutters.is_empty() { return false }
+  if then.unfinished_patches < now.unfinished_patches { return true }
+  if now.unfinished_patches == 0 and then.unfinished_patches > 0 { return false }
+  not idea.dropped.is_empty() and then.seconds < now.seconds
 }
 
-// A bolder change has to offer more than a milder one did, and may leave no more missed metal.
-fn improves_on(milder: Suggestion, bolder: Suggestion) -> Bool {
-  if bolder.missed_area > milder.missed_area + same_area { return false }
+// A change has to offer more than the best so far, which is a milder one's outcome or else the
+// plan's own. It may leave no more metal unfinished.
+fn improves_on(best: Outcome, idea: Suggestion, now: Outcome) -> Bool {
+  then = idea.outcome
+  if then.unfinished_area > best.unfinished_area + same_area { return false }
 
   // A smaller area isn't enough, since rounding fills a corner in even if no cutter gets there.
-  if bolder.missed_patches < milder.missed_patches { return true }
+  if then.unfinished_patches < best.unfinished_patches { return true }
   sheds_a_tool =
-    bolder.cutters.size < milder.cutters.size or bolder.dropped.size > milder.dropped.size
-  sheds_a_tool and bolder.seconds < milder.seconds
+    then.cutters.size < best.cutters.size or idea.dropped.size > dropped_between(now, best).size
+  sheds_a_tool and then.seconds < best.seconds
 }

@@ -81,7 +81,7 @@ test "a gap is opened even when its only sliver is on the far wall" {
 
 test "a sharp corner is first brought within reach" {
   first = suggestions(job_for(tray(0, 6, 6, 6)))[0]
-  expect summary(first) == "A=1.5 drops " and first.missed_area == 0.0
+  expect summary(first) == "A=1.5 drops " and first.outcome.unfinished_area == 0.0
 }
 
 test "no radius is suggested when it wouldn't help" {
@@ -131,7 +131,7 @@ test "a suggestion may leave more metal than now, if that's within the allowance
   // The Ø12 leaves 7.1 mm² at B and 4.1 at C, and the Ø6 leaves 1.4 at B.
   order = allowing(job_for(tray(6, 1.5, 4, 6), cutters: [mill(12), mill(6), mill(3)]), 10)
   first = suggestions(order)[0]
-  expect summary(first) == "B=3.0 drops Ø6" and first.missed_patches == 0
+  expect summary(first) == "B=3.0 drops Ø6" and first.outcome.unfinished_patches == 0
   then = Estimate(order.with_pocket(rounded(order.pocket, first.changes)))
   expect Estimate(order).missed().area() < then.missed().area() <= 10.0
 }
@@ -149,11 +149,11 @@ test "a suggestion is priced with the allowance, and is unfinished only beyond i
   now = Estimate(order)
   for idea in suggestions(order) {
     then = Estimate(order.with_pocket(rounded(order.pocket, idea.changes)))
-    expect idea.seconds == then.seconds() and idea.cutters == then.cutters()
-    expect (idea.missed_patches > 0) == (then.missed().area() > F64(order.allowance))
+    expect idea.outcome.seconds == then.seconds() and idea.outcome.cutters == then.cutters()
+    expect (idea.outcome.unfinished_patches > 0) == (then.missed().area() > F64(order.allowance))
     if now.missed().area() <= F64(order.allowance) {
-      expect idea.missed_patches == 0 and not idea.dropped.is_empty()
-      expect idea.seconds < now.seconds()
+      expect idea.outcome.unfinished_patches == 0 and not idea.dropped.is_empty()
+      expect idea.outcome.seconds < now.seconds()
     }
   }
 }

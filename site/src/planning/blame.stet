@@ -8,6 +8,19 @@ import ../part/pocket { Place, Pocket }
 import ../shop/cutter { Cutter }
 import ./access { Access, skin, standoff }
 
+// These tolerances are in millimeters, and are all well below the micron that lengths are shown to.
+
+// A point this near an edge is on it. Metal that's left has edges that were cut out of the walls,
+// and rounding keeps the two from matching exactly.
+const on_edge = 1e-4
+
+// A corner's room is worked out from its angle, so a radius that just fits may seem this much over.
+const room_slack = 1e-6
+
+// A radius that moves by less than this hasn't been changed. It has only been rounded to six
+// places, or squeezed by a neighbor that took its `room_slack`.
+const same_radius = 1e-5
+
 // A corner is tighter than the cutter, and has room to be rounded. Any other place that the cutter
 // misses is a gap, which is named for the nearest corner.
 pub type Cause = corner | gap
@@ -28,7 +41,7 @@ pub fn tight_spots(drawn: Pocket, found: Access) -> List<Spot> {
   var spots = corners
   for patch in found.leftover.patches() {
     metal = Region { loops: [patch] }
-    at = if corners.any(corner => metal.has_edge_within(1e-4, corner.at)) {
+    at = if corners.any(corner => metal.has_edge_within(on_edge, corner.at)) {
       lasting.first_where(gap => metal.contains(gap)) else continue
     } else {
       point_in(patch, found.leftover, drawn.floor())
@@ -60,7 +73,7 @@ pub fn roundings_for(drawn: Pocket, found: Access) -> List<Rounding> {
 fn is_too_tight(drawn: Pocket, place: Place, found: Access) -> Bool {
   drawn.is_inside_corner(place)
     and drawn.radius(place) < radius_for(drawn, place, found.cutter)
-    and found.leftover.has_edge_within(1e-4, drawn.apex(place))
+    and found.leftover.has_edge_within(on_edge, drawn.apex(place))
 }
 
 // Rounds one corner enough for the cutter. Its neighbors' arcs give way if they can spare the room.
@@ -69,13 +82,13 @@ fn widened(drawn: Pocket, place: Place, found: Access) -> Pocket? {
   radius = radius_for(drawn, place, found.cutter)
   var changed = drawn
   for next in neighbors { changed.set_radius(next, least_radius(drawn, next, found)) }
-  if changed.room(place) < radius - 1e-6 { return none }
+  if changed.room(place) < radius - room_slack { return none }
 
   changed.set_radius(place, radius)
   for next in neighbors { changed.set_radius(next, 0) }
   for next in neighbors {
     (had, room) = (drawn.radius(next), changed.room(next))
-    changed.set_radius(next, if room > had - 1e-6 { had } else { tenths_below(room) })
+    changed.set_radius(next, if room > had - room_slack { had } else { tenths_below(room) })
   }
 
   changed
@@ -97,7 +110,7 @@ pub fn changes_between(drawn: Pocket, changed: Pocket) -> List<Rounding> {
       from: drawn.radius(place),
       to: changed.radius(place).round_to(6),
     })
-    .filter(change => not change.to.is_near(change.from, 1e-5))
+    .filter(change => not change.to.is_near(change.from, same_radius))
 }
 
 // The least radius, in tenths of a millimeter, at which a cutter cleans a corner out. That's its
@@ -116,9 +129,11 @@ pub fn rounded(drawn: Pocket, changes: [Rounding]) -> Pocket {
 
 // A point that's halfway across a patch from the middle of its longest wall.
 fn point_in(patch: [Curve], leftover: Region, floor: Region) -> Vec {
-  walls = patch.filter(edge => floor.has_edge_within(1e-4, edge.middle()))
+  walls = patch.filter(edge => floor.has_edge_within(on_edge, edge.middle()))
   wall = walls.max_by(edge => edge.length()) else patch[0]
   (from, inward) = (wall.middle(), wall.heading(0.5).left())
+
+  // The line starts a micron in, so that it doesn't cross that wall itself.
   across = line(from + inward * 0.001, from + inward * (2.0 * largest_block))
   ends = leftover.edges().flat_map(edge => crossings(across, edge))
   middle = ends.min_by(point => point.distance(from)).map(far_side => (from + far_side) / 2.0)

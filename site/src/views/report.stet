@@ -161,18 +161,18 @@ view Idea(idea: Suggestion, number: Int) {
   <li>
     <div>
       <strong>"Round {changes_text(idea.changes)}"</strong>
-      <small>"{gain}. Uses {cutters_text(idea.cutters, " → ")}."</small>
+      <small>"{gain}. Uses {cutters_text(idea.outcome.cutters, " → ")}."</small>
     </div>
     <div class="offer">
-      <span>{cost_text(idea.seconds)}</span>
+      <span>{cost_text(idea.outcome.seconds)}</span>
 
       // The price at the top follows a drag, and is gone while no cutter fits.
       if not now.steps.is_empty() {
         <div>
-          {saving_text(editor.current.cost(now.seconds()), editor.current.cost(idea.seconds))}
+          {saving_text(editor.current.cost(now.seconds()), editor.current.cost(idea.outcome.seconds))}
         </div>
       }
-      if idea.missed_patches > 0 { <b class="danger">"unfinished"</b> }
+      if idea.outcome.unfinished_patches > 0 { <b class="danger">"unfinished"</b> }
     </div>
 
     // A press would otherwise enter what's been typed, and move the rows before it was let go.
