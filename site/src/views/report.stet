@@ -1,77 +1,15 @@
 // The cost, the tool sequence, and the radius changes that would shorten it.
 import browser
 import widgets/toasts
-import ../geometry/units { mm_text }
 import ../planning/advice { Suggestion }
-import ../planning/blame { Cause, Rounding, Spot, rounded }
-import ../planning/job { Usd }
-import ../shop/cutter { Cutter }
+import ../planning/blame { rounded }
 import ../state/editor
 import ../state/results
 import ./colors { step_color }
 import ./late_presses { RowButton }
+import ./wording { area_text, changes_text, gain_text, saving_text, spots_text, time_text }
 
 fn cost_text(seconds: Int) -> Text { "${editor.current.cost(seconds)}" }
-
-fn saving_text(now: Usd, then: Usd) -> Text {
-  if then == now { return "same price" }
-  if then < now { "saves ${now - then}" } else { "adds ${then - now}" }
-}
-
-fn time_text(seconds: Int) -> Text { "{(F64(seconds) / 60.0).to_fixed(1)} min" }
-
-fn area_text(area: F64) -> Text {
-  if area < 0.1 { "under 0.1 mm²" } else { "{area.to_fixed(1)} mm²" }
-}
-
-fn distinct(names: [Text]) -> List<Text> {
-  var found = List<Text>()
-  for name in names {
-    if not found.has(name) { found.push(name) }
-  }
-
-  found
-}
-
-// "A", "A and C", or "A, C and D".
-fn list_text(names: [Text]) -> Text {
-  if names.size < 2 { return names.join("") }
-  "{names[..names.size - 1].join(", ")} and {names[names.size - 1]}"
-}
-
-// A gap may leave a patch on each of its walls, and is only named once.
-fn spots_text(spots: [Spot]) -> Text {
-  var phrases = List<Text>()
-  for cause in Cause.all {
-    names = distinct(spots.filter(spot => spot.cause == cause).map(spot => spot.place.name()))
-    if not names.is_empty() {
-      phrases.push("{noun_for(cause, names.size)} {list_text(names)}")
-    }
-  }
-
-  phrases.join(", and ")
-}
-
-table noun_for(cause: Cause, count: Int) -> Str {
-  :corner | 1 => "corner"
-  :corner | _ => "corners"
-  :gap    | 1 => "the gap near"
-  :gap    | _ => "the gaps near"
-}
-
-// The corners that get one radius are named together, in the order of each group's first corner.
-fn changes_text(changes: [Rounding]) -> Text {
-  var groups = Map<Text, List<Text>>()
-  for change in changes {
-    groups.get_or_insert(mm_text(change.to), []).push(change.place.name())
-  }
-
-  groups.map((radius, names) => "{list_text(names)} to R{radius}").join("; ")
-}
-
-fn cutters_text(cutters: [Cutter], joint: Str) -> Text {
-  cutters.map(tool => tool.name()).join(joint)
-}
 
 pub view Verdict() {
   live found = results.planned.estimate
@@ -152,16 +90,11 @@ pub view Suggestions() {
 
 view Idea(idea: Suggestion, number: Int) {
   now = results.planned.estimate
-  gain: Text = if idea.dropped.is_empty() {
-    "Reaches more metal"
-  } else {
-    "Drops {cutters_text(idea.dropped, ", ")}"
-  }
 
   <li>
     <div>
       <strong>"Round {changes_text(idea.changes)}"</strong>
-      <small>"{gain}. Uses {cutters_text(idea.outcome.cutters, " → ")}."</small>
+      <small>{gain_text(idea)}</small>
     </div>
     <div class="offer">
       <span>{cost_text(idea.outcome.seconds)}</span>
@@ -169,7 +102,10 @@ view Idea(idea: Suggestion, number: Int) {
       // The price at the top follows a drag, and is gone while no cutter fits.
       if not now.steps.is_empty() {
         <div>
-          {saving_text(editor.current.cost(now.seconds()), editor.current.cost(idea.outcome.seconds))}
+          {saving_text(
+            editor.current.cost(now.seconds()),
+            editor.current.cost(idea.outcome.seconds),
+          )}
         </div>
       }
       if idea.outcome.unfinished_patches > 0 { <b class="danger">"unfinished"</b> }
@@ -187,7 +123,9 @@ view Idea(idea: Suggestion, number: Int) {
   </li>
 }
 
-// Moving the focus enters what's been typed, which may withdraw the offer.
+// Moving the focus enters what's been typed, which may withdraw the offer, or give it another row,
+// price or starting radius. So it's found again by its words, such as "C to R3". They say all that
+// it would change, which is what the person agreed to, and nothing else.
 action apply(offer: Text) {
   queue if running
 
