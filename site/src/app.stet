@@ -3,7 +3,7 @@ import widgets/menus
 import widgets/toasts
 import ./samples { Sample }
 import ./state/editor
-import ./views/crib { Crib, Settings }
+import ./views/crib { Crib }
 import ./views/drawing { Drawing }
 import ./views/handles { pointer_at }
 import ./views/inspector { Inspector }
@@ -11,6 +11,7 @@ import ./views/key { Key }
 import ./views/late_presses { WatchedMain }
 import ./views/part_text { PartText }
 import ./views/report { Sequence, Suggestions, Verdict }
+import ./views/settings { Settings }
 
 view Page() {
   var zoom = Zoom()

@@ -31,9 +31,7 @@ pub fn Sample.applied_to(self, order: Job) -> Job {
     and result.allowance == order.allowance
 
   example = @job()
-  var changed = order.with_pocket(example.pocket) catch _ { panic("a job's pocket has no flaw") }
-  changed.depth = example.depth
-  changed
+  order.with_part(example.pocket, example.depth) catch _ { panic("a job's pocket has no flaw") }
 }
 
 fn usual_cutters() -> List<Cutter> {

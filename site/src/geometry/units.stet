@@ -24,3 +24,16 @@ pub fn mm_text(mm: F64) -> Text {
 
 expect [0.0, 120.0, 1.5, 6.35, 3.175, 2.99999].map(mm_text)
   == ["0", "120", "1.5", "6.35", "3.175", "3"]
+
+// The lengths that a person may enter for something, in millimeters.
+pub data Span { least: F64, most: F64 }
+
+pub fn Span.of_microns(least: Int, most: Int) -> Span {
+  Span { least: to_mm(least), most: to_mm(most) }
+}
+
+pub fn Span.has(self, mm: F64) -> Bool { @least <= mm <= @most }
+
+pub fn Span.words(self) -> Text { "from {mm_text(@least)} to {mm_text(@most)} mm" }
+
+expect Span.of_microns(100, 200_000).words() == "from 0.1 to 200 mm"

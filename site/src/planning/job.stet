@@ -54,3 +54,11 @@ pub fn Job.with_pocket(self, take drawn: Pocket) -> Job {
 
   Job(drawn, @depth, @metal, @cutters, @rate, @allowance)
 }
+
+// Another part, to be made with the same cutters, metal, rate and allowance.
+pub fn Job.with_part(self, take drawn: Pocket, depth: Depth) -> Job {
+  claim succeeds == (find_flaw(drawn) is none)
+  claim if succeeds { identical(result, Job { ..self, pocket: drawn, depth }) }
+
+  Job(drawn, depth, @metal, @cutters, @rate, @allowance)
+}

@@ -1,11 +1,23 @@
 // The cutters on hand, and which of them may be used at a given depth.
 import json { Json }
-import ../geometry/units { mm_text, to_mm }
+import ../geometry/units { Span, mm_text, to_mm }
 
 // These are all in microns.
-pub type Diameter = Int where 500 <= it <= 50_000
-pub type Reach = Int where 1000 <= it <= 200_000
-pub type Depth = Int where 100 <= it <= 200_000
+const least_diameter = 500
+const most_diameter = 50_000
+const least_reach = 1000
+const most_reach = 200_000
+const least_depth = 100
+const most_depth = 200_000
+
+pub type Diameter = Int where least_diameter <= it <= most_diameter
+pub type Reach = Int where least_reach <= it <= most_reach
+pub type Depth = Int where least_depth <= it <= most_depth
+
+// What's entered is checked against these before it's rounded to microns.
+pub const diameter_span = Span.of_microns(least_diameter, most_diameter)
+pub const reach_span = Span.of_microns(least_reach, most_reach)
+pub const depth_span = Span.of_microns(least_depth, most_depth)
 
 // A flat end mill. Its reach is the deepest that it can cut.
 pub data Cutter { diameter: Diameter, reach: Reach }

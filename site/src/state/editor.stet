@@ -6,8 +6,10 @@ import ../geometry/vec { Vec }
 import ../part/edits { Grip, dragged }
 import ../part/flaws { Flaw, largest_radius, most_islands }
 import ../part/pocket { Place, Pocket }
-import ../planning/job { Job }
+import ../planning/job { Allowance, Job, Rate }
 import ../samples { Sample }
+import ../shop/cutter { Cutter, Depth, Diameter, Reach }
+import ../shop/timing { Metal }
 import ./saved_job { SavedJob }
 
 // `preview` is the job with the latest shape of the drag that had no flaw.
@@ -42,6 +44,34 @@ pub fn commit(next: Job) {
   if next == @current { return }
   @history.record(@current)
   @saved.set(SavedJob(next))
+}
+
+fn change(make_change: fn(edit Job)) {
+  var next = copy @current
+  make_change(edit next)
+  commit(next)
+}
+
+pub fn set_depth(depth: Depth) { change((edit it) => it.depth = depth) }
+
+pub fn set_metal(metal: Metal) { change((edit it) => it.metal = metal) }
+
+pub fn set_rate(rate: Rate) { change((edit it) => it.rate = rate) }
+
+pub fn set_allowance(allowance: Allowance) { change((edit it) => it.allowance = allowance) }
+
+pub fn set_diameter(at: Int, diameter: Diameter) {
+  change((edit it) => it.cutters[at].diameter = diameter)
+}
+
+pub fn set_reach(at: Int, reach: Reach) { change((edit it) => it.cutters[at].reach = reach) }
+
+pub fn add_cutter() {
+  change((edit it) => it.cutters.push(Cutter { diameter: 4000, reach: 20_000 }))
+}
+
+pub fn remove_cutter(at: Int) {
+  change((edit it) => { _ = it.cutters.remove(at) })
 }
 
 pub fn reshape(drawn: Pocket) {

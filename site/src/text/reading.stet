@@ -5,7 +5,7 @@ import ../part/flaws { find_misfit, flaw_of_block, flaw_of_corner }
 import ../part/outline { Corner, Outline, is_as_asked }
 import ../part/pocket { Pocket }
 import ../planning/job { Job }
-import ../shop/cutter { Depth }
+import ../shop/cutter { Depth, depth_span }
 
 pub data Refusal { line: Int, problem: Text }
 
@@ -29,9 +29,7 @@ pub fn loaded(order: Job, text: Str) -> Job {
   depth = depth_on(lines.get(1) else fail ends_without("depth or pocket", text))
   if lines.size == 2 { fail ends_without("pocket", text) }
   drawn = pocket_from(sections_in(lines[2..], block), block)
-  var changed = order.with_pocket(drawn) catch _ { panic("a pocket that fits has no flaw") }
-  changed.depth = depth
-  changed
+  order.with_part(drawn, depth) catch _ { panic("a pocket that fits has no flaw") }
 }
 
 fn ends_without(missing: Str, text: Str) -> Refusal {
@@ -75,7 +73,10 @@ fn depth_on(line: Line) -> Depth {
     line.words else fail line.refusal("The depth comes after the block, as in “depth 18”.")
 
   mm = line.number_in(word)
-  if not (0.1 <= mm <= 200.0) { fail line.refusal("The depth has to be from 0.1 to 200 mm.") }
+  if not depth_span.has(mm) {
+    fail line.refusal("The depth has to be {depth_span.words()}.")
+  }
+
   to_microns(mm)
 }
 

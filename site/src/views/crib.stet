@@ -1,16 +1,13 @@
-// The job's settings, and the cutters on hand.
+// The cutters on hand.
 import fields
 import extra/data_table
-import widgets/toasts
-import ../geometry/units { mm_text, to_microns, to_mm }
-import ../geometry/vec { Vec }
-import ../part/flaws { largest_block, smallest_block }
-import ../planning/job { Job, most_cutters }
-import ../shop/cutter { Cutter }
-import ../shop/timing { Metal }
+import ../geometry/units { to_microns, to_mm }
+import ../planning/job { most_cutters }
+import ../shop/cutter { diameter_span, reach_span }
 import ../state/editor
 import ../state/results
 import ./late_presses { RowButton }
+import ./length_field { LengthField }
 
 data Row { number: Int, diameter: Int, reach: Int, status: Text }
 Row is fields.Fields
@@ -37,54 +34,6 @@ fn row_at(position: Int) -> Row {
   }
 }
 
-fn change(make_change: fn(edit Job)) {
-  var next = copy editor.current
-  make_change(edit next)
-  editor.commit(next)
-}
-
-pub view Settings() {
-  live block = editor.current.pocket.block
-
-  <h2>"The job"</h2>
-  <div class="settings">
-    <BlockLength label="Block width" mm={@block.x} on.set={editor.resize(Vec(value, @block.y))}/>
-    <BlockLength label="Block height" mm={@block.y} on.set={editor.resize(Vec(@block.x, value))}/>
-    <label>
-      "Depth, mm"
-      <Length
-        label="Depth, mm"
-        mm={to_mm(editor.current.depth)}
-        least={0.1}
-        most={200.0}
-        on.set={change((edit it) => it.depth = to_microns(value))}
-      />
-    </label>
-    <label>
-      "Metal"
-      <select value={editor.current.metal} on.change={change((edit it) => it.metal = value)}>
-        for metal in Metal.all { <option value={metal.name}>{metal.label}</option> }
-      </select>
-    </label>
-    <label>
-      "$ an hour"
-      <input
-        inputmode="numeric"
-        value={editor.current.rate}
-        on.change={change((edit it) => it.rate = value)}
-      />
-    </label>
-    <label>
-      "Leave up to, mm²"
-      <input
-        inputmode="numeric"
-        value={editor.current.allowance}
-        on.change={change((edit it) => it.allowance = value)}
-      />
-    </label>
-  </div>
-}
-
 pub view Crib() {
   live rows = List.filled_by(results.planned.job.cutters.size, i => row_at(i))
   live columns = [
@@ -106,66 +55,30 @@ pub view Crib() {
     view cell(row, field) {
       at = row.number - 1
       match field {
-        "diameter" => <Length
+        "diameter" => <LengthField
           label="Diameter of cutter {row.number}"
           mm={to_mm(row.diameter)}
-          least={0.5}
-          most={50.0}
-          on.set={change((edit it) => it.cutters[at].diameter = to_microns(value))}
+          span={diameter_span}
+          on.set={editor.set_diameter(at, to_microns(value))}
         />
-        "reach" => <Length
+        "reach" => <LengthField
           label="Reach of cutter {row.number}"
           mm={to_mm(row.reach)}
-          least={1.0}
-          most={200.0}
-          on.set={change((edit it) => it.cutters[at].reach = to_microns(value))}
+          span={reach_span}
+          on.set={editor.set_reach(at, to_microns(value))}
         />
         "status" => <span class="badge" class.success={row.status == "Used"}>{row.status}</span>
         else => <RowButton
           class="ghost small"
           aria-label="Remove cutter {row.number}"
-          on.click={change((edit it) => { _ = it.cutters.remove(at) })}
+          on.click={editor.remove_cutter(at)}
         >
           "✕"
         </RowButton>
       }
     }
   </data_table.Table>
-  <button
-    disabled={@rows.size >= most_cutters}
-    on.click={change((edit it) => it.cutters.push(Cutter { diameter: 4000, reach: 20_000 }))}
-  >
+  <button disabled={@rows.size >= most_cutters} on.click={editor.add_cutter()}>
     "Add a cutter"
   </button>
-}
-
-view BlockLength(label: Str, mm: F64, on.set: F64) {
-  <label>
-    {label}
-    <span class="input">
-      <Length
-        label={label}
-        mm={mm}
-        least={smallest_block}
-        most={largest_block}
-        on.set={on.set(value)}
-      />
-      "mm"
-    </span>
-  </label>
-}
-
-view Length(label: Str, mm: F64, least: F64, most: F64, on.set: F64) {
-  <input
-    inputmode="decimal"
-    aria-label={label}
-    value={mm}
-    on.change={
-      if least <= value <= most {
-        on.set(value)
-      } else {
-        toasts.show("Enter from {mm_text(least)} to {mm_text(most)} mm.")
-      }
-    }
-  />
 }
