@@ -1,4 +1,5 @@
 import test_tabs { css, open_tab }
+import ./views/screen { drawing, statuses_in }
 
 with test_tabs
 
@@ -34,9 +35,9 @@ test "metal that no cutter reaches is marked" {
 
 test "dragging an arc replans at once, and Escape takes it back" {
   tab = open_tab("/")
-  tab.point_at(css("#drawing"), 147.5, -87.5)
+  tab.point_at(drawing, 147.5, -87.5)
   tab.pointer_down()
-  tab.point_at(css("#drawing"), 145, -85)
+  tab.point_at(drawing, 145, -85)
   expect tab.is_visible("C R10") and tab.texts(css(".sequence strong")) == ["Ø16"]
   tab.press("escape")
   tab.pointer_up()
@@ -45,10 +46,10 @@ test "dragging an arc replans at once, and Escape takes it back" {
 
 test "an island can't be dragged through a wall" {
   tab = open_tab("/")
-  tab.point_at(css("#drawing"), 111, -49)
+  tab.point_at(drawing, 111, -49)
   tab.pointer_down()
-  tab.point_at(css("#drawing"), 120, -49)
-  tab.point_at(css("#drawing"), 140, -49)
+  tab.point_at(drawing, 120, -49)
+  tab.point_at(drawing, 140, -49)
   expect tab.is_visible("Walls can't touch or cross.")
   tab.pointer_up()
   tab.click("Undo")
@@ -59,7 +60,7 @@ test "a cutter that's too short is left out until it's given more reach" {
   tab = open_tab("/")
   tab.type("Depth, mm", "24.1")
   tab.press("enter")
-  expect tab.texts(css(".crib .badge")) == ["Used", "Used", "Too short", "Too short", "Too short"]
+  expect statuses_in(tab) == ["Used", "Used", "Too short", "Too short", "Too short"]
   expect tab.count(css(".ring.out-of-reach")) == 1
   tab.type("Reach of cutter 4", "24.1")
   tab.press("enter")

@@ -6,7 +6,8 @@ import ./planning/fixtures { on_random_block }
 import ./samples { Sample }
 import ./text/writing { text_of }
 import ./views/screen {
-  Picture, allow, enter, load_text, open_example, picture_in, text_in, type_radius,
+  Picture, allow, enter, load_text, number_in, open_example, picture_in, statuses_in, text_in,
+  type_radius,
 }
 
 with test_tabs
@@ -85,17 +86,15 @@ fn take_step(tab: BrowserTab, edit dice: random.Rng) {
   }
 }
 
-fn number_in(text: Str) -> F64 { text.to_float() else panic("{text} isn't a number") }
-
 // Each cutter is on hand, is long enough, and is smaller than the one before.
 fn check_cutters(tab: BrowserTab, drawn: Picture) {
-  used = tab.texts(css(".sequence strong")).map(name => number_in(name.replace("Ø", "")))
+  used = tab.texts(css(".sequence strong")).map(name => number_in(name, unit: "Ø"))
   expect drawn.sweeps.reversed().map(sweep => sweep.width) == used
   for i in 1..used.size { expect used[i - 1] > used[i] }
 
   depth = number_in(tab.value("Depth, mm"))
   var marked_used = List<F64>()
-  for i, status in tab.texts(css(".crib .badge")) {
+  for i, status in statuses_in(tab) {
     expect (status == "Too short") == (number_in(tab.value("Reach of cutter {i + 1}")) < depth)
     if status == "Used" {
       marked_used.push(number_in(tab.value("Diameter of cutter {i + 1}")))
@@ -120,12 +119,19 @@ fn check_walls(drawn: Picture) {
   }
 }
 
+// Points within a millimeter of a wall or of red metal, but not so near a wall as to be in doubt.
+fn points_to_check(drawn: Picture, edit dice: random.Rng) -> List<Vec> {
+  near = drawn.walls.points() + drawn.missed.points()
+  points = List.filled_by(
+    60,
+    _ => near[dice.below(near.size)] + Vec.toward(dice.float() * 7.0) * dice.float(),
+  )
+  points.filter(point => drawn.walls.distance(point) >= 0.003)
+}
+
 // Metal is marked just where no sweep comes, give or take the 0.025 mm that counts as cut.
 fn check_marks(tab: BrowserTab, drawn: Picture, edit dice: random.Rng) {
-  near = drawn.walls.points() + drawn.missed.points()
-  for _ in 0..60 {
-    point = near[dice.below(near.size)] + Vec.toward(dice.float() * 7.0) * dice.float()
-    if drawn.walls.distance(point) < 0.003 { continue }
+  for point in points_to_check(drawn, edit dice) {
     if drawn.missed.fills(point) {
       expect drawn.walls.fills(point) and not drawn.sweeps.any(sweep => sweep.covers(point))
     } else if drawn.walls.fills(point) {
@@ -143,10 +149,8 @@ fn check_marks(tab: BrowserTab, drawn: Picture, edit dice: random.Rng) {
 
 // No paint hides what no cutter reaches, and the rest of the floor is either cut or bare.
 fn check_allowed(tab: BrowserTab, drawn: Picture, allowance: Int, edit dice: random.Rng) {
-  (near, strokes) = (drawn.walls.points() + drawn.missed.points(), drawn.skips + drawn.sweeps)
-  for _ in 0..60 {
-    point = near[dice.below(near.size)] + Vec.toward(dice.float() * 7.0) * dice.float()
-    if drawn.walls.distance(point) < 0.003 { continue }
+  strokes = drawn.skips + drawn.sweeps
+  for point in points_to_check(drawn, edit dice) {
     if drawn.walls.fills(point) and not drawn.missed.fills(point) {
       expect strokes.any(stroke => stroke.covers(point, slack: 0.03))
     } else {

@@ -1,32 +1,29 @@
 import test_tabs { BrowserTab, css, open_tab }
 import ../planning/fixtures { job_on_random_block, random_job }
-import ../shop/timing { Metal }
 import ../views/screen {
-  allowance_in, block_in, choose_example, enter, open_with, price_in, refusal_in, saved_job_in,
-  type_radius,
+  allowance_in, block_in, choose_example, drawing, enter, open_with, price_in, refusal_in,
+  saved_job_in, type_radius, walls_in,
 }
 
 with test_tabs
 
-fn walls(tab: BrowserTab) -> Text? { tab.attribute(css(".walls"), "d") }
-
 test "a radius that's out of range is refused, and changes nothing" {
   tab = open_tab("/")
-  before = walls(tab)
+  before = walls_in(tab)
   tab.focus("corner C")
   tab.type("Radius of C", each("-1", "100.1"))
   tab.press("enter")
   expect refusal_in(tab) == "A radius has to be from 0 to 100 mm."
-  expect walls(tab) == before and tab.is_disabled("Undo")
+  expect walls_in(tab) == before and tab.is_disabled("Undo")
 }
 
 test "a corner stays if the wall would cut through an island without it" {
   tab = open_tab("/")
-  before = walls(tab)
+  before = walls_in(tab)
   tab.focus("corner B")
   tab.click("Remove corner")
   expect refusal_in(tab) == "Walls can't touch or cross."
-  expect walls(tab) == before and tab.is_disabled("Undo")
+  expect walls_in(tab) == before and tab.is_disabled("Undo")
 }
 
 test "the arrow keys stop an island short of a wall, and the next good move clears the refusal" {
@@ -36,36 +33,36 @@ test "the arrow keys stop an island short of a wall, and the next good move clea
 
   // The island is 8 mm from the wall.
   for _ in 0..15 { tab.press_in("island A1", "down") }
-  nearest = walls(tab)
+  nearest = walls_in(tab)
   expect refusal_in(tab) == ""
   tab.press("down")
-  expect refusal_in(tab) == "Walls can't touch or cross." and walls(tab) == nearest
+  expect refusal_in(tab) == "Walls can't touch or cross." and walls_in(tab) == nearest
   tab.press("up")
-  expect refusal_in(tab) == "" and walls(tab) != nearest
+  expect refusal_in(tab) == "" and walls_in(tab) != nearest
   tab.click("Undo")
-  expect walls(tab) == nearest
+  expect walls_in(tab) == nearest
 }
 
 test "a drag that ends in a wall keeps its last sound shape" {
   tab = open_tab("/")
-  before = walls(tab)
-  tab.point_at(css("#drawing"), 111, -49)
+  before = walls_in(tab)
+  tab.point_at(drawing, 111, -49)
   tab.pointer_down()
-  tab.point_at(css("#drawing"), 120, -49)
-  sound = walls(tab)
-  tab.point_at(css("#drawing"), 140, -49)
-  expect sound != before and walls(tab) == sound
+  tab.point_at(drawing, 120, -49)
+  sound = walls_in(tab)
+  tab.point_at(drawing, 140, -49)
+  expect sound != before and walls_in(tab) == sound
   tab.pointer_up()
-  expect walls(tab) == sound and refusal_in(tab) == ""
+  expect walls_in(tab) == sound and refusal_in(tab) == ""
   tab.click("Undo")
-  expect walls(tab) == before
+  expect walls_in(tab) == before
   tab.click("Redo")
-  expect walls(tab) == sound
+  expect walls_in(tab) == sound
 }
 
 test "a block is resized as far as its corners allow, and an example sets it back" {
   tab = open_tab("/")
-  before = walls(tab)
+  before = walls_in(tab)
   enter(tab, "Block width", "147.9")
   expect refusal_in(tab) == "A corner can't leave the block."
   expect block_in(tab) == "160 by 100" and tab.is_disabled("Undo")
@@ -73,7 +70,7 @@ test "a block is resized as far as its corners allow, and an example sets it bac
   enter(tab, "Block height", "500")
   expect refusal_in(tab) == ""
   tab.reload()
-  expect block_in(tab) == "148 by 500" and price_in(tab) == "$53.97" and walls(tab) == before
+  expect block_in(tab) == "148 by 500" and price_in(tab) == "$53.97" and walls_in(tab) == before
   choose_example(tab, :plain)
   expect block_in(tab) == "160 by 100"
 }
@@ -153,7 +150,7 @@ fn job_in(tab: BrowserTab) -> List<Text> {
     fields += ["Diameter of cutter {number}", "Reach of cutter {number}"]
   }
 
-  fields.map(field => tab.value(field)) + tab.texts(css(".report")) + [walls(tab) else ""]
+  fields.map(field => tab.value(field)) + tab.texts(css(".report")) + [walls_in(tab) else ""]
 }
 
 test "a reload keeps what each sort of change has made" {
@@ -190,15 +187,15 @@ test "a second tab's change shows in the first, whose drag and Undo can't erase 
   first = open_tab("/")
   type_radius(first, "C", "5")
   second = open_tab("/")
-  first.point_at(css("#drawing"), 50, -39)
+  first.point_at(drawing, 50, -39)
   first.pointer_down()
-  first.point_at(css("#drawing"), 54, -39)
+  first.point_at(drawing, 54, -39)
   second.focus("island A2")
   second.click("Remove island")
-  first.point_at(css("#drawing"), 56, -39)
+  first.point_at(drawing, 56, -39)
   first.pointer_up()
   expect second.is_visible("C R5") and second.count(css(".grab-island")) == 1
-  expect walls(first) == walls(second) and first.is_disabled("Undo")
+  expect walls_in(first) == walls_in(second) and first.is_disabled("Undo")
 }
 
 test "a saved job that's flawed or unreadable gives way to the first example" {

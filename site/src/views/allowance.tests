@@ -1,16 +1,11 @@
 // Letting a little metal stay, as a person sees it.
-import test_tabs { BrowserTab, css, open_tab }
+import test_tabs { css, open_tab }
 import ./screen {
-  allow, allowance_in, choose_example, enter, load_text, open_example, price_in, text_in,
-  type_radius,
+  allow, allowance_in, choose_example, enter, load_text, open_example, outcome_in, price_in,
+  statuses_in, text_in, type_radius,
 }
 
 with test_tabs
-
-// The price, the cutters, and each warning or remark but the blame.
-fn outcome_in(tab: BrowserTab) -> Text {
-  tab.texts(css(".price strong, .price .danger, .finding:not(.forced), .sequence strong")).join(" ")
-}
 
 test "an allowance drops the Ø3 once it covers what the Ø6 leaves" {
   tab = open_tab("/")
@@ -20,7 +15,7 @@ test "an allowance drops the Ø3 once it covers what the Ø6 leaves" {
   allow(tab, "2")
   expect outcome_in(tab) == "$25.70 1.4 mm² stays, within the allowance. Ø16 Ø6"
   expect tab.texts(css(".finding.forced strong")) == ["The Ø6 cutter is forced by corner C."]
-  expect tab.texts(css(".crib .badge")) == ["Used", "Not needed", "Used", "Not needed", "Too short"]
+  expect statuses_in(tab) == ["Used", "Not needed", "Used", "Not needed", "Too short"]
 }
 
 test "metal that's shown as 13.0 mm² is still over an allowance of 13" {

@@ -1,6 +1,6 @@
 // Each cutter is charged for the metal that it cuts, and for no other.
 import test_tabs { BrowserTab, css }
-import ./screen { allow, open_part, price_in }
+import ./screen { allow, number_in, open_part, price_in }
 
 with test_tabs
 
@@ -12,18 +12,16 @@ fn open_slot(end: Int, last_radius: Str = "8") -> BrowserTab {
   )
 }
 
-fn number_in(text: Str) -> F64 {
-  text.replace("$", "").replace(" min", "").to_float() else panic("{text} isn't a number")
+fn minutes_in(tab: BrowserTab) -> List<F64> {
+  tab.texts(css(".sequence span")).map(time => number_in(time, unit: " min"))
 }
-
-fn minutes_in(tab: BrowserTab) -> List<F64> { tab.texts(css(".sequence span")).map(number_in) }
 
 test "a slot that no cutter enters costs the same, however long it is" {
   tab = open_slot(180)
   expect tab.texts(css(".sequence strong")) == ["Ø16", "Ø3"] and tab.is_visible("unfinished")
   expect tab.is_visible("No cutter reaches 199.0 mm².")
   price = price_in(tab)
-  expect minutes_in(tab)[1] < 13.0 and number_in(price) < 40.0
+  expect minutes_in(tab)[1] < 13.0 and number_in(price, unit: "$") < 40.0
   for end in [140, 90] { expect price_in(open_slot(end)) == price }
 }
 
@@ -31,7 +29,7 @@ test "metal that's allowed to stay isn't charged for" {
   tab = open_slot(180, last_radius: "1.5")
   allow(tab, "200")
   expect tab.is_visible("199.0 mm² stays, within the allowance.")
-  expect not tab.is_visible("unfinished") and number_in(price_in(tab)) < 75.0
+  expect not tab.is_visible("unfinished") and number_in(price_in(tab), unit: "$") < 75.0
 }
 
 test "a slot is charged to the cutter that clears it, and not to the one before" {

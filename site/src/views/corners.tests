@@ -8,7 +8,8 @@ import ../part/pocket { Place, Pocket }
 import ../planning/fixtures { begun_later, job_for }
 import ../samples { Sample }
 import ./screen {
-  labels, open_example, open_part, open_with, picked_in, pull, saved_job_in, text_in,
+  drawing, labels, open_example, open_part, open_with, picked_in, pull, saved_job_in, text_in,
+  zoom_in,
 }
 
 with test_tabs
@@ -38,7 +39,7 @@ test "the last side is still dragged by its middle" {
 
 test "the first corner's arc lights up under the mouse, and takes the keys once it's pressed" {
   tab = open_example(:sharp_corners)
-  tab.point_at(css("#drawing"), 12, -12)
+  tab.point_at(drawing, 12, -12)
   expect tab.attribute(css(".hovered"), "aria-label") == "arc A"
   tab.pointer_down()
   tab.pointer_up()
@@ -59,12 +60,11 @@ test "what's been typed is entered when the first corner's point is dragged" {
 
 test "while zoomed in, the view stays put when the end of the first corner's arc is dragged" {
   tab = open_part("block 160 100; depth 18; pocket; 50 2 60; 158 2 0; 158 98 0; 50 98 0")
-  tab.click("Zoom in")
-  wait(1s)
-  frame = tab.bounding_box(css("#drawing"))
+  zoom_in(tab)
+  frame = tab.bounding_box(drawing)
   pull(tab, Vec(50, 62), Vec(52, 64), by_finger: each(false, true))
   wait(1s)
-  expect labels(tab).starts_with("A R67, B R0") and tab.bounding_box(css("#drawing")) == frame
+  expect labels(tab).starts_with("A R67, B R0") and tab.bounding_box(drawing) == frame
 }
 
 // This has sharp corners, small and large arcs, a chamfer, and a slot whose handles overlap. Its

@@ -1,9 +1,7 @@
-import test_tabs { BrowserTab, css, open_tab }
-import ./screen { enter, open_example, open_part, price_in }
+import test_tabs { css, open_tab }
+import ./screen { enter, open_example, open_part, price_in, statuses_in }
 
 with test_tabs
-
-fn statuses_in(tab: BrowserTab) -> List<Text> { tab.texts(css(".crib .badge")) }
 
 test "a new cutter is a Ø4 with a reach of 20, and there can be twelve in all" {
   tab = open_tab("/")

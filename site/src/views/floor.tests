@@ -2,7 +2,9 @@ import math { pi }
 import test_tabs { BrowserTab, css, open_tab }
 import ../geometry/vec { Vec }
 import ../samples { Sample }
-import ./screen { allow, each_of, enter, figure_of, open_example, picture_in, rings, type_radius }
+import ./screen {
+  allow, drawing, each_of, enter, figure_of, open_example, picture_in, rings, type_radius,
+}
 
 with test_tabs
 
@@ -148,7 +150,7 @@ test "at any width, no control or text lies over the drawing, and the page fits"
   tab.focus("corner C")
   for width in [320, 390, 768, 1000, 1920] {
     tab.resize(width, 900)
-    frame = tab.bounding_box(css("#drawing"))
+    frame = tab.bounding_box(drawing)
     for other in tab.bounding_boxes(css("button, input, select, label, p, h1, h2, .key")) {
       expect not other.overlaps(frame)
     }

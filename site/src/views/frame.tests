@@ -3,7 +3,7 @@ import ../part/outline { Outline }
 import ../part/pocket { Pocket }
 import ../planning/fixtures { job_for }
 import ./layout { diamonds_of }
-import ./screen { open_example, open_with, saved_job_in }
+import ./screen { drawing, open_example, open_with, picked_in, pull, saved_job_in }
 
 with test_tabs
 
@@ -28,7 +28,7 @@ test "rings, diamonds, names and the picture are as large on the screen with any
 test "the block keeps its shape, and fills the picture one way with its marks in sight" {
   block = any_block()
   tab = open_on(block)
-  (whole, metal) = (tab.bounding_box(css("#drawing")), tab.bounding_box(css(".block")))
+  (whole, metal) = (tab.bounding_box(drawing), tab.bounding_box(css(".block")))
   expect (metal.width / metal.height / (block.x / block.y)).is_near(1, 0.01)
   expect max(metal.width / whole.width, metal.height / whole.height) > 0.89
   for box in tab.bounding_boxes(css(".block, .grab-corner, .ring")) {
@@ -48,10 +48,8 @@ test "an island that's tiny on the screen is picked at its middle, and each corn
     ("corner C1", high + 10.0),
   ]
   for (handle, at) in targets {
-    tab.point_at(css("#drawing"), at.x, -at.y)
-    tab.pointer_down()
-    tab.pointer_up()
-    expect tab.attribute(css(".picked"), "aria-label") == handle
+    pull(tab, at, at)
+    expect picked_in(tab) == handle
   }
 }
 
@@ -59,10 +57,6 @@ test "on any block, a corner keeps up with the pointer" {
   block = any_block()
   tab = open_on(block)
   from = diamonds_of(saved_job_in(tab).pocket)[2].at
-  to = from + block * 0.1
-  tab.point_at(css("#drawing"), from.x, -from.y)
-  tab.pointer_down()
-  tab.point_at(css("#drawing"), to.x, -to.y)
-  tab.pointer_up()
+  pull(tab, from, from + block * 0.1)
   expect saved_job_in(tab).pocket.outlines[0].point(2) == block
 }

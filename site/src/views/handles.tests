@@ -1,17 +1,7 @@
 import test_tabs { BrowserTab, css, open_tab, wait }
-import ./screen { figure_of, labels, open_example, type_radius }
+import ./screen { drawing, figure_of, labels, open_example, pull, type_radius, walls_in, zoom_in }
 
 with test_tabs
-
-const drawing = css("#drawing")
-
-// Places are in the block's millimeters, with y pointing up.
-fn pull(tab: BrowserTab, from: Vec, to: Vec) {
-  tab.point_at(drawing, from.x, -from.y)
-  tab.pointer_down()
-  tab.point_at(drawing, to.x, -to.y)
-  tab.pointer_up()
-}
 
 // The plain pocket runs from (20, 20) to (140, 80). With sharp corners, its walls are easy to read.
 fn open_sharp_box() -> BrowserTab {
@@ -22,13 +12,6 @@ fn open_sharp_box() -> BrowserTab {
 
 fn corners(tab: BrowserTab) -> Text {
   figure_of(tab, ".walls").chains[0][..4].map(point => "{point.x},{point.y}").join(" ")
-}
-
-fn zoom_in(tab: BrowserTab) {
-  before = tab.bounding_box(drawing)
-  tab.click("Zoom in")
-  wait(1s)
-  expect tab.bounding_box(drawing).width.is_near(2.0 * before.width, 1.0)
 }
 
 test "a side is dragged square to itself, as one step for Undo" {
@@ -247,7 +230,7 @@ test "whatever has been typed counts as entered once a finger drags" {
     tab.finger_down(drawing, 50, -39)
     tab.finger_move(drawing, 54, -39)
     tab.finger_up()
-    pages.push((tab.texts(css(".report")), tab.attribute(css(".walls"), "d")))
+    pages.push((tab.texts(css(".report")), walls_in(tab)))
     expect figure_of(tab, `[aria-label="side A2"]`).points() == [Vec(42, 33), Vec(66, 33)]
   }
 

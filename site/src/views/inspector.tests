@@ -1,10 +1,9 @@
 import random
 import test_tabs { BrowserTab, css, open_tab }
-import ../geometry/vec { Vec }
 import ../planning/fixtures { job_for, random_job }
 import ./screen {
-  enter, figure_of, labels, open_example, open_part, open_with, picture_in, price_in, refusal_in,
-  saved_job_in, type_radius,
+  enter, figure_of, labels, open_example, open_part, open_with, picked_in, picture_in, price_in,
+  refusal_in, saved_job_in, type_radius,
 }
 
 with test_tabs
@@ -203,7 +202,7 @@ test "from every sort of handle, the keyboard gets to the controls that it picke
     controls = tab.texts(css(".inspector"))
     go_to_controls(tab, handle)
     expect tab.count(css(".inspector :focus")) == 1 and tab.texts(css(".inspector")) == controls
-    expect tab.attribute(css(".picked"), "aria-label") == handle
+    expect picked_in(tab) == handle
   }
 
   expect tab.is_disabled("Undo")

@@ -4,9 +4,7 @@ import ../geometry/vec { Vec }
 import ../part/outline { Corner, Outline }
 import ../part/pocket { Pocket }
 import ../planning/fixtures { job_for, mill }
-import ./screen {
-  figure_of, open_part, open_with, picked_in, pull, saved_job_in, text_in, zoom_all_the_way,
-}
+import ./screen { figure_of, open_part, open_with, picked_in, pull, saved_job_in, text_in, zoom_in }
 
 with test_tabs
 
@@ -39,7 +37,7 @@ test "a rib on a large block keeps its thickness when it's dragged by its middle
 test "a rib's corner is dragged by its diamond, and after zooming in, its side by its wall" {
   (tab, by_finger) = (open_rib(), each(false, true))
   pull(tab, Vec(361.3, 267.3), Vec(371.3, 267.3), by_finger: by_finger)
-  zoom_all_the_way(tab)
+  zoom_in(tab, presses: 3)
   pull(tab, Vec(250, 244), Vec(250, 240), by_finger: by_finger)
   expect text_in(tab).ends_with("island\n150 240 0\n350 240 0\n360 256 0\n150 256 0")
 }
@@ -57,12 +55,12 @@ fn rib(y: F64, length: F64, thickness: F64) -> Island {
   Island { shape: Outline.box(at - half, at + half, 0), inside: at }
 }
 
-type Layout = speck | hairline | wedge | elbow | hairpin | cluster | fins | pins_by_a_boss
+type Arrangement = dot | hairline | wedge | elbow | hairpin | cluster | fins | pins_by_a_boss
 
 // These are around the origin, and are laid out for the usual block.
-fn Layout.islands(self) -> List<Island> {
+fn Arrangement.islands(self) -> List<Island> {
   match self {
-    :speck => [pin(Vec(0, 0), 0.5)]
+    :dot => [pin(Vec(0, 0), 0.5)]
     :hairline => [rib(0, 10, 0.5)]
     :wedge => [Island { shape: Outline([(-4, -1, 0), (4, 0, 0), (-4, 1, 0)]), inside: Vec(-2, 0) }]
     :elbow => {
@@ -86,10 +84,10 @@ fn Layout.islands(self) -> List<Island> {
 
 // The islands go in the middle of a block. On the greatest, they're 3 times the size, and are
 // drawn at a fifth of the scale.
-fn open_around(layout: Layout, is_large: Bool = false) -> (BrowserTab, List<Vec>) {
+fn open_around(arrangement: Arrangement, is_large: Bool = false) -> (BrowserTab, List<Vec>) {
   (block, size) = if is_large { (Vec(500, 500), 3.0) } else { (Vec(160, 100), 1.0) }
   var outlines: List<Outline> = [Outline.box(block * 0.1, block * 0.9, 10)]
-  for island in layout.islands() {
+  for island in arrangement.islands() {
     corners = island.shape.corners.map(corner => Corner {
       at: corner.at * size + block / 2.0,
       radius: corner.radius * size,
@@ -99,13 +97,13 @@ fn open_around(layout: Layout, is_large: Bool = false) -> (BrowserTab, List<Vec>
   }
 
   tab = open_with(job_for(Pocket { outlines, block }, cutters: [mill(16)]))
-  (tab, layout.islands().map(island => island.inside * size + block / 2.0))
+  (tab, arrangement.islands().map(island => island.inside * size + block / 2.0))
 }
 
 test "every island is picked and dragged whole, by a mouse, or by a finger on a phone" {
   set_time_limit(5m)
-  (layout, on_phone) = (each(Layout.all), each(false, true))
-  (tab, insides) = open_around(layout, is_large: not on_phone)
+  (arrangement, on_phone) = (each(Arrangement.all), each(false, true))
+  (tab, insides) = open_around(arrangement, is_large: not on_phone)
   if on_phone { tab.resize(390, 800) }
   for i, at in insides {
     pull(tab, at, at, by_finger: on_phone)
@@ -127,8 +125,8 @@ fn middle_of(tab: BrowserTab, handle: Str) -> Vec {
 
 test "after zooming in, each side, arc and corner of any island can be picked, and so can it" {
   set_time_limit(5m)
-  (tab, insides) = open_around(each(Layout.all), is_large: each(false, true))
-  zoom_all_the_way(tab)
+  (tab, insides) = open_around(each(Arrangement.all), is_large: each(false, true))
+  zoom_in(tab, presses: 3)
   drawn = saved_job_in(tab).pocket
   for place in drawn.places().filter(place => place.outline == 1) {
     has_side = drawn.outlines[1].straight(place.index) is not none

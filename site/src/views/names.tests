@@ -2,13 +2,13 @@ import test_tabs { BrowserTab, css }
 import ../part/outline { Outline }
 import ../planning/fixtures { job_for, job_on_random_block, random_job }
 import ../samples { Sample }
-import ./screen { open_with }
+import ./screen { drawing, open_with }
 
 const names = css("#drawing text")
 
 // A line of text is up to a fifth higher than its font's size.
 fn check_names(tab: BrowserTab) {
-  frame = tab.bounding_box(css("#drawing"))
+  frame = tab.bounding_box(drawing)
   size = tab.attribute(css("#drawing g[font-size]"), "font-size")?.to_float() else 0.0
   expect size * frame.width / 172.0 >= 10.0
   for box in tab.bounding_boxes(names) {

@@ -1,23 +1,19 @@
-import test_tabs { BrowserTab, css, open_tab }
+import test_tabs { css, open_tab }
 import ../geometry/vec { Vec }
 import ../planning/fixtures { job_for, mill, tray }
 import ../samples { Sample }
 import ../text/texts { bracket, with_line }
 import ./screen {
-  block_in, choose_example, enter, load_text, open_example, open_with, price_in, rings,
-  saved_job_in, text_in,
+  block_in, choose_example, enter, load_text, open_example, open_with, outcome_in, price_in, pull,
+  rings, saved_job_in, text_in,
 }
 
 with test_tabs
 
-fn plan_in(tab: BrowserTab) -> List<Text> {
-  tab.texts(css(".price strong, .price b, .sequence strong"))
-}
-
 test "a part is loaded, changed as suggested, and sent back" {
   tab = open_tab("/")
   load_text(tab, bracket)
-  expect not tab.is_visible("Load") and plan_in(tab) == ["$57.87", "Ø16", "Ø6"]
+  expect not tab.is_visible("Load") and outcome_in(tab) == "$57.87 Ø16 Ø6"
   expect tab.texts(css(".finding strong")) == ["The Ø6 cutter is forced by corner C."]
   expect tab.texts(css(".suggestions strong, .suggestions span"))
     == ["Round C to R5", "$54.73", "Round C to R8", "$50.20"]
@@ -45,7 +41,7 @@ test "a load keeps my cutters and metal, and outlasts a reload" {
   tab = open_with(mine)
   load_text(tab, bracket)
   tab.reload()
-  expect plan_in(tab).has("Ø7")
+  expect outcome_in(tab).ends_with(" Ø7")
     and tab.value("Metal") == "titanium"
     and block_in(tab) == "240 by 150"
 }
@@ -111,14 +107,11 @@ test "a part with a slanted side that's been moved loads elsewhere at the same p
 
 test "arcs that a drag has squeezed are written as they're drawn" {
   tab = open_example(:plain)
-  tab.point_at(css("#drawing"), 80, -80)
-  tab.pointer_down()
-  tab.point_at(css("#drawing"), 80, -30)
-  tab.pointer_up()
-  (text, plan) = (text_in(tab), plan_in(tab))
+  pull(tab, Vec(80, 80), Vec(80, 30))
+  (text, plan) = (text_in(tab), outcome_in(tab))
   expect text.lines()[3..] == ["20 20 5", "140 20 5", "140 30 5", "20 30 5"]
   load_text(tab, text)
-  expect not tab.is_visible("Load") and plan_in(tab) == plan
+  expect not tab.is_visible("Load") and outcome_in(tab) == plan
 }
 
 test "the largest block and the smallest are planned, marked and given islands" {
@@ -127,7 +120,7 @@ test "the largest block and the smallest are planned, marked and given islands" 
   ring = css(".ring.out-of-reach")
   usual = tab.bounding_boxes(ring)[0]
   load_text(tab, "block 500 500\ndepth 18\npocket\n10 10 20\n490 10 20\n490 490 0\n10 490 20")
-  expect plan_in(tab) == ["$354.20", "unfinished", "Ø16", "Ø6", "Ø3"]
+  expect outcome_in(tab) == "$354.20 unfinished No cutter reaches 0.4 mm². See corner C. Ø16 Ø6 Ø3"
   expect rings(tab, "out-of-reach") == [Vec(490, 490)]
   expect tab.bounding_box(ring).width.is_near(usual.width, 0.01)
   expect tab.bounding_boxes(css("#drawing text")).count(box => box.height >= 10.0) == 4
@@ -135,5 +128,5 @@ test "the largest block and the smallest are planned, marked and given islands" 
   tab.click("Add an island")
   expect tab.count(css(".grab-island")) == 1
   load_text(tab, "block 10 10\ndepth 5\npocket\ncircle 5 5 8")
-  expect plan_in(tab) == ["$4.60", "Ø6"]
+  expect outcome_in(tab) == "$4.60 One cutter clears the whole pocket. Ø6"
 }

@@ -3,7 +3,8 @@ import ../geometry/vec { Vec }
 import ../planning/fixtures { job_for, mill, tray_with_point }
 import ../samples { Sample }
 import ./screen {
-  allow, choose_example, enter, labels, open_example, open_part, open_with, rings, type_radius,
+  allow, choose_example, drawing, enter, labels, open_example, open_part, open_with, rings,
+  statuses_in, type_radius,
 }
 
 with test_tabs
@@ -36,7 +37,7 @@ test "a long, slow cutter is passed over for a smaller one, and the corner is st
   enter(tab, "Reach of cutter 5", "18")
   expect tab.texts(css(".price")) == ["$93.80 for 46.9 min"]
   expect tab.texts(css(".sequence strong")) == ["Ø16", "Ø6", "Ø2"]
-  expect tab.texts(css(".crib .badge")) == ["Used", "Not needed", "Used", "Not needed", "Used"]
+  expect statuses_in(tab) == ["Used", "Not needed", "Used", "Not needed", "Used"]
   expect tab.texts(css(".finding strong")) == ["The Ø2 cutter is forced by corner C."]
   expect rings(tab, "forced") == [Vec(147.6, 87.6)]
   expect tab.texts(css(".suggestions strong"))
@@ -146,9 +147,9 @@ test "at any rate, a saving is the difference between the prices as they're roun
 
 test "a saving follows the price while a drag changes it" {
   tab = open_tab("/")
-  tab.point_at(css("#drawing"), 147.5, -87.5)
+  tab.point_at(drawing, 147.5, -87.5)
   tab.pointer_down()
-  tab.point_at(css("#drawing"), 145, -85)
+  tab.point_at(drawing, 145, -85)
   expect tab.has_text(css(".offer"), "adds")
   check_savings(tab)
 }

@@ -71,9 +71,23 @@ pub fn block_in(tab: BrowserTab) -> Text {
 
 pub fn price_in(tab: BrowserTab) -> Text { tab.texts(css(".price strong")).join("") }
 
+// The price, each warning or remark but the blame, and the cutters.
+pub fn outcome_in(tab: BrowserTab) -> Text {
+  tab.texts(css(".price strong, .price .danger, .finding:not(.forced), .sequence strong")).join(" ")
+}
+
+// What the crib says of each cutter, such as "Used".
+pub fn statuses_in(tab: BrowserTab) -> List<Text> { tab.texts(css(".crib .badge")) }
+
 pub fn refusal_in(tab: BrowserTab) -> Text { tab.texts(css(".inspector .danger")).join("") }
 
-const drawing = css("#drawing")
+// The text has to be a number and nothing else, but for a `unit` such as "$" or " min".
+pub fn number_in(text: Str, unit: Str = "") -> F64 {
+  bare = text.strip_prefix(unit) else text.strip_suffix(unit) else text
+  bare.to_float() else panic("{text} isn't a number")
+}
+
+pub const drawing = css("#drawing")
 
 // Places are in the block's millimeters, with y pointing up.
 pub fn pull(tab: BrowserTab, from: Vec, to: Vec, by_finger: Bool = false) {
@@ -91,12 +105,17 @@ pub fn pull(tab: BrowserTab, from: Vec, to: Vec, by_finger: Bool = false) {
 
 pub fn picked_in(tab: BrowserTab) -> Text { tab.attribute(css(".picked"), "aria-label") else "" }
 
-pub fn zoom_all_the_way(tab: BrowserTab) {
-  for _ in 0..3 {
+// Each press doubles the drawing, and three go all the way.
+pub fn zoom_in(tab: BrowserTab, presses: Int = 1) {
+  for _ in 0..presses {
+    before = tab.bounding_box(drawing)
     tab.click("Zoom in")
     wait(1s)
+    expect tab.bounding_box(drawing).width.is_near(2.0 * before.width, 1.0)
   }
 }
+
+pub fn walls_in(tab: BrowserTab) -> Text? { tab.attribute(css(".walls"), "d") }
 
 pub fn figure_of(tab: BrowserTab, selector: Str) -> Figure {
   if not tab.is_visible(css(selector)) { return Figure { chains: [] } }
@@ -111,14 +130,14 @@ pub fn each_of(tab: BrowserTab, selector: Str) -> List<Text> {
   )
 }
 
-fn number_in(tab: BrowserTab, selector: Str, name: Str) -> F64 {
-  tab.attribute(css(selector), name)?.to_float() else panic("{selector} has no {name}")
+fn measure_of(tab: BrowserTab, selector: Str, name: Str) -> F64 {
+  number_in(tab.attribute(css(selector), name) else panic("{selector} has no {name}"))
 }
 
 // The centers of the rings of one kind, to a tenth of a millimeter.
 pub fn rings(tab: BrowserTab, kind: Str) -> List<Vec> {
   each_of(tab, ".ring.{kind}").map(
-    ring => Vec(number_in(tab, ring, "cx").round_to(1), -number_in(tab, ring, "cy").round_to(1))
+    ring => Vec(measure_of(tab, ring, "cx").round_to(1), -measure_of(tab, ring, "cy").round_to(1))
   )
 }
 
@@ -135,7 +154,7 @@ pub data Picture {
 fn stroke_of(tab: BrowserTab, selector: Str) -> Stroke {
   Stroke {
     line: figure_of(tab, selector),
-    width: number_in(tab, selector, "stroke-width"),
+    width: measure_of(tab, selector, "stroke-width"),
     color: tab.attribute(css(selector), "stroke") else "",
   }
 }
