@@ -1,5 +1,5 @@
 import test_tabs { css, open_tab }
-import ./views/screen { drawing, statuses_in }
+import ./page_tests/screen { drawing, statuses_in }
 
 with test_tabs
 

@@ -1,9 +1,9 @@
 import test_tabs { BrowserTab, css, open_tab }
-import ../planning/fixtures { job_on_random_block, random_job }
-import ../views/screen {
+import ../page_tests/screen {
   allowance_in, block_in, choose_example, drawing, enter, open_with, price_in, refusal_in,
   saved_job_in, type_radius, walls_in,
 }
+import ../planning/fixtures { job_on_random_block, random_job }
 
 with test_tabs
 

@@ -1,6 +1,6 @@
 // Letting a little metal stay, as a person sees it.
 import test_tabs { css, open_tab }
-import ./screen {
+import ../page_tests/screen {
   allow, allowance_in, choose_example, enter, load_text, open_example, outcome_in, price_in,
   statuses_in, text_in, type_radius,
 }

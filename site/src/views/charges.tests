@@ -1,6 +1,6 @@
 // Each cutter is charged for the metal that it cuts, and for no other.
 import test_tabs { BrowserTab, css }
-import ./screen { allow, number_in, open_part, price_in }
+import ../page_tests/screen { allow, number_in, open_part, price_in }
 
 with test_tabs
 

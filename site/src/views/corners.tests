@@ -3,14 +3,14 @@ import math { tau }
 import random
 import test_tabs { BrowserTab, css, wait }
 import ../geometry/vec { Vec }
+import ../page_tests/screen {
+  drawing, labels, open_example, open_part, open_with, picked_in, pull, saved_job_in, text_in,
+  zoom_in,
+}
 import ../part/outline { Outline }
 import ../part/pocket { Place, Pocket }
 import ../planning/fixtures { begun_later, job_for }
 import ../samples { Sample }
-import ./screen {
-  drawing, labels, open_example, open_part, open_with, picked_in, pull, saved_job_in, text_in,
-  zoom_in,
-}
 
 with test_tabs
 

@@ -1,9 +1,9 @@
 import test_tabs { BrowserTab, css }
+import ../page_tests/screen { drawing, open_example, open_with, picked_in, pull, saved_job_in }
 import ../part/outline { Outline }
 import ../part/pocket { Pocket }
 import ../planning/fixtures { job_for }
 import ./layout { diamonds_of }
-import ./screen { drawing, open_example, open_with, picked_in, pull, saved_job_in }
 
 with test_tabs
 

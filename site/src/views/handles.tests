@@ -1,5 +1,7 @@
 import test_tabs { BrowserTab, css, open_tab, wait }
-import ./screen { drawing, figure_of, labels, open_example, pull, type_radius, walls_in, zoom_in }
+import ../page_tests/screen {
+  drawing, figure_of, labels, open_example, pull, type_radius, walls_in, zoom_in,
+}
 
 with test_tabs
 

@@ -1,10 +1,12 @@
 // Any island can be picked and dragged whole, however small or thin it is.
 import test_tabs { BrowserTab }
 import ../geometry/vec { Vec }
+import ../page_tests/screen {
+  figure_of, open_part, open_with, picked_in, pull, saved_job_in, text_in, zoom_in,
+}
 import ../part/outline { Corner, Outline }
 import ../part/pocket { Pocket }
 import ../planning/fixtures { job_for, mill }
-import ./screen { figure_of, open_part, open_with, picked_in, pull, saved_job_in, text_in, zoom_in }
 
 with test_tabs
 

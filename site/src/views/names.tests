@@ -1,8 +1,8 @@
 import test_tabs { BrowserTab, css }
+import ../page_tests/screen { drawing, open_with }
 import ../part/outline { Outline }
 import ../planning/fixtures { job_for, job_on_random_block, random_job }
 import ../samples { Sample }
-import ./screen { drawing, open_with }
 
 const names = css("#drawing text")
 

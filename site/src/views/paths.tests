@@ -2,7 +2,7 @@ import math
 import ../geometry/curve { Arc, line }
 import ../planning/estimate { Estimate }
 import ../planning/fixtures { points_near_walls, random_job }
-import ./svg { read_path }
+import ../page_tests/svg { read_path }
 
 test "an arc is drawn in two halves, upside down, and bending its own way" {
   dome = Arc { center: Vec(10, 20), radius: 5, from: 0, sweep: math.pi }.curve()

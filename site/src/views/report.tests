@@ -1,11 +1,11 @@
 import test_tabs { BrowserTab, css, open_tab }
 import ../geometry/vec { Vec }
-import ../planning/fixtures { job_for, mill, tray_with_point }
-import ../samples { Sample }
-import ./screen {
+import ../page_tests/screen {
   allow, choose_example, drawing, enter, labels, open_example, open_part, open_with, rings,
   statuses_in, type_radius,
 }
+import ../planning/fixtures { job_for, mill, tray_with_point }
+import ../samples { Sample }
 
 with test_tabs
 

@@ -1,11 +1,11 @@
 // The spec's rules, checked on what the page shows after each step of a random session.
 import random
 import test_tabs { BrowserTab, css, open_tab }
-import ./geometry/vec { Vec }
-import ./planning/fixtures { on_random_block }
-import ./samples { Sample }
-import ./text/writing { text_of }
-import ./views/screen {
+import ../geometry/vec { Vec }
+import ../planning/fixtures { on_random_block }
+import ../samples { Sample }
+import ../text/writing { text_of }
+import ./screen {
   Picture, allow, enter, load_text, number_in, open_example, picture_in, statuses_in, text_in,
   type_radius,
 }

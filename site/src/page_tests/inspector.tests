@@ -1,5 +1,7 @@
+// The controls under the drawing: typed radii and positions, and adding or removing things.
 import random
 import test_tabs { BrowserTab, css, open_tab }
+import ../geometry/vec { Vec }
 import ../planning/fixtures { job_for, random_job }
 import ./screen {
   enter, figure_of, labels, open_example, open_part, open_with, picked_in, picture_in, price_in,

@@ -1,3 +1,4 @@
+// The cutters on hand, and what the page says of each.
 import test_tabs { css, open_tab }
 import ./screen { enter, open_example, open_part, price_in, statuses_in }
 

@@ -1,3 +1,4 @@
+// What the drawing shows: its shading, marks, rings and names, on any block and in any window.
 import math { pi }
 import test_tabs { BrowserTab, css, open_tab }
 import ../geometry/vec { Vec }

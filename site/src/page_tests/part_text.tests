@@ -1,3 +1,4 @@
+// Copying and loading a part through "Part as text".
 import test_tabs { css, open_tab }
 import ../geometry/vec { Vec }
 import ../planning/fixtures { job_for, mill, tray }
