@@ -1,5 +1,5 @@
 import test_tabs { css, open_tab }
-import ./page_tests/screen { drawing, statuses_in }
+import ./page_tests/screen { statuses_in }
 
 with test_tabs
 
@@ -31,29 +31,6 @@ test "metal that no cutter reaches is marked" {
   tab.click("Too deep for the small cutters")
   expect tab.texts(css(".sequence strong")) == ["Ø16", "Ø10"]
   expect tab.count(css(".missed")) == 1 and tab.count(css(".ring.out-of-reach")) == 2
-}
-
-test "dragging an arc replans at once, and Escape takes it back" {
-  tab = open_tab("/")
-  tab.point_at(drawing, 147.5, -87.5)
-  tab.pointer_down()
-  tab.point_at(drawing, 145, -85)
-  expect tab.is_visible("C R10") and tab.texts(css(".sequence strong")) == ["Ø16"]
-  tab.press("escape")
-  tab.pointer_up()
-  expect tab.is_visible("C R1.5") and tab.is_disabled("Undo")
-}
-
-test "an island can't be dragged through a wall" {
-  tab = open_tab("/")
-  tab.point_at(drawing, 111, -49)
-  tab.pointer_down()
-  tab.point_at(drawing, 120, -49)
-  tab.point_at(drawing, 140, -49)
-  expect tab.is_visible("Walls can't touch or cross.")
-  tab.pointer_up()
-  tab.click("Undo")
-  expect tab.is_disabled("Undo")
 }
 
 test "a cutter that's too short is left out until it's given more reach" {

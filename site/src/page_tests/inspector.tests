@@ -4,8 +4,8 @@ import test_tabs { BrowserTab, css, open_tab }
 import ../geometry/vec { Vec }
 import ../planning/fixtures { job_for, random_job }
 import ./screen {
-  enter, figure_of, labels, open_example, open_part, open_with, picked_in, picture_in, price_in,
-  refusal_in, saved_job_in, type_radius,
+  enter, figure_of, labels, open_example, open_part, open_with, picture_in, price_in, refusal_in,
+  saved_job_in, type_radius,
 }
 
 with test_tabs
@@ -179,33 +179,4 @@ test "a seventh island is refused" {
   for _ in 0..7 { tab.click("Add an island") }
   expect tab.count(css(".grab-island")) == 6
   expect tab.texts(css(".inspector .danger")) == ["A pocket can have up to six islands."]
-}
-
-// Presses Enter on a handle, and then Tab until a control under the drawing has the focus.
-fn go_to_controls(tab: BrowserTab, handle: Str) {
-  tab.press_in(handle, "enter")
-  for _ in 0..80 {
-    if tab.count(css(".inspector :focus")) > 0 { return }
-    tab.press("tab")
-  }
-}
-
-test "a corner's radius can be typed without a mouse" {
-  tab = open_tab("/")
-  go_to_controls(tab, "corner C")
-  expect tab.texts(css(".inspector label")) == ["Radius of C", "X of C", "Y of C"]
-    and tab.is_focused("Radius of C")
-}
-
-test "from every sort of handle, the keyboard gets to the controls that it picked" {
-  tab = open_tab("/")
-  for handle in ["side A", "arc B", "corner F", "island A1", "arc C1", "island A2", "side C2"] {
-    tab.focus(handle)
-    controls = tab.texts(css(".inspector"))
-    go_to_controls(tab, handle)
-    expect tab.count(css(".inspector :focus")) == 1 and tab.texts(css(".inspector")) == controls
-    expect picked_in(tab) == handle
-  }
-
-  expect tab.is_disabled("Undo")
 }

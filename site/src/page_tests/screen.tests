@@ -2,6 +2,9 @@
 import json
 import test_tabs { BrowserTab, css, open_blank_tab, open_tab, wait }
 import ../geometry/vec { Vec }
+import ../part/outline { Outline }
+import ../part/pocket { Pocket }
+import ../planning/fixtures { job_for }
 import ../planning/job { Job }
 import ../samples { Sample }
 import ../state/saved_job { SavedJob }
@@ -26,6 +29,13 @@ pub fn open_with(order: Job) -> BrowserTab {
   tab
 }
 
+// The pocket has sharp corners, and leaves a tenth of the block on each side.
+pub fn open_on(block: Vec) -> BrowserTab {
+  open_with(job_for(Pocket { outlines: [Outline.box(block * 0.1, block * 0.9, 0)], block }))
+}
+
+pub fn any_block() -> Vec { each(Vec(10, 10), Vec(500, 500), Vec(10, 500), Vec(500, 10)) }
+
 pub fn saved_job_in(tab: BrowserTab) -> Job {
   json.decode<SavedJob>(tab.stored(:local, "job") else "").job() else panic("the job has a flaw")
 }
@@ -42,6 +52,13 @@ pub fn allowance_in(tab: BrowserTab) -> Text { tab.value("Leave up to, mm²") }
 pub fn type_radius(tab: BrowserTab, corner: Str, radius: Str) {
   tab.focus("corner {corner}")
   enter(tab, "Radius of {corner}", radius)
+}
+
+// The plain pocket runs from (20, 20) to (140, 80). With sharp corners, its walls are easy to read.
+pub fn open_sharp_box() -> BrowserTab {
+  tab = open_example(:plain)
+  for corner in ["A", "B", "C", "D"] { type_radius(tab, corner, "0") }
+  tab
 }
 
 pub fn load_text(tab: BrowserTab, text: Str) {
@@ -120,6 +137,11 @@ pub fn walls_in(tab: BrowserTab) -> Text? { tab.attribute(css(".walls"), "d") }
 pub fn figure_of(tab: BrowserTab, selector: Str) -> Figure {
   if not tab.is_visible(css(selector)) { return Figure { chains: [] } }
   read_path(tab.attribute(css(selector), "d") else "")
+}
+
+// The first four corners of the walls, as in "20,20 140,20 140,80 20,80".
+pub fn corners_in(tab: BrowserTab) -> Text {
+  figure_of(tab, ".walls").chains[0][..4].map(point => "{point.x},{point.y}").join(" ")
 }
 
 // A selector for each of a run of siblings, in the order that they're painted.

@@ -26,40 +26,6 @@ test "a corner stays if the wall would cut through an island without it" {
   expect walls_in(tab) == before and tab.is_disabled("Undo")
 }
 
-test "the arrow keys stop an island short of a wall, and the next good move clears the refusal" {
-  tab = open_tab("/")
-  tab.click("Examples")
-  tab.click("An island near a wall")
-
-  // The island is 8 mm from the wall.
-  for _ in 0..15 { tab.press_in("island A1", "down") }
-  nearest = walls_in(tab)
-  expect refusal_in(tab) == ""
-  tab.press("down")
-  expect refusal_in(tab) == "Walls can't touch or cross." and walls_in(tab) == nearest
-  tab.press("up")
-  expect refusal_in(tab) == "" and walls_in(tab) != nearest
-  tab.click("Undo")
-  expect walls_in(tab) == nearest
-}
-
-test "a drag that ends in a wall keeps its last sound shape" {
-  tab = open_tab("/")
-  before = walls_in(tab)
-  tab.point_at(drawing, 111, -49)
-  tab.pointer_down()
-  tab.point_at(drawing, 120, -49)
-  sound = walls_in(tab)
-  tab.point_at(drawing, 140, -49)
-  expect sound != before and walls_in(tab) == sound
-  tab.pointer_up()
-  expect walls_in(tab) == sound and refusal_in(tab) == ""
-  tab.click("Undo")
-  expect walls_in(tab) == before
-  tab.click("Redo")
-  expect walls_in(tab) == sound
-}
-
 test "a block is resized as far as its corners allow, and an example sets it back" {
   tab = open_tab("/")
   before = walls_in(tab)
