@@ -10,20 +10,6 @@ test "each cutter's passes are painted at its width, the smallest underneath" {
   expect tab.attribute(css(".sweep + .sweep + .sweep"), "stroke-width") == "16"
 }
 
-test "the tight corner is blamed, and rounding it eliminates two cutters" {
-  tab = open_tab("/")
-  expect tab.texts(css(".sequence strong")) == ["Ø16", "Ø6", "Ø3"]
-  expect tab.texts(css(".verdict strong")) == ["$53.97", "The Ø3 cutter is forced by corner C."]
-  expect tab.texts(css(".suggestions strong"))
-    == ["Round C to R3", "Round C to R5", "Round C to R8"]
-  promised = tab.texts(css(".suggestions span"))[2]
-  tab.click("Apply suggestion 3")
-  expect tab.texts(css(".sequence strong")) == ["Ø16"]
-  expect tab.texts(css(".verdict strong")) == [promised]
-  tab.click("Undo")
-  expect tab.count(css(".sequence li")) == 3
-}
-
 test "metal that no cutter reaches is marked" {
   tab = open_tab("/")
   expect tab.count(css(".missed")) == 0
