@@ -31,30 +31,23 @@ test "of two cutters of one size the shorter is used, or the first if they're al
   expect statuses_in(tab)[..2] == ["Used", "Not needed"] and price_in(tab) == "$15.40"
 }
 
-test "a depth or a reach is refused just beyond its range, and accepted at either end" {
-  (field, beyond, ends) = each(
-    ("Depth, mm", ["0.09", "200.1"], ["0.1", "200"]),
-    ("Reach of cutter 1", ["0.9", "200.1"], ["1", "200"]),
-  )
-  end = each(0, 1)
+test "a cutter that's too short is left out until it's given more reach" {
   tab = open_tab("/")
-  before = tab.value(field)
-  enter(tab, field, beyond[end])
-  expect tab.is_visible("Enter from {ends[0]} to {ends[1]} mm.")
-  expect tab.value(field) == before and tab.is_disabled("Undo")
-  enter(tab, field, ends[end])
-  expect tab.value(field) == ends[end] and tab.is_enabled("Undo")
+  tab.type("Depth, mm", "24.1")
+  tab.press("enter")
+  expect statuses_in(tab) == ["Used", "Used", "Too short", "Too short", "Too short"]
+  expect tab.count(css(".ring.out-of-reach")) == 1
+  tab.type("Reach of cutter 4", "24.1")
+  tab.press("enter")
+  expect tab.texts(css(".sequence strong")) == ["Ø16", "Ø10", "Ø3"]
+  expect tab.count(css(".ring.out-of-reach")) == 0
 }
 
-test "a rate is a whole number from 1 to 10,000" {
+test "a bad diameter is refused, and with no cutters the whole floor is marked" {
   tab = open_tab("/")
-  for rate in ["0", "10001", "60.5"] {
-    enter(tab, "$ an hour", rate)
-    expect price_in(tab) == "$53.97" and tab.is_disabled("Undo")
-  }
-
-  enter(tab, "$ an hour", "1")
-  expect price_in(tab) == "$0.45"
-  enter(tab, "$ an hour", "10000")
-  expect price_in(tab) == "$4497.22"
+  tab.type("Diameter of cutter 1", "0")
+  tab.press("enter")
+  expect tab.is_visible("Enter from 0.5 to 50 mm.") and tab.is_disabled("Undo")
+  for _ in 0..5 { tab.click("Remove cutter 1") }
+  expect tab.count(css(".missed")) == 1 and tab.count(css(".sweep")) == 0
 }

@@ -2,9 +2,13 @@
 import math { pi }
 import test_tabs { BrowserTab, css, open_tab }
 import ../geometry/vec { Vec }
+import ../part/outline { Outline }
+import ../part/pocket { Pocket }
+import ../planning/fixtures { job_for }
 import ../samples { Sample }
 import ./screen {
-  allow, drawing, each_of, enter, figure_of, open_example, picture_in, rings, type_radius,
+  allow, any_block, drawing, each_of, enter, figure_of, open_example, open_on, open_with,
+  picture_in, rings, type_radius,
 }
 
 with test_tabs
@@ -27,6 +31,15 @@ test "each part of a corner has the color of the first cutter that gets there" {
   type_radius(tab, "C", "0")
   expect paints_toward_c(tab) == [blue, green, green, amber, amber, "missed"]
   expect rings(tab, "out-of-reach") == [Vec(148, 88)]
+}
+
+test "metal that no cutter reaches is marked" {
+  tab = open_tab("/")
+  expect tab.count(css(".missed")) == 0
+  tab.click("Examples")
+  tab.click("Too deep for the small cutters")
+  expect tab.texts(css(".sequence strong")) == ["Ø16", "Ø10"]
+  expect tab.count(css(".missed")) == 1 and tab.count(css(".ring.out-of-reach")) == 2
 }
 
 test "metal that the plan skips is bare, with no red ring" {
@@ -177,4 +190,97 @@ test "each sweep has its cutter's width, color and center line" {
     == [(3.0, amber), (6.0, green), (16.0, blue)]
   expect each_of(tab, ".track").map(track => figure_of(tab, track))
     == sweeps.map(sweep => sweep.line)
+}
+
+test "each cutter's passes are painted at its width, the smallest underneath" {
+  tab = open_tab("/")
+  expect tab.count(css(".sweep")) == 3
+  expect tab.attribute(css(".uncut + .sweep"), "stroke-width") == "3"
+  expect tab.attribute(css(".sweep + .sweep + .sweep"), "stroke-width") == "16"
+}
+
+// The picture is the same size with any block.
+
+fn mark_sizes(tab: BrowserTab) -> List<F64> {
+  [".ring.out-of-reach", ".grab-corner", "#drawing text", "#drawing"].map(
+    mark => tab.bounding_boxes(css(mark))[0].height
+  )
+}
+
+test "rings, diamonds, names and the picture are as large on the screen with any block" {
+  usual = mark_sizes(open_example(:sharp_corners))
+  for i, size in mark_sizes(open_on(any_block())) { expect size.is_near(usual[i], 0.6) }
+}
+
+test "the block keeps its shape, and fills the picture one way with its marks in sight" {
+  block = any_block()
+  tab = open_on(block)
+  (whole, metal) = (tab.bounding_box(drawing), tab.bounding_box(css(".block")))
+  expect (metal.width / metal.height / (block.x / block.y)).is_near(1, 0.01)
+  expect max(metal.width / whole.width, metal.height / whole.height) > 0.89
+  for box in tab.bounding_boxes(css(".block, .grab-corner, .ring")) {
+    expect whole.x <= box.x and box.x + box.width <= whole.x + whole.width
+    expect whole.y <= box.y and box.y + box.height <= whole.y + whole.height
+  }
+}
+
+// The corners' names.
+
+const names = css("#drawing text")
+
+// A line of text is up to a fifth higher than its font's size.
+fn check_names(tab: BrowserTab) {
+  frame = tab.bounding_box(drawing)
+  size = tab.attribute(css("#drawing g[font-size]"), "font-size")?.to_float() else 0.0
+  expect size * frame.width / 172.0 >= 10.0
+  for box in tab.bounding_boxes(names) {
+    expect box.height >= 10.0
+    expect frame.x <= box.x and box.x + box.width <= frame.x + frame.width
+    expect frame.y <= box.y and box.y + box.height <= frame.y + frame.height
+  }
+}
+
+test "at any width, names are at least 10 pixels high, and stay in the picture" {
+  // The pocket fills the block, or else it's a rhombus that touches the middle of each edge.
+  shape = each(
+    Outline([(0, 0, 0), (160, 0, 0.25), (160, 100, 12.75), (0, 100, 1)]),
+    Outline([(0, 50, 0.25), (80, 0, 0), (160, 50, 10.25), (80, 100, 1)]),
+  )
+  tab = open_with(job_for(Pocket { outlines: [shape] }))
+  for width in [320, 390, 600, 768, 960, 961, 1100, 1280, 1920] {
+    tab.resize(width, 900)
+    check_names(tab)
+
+    // A ring is painted over a name, and would hide its letter.
+    for ring in tab.bounding_boxes(css(".ring.out-of-reach")) {
+      expect not tab.bounding_boxes(names).any(box => box.overlaps(ring))
+    }
+  }
+}
+
+test "on any block, names are at least 10 pixels high, and stay in the picture" {
+  block = each(Vec(10, 10), Vec(500, 500), Vec(10, 500), Vec(500, 10))
+  tab = open_with(job_for(Pocket { outlines: [Outline.box(Vec(0, 0), block, 0.25)], block }))
+  for width in [320, 390, 961, 1920] {
+    tab.resize(width, 900)
+    expect tab.count(names) == 4
+    check_names(tab)
+  }
+}
+
+test "on a phone, no example's names run into one another or a diamond" {
+  tab = open_with(Sample.all[each(0..Sample.all.size)].job())
+  tab.resize(390, 800)
+  check_names(tab)
+  boxes = tab.bounding_boxes(names)
+  for i, box in boxes {
+    expect not (boxes[..i] + tab.bounding_boxes(css(".grab-corner"))).any(
+      other => other.overlaps(box)
+    )
+  }
+}
+
+test "missed metal never hides a name, and a name never hides a ring" {
+  tab = open_with(Sample.too_deep.job())
+  expect tab.count(css(".missed ~ g[font-size] ~ .ring")) == 6
 }

@@ -5,7 +5,7 @@ import ../geometry/vec { Vec }
 import ../planning/fixtures { job_for, random_job }
 import ./screen {
   enter, figure_of, labels, open_example, open_part, open_with, picture_in, price_in, refusal_in,
-  saved_job_in, type_radius,
+  saved_job_in, type_radius, walls_in,
 }
 
 with test_tabs
@@ -66,6 +66,16 @@ test "a typed radius is taken or refused, and no other corner's changes" {
     if tab.texts(css(".inspector .danger")) == [""] { expected[at] = typed }
     expect saved_radii(tab) == expected
   }
+}
+
+test "a radius that's out of range is refused, and changes nothing" {
+  tab = open_tab("/")
+  before = walls_in(tab)
+  tab.focus("corner C")
+  tab.type("Radius of C", each("-1", "100.1"))
+  tab.press("enter")
+  expect refusal_in(tab) == "A radius has to be from 0 to 100 mm."
+  expect walls_in(tab) == before and tab.is_disabled("Undo")
 }
 
 test "a radius that isn't a number changes nothing" {
@@ -152,6 +162,15 @@ test "corners can be removed until three are left" {
   tab.focus("corner A")
   tab.click("Remove corner")
   expect tab.is_visible("An outline needs at least three corners.") and picture_in(tab) == drawn
+}
+
+test "a corner stays if the wall would cut through an island without it" {
+  tab = open_tab("/")
+  before = walls_in(tab)
+  tab.focus("corner B")
+  tab.click("Remove corner")
+  expect refusal_in(tab) == "Walls can't touch or cross."
+  expect walls_in(tab) == before and tab.is_disabled("Undo")
 }
 
 test "the picked island is removed, and its place is milled" {

@@ -5,8 +5,8 @@ import ../planning/fixtures { job_for, mill, tray }
 import ../samples { Sample }
 import ../text/texts { bracket, with_line }
 import ./screen {
-  block_in, choose_example, enter, load_text, open_example, open_with, outcome_in, price_in, pull,
-  rings, saved_job_in, text_in,
+  allow, allowance_in, block_in, choose_example, enter, load_text, open_example, open_with,
+  outcome_in, price_in, pull, rings, saved_job_in, text_in,
 }
 
 with test_tabs
@@ -45,6 +45,17 @@ test "a load keeps my cutters and metal, and outlasts a reload" {
   expect outcome_in(tab).ends_with(" Ø7")
     and tab.value("Metal") == "titanium"
     and block_in(tab) == "240 by 150"
+}
+
+test "a load keeps the allowance, and a floor that's smaller than it is still cut" {
+  tab = open_tab("/")
+  allow(tab, "1000")
+  load_text(tab, "block 10 10\ndepth 5\npocket\ncircle 5 5 8")
+  expect allowance_in(tab) == "1000"
+  expect outcome_in(tab) == "$4.60 One cutter clears the whole pocket. Ø6"
+  expect text_in(tab) == "block 10 10\ndepth 5\npocket\n1 1 4\n9 1 4\n9 9 4\n1 9 4"
+  enter(tab, "Depth, mm", "40")
+  expect outcome_in(tab) == "No cutter on hand both reaches the floor and fits the pocket."
 }
 
 test "a refused text stays in the box, and changes nothing" {

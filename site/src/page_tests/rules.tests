@@ -69,6 +69,11 @@ test "with an allowance, the page keeps the spec's rules, and a finished job kee
   }
 }
 
+test "random use never breaks the page" {
+  set_time_limit(120s)
+  open_tab("/").run_random_steps(60)
+}
+
 fn one_of(edit dice: random.Rng, choices: [Str]) -> Text { choices[dice.below(choices.size)] }
 
 fn take_step(tab: BrowserTab, edit dice: random.Rng) {

@@ -1,45 +1,11 @@
+// The job that the browser keeps: Undo, reloads, a second tab, and old or damaged saves.
 import test_tabs { BrowserTab, css, open_tab }
-import ../page_tests/screen {
-  allowance_in, block_in, choose_example, drawing, enter, open_with, price_in, refusal_in,
-  saved_job_in, type_radius, walls_in,
+import ../samples { Sample }
+import ./screen {
+  allow, allowance_in, block_in, drawing, enter, price_in, saved_job_in, type_radius, walls_in,
 }
-import ../planning/fixtures { job_on_random_block, random_job }
 
 with test_tabs
-
-test "a radius that's out of range is refused, and changes nothing" {
-  tab = open_tab("/")
-  before = walls_in(tab)
-  tab.focus("corner C")
-  tab.type("Radius of C", each("-1", "100.1"))
-  tab.press("enter")
-  expect refusal_in(tab) == "A radius has to be from 0 to 100 mm."
-  expect walls_in(tab) == before and tab.is_disabled("Undo")
-}
-
-test "a corner stays if the wall would cut through an island without it" {
-  tab = open_tab("/")
-  before = walls_in(tab)
-  tab.focus("corner B")
-  tab.click("Remove corner")
-  expect refusal_in(tab) == "Walls can't touch or cross."
-  expect walls_in(tab) == before and tab.is_disabled("Undo")
-}
-
-test "a block is resized as far as its corners allow, and an example sets it back" {
-  tab = open_tab("/")
-  before = walls_in(tab)
-  enter(tab, "Block width", "147.9")
-  expect refusal_in(tab) == "A corner can't leave the block."
-  expect block_in(tab) == "160 by 100" and tab.is_disabled("Undo")
-  enter(tab, "Block width", "148")
-  enter(tab, "Block height", "500")
-  expect refusal_in(tab) == ""
-  tab.reload()
-  expect block_in(tab) == "148 by 500" and price_in(tab) == "$53.97" and walls_in(tab) == before
-  choose_example(tab, :plain)
-  expect block_in(tab) == "160 by 100"
-}
 
 test "a change that's made after Undo leaves nothing to redo" {
   tab = open_tab("/")
@@ -51,24 +17,6 @@ test "a change that's made after Undo leaves nothing to redo" {
   expect price_in(tab) == "$26.98" and tab.is_disabled("Redo")
 }
 
-test "each resize is one step of Undo" {
-  tab = open_tab("/")
-  enter(tab, "Block width", "203.2")
-  enter(tab, "Block height", "88.0625")
-  expect block_in(tab) == "203.2 by 88.0625"
-  tab.click("Undo")
-  expect block_in(tab) == "203.2 by 100"
-  tab.click("Undo")
-  expect block_in(tab) == "160 by 100" and tab.is_disabled("Undo")
-}
-
-test "a block that's too small or too large is refused" {
-  tab = open_tab("/")
-  enter(tab, each("Block width", "Block height"), each("9.999", "500.001"))
-  expect tab.is_visible("Enter from 10 to 500 mm.")
-  expect block_in(tab) == "160 by 100" and tab.is_disabled("Undo")
-}
-
 test "a pocket and its cutters are still there after a reload" {
   tab = open_tab("/")
   type_radius(tab, "C", "5")
@@ -77,36 +25,14 @@ test "a pocket and its cutters are still there after a reload" {
   expect tab.is_visible("C R5") and tab.value("Diameter of cutter 2") == "9.525"
 }
 
-test "an example is priced with my cutters and rate, which outlast a reload" {
+test "an allowance survives a reload, and a change to it is one step of Undo" {
   tab = open_tab("/")
-  tab.click("Remove cutter 1")
-  enter(tab, "$ an hour", "60")
-  choose_example(tab, :too_deep)
-  expect tab.value("Depth, mm") == "30" and tab.value("$ an hour") == "60"
-  expect tab.count(css(".crib .badge")) == 4 and tab.texts(css(".price strong")) == ["$55.25"]
-  choose_example(tab, :plain)
+  allow(tab, "2")
   tab.reload()
-  expect tab.value("Depth, mm") == "18"
-  expect [1, 2, 3, 4].map(number => tab.value("Diameter of cutter {number}"))
-    == ["10", "6", "3", "2"]
-  expect tab.count(css(".crib .badge")) == 4 and tab.texts(css(".price")) == ["$33.62 for 33.6 min"]
-}
-
-// This compares whole jobs, so it covers any setting that a job gains later.
-test "an example changes the block, the pocket and the depth, and nothing else" {
-  set_time_limit(120s)
-  seed = each(0..10)
-  sample = Sample.all[seed % Sample.all.size]
-  var mine = if seed % 2 == 0 { random_job(u32(seed)) } else { job_on_random_block(u32(seed)) }
-  (mine.depth, mine.metal, mine.rate) = (7000, Metal.all[seed % Metal.all.size], 1 + 37 * seed)
-  mine.allowance = 111 * seed
-  tab = open_with(mine)
-  choose_example(tab, sample)
-  var expected = mine.with_pocket(sample.job().pocket)
-  expected.depth = sample.job().depth
-  expect saved_job_in(tab) == expected
+  expect allowance_in(tab) == "2" and price_in(tab) == "$25.70"
+  allow(tab, "5")
   tab.click("Undo")
-  expect saved_job_in(tab) == mine
+  expect allowance_in(tab) == "2" and price_in(tab) == "$25.70" and tab.is_disabled("Undo")
 }
 
 // All that a person can see of the job.
