@@ -1,13 +1,31 @@
 // The corners that the report blames, the radii that it suggests, and what those save.
 import test_tabs { BrowserTab, css, open_tab }
+import ../geometry/vec { Vec }
 import ../planning/fixtures { job_for, mill, tray_with_point }
 import ../samples { Sample }
 import ./screen {
   allow, choose_example, drawing, enter, labels, open_example, open_part, open_with, outcome_in,
-  type_radius,
+  price_in, rings, text_in, type_radius,
 }
 
 with test_tabs
+
+test "README.md's example runs as it's shown" {
+  tab = open_part("block 160 100; depth 18; pocket; 20 20 10; 140 20 10; 140 80 2; 20 80 10")
+  blame = "The Ø3 cutter is forced by corner C. It takes 55% of the time to clear 1.0 mm²."
+  expect tab.texts(css(".verdict p")) == ["$50.00 for 25.0 min", blame]
+  expect tab.texts(css(".sequence strong")) == ["Ø16", "Ø6", "Ø3"]
+  expect rings(tab, "forced") == [Vec(139.4, 79.4)]
+  expect tab.texts(css(".suggestions strong"))
+    == ["Round C to R3", "Round C to R5", "Round C to R8"]
+  expect tab.texts(css(".suggestions small"))[0] == "Drops Ø3. Uses Ø16 → Ø6."
+  expect offers_in(tab) == ["$22.60 saves $27.40", "$19.80 saves $30.20", "$15.40 saves $34.60"]
+  tab.click("Apply suggestion 3")
+  expect outcome_in(tab) == "$15.40 One cutter clears the whole pocket. Ø16"
+  expect text_in(tab).contains("\n140 80 8\n")
+  tab.click("Undo")
+  expect price_in(tab) == "$50.00"
+}
 
 test "the tight corner is blamed, and rounding it eliminates two cutters" {
   tab = open_tab("/")
