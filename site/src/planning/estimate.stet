@@ -70,6 +70,8 @@ pub fn Estimate.new(order: Job) -> Estimate {
   routes = best_routes(choices)
   chosen = best_to_finish(survey, routes, order.allowance)
   steps = steps_along(order, floor, survey, chosen)
+
+  // The steps take as long as the chosen route, and no route to a last cutter takes less.
   prove every n in 0..=steps.size {
     steps[..n].sum(step => step.seconds) == time_of(chosen[..n], choices)
   }

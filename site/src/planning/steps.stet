@@ -13,6 +13,8 @@ pub fn steps_along(order: Job, floor: Region, survey: [Access], chosen: [Int]) -
   var steps = List<Step>()
   for i, position in chosen {
     invariant steps.size == i and every k in 0..i { identical(steps[k].access, survey[chosen[k]]) }
+
+    // Each step is timed against what the one before it left, as it is in `choices_among`.
     invariant every k in 0..i {
       standing = if k == 0 { floor } else { survey[chosen[k - 1]].leftover }
       steps[k].seconds == step_for(order, survey[chosen[k]], standing).seconds
